@@ -1,0 +1,13 @@
+# Notes
+
+## Open questions about the spec
+- **"Immediately", or "in bounded batches"?** The spec says both of freeing. Here a tree is condemned and reported by the very call that abandons it, and that call frees one batch. So a small branch is freed at once, unless older trees are still waiting, and a large one takes further calls.
+- **What does grafting a node that already has a parent do?** The spec doesn't say. Here it moves the branch in one step, so the branch needs no handle on the way. The part left behind is judged as it is after a cut.
+
+## Rules that must always hold
+1. While I hold any node, no node of its current tree is condemned or freed.
+2. A tree with no held node is condemned by the call that left it so, and is reported exactly once. That goes for a detached branch and for the part left behind.
+3. A graft of a node beneath itself or its own descendant is refused, and a refused call changes nothing.
+4. A condemned node never comes back, and its id never finds another node.
+5. No call frees more nodes than its batch allows, and each condemned node is freed exactly once.
+6. Holding, releasing, cutting and grafting stay quick, however large or deep the tree is.
