@@ -1,0 +1,86 @@
+import random
+
+// The narrowest blocks give the most levels, so that small tours reach every case.
+type Narrow = Tours<8>
+
+// Checks the shape and the totals of everything below a block, and adds its tokens to the list.
+fn Tours.check_block(self, id: BlockId, edit tokens: List<Item>) {
+  block = @blocks[id]
+  expect block.size >= if block.parent is none { 2 } else { width / 4 }
+  start = tokens.size
+  for item in @items[id][..block.size] {
+    expect @owner(block.level, item) == id
+    if block.level == 0 {
+      tokens.push(item)
+    } else {
+      expect @blocks[item].level == block.level - 1
+      @check_block(item, edit tokens)
+    }
+  }
+
+  entries = tokens[start..].filter(token => token % 2 == 0)
+  expect block.nodes == entries.size
+  expect block.handles == entries.sum(token => @visits[token / 2].handles)
+}
+
+// The tours beside the same thing as plain lists of tokens.
+type Pair<width> { tours: Tours<width>, lists: List<List<Item>> = [], handles: List<Int> = [] }
+
+fn Pair.check(self) {
+  for list in @lists {
+    node = list[list.size / 2] / 2
+    var tokens = List<Item>()
+    @tours.check_block(@tours.top(node), edit tokens)
+    expect tokens == list
+    expect @tours.root(node) == list[0] / 2
+    handles = list.sum(token => @handles[token / 2]) / 2
+    expect @tours.totals(node) == Totals { nodes: list.size / 2, handles }
+  }
+}
+
+fn Pair.new_node(edit self) -> Index {
+  @handles.push(0)
+  u32(@handles.size - 1)
+}
+
+fn Pair.plant(edit self) {
+  node = @new_node()
+  @tours.plant(node)
+  @lists.push([node * 2, node * 2 + 1])
+}
+
+// Picks a gap inside a tour, named from either side, and returns its position too.
+fn pick_gap(list: [Item], edit rng: random.Rng) -> (Gap, Int) {
+  at = 1 + rng.below(list.size - 1)
+  if rng.below(2) == 0 { return (Gap { side: :before, item: list[at] }, at) }
+  (Gap { side: :after, item: list[at - 1] }, at)
+}
+
+fn Pair.insert(edit self, tour: Int, edit rng: random.Rng) {
+  (gap, at) = pick_gap(@lists[tour], edit rng)
+  node = @new_node()
+  @tours.insert(node, gap)
+  @lists[tour].insert(at, node * 2 + 1)
+  @lists[tour].insert(at, node * 2)
+  handles = rng.below(3)
+  @handles[node] = handles
+  expect @tours.add_handles(node, handles) == @tours.totals(node)
+}
+
+fn grown<width>(take tours: Tours<width>, nodes: Int, edit rng: random.Rng) -> Pair<width> {
+  var pair = Pair { tours }
+  pair.plant()
+  for _ in 1..nodes { pair.insert(0, edit rng) }
+  pair
+}
+
+test "a growing tour keeps its order, its balance and its totals" (seed: u32) {
+  var rng = random.new(seed)
+  var pair = grown(Narrow.new(), 1, edit rng)
+  for _ in 0..100 {
+    pair.insert(0, edit rng)
+    pair.check()
+  }
+
+  expect pair.tours.blocks[pair.tours.top(0)].level >= 2
+}
