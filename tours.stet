@@ -34,12 +34,15 @@ type Visit { owners: [BlockId; 2], handles: Int }
 // The totals cover all the tokens below the block. A node is counted at its entry token.
 type Block { parent: BlockId?, level: u8, size: u8, nodes: u32, handles: Int }
 
-// A block has at most `width` items. The width must be a multiple of 4, from 8 to 252.
+// A block has at most `width` items. Between calls, a top block has at least two, and any other has
+// at least a quarter of the width. The width must be a multiple of 4, from 8 to 252.
 pub type Tours<width> {
   visits: List<Visit> = [],
   blocks: List<Block> = [],
   // These are kept apart from the blocks so that a climb reads as little memory as it can.
   items: List<[Item; width]> = [],
+  // The blocks that aren't in use are chained through their `parent` fields.
+  spare: BlockId? = none,
 }
 
 pub fn Tours.new() -> Tours<width> { Tours {} }
@@ -52,6 +55,29 @@ pub fn Tours.insert(edit self, node: Index, gap: Gap) {
   @make_room(0, gap.item, 2)
   (block, at) = @locate(0, gap)
   @write_node(node, block, at)
+}
+
+// Gives a node's branch a tour of its own. The node must not be a root.
+pub fn Tours.cut(edit self, node: Index) {
+  var first = Gap { side: :before, item: entry_token(node) }
+  var last = Gap { side: :after, item: exit_token(node) }
+  token_before = @token_across(first)
+  token_after = @token_across(last)
+
+  // Split blocks at both ends of the branch, until it's a run of items in one block.
+  var level: u8 = 0
+  while @owner(level, first.item) != @owner(level, last.item) {
+    first = @raise(level, first)
+    last = @raise(level, last)
+    level += 1
+  }
+
+  (block, start) = @locate(level, first)
+  (_, end) = @locate(level, last)
+  moved = @move_items(block, start, end, @new_block(level), 0)
+  if @blocks[block].parent is some(parent) { _ = @add_upward(parent, moved.negated()) }
+  if @blocks[block].size == 0 { @remove_empty(block) }
+  for token in [token_before, token_after, entry_token(node), exit_token(node)] { @mend(token) }
 }
 
 // Changes the number of handles to a node, and returns the new totals of its tree.
@@ -92,6 +118,28 @@ fn Tours.top(self, node: Index) -> BlockId {
   var block = @visits[node].owners[0]
   while @blocks[block].parent is some(parent) { block = parent }
   block
+}
+
+// Returns the token on the other side of a gap from the one that names it.
+fn Tours.token_across(self, gap: Gap) -> Item {
+  var level: u8 = 0, item = gap.item
+  loop {
+    block = @owner(level, item)
+    across = @position(block, item) + if gap.side == :before { -1 } else { 1 }
+    if 0 <= across < @blocks[block].size {
+      item = @items[block][across]
+      break
+    }
+
+    item = block
+    level += 1
+  }
+
+  for _ in 0..level {
+    item = @items[item][if gap.side == :before { @blocks[item].size - 1 } else { 0 }]
+  }
+
+  item
 }
 
 // Keeping the totals
@@ -189,6 +237,14 @@ fn Tours.make_room(edit self, level: u8, item: Item, count: Int) {
   if size + count > width { @split(block, size / 2) }
 }
 
+// Returns the same gap as one between the items of the next level up, splitting a block if the gap
+// is in the middle of it. That may leave blocks too small, for `mend` to put right.
+fn Tours.raise(edit self, level: u8, gap: Gap) -> Gap {
+  (block, at) = @locate(level, gap)
+  if 0 < at < @blocks[block].size { @split(block, at) }
+  Gap { side: gap.side, item: @owner(level, gap.item) }
+}
+
 // Divides a block's items at a position, by moving the shorter part to a new block beside it.
 fn Tours.split(edit self, block: BlockId, at: Int) {
   level = @blocks[block].level
@@ -217,9 +273,76 @@ fn Tours.add_top(edit self, block: BlockId) -> BlockId {
   top
 }
 
+// Merging blocks
+
+// Refills every block above a token that has too few items. No other block gets too small by it.
+fn Tours.mend(edit self, token: Item) {
+  // The highest goes first, so that each block has a sibling by the time that it's refilled.
+  while @highest_short_block(token) is some(block) {
+    if @blocks[block].parent is some(parent) { @refill(block, parent) } else { @remove_top(block) }
+  }
+}
+
+fn Tours.highest_short_block(self, token: Item) -> BlockId? {
+  var id = @owner(0, token), found: BlockId? = none
+  while @blocks[id].parent is some(parent) {
+    if @blocks[id].size < width / 4 { found = id }
+    id = parent
+  }
+
+  if @blocks[id].size < 2 { id } else { found }
+}
+
+// Merges a block into a sibling, or evens the two out if they don't fit in one.
+fn Tours.refill(edit self, block: BlockId, parent: BlockId) {
+  position = @position(parent, block)
+  is_first = position == 0
+  sibling = @items[parent][if is_first { 1 } else { position - 1 }]
+  size = Int(@blocks[block].size)
+  sibling_size = Int(@blocks[sibling].size)
+  if size + sibling_size <= width {
+    _ = @move_items(block, 0, size, sibling, if is_first { 0 } else { sibling_size })
+    @remove_empty(block)
+    return
+  }
+
+  count = (sibling_size - size) / 2
+  if is_first {
+    _ = @move_items(sibling, 0, count, block, size)
+  } else {
+    _ = @move_items(sibling, sibling_size - count, sibling_size, block, 0)
+  }
+}
+
+fn Tours.remove_empty(edit self, block: BlockId) {
+  parent = @owner(@blocks[block].level + 1, block)
+  @close_space(parent, @position(parent, block), 1)
+  @recycle(block)
+}
+
+// Removes a top block that has only one item, which becomes the top.
+fn Tours.remove_top(edit self, top: BlockId) {
+  @blocks[@items[top][0]].parent = none
+  @blocks[top].size = 0
+  @recycle(top)
+}
+
+// Reusing blocks
+
+fn Tours.recycle(edit self, block: BlockId) {
+  @blocks[block].parent = @spare
+  @spare = block
+}
+
 fn Tours.new_block(edit self, level: u8) -> BlockId {
-  id = u32(@blocks.size)
-  @blocks.push(Block { parent: none, level, size: 0, nodes: 0, handles: 0 })
+  empty = Block { parent: none, level, size: 0, nodes: 0, handles: 0 }
+  if @spare is some(id) {
+    @spare = @blocks[id].parent
+    @blocks[id] = empty
+    return id
+  }
+
+  @blocks.push(empty)
   @items.push([0; width])
-  id
+  u32(@blocks.size - 1)
 }

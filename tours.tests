@@ -67,6 +67,15 @@ fn Pair.insert(edit self, tour: Int, edit rng: random.Rng) {
   expect @tours.add_handles(node, handles) == @tours.totals(node)
 }
 
+fn Pair.cut(edit self, tour: Int, node: Index) {
+  start = @lists[tour].find(node * 2) else panic("the node is in the tour")
+  end = 1 + (@lists[tour].find(node * 2 + 1) else panic("the node is in the tour"))
+  if start == 0 { return }
+  @tours.cut(node)
+  @lists.push(copy @lists[tour][start..end])
+  @lists[tour].remove_range(start, end)
+}
+
 fn grown<width>(take tours: Tours<width>, nodes: Int, edit rng: random.Rng) -> Pair<width> {
   var pair = Pair { tours }
   pair.plant()
@@ -83,4 +92,27 @@ test "a growing tour keeps its order, its balance and its totals" (seed: u32) {
   }
 
   expect pair.tours.blocks[pair.tours.top(0)].level >= 2
+}
+
+test "any branch can be cut out of a tour" (seed: u32) {
+  var rng = random.new(seed)
+  whole = grown(Narrow.new(), 50, edit rng)
+  for node in 1..50 {
+    var pair = copy whole
+    pair.cut(0, u32(node))
+    pair.check()
+  }
+}
+
+test "a tour can be cut down to single nodes, in any order" (seed: u32) {
+  var rng = random.new(seed)
+  var pair = grown(Narrow.new(), 60, edit rng)
+  var nodes = List.filled_by(60, node => u32(node))
+  rng.shuffle(edit nodes)
+  for node in nodes {
+    pair.cut(pair.lists.find_where(list => list.has(node * 2)) else panic("it's in a tour"), node)
+    pair.check()
+  }
+
+  expect pair.lists.size == 60
 }
