@@ -80,6 +80,45 @@ pub fn Tours.cut(edit self, node: Index) {
   for token in [token_before, token_after, entry_token(node), exit_token(node)] { @mend(token) }
 }
 
+// Moves the whole tour that a node is in to a gap inside another tour.
+pub fn Tours.splice(edit self, node: Index, gap: Gap) {
+  token_across = @token_across(gap)
+
+  // The top block's items will join a block of the other tour, and making room there can only be
+  // sure to free half of one.
+  var top = @top(node)
+  if @blocks[top].size > width / 2 { top = @add_top(top) }
+  level = @blocks[top].level
+  count = Int(@blocks[top].size)
+
+  var raised = gap
+  for below in 0..level { raised = @raise(below, raised) }
+  @make_room(level, raised.item, count)
+  (block, at) = @locate(level, raised)
+  moved = @move_items(top, 0, count, block, at)
+  @recycle(top)
+  if @blocks[block].parent is some(parent) { _ = @add_upward(parent, moved) }
+  if level > 0 {
+    @mend(gap.item)
+    @mend(token_across)
+  }
+}
+
+// Whether `other` is `node` or one of its descendants. They may be in different trees.
+pub fn Tours.contains(self, node: Index, other: Index) -> Bool {
+  var level: u8 = 0, first = entry_token(node), last = exit_token(node), probe = entry_token(other)
+  loop {
+    (first_block, last_block, block) =
+      (@owner(level, first), @owner(level, last), @owner(level, probe))
+    if block == first_block and @position(block, probe) < @position(block, first) { return false }
+    if block == last_block and @position(block, probe) > @position(block, last) { return false }
+    if block == first_block or block == last_block { return true }
+    if first_block == last_block or @blocks[block].parent is none { return false }
+    (first, last, probe) = (first_block, last_block, block)
+    level += 1
+  }
+}
+
 // Changes the number of handles to a node, and returns the new totals of its tree.
 pub fn Tours.add_handles(edit self, node: Index, change: Int) -> Totals {
   edit visit = @visits[node]

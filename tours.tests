@@ -76,6 +76,27 @@ fn Pair.cut(edit self, tour: Int, node: Index) {
   @lists[tour].remove_range(start, end)
 }
 
+fn Pair.splice(edit self, from: Int, to: Int, edit rng: random.Rng) {
+  (gap, at) = pick_gap(@lists[to], edit rng)
+  @tours.splice(@lists[from][0] / 2, gap)
+  @lists[to] = @lists[to][..at] + @lists[from] + @lists[to][at..]
+  _ = @lists.swap_remove(from)
+}
+
+fn Pair.pick_node(self, tour: Int, edit rng: random.Rng) -> Index {
+  @lists[tour][rng.below(@lists[tour].size)] / 2
+}
+
+// Cuts and splices at random. A tour is picked whatever its size, so tall ones go into short ones.
+fn Pair.shuffle(edit self, steps: Int, edit rng: random.Rng) {
+  for _ in 0..steps {
+    from = rng.below(@lists.size)
+    to = rng.below(@lists.size)
+    if from == to { @cut(from, @pick_node(from, edit rng)) } else { @splice(from, to, edit rng) }
+    @check()
+  }
+}
+
 fn grown<width>(take tours: Tours<width>, nodes: Int, edit rng: random.Rng) -> Pair<width> {
   var pair = Pair { tours }
   pair.plant()
@@ -115,4 +136,49 @@ test "a tour can be cut down to single nodes, in any order" (seed: u32) {
   }
 
   expect pair.lists.size == 60
+}
+
+test "tours of any heights can be spliced together" (seed: u32) {
+  var rng = random.new(seed)
+  sizes = [1, 3, 4, 12, 70]
+  for host in sizes {
+    for guest in sizes {
+      var pair = grown(Narrow.new(), host, edit rng)
+      pair.plant()
+      for _ in 1..guest { pair.insert(1, edit rng) }
+      pair.splice(1, 0, edit rng)
+      pair.check()
+    }
+  }
+}
+
+test "narrow tours stay sound through cuts and splices" (seed: u32) {
+  var rng = random.new(seed)
+  var pair = grown(Narrow.new(), 120, edit rng)
+  pair.shuffle(150, edit rng)
+}
+
+test "wide tours stay sound through cuts and splices, and lose no blocks" {
+  var rng = random.new(1)
+  var pair = grown(Tours<32>.new(), 1500, edit rng)
+  expect pair.tours.blocks[pair.tours.top(0)].level == 2
+  pair.shuffle(1000, edit rng)
+
+  // Blocks a quarter full would come to 430, and each tour may have a smaller one on top.
+  expect pair.tours.blocks.size < 500
+}
+
+test "a node contains just the nodes between its two tokens" (seed: u32) {
+  var rng = random.new(seed)
+  var pair = grown(Narrow.new(), 50, edit rng)
+  pair.shuffle(10, edit rng)
+  for list in pair.lists {
+    for start, token in list {
+      if token % 2 == 1 { continue }
+      branch = list[start..list.find(token + 1) else panic("an exit follows its entry")]
+      for other in 0..50 {
+        expect pair.tours.contains(token / 2, u32(other)) == branch.has(u32(other * 2))
+      }
+    }
+  }
 }
