@@ -126,6 +126,8 @@ pub fn Tours.add_handles(edit self, node: Index, change: Int) -> Totals {
   @add_upward(visit.owners[0], Totals { handles: change })
 }
 
+pub fn Tours.is_held(self, node: Index) -> Bool { @visits[node].handles > 0 }
+
 // Returns the totals of the tree that a node is in.
 pub fn Tours.totals(self, node: Index) -> Totals { @blocks[@top(node)].totals() }
 
