@@ -29,12 +29,13 @@ pub data Abandoned<T> { root: Node<T>, size: Size }
 // A live tree, with its number of nodes and the number of handles to any of them.
 pub data Tree<T> { root: Node<T>, size: Size, handles: Size }
 
-pub type Refusal = gone | beside_root
+pub type Refusal = gone | cycle | beside_root
 
 Refusal is Shown {
   fn text(self) -> Text {
     match self {
       :gone => "the node has been condemned"
+      :cycle => "a node can't go beneath itself or its own descendant"
       :beside_root => "a root can't have siblings"
     }
   }
@@ -74,6 +75,8 @@ pub fn Forest.plant(edit self, take value: T) -> Handle<T> {
 
 // Adds a node to a live tree. If that's refused, the value is dropped.
 pub fn Forest.add(edit self, take value: T, place: Place<T>) -> Node<T> fails Refusal {
+  claim if fails { identical(self, old self) }
+
   @check_place(place)
   index = @new_slot(value)
   @link(index, place)
@@ -95,8 +98,35 @@ pub fn Forest.release(edit self, take handle: Handle<T>) -> Abandoned<T>? {
     panic("a handle was released in a forest that it didn't come from")
   }
 
-  totals = @tours.add_handles(node.index, -1)
-  if totals.handles > 0 { none } else { @condemn(@tours.root(node.index), totals.nodes) }
+  if @tours.add_handles(node.index, -1).handles > 0 { none } else { @condemn_if_unheld(node.index) }
+}
+
+// Detaches a node's branch, making it a tree of its own. If either the branch or the part left
+// behind has no held node, it's condemned and reported. Cutting a root changes nothing.
+pub fn Forest.cut(edit self, node: Node<T>) -> Abandoned<T>? fails Refusal {
+  claim if fails { identical(self, old self) }
+
+  if not @is_alive(node) { fail :gone }
+  old_parent = @detach(node.index) else return none
+
+  // The tree had a handle, so one of its two parts still does.
+  @condemn_if_unheld(node.index) else @condemn_if_unheld(old_parent)
+}
+
+// Moves a node's branch to a place in any live tree, including its own. If that takes the last
+// handle from another tree, the part left behind is condemned and reported.
+pub fn Forest.graft(edit self, node: Node<T>, place: Place<T>) -> Abandoned<T>? fails Refusal {
+  claim if fails { identical(self, old self) }
+
+  if not @is_alive(node) { fail :gone }
+  @check_place(place)
+  if place.is_beside() and place.anchor() == node { return none }
+  if @tours.contains(node.index, place.anchor().index) { fail :cycle }
+
+  old_parent = @detach(node.index)
+  @link(node.index, place)
+  @tours.splice(node.index, place.gap())
+  @condemn_if_unheld(try old_parent)
 }
 
 // Reading. Each of these finds nothing for a node that has been condemned.
@@ -199,6 +229,16 @@ fn Forest.link(edit self, index: Index, place: Place<T>) {
   @join(parent, index, next)
 }
 
+// Makes a node a root, and returns the parent that it had.
+fn Forest.detach(edit self, index: Index) -> Index? {
+  links = @slots[index].links
+  parent = try links.parent
+  @join(parent, links.previous, links.next)
+  @slots[index].links = Links { first_child: links.first_child, last_child: links.last_child }
+  @tours.cut(index)
+  parent
+}
+
 // Makes two of a parent's children neighbors. None stands for an end of the list.
 fn Forest.join(edit self, parent: Index, left: Index?, right: Index?) {
   if left is some(index) {
@@ -233,8 +273,11 @@ fn Forest.new_slot(edit self, take value: T) -> Index {
   index
 }
 
-fn Forest.condemn(edit self, root: Index, size: Size) -> Abandoned<T> {
-  @live_count -= size
-  @condemned_count += size
-  Abandoned { root: @node_at(root), size }
+// Condemns the tree that a node is in, if it has no handles.
+fn Forest.condemn_if_unheld(edit self, index: Index) -> Abandoned<T>? {
+  totals = @tours.totals(index)
+  if totals.handles > 0 { return none }
+  @live_count -= totals.nodes
+  @condemned_count += totals.nodes
+  Abandoned { root: @node_at(@tours.root(index)), size: totals.nodes }
 }

@@ -1,0 +1,175 @@
+// Runs the same calls on a Forest and on the plain model, and compares all that a user can see.
+
+import random
+import treecount { Abandoned, Forest, Handle, Node, Place, Refusal, Tree }
+import ./model { Model, Objection, Where }
+
+// A step's numbers pick among all the nodes that were ever made, or among the handles.
+type Step = plant | add(Where, u16) | hold(u16) | release(u16) | cut(u16) | graft(u16, Where, u16)
+
+// A node's value is its number in the model.
+type Pair {
+  forest: Forest<Int>,
+  model: Model = Model {},
+  nodes: List<Node<Int>> = [],
+  handles: List<Handle<Int>> = [],
+}
+
+fn Pair.new() -> Pair {
+  var pair = Pair { forest: Forest.new() }
+  pair.step(:plant)
+  pair
+}
+
+fn Pair.pick(self, number: u16) -> Int { Int(number) % @nodes.size }
+
+fn Pair.place(self, how: Where, anchor: Int) -> Place<Int> {
+  match how {
+    :first_in => :first_in(@nodes[anchor])
+    :last_in => :last_in(@nodes[anchor])
+    :before => :before(@nodes[anchor])
+    :after => :after(@nodes[anchor])
+  }
+}
+
+fn Pair.step(edit self, step: Step) {
+  var objection: Objection? = none, refusal: Refusal? = none
+  report = @run(step, edit objection) catch e {
+    refusal = e
+    none
+  }
+
+  expect refusal.map(it => "{it.name}") == objection.map(it => "{it.name}")
+  abandoned =
+    @model.sweep().map(root => Abandoned { root: @nodes[root], size: @model.branch(root).size })
+  expect abandoned.size <= 1 and report == abandoned.first()
+}
+
+fn Pair.run(edit self, step: Step, edit objection: Objection?) -> Abandoned<Int>? {
+  match step {
+    :plant => {
+      @model.plant()
+      handle = @forest.plant(@nodes.size)
+      @nodes.push(handle.node)
+      @handles.push(handle)
+    }
+    :add(how, anchor) => {
+      objection = @model.add(how, @pick(anchor))
+      @nodes.push(@forest.add(@nodes.size, @place(how, @pick(anchor))))
+    }
+    :hold(node) => {
+      if @model.nodes[@pick(node)].is_alive { @model.held.push(@pick(node)) }
+      if take @forest.hold(@nodes[@pick(node)]) is some(handle) { @handles.push(handle) }
+      expect @handles.size == @model.held.size
+    }
+    :release(handle) => if not @handles.is_empty() {
+      at = Int(handle) % @handles.size
+      _ = @model.held.swap_remove(at)
+      return @forest.release(@handles.swap_remove(at))
+    }
+    :cut(node) => {
+      objection = @model.cut(@pick(node))
+      return @forest.cut(@nodes[@pick(node)])
+    }
+    :graft(node, how, anchor) => {
+      objection = @model.graft(@pick(node), how, @pick(anchor))
+      return @forest.graft(@nodes[@pick(node)], @place(how, @pick(anchor)))
+    }
+  }
+
+  none
+}
+
+fn Pair.check(self) {
+  expect @forest.live_count == @model.nodes.count(node => node.is_alive)
+  for id, expected in @model.nodes {
+    node = @nodes[id]
+    expect @forest.is_alive(node) == expected.is_alive
+    if not expected.is_alive {
+      expect @forest.get(node) is none and @forest.tree_of(node) is none
+      expect @forest.parent(node) is none and @forest.children(node).is_empty()
+      continue
+    }
+
+    children = expected.children.map(child => @nodes[child])
+    expect @forest.get(node) == id and @forest.children(node) == children
+    expect @forest.parent(node) == expected.parent.map(parent => @nodes[parent])
+    expect @forest.first_child(node) == children.first()
+      and @forest.last_child(node) == children.last()
+    for at, child in children {
+      expect @forest.previous_sibling(child) == children.get(at - 1)
+      expect @forest.next_sibling(child) == children.get(at + 1)
+    }
+
+    if expected.parent is none { @check_tree(id) }
+  }
+}
+
+fn Pair.check_tree(self, id: Int) {
+  root = @nodes[id]
+  members = @model.branch(id)
+  tree = Tree { root, size: members.size, handles: @model.held.count(node => members.has(node)) }
+  expect @forest.previous_sibling(root) is none and @forest.next_sibling(root) is none
+  for member in members {
+    expect @forest.tree_of(@nodes[member]) == tree and @forest.contains(root, @nodes[member])
+    expect @forest.contains(@nodes[member], root) == (member == id)
+  }
+}
+
+// Releases every handle, after which nothing may be left.
+fn Pair.finish(take self) {
+  while not @handles.is_empty() { @step(:release(0)) }
+  @check()
+  expect @forest.live_count == 0
+  Pair { handles, .. } = take self
+  handles.drop_empty()
+}
+
+test "a forest agrees with the plain collector" (steps: List<Step>) {
+  var pair = Pair.new()
+  for step in steps {
+    pair.step(step)
+    pair.check()
+  }
+
+  pair.finish()
+}
+
+// Picks a node that's usually alive, so that a long run doesn't turn into refusals.
+fn Pair.random_node(self, edit rng: random.Rng) -> u16 {
+  var node = rng.below(@nodes.size)
+  for _ in 0..4 {
+    if not @model.nodes[node].is_alive { node = rng.below(@nodes.size) }
+  }
+
+  u16(node)
+}
+
+fn Pair.random_step(self, edit rng: random.Rng) -> Step {
+  (node, anchor) = (@random_node(edit rng), @random_node(edit rng))
+  how = Where.all[rng.below(4)]
+  match rng.below(20) {
+    0 => :plant
+    1 => :hold(node)
+    2 | 3 => :release(node)
+    4 | 5 => :cut(node)
+    6..=13 => :graft(node, how, anchor)
+    else => :add(how, anchor)
+  }
+}
+
+test "they agree on trees that span many blocks" {
+  var rng = random.new(each(0..12)), pair = Pair.new()
+  for n in 0..900 {
+    // Recent nodes are picked as anchors, which makes the tree deep and its branches large.
+    pair.step(:add(Where.all[rng.below(4)], u16(max(pair.nodes.size - 1 - rng.below(12), 0))))
+    if n % 60 == 0 { pair.step(:hold(pair.random_node(edit rng))) }
+  }
+
+  for n in 0..600 {
+    pair.step(pair.random_step(edit rng))
+    if n % 20 == 0 { pair.check() }
+  }
+
+  pair.finish()
+}
