@@ -11,7 +11,7 @@
 // Nodes are numbered from 0 by the caller. The limit lets a token fit in a u32.
 pub type Index = u32 where it < 1 << 31
 
-type BlockId = u32
+pub type BlockId = u32
 
 // A token at level 0, and a BlockId above that.
 type Item = u32
@@ -41,7 +41,8 @@ pub type Tours<width> {
   blocks: List<Block> = [],
   // These are kept apart from the blocks so that a climb reads as little memory as it can.
   items: List<[Item; width]> = [],
-  // The blocks that aren't in use are chained through their `parent` fields.
+  // The blocks that aren't in use are chained through their `parent` fields. One that still has
+  // items is from a discarded tour, and the blocks below it join the chain when it's reused.
   spare: BlockId? = none,
 }
 
@@ -138,6 +139,16 @@ pub fn Tours.root(self, node: Index) -> Index {
   @items[block][0] / 2
 }
 
+// Returns the top block of the tour that a node is in.
+pub fn Tours.top(self, node: Index) -> BlockId {
+  var block = @visits[node].owners[0]
+  while @blocks[block].parent is some(parent) { block = parent }
+  block
+}
+
+// Gives up a whole tour, in constant time. None of its nodes may be asked about afterward.
+pub fn Tours.discard(edit self, top: BlockId) { @recycle(top) }
+
 // Finding items
 
 fn Tours.owner(self, level: u8, item: Item) -> BlockId {
@@ -153,12 +164,6 @@ fn Tours.position(self, block: BlockId, item: Item) -> Int {
 fn Tours.locate(self, level: u8, gap: Gap) -> (BlockId, Int) {
   block = @owner(level, gap.item)
   (block, @position(block, gap.item) + Int(gap.side == :after))
-}
-
-fn Tours.top(self, node: Index) -> BlockId {
-  var block = @visits[node].owners[0]
-  while @blocks[block].parent is some(parent) { block = parent }
-  block
 }
 
 // Returns the token on the other side of a gap from the one that names it.
@@ -379,6 +384,10 @@ fn Tours.new_block(edit self, level: u8) -> BlockId {
   empty = Block { parent: none, level, size: 0, nodes: 0, handles: 0 }
   if @spare is some(id) {
     @spare = @blocks[id].parent
+    if @blocks[id].level > 0 {
+      for at in 0..@blocks[id].size { @recycle(@items[id][at]) }
+    }
+
     @blocks[id] = empty
     return id
   }

@@ -182,3 +182,13 @@ test "a node contains just the nodes between its two tokens" (seed: u32) {
     }
   }
 }
+
+test "all the blocks of a discarded tour are reused" (seed: u32) {
+  var rng = random.new(seed), same_rng = random.new(seed)
+  var tours = grown(Narrow.new(), 200, edit rng).tours
+  needed = tours.blocks.size
+  tours.discard(tours.top(0))
+  again = grown(tours, 200, edit same_rng)
+  again.check()
+  expect again.tours.blocks.size == needed
+}

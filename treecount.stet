@@ -3,12 +3,17 @@
 // A Forest owns the nodes, and counts the handles to each whole tree. A handle to any node keeps
 // its entire current tree alive. The call that leaves a tree without one condemns it and reports
 // it.
+// Its nodes are then freed in batches of a bounded size, so that no call has to free a huge tree.
 
 pub module
 
-import ./tours { Gap, Index, Tours, entry_token, exit_token }
+import ./tours { BlockId, Gap, Index, Tours, entry_token, exit_token }
 
 const block_width = 32
+
+// A slot that reaches this generation is never used again, since starting over at 0 would revive
+// its old ids.
+const last_generation: u32 = 0xffff_ffff
 
 // Names a node without keeping it alive. Once the node is condemned, this finds nothing, even after
 // its memory has been reused. Use it only with the forest that it came from.
@@ -49,20 +54,43 @@ type Links {
   next: Index? = none,
 }
 
+// The generation counts the nodes that have been freed from this slot.
 type Slot<T: Owned> { generation: u32, links: Links, value: T? }
+
+// A condemned tree that's partly freed. The roots of its remaining branches are chained from
+// `next`. Its tour is kept to the end, since that's what shows that those nodes are condemned.
+type Teardown { next: Index, tour: BlockId }
 
 // It's unique because a copy would count handles that nobody could release.
 pub unique type Forest<T: Owned> {
   slots: List<Slot<T>>,
   tours: Tours<block_width>,
+  // The empty slots are chained through their `next` links.
+  vacant: Index?,
+  // The roots of the condemned trees whose teardown hasn't begun, oldest first.
+  waiting: Deque<Index>,
+  teardown: Teardown?,
+  // The most nodes that a call frees without being asked to.
+  pub readonly batch: Size,
   // The number of nodes in trees that have a handle.
   pub readonly live_count: Size,
   // The number of nodes that are condemned, and not yet freed.
   pub readonly condemned_count: Size,
 }
 
-pub fn Forest.new() -> Forest<T> {
-  Forest { slots: [], tours: Tours.new(), live_count: 0, condemned_count: 0 }
+// Each call that adds a node or condemns a tree also frees up to `batch` condemned nodes. With a
+// batch of 0, only `free` and `free_next` do.
+pub fn Forest.new(batch: Size = 64) -> Forest<T> {
+  Forest {
+    slots: [],
+    tours: Tours.new(),
+    vacant: none,
+    waiting: Deque(),
+    teardown: none,
+    batch,
+    live_count: 0,
+    condemned_count: 0,
+  }
 }
 
 // Starts a tree of one node, and returns a handle to it.
@@ -127,6 +155,34 @@ pub fn Forest.graft(edit self, node: Node<T>, place: Place<T>) -> Abandoned<T>? 
   @link(node.index, place)
   @tours.splice(node.index, place.gap())
   @condemn_if_unheld(try old_parent)
+}
+
+// Frees up to `limit` condemned nodes, dropping their values, and returns how many it freed.
+pub fn Forest.free(edit self, limit: Size) -> Size {
+  claim result == min(limit, old @condemned_count)
+  claim @condemned_count == old @condemned_count - result
+
+  count = min(limit, @condemned_count)
+  for _ in 0..count { _ = @free_next() }
+  count
+}
+
+// Frees one condemned node, and returns the id that it had and its value. Trees are freed in the
+// order that they were condemned, and each one in document order, with parents before children.
+pub fn Forest.free_next(edit self) -> (Node<T>, T)? {
+  if @condemned_count == 0 { return none }
+  Teardown { next: index, tour } = (@teardown else @begin_teardown())
+
+  // The node's children take its place in the chain, so that no step has to walk the tree.
+  links = @slots[index].links
+  if links.last_child is some(last) { @slots[last].links.next = links.next }
+  following = links.first_child else links.next
+  @teardown = following.map(next => Teardown { next, tour })
+  if following is none { @tours.discard(tour) }
+
+  @condemned_count -= 1
+  node = @node_at(index)
+  (node, @vacate(index))
 }
 
 // Reading. Each of these finds nothing for a node that has been condemned.
@@ -266,10 +322,20 @@ fn Forest.has_slot(self, node: Node<T>) -> Bool {
   slot.generation == node.generation and slot.value is not none
 }
 
+// Freeing comes first, so that the forest doesn't grow while it has condemned nodes to reuse.
 fn Forest.new_slot(edit self, take value: T) -> Index {
+  _ = @free(@batch)
+  @live_count += 1
+  if @vacant is some(index) {
+    edit slot = @slots[index]
+    @vacant = slot.links.next
+    slot.links = Links {}
+    slot.value = value
+    return index
+  }
+
   index = Index.of(@slots.size) else panic("a forest has room for 2^31 nodes")
   @slots.push(Slot { generation: 0, links: Links {}, value })
-  @live_count += 1
   index
 }
 
@@ -279,5 +345,24 @@ fn Forest.condemn_if_unheld(edit self, index: Index) -> Abandoned<T>? {
   if totals.handles > 0 { return none }
   @live_count -= totals.nodes
   @condemned_count += totals.nodes
-  Abandoned { root: @node_at(@tours.root(index)), size: totals.nodes }
+  root = @node_at(@tours.root(index))
+  @waiting.push_back(root.index)
+  _ = @free(@batch)
+  Abandoned { root, size: totals.nodes }
+}
+
+fn Forest.begin_teardown(edit self) -> Teardown {
+  root = @waiting.pop_front() else panic("each condemned node is in a waiting tree")
+  Teardown { next: root, tour: @tours.top(root) }
+}
+
+fn Forest.vacate(edit self, index: Index) -> T {
+  edit slot = @slots[index]
+  slot.generation += 1
+  if slot.generation < last_generation {
+    slot.links.next = @vacant
+    @vacant = index
+  }
+
+  slot.value.take() else panic("a node is only freed once")
 }

@@ -95,3 +95,65 @@ test "a graft beneath the node itself or a descendant is refused" {
   for n in 1..100 { expect forest.parent(nodes[n]) == nodes[n - 1] }
   expect forest.release(top) == Abandoned { root: nodes[0], size: 100 }
 }
+
+test "a small branch is freed by its cut, and a large one a batch at a time" {
+  var (forest, nodes, top) = chain(1000)
+  _ = forest.must_cut(nodes[936])
+  expect forest.condemned_count == 0
+  _ = forest.must_cut(nodes[1])
+  expect forest.condemned_count == 935 - 64
+  expect forest.free(0) == 0 and forest.free(100) == 100
+  expect forest.free_next() == (nodes[165], 165)
+  expect forest.free(1000) == 770 and forest.free_next() is none
+  expect forest.release(top) == Abandoned { root: nodes[0], size: 1 }
+}
+
+test "no node of a half-freed tree can be reached, though its slots are being reused" {
+  var (forest, nodes, top) = chain(1000)
+  _ = forest.must_cut(nodes[1])
+  newcomer = forest.must_add(-1, :last_in(nodes[0]))
+  expect forest.condemned_count > 0 and forest.slots.size == 1000
+  for node in nodes[1..] {
+    if take forest.hold(node) is not none { panic("a condemned node was held") }
+    expect forest.get(node) is none and forest.first_child(node) is none
+    expect forest.graft(node, :last_in(newcomer)) fails :gone
+    expect forest.graft(newcomer, :last_in(node)) fails :gone
+  }
+
+  expect forest.release(top) == Abandoned { root: nodes[0], size: 2 }
+}
+
+test "a steady turnover of trees needs no more slots, even if nobody calls free" {
+  var forest = Forest<Int>.new(batch: 1)
+  for _ in 0..20 {
+    handle = forest.plant(0)
+    for n in 1..500 { _ = forest.must_add(n, :last_in(handle.node)) }
+    _ = forest.release(handle)
+  }
+
+  expect forest.slots.size == 500
+}
+
+// No generated test would get this far, so it starts just short of the limit.
+test "a slot is retired before its generation can wrap around" {
+  var forest = Forest<Int>.new()
+  _ = forest.release(forest.plant(0))
+  forest.slots[0].generation = last_generation - 1
+  expect forest.release(forest.plant(1))?.root.index == 0
+  expect forest.release(forest.plant(2))?.root.index == 1
+}
+
+port Files {
+  close(id: Int)
+}
+
+unique type Attachment { id: Int } cleanup Files.close(id)
+
+test "a value's cleanup runs when its node is freed" {
+  var forest = Forest<Attachment>.new()
+  handle = forest.plant(Attachment { id: 1 })
+  _ = forest.must_cut(forest.must_add(Attachment { id: 2 }, :last_in(handle.node)))
+  expect Files.close.calls.map(call => call.args.id) == [2]
+  _ = forest.release(handle)
+  expect Files.close.calls.map(call => call.args.id) == [2, 1]
+}

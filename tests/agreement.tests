@@ -5,18 +5,28 @@ import treecount { Abandoned, Forest, Handle, Node, Place, Refusal, Tree }
 import ./model { Model, Objection, Where }
 
 // A step's numbers pick among all the nodes that were ever made, or among the handles.
-type Step = plant | add(Where, u16) | hold(u16) | release(u16) | cut(u16) | graft(u16, Where, u16)
+type Step =
+  | plant
+  | add(Where, u16)
+  | hold(u16)
+  | release(u16)
+  | cut(u16)
+  | graft(u16, Where, u16)
+  | free(Few)
+  | free_next
+
+type Few = Int where 0 <= it <= 3
 
 // A node's value is its number in the model.
 type Pair {
   forest: Forest<Int>,
-  model: Model = Model {},
+  model: Model,
   nodes: List<Node<Int>> = [],
   handles: List<Handle<Int>> = [],
 }
 
-fn Pair.new() -> Pair {
-  var pair = Pair { forest: Forest.new() }
+fn Pair.new(batch: Size) -> Pair {
+  var pair = Pair { forest: Forest.new(batch), model: Model { batch } }
   pair.step(:plant)
   pair
 }
@@ -43,6 +53,7 @@ fn Pair.step(edit self, step: Step) {
   abandoned =
     @model.sweep().map(root => Abandoned { root: @nodes[root], size: @model.branch(root).size })
   expect abandoned.size <= 1 and report == abandoned.first()
+  expect @forest.condemned_count == @model.unfreed.size
 }
 
 fn Pair.run(edit self, step: Step, edit objection: Objection?) -> Abandoned<Int>? {
@@ -74,6 +85,10 @@ fn Pair.run(edit self, step: Step, edit objection: Objection?) -> Abandoned<Int>
     :graft(node, how, anchor) => {
       objection = @model.graft(@pick(node), how, @pick(anchor))
       return @forest.graft(@nodes[@pick(node)], @place(how, @pick(anchor)))
+    }
+    :free(limit) => { expect @forest.free(limit) == @model.free(limit).size }
+    :free_next => {
+      expect @forest.free_next() == @model.free(1).first().map(id => (@nodes[id], id))
     }
   }
 
@@ -120,13 +135,14 @@ fn Pair.check_tree(self, id: Int) {
 fn Pair.finish(take self) {
   while not @handles.is_empty() { @step(:release(0)) }
   @check()
-  expect @forest.live_count == 0
+  while not @model.unfreed.is_empty() { @step(:free_next) }
+  expect @forest.live_count == 0 and @forest.free_next() is none
   Pair { handles, .. } = take self
   handles.drop_empty()
 }
 
-test "a forest agrees with the plain collector" (steps: List<Step>) {
-  var pair = Pair.new()
+test "a forest agrees with the plain collector" (batch: Few, steps: List<Step>) {
+  var pair = Pair.new(batch)
   for step in steps {
     pair.step(step)
     pair.check()
@@ -148,18 +164,20 @@ fn Pair.random_node(self, edit rng: random.Rng) -> u16 {
 fn Pair.random_step(self, edit rng: random.Rng) -> Step {
   (node, anchor) = (@random_node(edit rng), @random_node(edit rng))
   how = Where.all[rng.below(4)]
-  match rng.below(20) {
+  match rng.below(22) {
     0 => :plant
     1 => :hold(node)
     2 | 3 => :release(node)
     4 | 5 => :cut(node)
     6..=13 => :graft(node, how, anchor)
+    14 => :free(rng.below(4))
+    15 => :free_next
     else => :add(how, anchor)
   }
 }
 
 test "they agree on trees that span many blocks" {
-  var rng = random.new(each(0..12)), pair = Pair.new()
+  var rng = random.new(each(0..6)), pair = Pair.new(each(0, 1, 64))
   for n in 0..900 {
     // Recent nodes are picked as anchors, which makes the tree deep and its branches large.
     pair.step(:add(Where.all[rng.below(4)], u16(max(pair.nodes.size - 1 - rng.below(12), 0))))

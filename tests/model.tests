@@ -6,8 +6,13 @@ pub type Objection = gone | cycle | beside_root
 
 pub data ModelNode { parent: Int? = none, children: List<Int> = [], is_alive: Bool = true }
 
-// `held` has an entry for each handle.
-pub data Model { nodes: List<ModelNode> = [], held: List<Int> = [] }
+// `held` has an entry for each handle, and `unfreed` has the condemned nodes that are still to go.
+pub data Model {
+  batch: Size,
+  nodes: List<ModelNode> = [],
+  held: List<Int> = [],
+  unfreed: List<Int> = [],
+}
 
 pub fn Model.root(self, node: Int) -> Int {
   var root = node
@@ -15,14 +20,21 @@ pub fn Model.root(self, node: Int) -> Int {
   root
 }
 
+// Lists a node and its descendants in document order.
 pub fn Model.branch(self, node: Int) -> List<Int> {
-  var found: List<Int> = [node], at = 0
-  while at < found.size {
-    found.extend(@nodes[found[at]].children)
-    at += 1
+  var found = List<Int>(), stack: List<Int> = [node]
+  while stack.pop() is some(next) {
+    found.push(next)
+    for child in reverse @nodes[next].children { stack.push(child) }
   }
 
   found
+}
+
+pub fn Model.free(edit self, limit: Size) -> List<Int> {
+  freed = copy @unfreed.first_items(limit)
+  @unfreed.remove_range(0, freed.size)
+  freed
 }
 
 // Condemns each live tree that has no held node, and returns their roots.
@@ -35,6 +47,8 @@ pub fn Model.sweep(edit self) -> List<Int> {
 
   for root in roots {
     for node in @branch(root) { @nodes[node].is_alive = false }
+    @unfreed.append(@branch(root))
+    _ = @free(@batch)
   }
 
   roots
@@ -43,11 +57,13 @@ pub fn Model.sweep(edit self) -> List<Int> {
 pub fn Model.plant(edit self) {
   @held.push(@nodes.size)
   @nodes.push(ModelNode {})
+  _ = @free(@batch)
 }
 
 pub fn Model.add(edit self, how: Where, anchor: Int) -> Objection? {
   if @objection_to_place(how, anchor) is some(objection) { return objection }
   @nodes.push(ModelNode {})
+  _ = @free(@batch)
   @put(@nodes.size - 1, how, anchor)
   none
 }
