@@ -35,7 +35,7 @@ type Visit { owners: [BlockId; 2], handles: Int }
 type Block { parent: BlockId?, level: u8, size: u8, nodes: u32, handles: Int }
 
 // A block has at most `width` items. Between calls, a top block has at least two, and any other has
-// at least a quarter of the width. The width must be a multiple of 4, from 8 to 252.
+// at least a quarter of the width. The width must be a multiple of 4, from 8 to 32.
 pub type Tours<width> {
   visits: List<Visit> = [],
   blocks: List<Block> = [],
@@ -62,8 +62,15 @@ pub fn Tours.insert(edit self, node: Index, gap: Gap) {
 pub fn Tours.cut(edit self, node: Index) {
   var first = Gap { side: :before, item: entry_token(node) }
   var last = Gap { side: :after, item: exit_token(node) }
-  token_before = @token_across(first)
-  token_after = @token_across(last)
+
+  // Most branches are small, and lie in one block that can spare them.
+  block = @owner(0, first.item)
+  if block == @owner(0, last.item) {
+    (start, end) = (@locate(0, first).1, @locate(0, last).1)
+    if @blocks[block].size - (end - start) >= width / 4 { return @extract(block, start, end) }
+  }
+
+  ends = [@token_across(first), first.item, last.item, @token_across(last)]
 
   // Split blocks at both ends of the branch, until it's a run of items in one block.
   var level: u8 = 0
@@ -73,18 +80,14 @@ pub fn Tours.cut(edit self, node: Index) {
     level += 1
   }
 
-  (block, start) = @locate(level, first)
-  (_, end) = @locate(level, last)
-  moved = @move_items(block, start, end, @new_block(level), 0)
-  if @blocks[block].parent is some(parent) { _ = @add_upward(parent, moved.negated()) }
-  if @blocks[block].size == 0 { @remove_empty(block) }
-  for token in [token_before, token_after, entry_token(node), exit_token(node)] { @mend(token) }
+  (common, start) = @locate(level, first)
+  @extract(common, start, @locate(level, last).1)
+  if @blocks[common].size == 0 { @remove_empty(common) }
+  for token in ends { @mend(token) }
 }
 
 // Moves the whole tour that a node is in to a gap inside another tour.
 pub fn Tours.splice(edit self, node: Index, gap: Gap) {
-  token_across = @token_across(gap)
-
   // The top block's items will join a block of the other tour, and making room there can only be
   // sure to free half of one.
   var top = @top(node)
@@ -92,6 +95,8 @@ pub fn Tours.splice(edit self, node: Index, gap: Gap) {
   level = @blocks[top].level
   count = Int(@blocks[top].size)
 
+  // At level 0 nothing is split at the gap, so there will be nothing to mend.
+  token_across = if level > 0 { some(@token_across(gap)) } else { none }
   var raised = gap
   for below in 0..level { raised = @raise(below, raised) }
   @make_room(level, raised.item, count)
@@ -99,9 +104,9 @@ pub fn Tours.splice(edit self, node: Index, gap: Gap) {
   moved = @move_items(top, 0, count, block, at)
   @recycle(top)
   if @blocks[block].parent is some(parent) { _ = @add_upward(parent, moved) }
-  if level > 0 {
+  if token_across is some(token) {
     @mend(gap.item)
-    @mend(token_across)
+    @mend(token)
   }
 }
 
@@ -156,8 +161,18 @@ fn Tours.owner(self, level: u8, item: Item) -> BlockId {
   @blocks[item].parent else panic("a top block isn't an item")
 }
 
-fn Tours.position(self, block: BlockId, item: Item) -> Int {
-  @items[block][..@blocks[block].size].find(item) else panic("a block lists each item that it owns")
+// This compares all the items at once, since the end of a search is a branch that's hard to
+// predict. Those past the block's size are stale, but the first match comes before them.
+simd fn Tours.position(self, block: BlockId, item: Item) -> Int {
+  items = @items[block][..]
+  var matches: u32 = 0
+  for at in 0..width {
+    matches |= if items[at] == item { u32(1) << at } else { 0 }
+  }
+
+  position = Int(matches.trailing_zeros())
+  if position >= @blocks[block].size { panic("a block lists each item that it owns") }
+  position
 }
 
 // Returns the block that a gap is in, and how many of its items come before the gap.
@@ -257,6 +272,12 @@ fn Tours.move_items(
   @blocks[from].add(moved.negated())
   @blocks[to].add(moved)
   moved
+}
+
+// Moves the items in start..end of a block to the top block of a new tour.
+fn Tours.extract(edit self, block: BlockId, start: Int, end: Int) {
+  moved = @move_items(block, start, end, @new_block(@blocks[block].level), 0)
+  if @blocks[block].parent is some(parent) { _ = @add_upward(parent, moved.negated()) }
 }
 
 // Returns what the item adds to its owner's totals.
