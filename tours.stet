@@ -301,6 +301,8 @@ fn Tours.make_room(edit self, level: u8, item: Item, count: Int) {
 
   block = @owner(level, item)
   size = Int(@blocks[block].size)
+
+  // allow(may-not-terminate): a split makes room one level up, and a new top block always has some.
   if size + count > width { @split(block, size / 2) }
 }
 

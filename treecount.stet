@@ -2,8 +2,7 @@
 //
 // A Forest owns the nodes, and counts the handles to each whole tree. A handle to any node keeps
 // its entire current tree alive. The call that leaves a tree without one condemns it and reports
-// it.
-// Its nodes are then freed in batches of a bounded size, so that no call has to free a huge tree.
+// it. Its nodes are then freed in bounded batches, so that no call has to free a huge tree.
 
 pub module
 
@@ -95,6 +94,9 @@ pub fn Forest.new(batch: Size = 64) -> Forest<T> {
 
 // Starts a tree of one node, and returns a handle to it.
 pub fn Forest.plant(edit self, take value: T) -> Handle<T> {
+  claim @live_count == old @live_count + 1
+    and @condemned_count == max(old @condemned_count - @batch, 0)
+
   index = @new_slot(value)
   @tours.plant(index)
   _ = @tours.add_handles(index, 1)
@@ -104,6 +106,9 @@ pub fn Forest.plant(edit self, take value: T) -> Handle<T> {
 // Adds a node to a live tree. If that's refused, the value is dropped.
 pub fn Forest.add(edit self, take value: T, place: Place<T>) -> Node<T> fails Refusal {
   claim if fails { identical(self, old self) }
+  claim if succeeds {
+    @live_count == old @live_count + 1 and @condemned_count == max(old @condemned_count - @batch, 0)
+  }
 
   @check_place(place)
   index = @new_slot(value)
@@ -121,6 +126,8 @@ pub fn Forest.hold(edit self, node: Node<T>) -> Handle<T>? {
 
 // Gives up a handle. If it was the last one in its tree, that tree is condemned and reported.
 pub fn Forest.release(edit self, take handle: Handle<T>) -> Abandoned<T>? {
+  claim @accounts_for(result, old @live_count, old @condemned_count)
+
   Handle { node } = take handle
   if not (@has_slot(node) and @tours.is_held(node.index)) {
     panic("a handle was released in a forest that it didn't come from")
@@ -133,6 +140,7 @@ pub fn Forest.release(edit self, take handle: Handle<T>) -> Abandoned<T>? {
 // behind has no held node, it's condemned and reported. Cutting a root changes nothing.
 pub fn Forest.cut(edit self, node: Node<T>) -> Abandoned<T>? fails Refusal {
   claim if fails { identical(self, old self) }
+  claim if succeeds { @accounts_for(result, old @live_count, old @condemned_count) }
 
   if not @is_alive(node) { fail :gone }
   old_parent = @detach(node.index) else return none
@@ -145,6 +153,7 @@ pub fn Forest.cut(edit self, node: Node<T>) -> Abandoned<T>? fails Refusal {
 // handle from another tree, the part left behind is condemned and reported.
 pub fn Forest.graft(edit self, node: Node<T>, place: Place<T>) -> Abandoned<T>? fails Refusal {
   claim if fails { identical(self, old self) }
+  claim if succeeds { @accounts_for(result, old @live_count, old @condemned_count) }
 
   if not @is_alive(node) { fail :gone }
   @check_place(place)
@@ -160,7 +169,7 @@ pub fn Forest.graft(edit self, node: Node<T>, place: Place<T>) -> Abandoned<T>? 
 // Frees up to `limit` condemned nodes, dropping their values, and returns how many it freed.
 pub fn Forest.free(edit self, limit: Size) -> Size {
   claim result == min(limit, old @condemned_count)
-  claim @condemned_count == old @condemned_count - result
+  claim @condemned_count == old @condemned_count - result and @live_count == old @live_count
 
   count = min(limit, @condemned_count)
   for _ in 0..count { _ = @free_next() }
@@ -365,4 +374,11 @@ fn Forest.vacate(edit self, index: Index) -> T {
   }
 
   slot.value.take() else panic("a node is only freed once")
+}
+
+// Whether the counts went from `live` and `condemned` to what they are now by condemning just the
+// tree in the report, and then freeing one batch. With no report, they must be the same.
+spec fn Forest.accounts_for(self, report: Abandoned<T>?, live: Int, condemned: Int) -> Bool {
+  tree = report else return @live_count == live and @condemned_count == condemned
+  @live_count == live - tree.size and @condemned_count == max(condemned + tree.size - @batch, 0)
 }

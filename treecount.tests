@@ -1,3 +1,6 @@
+import sim
+import tasks
+
 fn Forest.must_add(edit self, take value: T, place: Place<T>) -> Node<T> {
   @add(value, place) catch e { panic("{e}") }
 }
@@ -156,4 +159,14 @@ test "a value's cleanup runs when its node is freed" {
   expect Files.close.calls.map(call => call.args.id) == [2]
   _ = forest.release(handle)
   expect Files.close.calls.map(call => call.args.id) == [2, 1]
+}
+
+fn release_in_another_forest() {
+  var ours = Forest<Int>.new(), theirs = Forest<Int>.new()
+  _ = theirs.release(ours.plant(1))
+}
+
+test "releasing a handle that a forest has no count for is a panic" {
+  sim.allow_panics(1)
+  expect tasks.isolated(() => release_in_another_forest()) fails tasks.StopReport { .. }
 }

@@ -54,6 +54,7 @@ fn Pair.step(edit self, step: Step) {
     @model.sweep().map(root => Abandoned { root: @nodes[root], size: @model.branch(root).size })
   expect abandoned.size <= 1 and report == abandoned.first()
   expect @forest.condemned_count == @model.unfreed.size
+  for handle in @handles { @check_path_to_root(handle.node) }
 }
 
 fn Pair.run(edit self, step: Step, edit objection: Objection?) -> Abandoned<Int>? {
@@ -93,6 +94,17 @@ fn Pair.run(edit self, step: Step, edit objection: Objection?) -> Abandoned<Int>
   }
 
   none
+}
+
+// Whatever the model says, the way up from a held node must end, and pass only nodes with values.
+fn Pair.check_path_to_root(self, held: Node<Int>) {
+  var node = held
+  for _ in @nodes {
+    expect @forest.get(node) is not none
+    node = @forest.parent(node) else return
+  }
+
+  panic("a node is its own ancestor")
 }
 
 fn Pair.check(self) {
