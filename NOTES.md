@@ -11,3 +11,10 @@
 4. A condemned node never comes back, and its id never finds another node.
 5. No call frees more nodes than its batch allows, and each condemned node is freed exactly once.
 6. Holding, releasing, cutting and grafting stay quick, however large or deep the tree is.
+
+## Other rules
+- Cutting a root succeeds and changes nothing. So does grafting a child just before or after itself.
+- If several refusals apply, `:gone` comes first, then `:beside_root`, and then `:cycle`.
+- A refused `add` drops the value that it was given, and frees no batch.
+- A tree's nodes are freed in document order, with parents before children.
+- The root in a report is already condemned, so it serves as a key into the caller's own tables, and `get` finds nothing for it.
