@@ -1,40 +1,42 @@
 import random
 
-// The narrowest blocks give the most levels, so that small tours reach every case.
-type Narrow = Tours<8>
+// Small chunks and narrow blocks let small tours reach every case.
+type Narrow = Tours<16, 8>
 
-// Checks the shape and the totals of everything below a block, and adds its tokens to the list.
-fn Tours.check_block(self, id: BlockId, edit tokens: List<Item>) {
-  block = @blocks[id]
-  expect block.size >= if block.parent is none { 2 } else { width / 4 }
-  start = tokens.size
-  for item in @items[id][..block.size] {
-    expect @owner(block.level, item) == id
-    if block.level == 0 {
-      tokens.push(item)
-    } else {
-      expect @blocks[item].level == block.level - 1
-      @check_block(item, edit tokens)
-    }
+// Checks a tour's links, and that its chunks are where its labels say.
+fn Tours.check(self, list: [Token]) {
+  for at, token in list {
+    expect @previous(token) == list[max(at - 1, 0)]
+    expect @next(token) == list[min(at + 1, list.size - 1)]
   }
 
-  entries = tokens[start..].filter(token => token % 2 == 0)
-  expect block.nodes == entries.size
-  expect block.handles == entries.sum(token => @visits[token / 2].handles)
+  parts = list.chunks_by(token => @chunk(token))
+  for at, part in parts {
+    chunk = @chunk(part[0])
+    expect @chunks.first(chunk) == part[0] and @chunks.size(chunk) == part.size
+    expect part.size <= capacity and (parts.size == 1 or part.size >= capacity / 8)
+    expect @chunks.is_alone(chunk) == (parts.size == 1)
+    if parts.size > 1 {
+      (side, sibling) = @chunks.sibling(chunk)
+      expect sibling == @chunk(parts[if side == :before { at - 1 } else { at + 1 }][0])
+    }
+  }
 }
 
 // The tours beside the same thing as plain lists of tokens.
-type Pair<width> { tours: Tours<width>, lists: List<List<Item>> = [], handles: List<Int> = [] }
+type Pair<capacity, width> {
+  tours: Tours<capacity, width>,
+  lists: List<List<Token>> = [],
+  handles: List<Int> = [],
+}
 
 fn Pair.check(self) {
   for list in @lists {
     node = list[list.size / 2] / 2
-    var tokens = List<Item>()
-    @tours.check_block(@tours.top(node), edit tokens)
-    expect tokens == list
+    @tours.check(list)
     expect @tours.root(node) == list[0] / 2
     handles = list.sum(token => @handles[token / 2]) / 2
-    expect @tours.totals(node) == Totals { nodes: list.size / 2, handles }
+    expect @tours.totals(node) == Totals { tokens: list.size, handles }
   }
 }
 
@@ -50,10 +52,10 @@ fn Pair.plant(edit self) {
 }
 
 // Picks a gap inside a tour, named from either side, and returns its position too.
-fn pick_gap(list: [Item], edit rng: random.Rng) -> (Gap, Int) {
+fn pick_gap(list: [Token], edit rng: random.Rng) -> (Gap, Int) {
   at = 1 + rng.below(list.size - 1)
-  if rng.below(2) == 0 { return (Gap { side: :before, item: list[at] }, at) }
-  (Gap { side: :after, item: list[at - 1] }, at)
+  if rng.below(2) == 0 { return (Gap { side: :before, token: list[at] }, at) }
+  (Gap { side: :after, token: list[at - 1] }, at)
 }
 
 fn Pair.insert(edit self, tour: Int, edit rng: random.Rng) {
@@ -97,7 +99,11 @@ fn Pair.shuffle(edit self, steps: Int, edit rng: random.Rng) {
   }
 }
 
-fn grown<width>(take tours: Tours<width>, nodes: Int, edit rng: random.Rng) -> Pair<width> {
+fn grown<capacity, width>(
+  take tours: Tours<capacity, width>,
+  nodes: Int,
+  edit rng: random.Rng,
+) -> Pair<capacity, width> {
   var pair = Pair { tours }
   pair.plant()
   for _ in 1..nodes { pair.insert(0, edit rng) }
@@ -111,8 +117,6 @@ test "a growing tour keeps its order, its balance and its totals" (seed: u32) {
     pair.insert(0, edit rng)
     pair.check()
   }
-
-  expect pair.tours.blocks[pair.tours.top(0)].level >= 2
 }
 
 test "any branch can be cut out of a tour" (seed: u32) {
@@ -140,7 +144,7 @@ test "a tour can be cut down to single nodes, in any order" (seed: u32) {
 
 test "tours of any heights can be spliced together" (seed: u32) {
   var rng = random.new(seed)
-  sizes = [1, 3, 4, 12, 70]
+  sizes = [1, 3, 4, 8, 12, 70, 300]
   for host in sizes {
     for guest in sizes {
       var pair = grown(Narrow.new(), host, edit rng)
@@ -158,14 +162,10 @@ test "narrow tours stay sound through cuts and splices" (seed: u32) {
   pair.shuffle(150, edit rng)
 }
 
-test "wide tours stay sound through cuts and splices, and lose no blocks" {
+test "wide tours stay sound through cuts and splices" {
   var rng = random.new(1)
-  var pair = grown(Tours<32>.new(), 1500, edit rng)
-  expect pair.tours.blocks[pair.tours.top(0)].level == 2
+  var pair = grown(Tours<128, 64>.new(), 1500, edit rng)
   pair.shuffle(1000, edit rng)
-
-  // Blocks a quarter full would come to 430, and each tour may have a smaller one on top.
-  expect pair.tours.blocks.size < 500
 }
 
 test "a node contains just the nodes between its two tokens" (seed: u32) {
@@ -183,12 +183,14 @@ test "a node contains just the nodes between its two tokens" (seed: u32) {
   }
 }
 
-test "all the blocks of a discarded tour are reused" (seed: u32) {
+test "the chunks of a discarded tour are reused" (seed: u32) {
   var rng = random.new(seed), same_rng = random.new(seed)
   var tours = grown(Narrow.new(), 200, edit rng).tours
-  needed = tours.blocks.size
-  tours.discard(tours.top(0))
+  highest = tours.highest_chunk()
+  tours.discard(tours.chunk_of(0))
   again = grown(tours, 200, edit same_rng)
   again.check()
-  expect again.tours.blocks.size == needed
+  expect again.tours.highest_chunk() == highest
 }
+
+fn Tours.highest_chunk(self) -> ChunkId? { @visits.flat_map(visit => visit.chunk.list()).max() }

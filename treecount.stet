@@ -6,9 +6,11 @@
 
 pub module
 
-import ./tours { BlockId, Gap, Index, Tours, entry_token, exit_token }
+import ./chunks { ChunkId }
+import ./tours { Gap, Index, Tours, entry_token, exit_token }
 
-const block_width = 32
+const chunk_capacity = 128
+const block_width = 64
 
 // A slot that reaches this generation is never used again, since starting over at 0 would revive
 // its old ids.
@@ -58,12 +60,12 @@ type Slot<T: Owned> { generation: u32, links: Links, value: T? }
 
 // A condemned tree that's partly freed. The roots of its remaining branches are chained from
 // `next`. Its tour is kept to the end, since that's what shows that those nodes are condemned.
-type Teardown { next: Index, tour: BlockId }
+type Teardown { next: Index, tour: ChunkId }
 
 // It's unique because a copy would count handles that nobody could release.
 pub unique type Forest<T: Owned> {
   slots: List<Slot<T>>,
-  tours: Tours<block_width>,
+  tours: Tours<chunk_capacity, block_width>,
   // The empty slots are chained through their `next` links.
   vacant: Index?,
   // The roots of the condemned trees whose teardown hasn't begun, oldest first.
@@ -94,7 +96,7 @@ pub fn Forest.new(batch: Size = 64) -> Forest<T> {
 
 // Starts a tree of one node, and returns a handle to it.
 pub fn Forest.plant(edit self, take value: T) -> Handle<T> {
-  claim @live_count == old @live_count + 1
+  tested claim @live_count == old @live_count + 1
     and @condemned_count == max(old @condemned_count - @batch, 0)
 
   index = @new_slot(value)
@@ -105,8 +107,8 @@ pub fn Forest.plant(edit self, take value: T) -> Handle<T> {
 
 // Adds a node to a live tree. If that's refused, the value is dropped.
 pub fn Forest.add(edit self, take value: T, place: Place<T>) -> Node<T> fails Refusal {
-  claim if fails { identical(self, old self) }
-  claim if succeeds {
+  tested claim if fails { identical(self, old self) }
+  tested claim if succeeds {
     @live_count == old @live_count + 1 and @condemned_count == max(old @condemned_count - @batch, 0)
   }
 
@@ -126,7 +128,7 @@ pub fn Forest.hold(edit self, node: Node<T>) -> Handle<T>? {
 
 // Gives up a handle. If it was the last one in its tree, that tree is condemned and reported.
 pub fn Forest.release(edit self, take handle: Handle<T>) -> Abandoned<T>? {
-  claim @accounts_for(result, old @live_count, old @condemned_count)
+  tested claim @accounts_for(result, old @live_count, old @condemned_count)
 
   Handle { node } = take handle
   if not (@has_slot(node) and @tours.is_held(node.index)) {
@@ -139,8 +141,8 @@ pub fn Forest.release(edit self, take handle: Handle<T>) -> Abandoned<T>? {
 // Detaches a node's branch, making it a tree of its own. If either the branch or the part left
 // behind has no held node, it's condemned and reported. Cutting a root changes nothing.
 pub fn Forest.cut(edit self, node: Node<T>) -> Abandoned<T>? fails Refusal {
-  claim if fails { identical(self, old self) }
-  claim if succeeds { @accounts_for(result, old @live_count, old @condemned_count) }
+  tested claim if fails { identical(self, old self) }
+  tested claim if succeeds { @accounts_for(result, old @live_count, old @condemned_count) }
 
   if not @is_alive(node) { fail :gone }
   old_parent = @detach(node.index) else return none
@@ -152,8 +154,8 @@ pub fn Forest.cut(edit self, node: Node<T>) -> Abandoned<T>? fails Refusal {
 // Moves a node's branch to a place in any live tree, including its own. If that takes the last
 // handle from another tree, the part left behind is condemned and reported.
 pub fn Forest.graft(edit self, node: Node<T>, place: Place<T>) -> Abandoned<T>? fails Refusal {
-  claim if fails { identical(self, old self) }
-  claim if succeeds { @accounts_for(result, old @live_count, old @condemned_count) }
+  tested claim if fails { identical(self, old self) }
+  tested claim if succeeds { @accounts_for(result, old @live_count, old @condemned_count) }
 
   if not @is_alive(node) { fail :gone }
   @check_place(place)
@@ -168,8 +170,8 @@ pub fn Forest.graft(edit self, node: Node<T>, place: Place<T>) -> Abandoned<T>? 
 
 // Frees up to `limit` condemned nodes, dropping their values, and returns how many it freed.
 pub fn Forest.free(edit self, limit: Size) -> Size {
-  claim result == min(limit, old @condemned_count)
-  claim @condemned_count == old @condemned_count - result and @live_count == old @live_count
+  tested claim result == min(limit, old @condemned_count)
+  tested claim @condemned_count == old @condemned_count - result and @live_count == old @live_count
 
   count = min(limit, @condemned_count)
   for _ in 0..count { _ = @free_next() }
@@ -236,7 +238,7 @@ pub fn Forest.children(self, node: Node<T>) -> List<Node<T>> {
 pub fn Forest.tree_of(self, node: Node<T>) -> Tree<T>? {
   if not @is_alive(node) { return none }
   totals = @tours.totals(node.index)
-  Tree { root: @node_at(@tours.root(node.index)), size: totals.nodes, handles: totals.handles }
+  Tree { root: @node_at(@tours.root(node.index)), size: totals.tokens / 2, handles: totals.handles }
 }
 
 // Whether `other` is `node` or one of its descendants.
@@ -256,10 +258,10 @@ fn Place.is_beside(self) -> Bool { self is :before(_) | :after(_) }
 
 fn Place.gap(self) -> Gap {
   match self {
-    :first_in(parent) => Gap { side: :after, item: entry_token(parent.index) }
-    :last_in(parent) => Gap { side: :before, item: exit_token(parent.index) }
-    :before(sibling) => Gap { side: :before, item: entry_token(sibling.index) }
-    :after(sibling) => Gap { side: :after, item: exit_token(sibling.index) }
+    :first_in(parent) => Gap { side: :after, token: entry_token(parent.index) }
+    :last_in(parent) => Gap { side: :before, token: exit_token(parent.index) }
+    :before(sibling) => Gap { side: :before, token: entry_token(sibling.index) }
+    :after(sibling) => Gap { side: :after, token: exit_token(sibling.index) }
   }
 }
 
@@ -352,17 +354,17 @@ fn Forest.new_slot(edit self, take value: T) -> Index {
 fn Forest.condemn_if_unheld(edit self, index: Index) -> Abandoned<T>? {
   totals = @tours.totals(index)
   if totals.handles > 0 { return none }
-  @live_count -= totals.nodes
-  @condemned_count += totals.nodes
+  @live_count -= totals.tokens / 2
+  @condemned_count += totals.tokens / 2
   root = @node_at(@tours.root(index))
   @waiting.push_back(root.index)
   _ = @free(@batch)
-  Abandoned { root, size: totals.nodes }
+  Abandoned { root, size: totals.tokens / 2 }
 }
 
 fn Forest.begin_teardown(edit self) -> Teardown {
   root = @waiting.pop_front() else panic("each condemned node is in a waiting tree")
-  Teardown { next: root, tour: @tours.top(root) }
+  Teardown { next: root, tour: @tours.chunk_of(root) }
 }
 
 fn Forest.vacate(edit self, index: Index) -> T {

@@ -1,0 +1,474 @@
+// Keeps the chunks of each tour in order, with running totals of their tokens and handles.
+//
+// A tour of one chunk needs nothing more. A longer one has a B-tree of blocks above its chunks. A
+// block at level 0 lists chunks, and a block above that lists blocks of the level below. Either
+// kind of entry is called an item. Nothing is searched for from the top: every item knows which
+// block owns it, so each operation starts at a chunk and climbs.
+
+pub type ChunkId = u32
+
+type BlockId = u32
+
+// A ChunkId at level 0, and a BlockId above that.
+type Item = u32
+
+pub type Side = before | after
+
+// A place between two items. It's named by an item and not by a position, so that it stays valid
+// while blocks are split.
+data Gap { side: Side, item: Item }
+
+pub data Totals { tokens: Int = 0, handles: Int = 0 }
+
+// A stretch of a tour. Its tokens are linked to each other, so it only needs to know the first.
+type Chunk { owner: BlockId?, first: u32, tokens: u16, handles: Int }
+
+// The totals cover all the chunks below the block.
+type Block { parent: BlockId?, level: u8, size: u8, totals: Totals }
+
+// A block has at most `width` items. Between calls, a top block has at least two, and any other has
+// at least a quarter of the width. The width must be a multiple of 4, from 8 to 64.
+pub type Chunks<width> {
+  chunks: List<Chunk> = [],
+  blocks: List<Block> = [],
+  // These are kept apart from the blocks so that a climb reads as little memory as it can.
+  items: List<[Item; width]> = [],
+  // The chunks that aren't in use are chained through their `owner` fields.
+  spare_chunk: ChunkId? = none,
+  // These two are chained through the blocks' `parent` fields. A discarded block still has its
+  // items, and is taken apart when a chunk or a block is needed.
+  spare_block: BlockId? = none,
+  discarded: BlockId? = none,
+}
+
+pub fn Chunks.new() -> Chunks<width> { Chunks {} }
+
+// Starts a tour with an empty chunk.
+pub fn Chunks.start(edit self, first: u32) -> ChunkId {
+  while @spare_chunk is none and @discarded is some(block) { @take_apart(block) }
+  empty = Chunk { owner: none, first, tokens: 0, handles: 0 }
+  if @spare_chunk is some(id) {
+    @spare_chunk = @chunks[id].owner
+    @chunks[id] = empty
+    return id
+  }
+
+  @chunks.push(empty)
+  u32(@chunks.size - 1)
+}
+
+// Adds an empty chunk beside another, with the same owner.
+pub fn Chunks.insert(edit self, side: Side, neighbor: ChunkId, first: u32) -> ChunkId {
+  if @is_alone(neighbor) { _ = @add_top(0, neighbor) }
+  @make_room(0, neighbor, 1)
+  chunk = @start(first)
+  @put(0, Gap { side, item: neighbor }, chunk)
+  chunk
+}
+
+// Removes an empty chunk from a tour that has others.
+pub fn Chunks.remove(edit self, chunk: ChunkId) {
+  (_, sibling) = @sibling(chunk)
+  block = @owner(0, chunk)
+  @close_space(block, @position(block, chunk), 1)
+  @recycle_chunk(chunk)
+  @mend(sibling)
+}
+
+// Gives the chunks from one to a later one a tour of their own. Neither may be at an end of its
+// tour.
+pub fn Chunks.cut(edit self, first_chunk: ChunkId, last_chunk: ChunkId) {
+  var first = Gap { side: :before, item: first_chunk }
+  var last = Gap { side: :after, item: last_chunk }
+
+  // Most ranges are short, and lie in one block that can spare them.
+  block = @owner(0, first.item)
+  if block == @owner(0, last.item) {
+    (start, end) = (@locate(0, first).1, @locate(0, last).1)
+    if @blocks[block].size - (end - start) >= width / 4 { return @extract(block, start, end) }
+  }
+
+  ends = [@chunk_across(first), first.item, last.item, @chunk_across(last)]
+
+  // Split blocks at both ends of the range, until it's a run of items in one block.
+  var level: u8 = 0
+  while @owner(level, first.item) != @owner(level, last.item) {
+    first = @raise(level, first)
+    last = @raise(level, last)
+    level += 1
+  }
+
+  (common, start) = @locate(level, first)
+  @extract(common, start, @locate(level, last).1)
+  if @blocks[common].size == 0 { @remove_empty(common) }
+  for chunk in ends { @mend(chunk) }
+}
+
+// Moves a whole tour of several chunks to just after `host`, which mustn't end its own tour.
+pub fn Chunks.splice(edit self, guest: ChunkId, host: ChunkId) {
+  // The top block's items will join a block of the other tour, and making room there can only be
+  // sure to free half of one.
+  var top = @top(guest) else panic("the tour has several chunks")
+  if @blocks[top].size > width / 2 { top = @add_top(@blocks[top].level + 1, top) }
+  level = @blocks[top].level
+  count = Int(@blocks[top].size)
+
+  // At level 0 nothing is split at the gap, so there will be nothing to mend.
+  var gap = Gap { side: :after, item: host }
+  chunk_across = if level > 0 { some(@chunk_across(gap)) } else { none }
+  for below in 0..level { gap = @raise(below, gap) }
+  @make_room(level, gap.item, count)
+  (block, at) = @locate(level, gap)
+  moved = @move_items(top, 0, count, block, at)
+  @recycle_block(top)
+  if @blocks[block].parent is some(parent) { _ = @add_upward(parent, moved) }
+  if chunk_across is some(chunk) {
+    @mend(host)
+    @mend(chunk)
+  }
+}
+
+// Gives up the whole tour that a chunk is in, without visiting its other chunks.
+pub fn Chunks.discard(edit self, chunk: ChunkId) {
+  if @top(chunk) is some(top) { @discard_block(top) } else { @recycle_chunk(chunk) }
+}
+
+// Adds to a chunk's totals, and returns the new totals of its tour.
+pub fn Chunks.add(edit self, chunk: ChunkId, change: Totals) -> Totals {
+  edit changed = @chunks[chunk]
+  changed.add(change)
+  @add_upward(changed.owner else return changed.totals(), change)
+}
+
+// Moves totals between two chunks that have the same owner.
+pub fn Chunks.transfer(edit self, from: ChunkId, to: ChunkId, moved: Totals) {
+  @chunks[from].add(moved.negated())
+  @chunks[to].add(moved)
+}
+
+pub fn Chunks.first(self, chunk: ChunkId) -> edit u32 { @chunks[chunk].first }
+
+pub fn Chunks.size(self, chunk: ChunkId) -> Int { @chunks[chunk].tokens }
+
+pub fn Chunks.is_alone(self, chunk: ChunkId) -> Bool { @chunks[chunk].owner is none }
+
+// Returns a neighbor with the same owner, and the side of the chunk that it's on.
+pub fn Chunks.sibling(self, chunk: ChunkId) -> (Side, ChunkId) {
+  block = @owner(0, chunk)
+  position = @position(block, chunk)
+  if position == 0 { (:after, @items[block][1]) } else { (:before, @items[block][position - 1]) }
+}
+
+// Returns the totals of the tour that a chunk is in.
+pub fn Chunks.tour_totals(self, chunk: ChunkId) -> Totals {
+  if @top(chunk) is some(top) { @blocks[top].totals } else { @chunks[chunk].totals() }
+}
+
+// Returns the first token of the tour that a chunk is in.
+pub fn Chunks.tour_start(self, chunk: ChunkId) -> u32 {
+  var block = @top(chunk) else return @first(chunk)
+  while @blocks[block].level > 0 { block = @items[block][0] }
+  @first(@items[block][0])
+}
+
+// Whether `probe` is in the range from one chunk to a later one. It may be in another tour.
+pub fn Chunks.is_within(self, probe: ChunkId, first_chunk: ChunkId, last_chunk: ChunkId) -> Bool {
+  if @is_alone(probe) { return false }
+  var level: u8 = 0, first = first_chunk, last = last_chunk, item = probe
+  loop {
+    (first_block, last_block, block) =
+      (@owner(level, first), @owner(level, last), @owner(level, item))
+    if block == first_block and @position(block, item) < @position(block, first) { return false }
+    if block == last_block and @position(block, item) > @position(block, last) { return false }
+    if block == first_block or block == last_block { return true }
+    if first_block == last_block or @blocks[block].parent is none { return false }
+    (first, last, item) = (first_block, last_block, block)
+    level += 1
+  }
+}
+
+// Finding items
+
+// Returns the top block of the tour that a chunk is in, or none if the chunk is alone.
+fn Chunks.top(self, chunk: ChunkId) -> BlockId? {
+  var block = try @chunks[chunk].owner
+  while @blocks[block].parent is some(parent) { block = parent }
+  block
+}
+
+fn Chunks.owner(self, level: u8, item: Item) -> BlockId {
+  owner = if level == 0 { @chunks[item].owner } else { @blocks[item].parent }
+  owner else panic("the top of a tour isn't an item")
+}
+
+// This compares all the items at once, since the end of a search is a branch that's hard to
+// predict. Those past the block's size are stale, but the first match comes before them.
+simd fn Chunks.position(self, block: BlockId, item: Item) -> Int {
+  items = @items[block][..]
+  var matches: u64 = 0
+  for at in 0..width {
+    matches |= if items[at] == item { u64(1) << at } else { 0 }
+  }
+
+  position = Int(matches.trailing_zeros())
+  if position >= @blocks[block].size { panic("a block lists each item that it owns") }
+  position
+}
+
+// Returns the block that a gap is in, and how many of its items come before the gap.
+fn Chunks.locate(self, level: u8, gap: Gap) -> (BlockId, Int) {
+  block = @owner(level, gap.item)
+  (block, @position(block, gap.item) + Int(gap.side == :after))
+}
+
+// Returns the chunk on the other side of a gap from the one that names it.
+fn Chunks.chunk_across(self, gap: Gap) -> Item {
+  var level: u8 = 0, item = gap.item
+  loop {
+    block = @owner(level, item)
+    across = @position(block, item) + if gap.side == :before { -1 } else { 1 }
+    if 0 <= across < @blocks[block].size {
+      item = @items[block][across]
+      break
+    }
+
+    item = block
+    level += 1
+  }
+
+  for _ in 0..level {
+    item = @items[item][if gap.side == :before { @blocks[item].size - 1 } else { 0 }]
+  }
+
+  item
+}
+
+// Keeping the totals
+
+pub fn Totals.negated(self) -> Totals { Totals { tokens: -@tokens, handles: -@handles } }
+
+fn Totals.add(edit self, change: Totals) {
+  @tokens += change.tokens
+  @handles += change.handles
+}
+
+fn Chunk.totals(self) -> Totals { Totals { tokens: @tokens, handles: @handles } }
+
+fn Chunk.add(edit self, change: Totals) {
+  @tokens = u16(Int(@tokens) + change.tokens)
+  @handles += change.handles
+}
+
+// Adds to the totals of a block and all those above it, and returns the totals at the top.
+fn Chunks.add_upward(edit self, start: BlockId, change: Totals) -> Totals {
+  var id = start
+  loop {
+    edit block = @blocks[id]
+    block.totals.add(change)
+    id = block.parent else return block.totals
+  }
+}
+
+// Moving items
+
+// Puts an item in a block that has room for it, and leaves the block's totals as they are.
+fn Chunks.put(edit self, level: u8, gap: Gap, item: Item) {
+  (block, at) = @locate(level, gap)
+  @open_space(block, at, 1)
+  @items[block][at] = item
+  _ = @set_owner(level, item, block)
+}
+
+fn Chunks.open_space(edit self, block: BlockId, at: Int, count: Int) {
+  size = Int(@blocks[block].size)
+  @items[block].copy_items(at, at + count, size - at)
+  @blocks[block].size = u8(size + count)
+}
+
+fn Chunks.close_space(edit self, block: BlockId, at: Int, count: Int) {
+  size = Int(@blocks[block].size)
+  @items[block].copy_items(at + count, at, size - at - count)
+  @blocks[block].size = u8(size - count)
+}
+
+// Moves the items in start..end of one block to a position in another of the same level, and
+// returns their totals. If the blocks' parents differ, the caller has to correct those above.
+fn Chunks.move_items(
+  edit self,
+  from: BlockId,
+  start: Int,
+  end: Int,
+  to: BlockId,
+  at: Int,
+) -> Totals {
+  @open_space(to, at, end - start)
+  level = @blocks[from].level
+  var moved = Totals {}
+  for offset in 0..end - start {
+    item = @items[from][start + offset]
+    @items[to][at + offset] = item
+    moved.add(@set_owner(level, item, to))
+  }
+
+  @close_space(from, start, end - start)
+  @blocks[from].totals.add(moved.negated())
+  @blocks[to].totals.add(moved)
+  moved
+}
+
+// Moves the items in start..end of a block to the top block of a new tour.
+fn Chunks.extract(edit self, block: BlockId, start: Int, end: Int) {
+  moved = @move_items(block, start, end, @new_block(@blocks[block].level), 0)
+  if @blocks[block].parent is some(parent) { _ = @add_upward(parent, moved.negated()) }
+}
+
+// Returns what the item adds to its owner's totals.
+fn Chunks.set_owner(edit self, level: u8, item: Item, owner: BlockId) -> Totals {
+  if level > 0 {
+    @blocks[item].parent = owner
+    return @blocks[item].totals
+  }
+
+  @chunks[item].owner = owner
+  @chunks[item].totals()
+}
+
+// Splitting blocks
+
+// Makes sure that an item's owner has room for `count` more items.
+fn Chunks.make_room(edit self, level: u8, item: Item, count: Int) {
+  require count <= width / 2
+
+  block = @owner(level, item)
+  size = Int(@blocks[block].size)
+
+  // allow(may-not-terminate): a split makes room one level up, and a new top block always has some.
+  if size + count > width { @split(block, size / 2) }
+}
+
+// Returns the same gap as one between the items of the next level up, splitting a block if the gap
+// is in the middle of it. That may leave blocks too small, for `mend` to put right.
+fn Chunks.raise(edit self, level: u8, gap: Gap) -> Gap {
+  (block, at) = @locate(level, gap)
+  if 0 < at < @blocks[block].size { @split(block, at) }
+  Gap { side: gap.side, item: @owner(level, gap.item) }
+}
+
+// Divides a block's items at a position, by moving the shorter part to a new block beside it.
+fn Chunks.split(edit self, block: BlockId, at: Int) {
+  level = @blocks[block].level
+  size = Int(@blocks[block].size)
+  if @blocks[block].parent is none { _ = @add_top(level + 1, block) }
+  @make_room(level + 1, block, 1)
+
+  sibling = @new_block(level)
+  side: Side = if at < size - at { :before } else { :after }
+  (start, end) = if side == :before { (0, at) } else { (at, size) }
+  _ = @move_items(block, start, end, sibling, 0)
+  @put(level + 1, Gap { side, item: block }, sibling)
+}
+
+// Puts a new block above the top of a tour, with that as its only item.
+fn Chunks.add_top(edit self, level: u8, item: Item) -> BlockId {
+  top = @new_block(level)
+  @blocks[top].size = 1
+  @items[top][0] = item
+  @blocks[top].totals = @set_owner(level, item, top)
+  top
+}
+
+// Merging blocks
+
+// Refills every block above a chunk that has too few items. No other block gets too small by it.
+fn Chunks.mend(edit self, chunk: ChunkId) {
+  // The highest goes first, so that each block has a sibling by the time that it's refilled.
+  while @highest_short_block(chunk) is some(block) {
+    if @blocks[block].parent is some(parent) { @refill(block, parent) } else { @remove_top(block) }
+  }
+}
+
+fn Chunks.highest_short_block(self, chunk: ChunkId) -> BlockId? {
+  var id = try @chunks[chunk].owner, found: BlockId? = none
+  while @blocks[id].parent is some(parent) {
+    if @blocks[id].size < width / 4 { found = id }
+    id = parent
+  }
+
+  if @blocks[id].size < 2 { id } else { found }
+}
+
+// Merges a block into a sibling, or evens the two out if they don't fit in one.
+fn Chunks.refill(edit self, block: BlockId, parent: BlockId) {
+  position = @position(parent, block)
+  is_first = position == 0
+  sibling = @items[parent][if is_first { 1 } else { position - 1 }]
+  size = Int(@blocks[block].size)
+  sibling_size = Int(@blocks[sibling].size)
+  if size + sibling_size <= width {
+    _ = @move_items(block, 0, size, sibling, if is_first { 0 } else { sibling_size })
+    @remove_empty(block)
+    return
+  }
+
+  count = (sibling_size - size) / 2
+  if is_first {
+    _ = @move_items(sibling, 0, count, block, size)
+  } else {
+    _ = @move_items(sibling, sibling_size - count, sibling_size, block, 0)
+  }
+}
+
+fn Chunks.remove_empty(edit self, block: BlockId) {
+  parent = @owner(@blocks[block].level + 1, block)
+  @close_space(parent, @position(parent, block), 1)
+  @recycle_block(block)
+}
+
+// Removes a top block that has only one item, which becomes the top.
+fn Chunks.remove_top(edit self, top: BlockId) {
+  item = @items[top][0]
+  if @blocks[top].level == 0 { @chunks[item].owner = none } else { @blocks[item].parent = none }
+  @recycle_block(top)
+}
+
+// Reusing chunks and blocks
+
+fn Chunks.recycle_chunk(edit self, chunk: ChunkId) {
+  @chunks[chunk].owner = @spare_chunk
+  @spare_chunk = chunk
+}
+
+fn Chunks.recycle_block(edit self, block: BlockId) {
+  @blocks[block].parent = @spare_block
+  @spare_block = block
+}
+
+fn Chunks.discard_block(edit self, block: BlockId) {
+  @blocks[block].parent = @discarded
+  @discarded = block
+}
+
+// Takes the first discarded block apart.
+fn Chunks.take_apart(edit self, block: BlockId) {
+  @discarded = @blocks[block].parent
+  for at in reverse 0..@blocks[block].size {
+    item = @items[block][at]
+    if @blocks[block].level == 0 { @recycle_chunk(item) } else { @discard_block(item) }
+  }
+
+  @recycle_block(block)
+}
+
+fn Chunks.new_block(edit self, level: u8) -> BlockId {
+  if @spare_block is none and @discarded is some(block) { @take_apart(block) }
+  empty = Block { parent: none, level, size: 0, totals: Totals {} }
+  if @spare_block is some(id) {
+    @spare_block = @blocks[id].parent
+    @blocks[id] = empty
+    return id
+  }
+
+  @blocks.push(empty)
+  @items.push([0; width])
+  u32(@blocks.size - 1)
+}
