@@ -18,29 +18,57 @@ pub fn entry_token(node: Index) -> Token { node * 2 }
 
 pub fn exit_token(node: Index) -> Token { node * 2 + 1 }
 
-// A place between two tokens.
+// A place between two tokens. Beside a node it's a place for a sibling, and inside one for a child.
 pub data Gap { side: Side, token: Token }
 
+// All that's known about a node is in one record, since a cache miss costs more than any call does.
 // Each array has the entry token's part, and then the exit token's. At the two ends of a tour, a
-// token is linked to itself.
-type Visit { next: [Token; 2], previous: [Token; 2], chunk: [ChunkId; 2], handles: Int }
+// token is linked to itself, and a root is its own parent.
+type Visit<P: Owned> {
+  payload: P,
+  handles: Int,
+  parent: Index,
+  next: [Token; 2],
+  previous: [Token; 2],
+  chunk: [ChunkId; 2],
+}
 
 // Between calls a chunk has at most `capacity` tokens, and at least an eighth of that unless it's a
 // whole tour. A node's handles are counted at its entry token.
-pub type Tours<capacity, width> { visits: List<Visit>, chunks: Chunks<width> }
+pub type Tours<P: Owned, capacity, width> { visits: List<Visit<P>>, chunks: Chunks<width> }
 
-pub fn Tours.new() -> Tours<capacity, width> { Tours { visits: [], chunks: Chunks.new() } }
+pub fn Tours.new() -> Tours<P, capacity, width> { Tours { visits: [], chunks: Chunks.new() } }
+
+// The number of nodes that there's room for, whether or not they're in a tour.
+pub fn Tours.size(self) -> Size { @visits.size }
+
+// Makes room for one more node, which isn't in a tour yet.
+pub fn Tours.grow(edit self, take payload: P) {
+  @visits.push(Visit {
+    payload,
+    handles: 0,
+    parent: 0,
+    next: [0, 0],
+    previous: [0, 0],
+    chunk: [0, 0],
+  })
+}
+
+// Returns what the caller keeps with a node.
+pub fn Tours.payload(self, node: Index) -> edit P { @visits[node].payload }
 
 // Starts a tour for a new node, which has no handles yet.
 pub fn Tours.plant(edit self, node: Index) {
   chunk = @chunks.start(entry_token(node))
   @write_node(node, entry_token(node), exit_token(node), chunk)
+  @visits[node].parent = node
 }
 
 // Adds a new node, which has no handles yet, at a gap inside a tour.
 pub fn Tours.insert(edit self, node: Index, gap: Gap) {
   before = @token_before(gap)
   (after, chunk) = (@next(before), @chunk(before))
+  @visits[node].parent = @parent_after(before)
   @write_node(node, before, after, chunk)
   @next(before) = entry_token(node)
   @previous(after) = exit_token(node)
@@ -106,8 +134,39 @@ pub fn Tours.root(self, node: Index) -> Index { @chunks.tour_start(@chunk_of(nod
 
 pub fn Tours.chunk_of(self, node: Index) -> ChunkId { @visits[node].chunk[0] }
 
+// Takes the first node off a tour that's being dismantled, and returns the one that follows it in
+// document order. The tour's chunks stay as they are, so its other nodes still have their totals.
+pub fn Tours.remove_first(edit self, node: Index) -> Index? {
+  // Its exit token goes too, so that no step has to pass a long run of those.
+  @next(@previous(exit_token(node))) = @next(exit_token(node))
+  entered(@next(entry_token(node)))
+}
+
 // Gives up the whole tour that a chunk is in. None of its nodes may be asked about afterward.
 pub fn Tours.discard(edit self, chunk: ChunkId) { @chunks.discard(chunk) }
+
+// A node's links are the tokens beside its own.
+
+pub fn Tours.parent(self, node: Index) -> Index? {
+  parent = @visits[node].parent
+  if parent == node { none } else { parent }
+}
+
+pub fn Tours.first_child(self, node: Index) -> Index? { entered(@visits[node].next[0]) }
+
+pub fn Tours.last_child(self, node: Index) -> Index? { exited(@visits[node].previous[1]) }
+
+pub fn Tours.previous_sibling(self, node: Index) -> Index? { exited(@visits[node].previous[0]) }
+
+pub fn Tours.next_sibling(self, node: Index) -> Index? { entered(@visits[node].next[1]) }
+
+fn entered(token: Token) -> Index? {
+  if token % 2 == 0 { token / 2 } else { none }
+}
+
+fn exited(token: Token) -> Index? {
+  if token % 2 == 1 { token / 2 } else { none }
+}
 
 // Links
 
@@ -121,15 +180,17 @@ fn Tours.token_before(self, gap: Gap) -> Token {
   if gap.side == :after { gap.token } else { @previous(gap.token) }
 }
 
-fn Tours.write_node(edit self, node: Index, before: Token, after: Token, chunk: ChunkId) {
-  visit = Visit {
-    next: [exit_token(node), after],
-    previous: [before, entry_token(node)],
-    chunk: [chunk, chunk],
-    handles: 0,
-  }
+// Returns the parent of a node that goes just after a token.
+fn Tours.parent_after(self, token: Token) -> Index {
+  parent = @visits[token / 2].parent
+  if token % 2 == 0 { token / 2 } else { parent }
+}
 
-  if node == @visits.size { @visits.push(visit) } else { @visits[node] = visit }
+fn Tours.write_node(edit self, node: Index, before: Token, after: Token, chunk: ChunkId) {
+  edit visit = @visits[node]
+  visit.next = [exit_token(node), after]
+  visit.previous = [before, entry_token(node)]
+  visit.chunk = [chunk, chunk]
   _ = @chunks.add(chunk, Totals { tokens: 2 })
 }
 
@@ -139,6 +200,7 @@ fn Tours.join(edit self, left: Token, right: Token) {
 }
 
 fn Tours.link(edit self, root: Index, before: Token) {
+  @visits[root].parent = @parent_after(before)
   @join(exit_token(root), @next(before))
   @join(before, entry_token(root))
 }
@@ -150,6 +212,7 @@ fn Tours.unlink(edit self, node: Index) {
   @join(before, after)
   @previous(entry) = entry
   @next(exit) = exit
+  @visits[node].parent = node
 }
 
 // Labels

@@ -1,11 +1,15 @@
 import random
 
 // Small chunks and narrow blocks let small tours reach every case.
-type Narrow = Tours<16, 8>
+type Narrow = Tours<Bool, 16, 8>
 
 // Checks a tour's links, and that its chunks are where its labels say.
 fn Tours.check(self, list: [Token]) {
+  var ancestors = List<Index>()
   for at, token in list {
+    if token % 2 == 1 { ancestors.pop() }
+    expect @parent(token / 2) == ancestors.last()
+    if token % 2 == 0 { ancestors.push(token / 2) }
     expect @previous(token) == list[max(at - 1, 0)]
     expect @next(token) == list[min(at + 1, list.size - 1)]
   }
@@ -25,7 +29,7 @@ fn Tours.check(self, list: [Token]) {
 
 // The tours beside the same thing as plain lists of tokens.
 type Pair<capacity, width> {
-  tours: Tours<capacity, width>,
+  tours: Tours<Bool, capacity, width>,
   lists: List<List<Token>> = [],
   handles: List<Int> = [],
 }
@@ -42,6 +46,7 @@ fn Pair.check(self) {
 
 fn Pair.new_node(edit self) -> Index {
   @handles.push(0)
+  if @tours.size() < @handles.size { @tours.grow(true) }
   u32(@handles.size - 1)
 }
 
@@ -100,7 +105,7 @@ fn Pair.shuffle(edit self, steps: Int, edit rng: random.Rng) {
 }
 
 fn grown<capacity, width>(
-  take tours: Tours<capacity, width>,
+  take tours: Tours<Bool, capacity, width>,
   nodes: Int,
   edit rng: random.Rng,
 ) -> Pair<capacity, width> {
@@ -164,7 +169,7 @@ test "narrow tours stay sound through cuts and splices" (seed: u32) {
 
 test "wide tours stay sound through cuts and splices" {
   var rng = random.new(1)
-  var pair = grown(Tours<128, 64>.new(), 1500, edit rng)
+  var pair = grown(Tours<Bool, 128, 64>.new(), 1500, edit rng)
   pair.shuffle(1000, edit rng)
 }
 
@@ -187,6 +192,7 @@ test "the chunks of a discarded tour are reused" (seed: u32) {
   var rng = random.new(seed), same_rng = random.new(seed)
   var tours = grown(Narrow.new(), 200, edit rng).tours
   highest = tours.highest_chunk()
+  for node in u32(0)..200 { _ = tours.add_handles(node, -tours.visits[node].handles) }
   tours.discard(tours.chunk_of(0))
   again = grown(tours, 200, edit same_rng)
   again.check()
@@ -194,3 +200,10 @@ test "the chunks of a discarded tour are reused" (seed: u32) {
 }
 
 fn Tours.highest_chunk(self) -> ChunkId? { @visits.flat_map(visit => visit.chunk.list()).max() }
+
+test "a tour is dismantled in document order" (seed: u32) {
+  var rng = random.new(seed)
+  var pair = grown(Narrow.new(), 60, edit rng)
+  order = pair.lists[0].filter_map(token => entered(token))
+  for at, node in order { expect pair.tours.remove_first(node) == order.get(at + 1) }
+}

@@ -47,27 +47,17 @@ Refusal is Shown {
   }
 }
 
-type Links {
-  parent: Index? = none,
-  first_child: Index? = none,
-  last_child: Index? = none,
-  previous: Index? = none,
-  next: Index? = none,
-}
-
 // The generation counts the nodes that have been freed from this slot.
-type Slot<T: Owned> { generation: u32, links: Links, value: T? }
+type Slot<T: Owned> { value: T?, generation: u32 }
 
-// A condemned tree that's partly freed. The roots of its remaining branches are chained from
-// `next`. Its tour is kept to the end, since that's what shows that those nodes are condemned.
+// A condemned tree that's partly freed. Its tour's chunks are kept to the end, since they're what
+// shows that the remaining nodes are condemned.
 type Teardown { next: Index, tour: ChunkId }
 
 // It's unique because a copy would count handles that nobody could release.
 pub unique type Forest<T: Owned> {
-  slots: List<Slot<T>>,
-  tours: Tours<chunk_capacity, block_width>,
-  // The empty slots are chained through their `next` links.
-  vacant: Index?,
+  tours: Tours<Slot<T>, chunk_capacity, block_width>,
+  vacant: List<Index>,
   // The roots of the condemned trees whose teardown hasn't begun, oldest first.
   waiting: Deque<Index>,
   teardown: Teardown?,
@@ -83,9 +73,8 @@ pub unique type Forest<T: Owned> {
 // batch of 0, only `free` and `free_next` do.
 pub fn Forest.new(batch: Size = 64) -> Forest<T> {
   Forest {
-    slots: [],
     tours: Tours.new(),
-    vacant: none,
+    vacant: [],
     waiting: Deque(),
     teardown: none,
     batch,
@@ -114,7 +103,6 @@ pub fn Forest.add(edit self, take value: T, place: Place<T>) -> Node<T> fails Re
 
   @check_place(place)
   index = @new_slot(value)
-  @link(index, place)
   @tours.insert(index, place.gap())
   @node_at(index)
 }
@@ -163,7 +151,6 @@ pub fn Forest.graft(edit self, node: Node<T>, place: Place<T>) -> Abandoned<T>? 
   if @tours.contains(node.index, place.anchor().index) { fail :cycle }
 
   old_parent = @detach(node.index)
-  @link(node.index, place)
   @tours.splice(node.index, place.gap())
   @condemn_if_unheld(try old_parent)
 }
@@ -184,10 +171,7 @@ pub fn Forest.free_next(edit self) -> (Node<T>, T)? {
   if @condemned_count == 0 { return none }
   Teardown { next: index, tour } = (@teardown else @begin_teardown())
 
-  // The node's children take its place in the chain, so that no step has to walk the tree.
-  links = @slots[index].links
-  if links.last_child is some(last) { @slots[last].links.next = links.next }
-  following = links.first_child else links.next
+  following = @tours.remove_first(index)
   @teardown = following.map(next => Teardown { next, tour })
   if following is none { @tours.discard(tour) }
 
@@ -206,29 +190,36 @@ pub fn Forest.is_alive(self, node: Node<T>) -> Bool {
 // Returns the value itself and not a copy, so "if edit forest.get(node) is some(value)" can change
 // it in place.
 pub fn Forest.get(self, node: Node<T>) -> edit T? {
-  if @is_alive(node) { try @slots[node.index].value } else { none }
+  if @is_alive(node) { try @tours.payload(node.index).value } else { none }
 }
 
-pub fn Forest.parent(self, node: Node<T>) -> Node<T>? { @node_at(try @links(node)?.parent) }
+pub fn Forest.parent(self, node: Node<T>) -> Node<T>? {
+  if @is_alive(node) { @node_at(try @tours.parent(node.index)) } else { none }
+}
 
 pub fn Forest.first_child(self, node: Node<T>) -> Node<T>? {
-  @node_at(try @links(node)?.first_child)
+  if @is_alive(node) { @node_at(try @tours.first_child(node.index)) } else { none }
 }
 
-pub fn Forest.last_child(self, node: Node<T>) -> Node<T>? { @node_at(try @links(node)?.last_child) }
+pub fn Forest.last_child(self, node: Node<T>) -> Node<T>? {
+  if @is_alive(node) { @node_at(try @tours.last_child(node.index)) } else { none }
+}
 
 pub fn Forest.previous_sibling(self, node: Node<T>) -> Node<T>? {
-  @node_at(try @links(node)?.previous)
+  if @is_alive(node) { @node_at(try @tours.previous_sibling(node.index)) } else { none }
 }
 
-pub fn Forest.next_sibling(self, node: Node<T>) -> Node<T>? { @node_at(try @links(node)?.next) }
+pub fn Forest.next_sibling(self, node: Node<T>) -> Node<T>? {
+  if @is_alive(node) { @node_at(try @tours.next_sibling(node.index)) } else { none }
+}
 
 // Lists a node's children in order.
 pub fn Forest.children(self, node: Node<T>) -> List<Node<T>> {
-  var children = List<Node<T>>(), next = @links(node)?.first_child
+  if not @is_alive(node) { return [] }
+  var children = List<Node<T>>(), next = @tours.first_child(node.index)
   while next is some(child) {
     children.push(@node_at(child))
-    next = @slots[child].links.next
+    next = @tours.next_sibling(child)
   }
 
   children
@@ -246,7 +237,7 @@ pub fn Forest.contains(self, node: Node<T>, other: Node<T>) -> Bool {
   @is_alive(node) and @is_alive(other) and @tours.contains(node.index, other.index)
 }
 
-// Places and links
+// Places
 
 fn Place.anchor(self) -> Node<T> {
   match self {
@@ -266,70 +257,27 @@ fn Place.gap(self) -> Gap {
 }
 
 fn Forest.check_place(self, place: Place<T>) fails Refusal {
-  links = @links(place.anchor()) else fail :gone
-  if place.is_beside() and links.parent is none { fail :beside_root }
-}
-
-fn Forest.links(self, node: Node<T>) -> read Links? {
-  if @is_alive(node) { @slots[node.index].links } else { none }
-}
-
-// Links a root in at a place that has been checked.
-fn Forest.link(edit self, index: Index, place: Place<T>) {
-  anchor = place.anchor().index
-  around = @slots[anchor].links
-  parent = if place.is_beside() {
-    around.parent else panic("the place was checked")
-  } else {
-    anchor
-  }
-
-  (previous, next): (Index?, Index?) = match place {
-    :first_in(_) => (none, around.first_child)
-    :last_in(_) => (around.last_child, none)
-    :before(_) => (around.previous, anchor)
-    :after(_) => (anchor, around.next)
-  }
-
-  @slots[index].links.parent = parent
-  @join(parent, previous, index)
-  @join(parent, index, next)
+  if not @is_alive(place.anchor()) { fail :gone }
+  if place.is_beside() and @tours.parent(place.anchor().index) is none { fail :beside_root }
 }
 
 // Makes a node a root, and returns the parent that it had.
 fn Forest.detach(edit self, index: Index) -> Index? {
-  links = @slots[index].links
-  parent = try links.parent
-  @join(parent, links.previous, links.next)
-  @slots[index].links = Links { first_child: links.first_child, last_child: links.last_child }
+  parent = try @tours.parent(index)
   @tours.cut(index)
   parent
-}
-
-// Makes two of a parent's children neighbors. None stands for an end of the list.
-fn Forest.join(edit self, parent: Index, left: Index?, right: Index?) {
-  if left is some(index) {
-    @slots[index].links.next = right
-  } else {
-    @slots[parent].links.first_child = right
-  }
-
-  if right is some(index) {
-    @slots[index].links.previous = left
-  } else {
-    @slots[parent].links.last_child = left
-  }
 }
 
 // The life of a slot
 
 fn Forest.node_at(self, index: Index) -> Node<T> {
-  Node { index, generation: @slots[index].generation }
+  Node { index, generation: @tours.payload(index).generation }
 }
 
 // Whether a node is still in its slot, alive or condemned.
 fn Forest.has_slot(self, node: Node<T>) -> Bool {
-  slot = @slots.get(node.index) else return false
+  if node.index >= @tours.size() { return false }
+  slot = @tours.payload(node.index)
   slot.generation == node.generation and slot.value is not none
 }
 
@@ -337,16 +285,13 @@ fn Forest.has_slot(self, node: Node<T>) -> Bool {
 fn Forest.new_slot(edit self, take value: T) -> Index {
   _ = @free(@batch)
   @live_count += 1
-  if @vacant is some(index) {
-    edit slot = @slots[index]
-    @vacant = slot.links.next
-    slot.links = Links {}
-    slot.value = value
+  if @vacant.pop() is some(index) {
+    @tours.payload(index).value = value
     return index
   }
 
-  index = Index.of(@slots.size) else panic("a forest has room for 2^31 nodes")
-  @slots.push(Slot { generation: 0, links: Links {}, value })
+  index = Index.of(@tours.size()) else panic("a forest has room for 2^31 nodes")
+  @tours.grow(Slot { generation: 0, value })
   index
 }
 
@@ -368,13 +313,9 @@ fn Forest.begin_teardown(edit self) -> Teardown {
 }
 
 fn Forest.vacate(edit self, index: Index) -> T {
-  edit slot = @slots[index]
+  edit slot = @tours.payload(index)
   slot.generation += 1
-  if slot.generation < last_generation {
-    slot.links.next = @vacant
-    @vacant = index
-  }
-
+  if slot.generation < last_generation { @vacant.push(index) }
   slot.value.take() else panic("a node is only freed once")
 }
 

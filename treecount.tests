@@ -115,7 +115,7 @@ test "no node of a half-freed tree can be reached, though its slots are being re
   var (forest, nodes, top) = chain(1000)
   _ = forest.must_cut(nodes[1])
   newcomer = forest.must_add(-1, :last_in(nodes[0]))
-  expect forest.condemned_count > 0 and forest.slots.size == 1000
+  expect forest.condemned_count > 0 and forest.tours.size() == 1000
   for node in nodes[1..] {
     if take forest.hold(node) is not none { panic("a condemned node was held") }
     expect forest.get(node) is none and forest.first_child(node) is none
@@ -134,14 +134,14 @@ test "a steady turnover of trees needs no more slots, even if nobody calls free"
     _ = forest.release(handle)
   }
 
-  expect forest.slots.size == 500
+  expect forest.tours.size() == 500
 }
 
 // No generated test would get this far, so it starts just short of the limit.
 test "a slot is retired before its generation can wrap around" {
   var forest = Forest<Int>.new()
   _ = forest.release(forest.plant(0))
-  forest.slots[0].generation = last_generation - 1
+  forest.tours.payload(0).generation = last_generation - 1
   expect forest.release(forest.plant(1))?.root.index == 0
   expect forest.release(forest.plant(2))?.root.index == 1
 }
