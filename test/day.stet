@@ -7,7 +7,7 @@
 import random
 import treecount { Abandoned, Forest, Handle, Node, Place }
 
-const first_checksum: u64 = 17_550_315_029_612_033_952
+const first_checksum: u64 = 6_653_076_247_329_664_691
 
 const district_count = 10
 const district_size = 100_000
@@ -161,11 +161,17 @@ fn Editor.next_node(edit self, last: Id) -> Id {
 
 fn Editor.kind(self, node: Id) -> Kind? { @forest.get(node)?.kind }
 
-// Goes down from the trunk to a part, whose branch is likely to be small.
-fn Editor.part_below(self, start: Id) -> Id {
+// Looks a little way down from the trunk for a part, whose branch is likely to be small.
+fn Editor.part_below(self, start: Id) -> Id? {
   var node = start
-  while @kind(node) != :part { node = @forest.first_child(node) else break }
-  node
+  for _ in 0..16 {
+    if @kind(node) == :part { return node }
+    child = try @forest.first_child(node)
+    last = try @forest.last_child(node)
+    node = if child != last and @kind(last) == :part { last } else { child }
+  }
+
+  none
 }
 
 fn Editor.place_at(edit self, node: Id) -> Place<Shape> {
@@ -201,7 +207,7 @@ fn Editor.move(edit self, node: Id) -> Id {
     return node
   }
 
-  part = @part_below(node)
+  part = @part_below(node) else return node
   target = @next_node(@neighbor(@forest.parent(part) else part))
   @graft(part, @place_at(target))
   part
@@ -231,7 +237,7 @@ fn Editor.delete(edit self, node: Id) -> Id {
     return node
   }
 
-  part = @part_below(node)
+  part = @part_below(node) else return node
   parent = @forest.parent(part) else return node
   rest = @forest.next_sibling(part) else parent
   @cut(part)
@@ -242,7 +248,7 @@ fn Editor.clip(edit self, node: Id) -> Id {
   branch = match @rng.below(5000) {
     0 => @districts[@rng.below(@districts.size)]
     1..=250 => node
-    else => @part_below(node)
+    else => @part_below(node) else return node
   }
 
   parent = @forest.parent(branch) else return node
