@@ -21,7 +21,8 @@ data Gap { side: Side, item: Item }
 pub data Totals { tokens: Int = 0, handles: Int = 0 }
 
 // A stretch of a tour. Its tokens are linked to each other, so it only needs to know the first.
-type Chunk { owner: BlockId?, first: u32, tokens: u16, handles: Int }
+// The annex is a hint at where in memory to put its new nodes.
+type Chunk { owner: BlockId?, first: u32, annex: u32, tokens: u16, handles: Int }
 
 // The totals cover all the chunks below the block.
 type Block { parent: BlockId?, level: u8, size: u8, totals: Totals }
@@ -46,7 +47,7 @@ pub fn Chunks.new() -> Chunks<width> { Chunks {} }
 // Starts a tour with an empty chunk.
 pub fn Chunks.start(edit self, first: u32) -> ChunkId {
   while @spare_chunk is none and @discarded is some(block) { @take_apart(block) }
-  empty = Chunk { owner: none, first, tokens: 0, handles: 0 }
+  empty = Chunk { owner: none, first, annex: first / 2, tokens: 0, handles: 0 }
   if @spare_chunk is some(id) {
     @spare_chunk = @chunks[id].owner
     @chunks[id] = empty
@@ -147,6 +148,8 @@ pub fn Chunks.transfer(edit self, from: ChunkId, to: ChunkId, moved: Totals) {
 }
 
 pub fn Chunks.first(self, chunk: ChunkId) -> edit u32 { @chunks[chunk].first }
+
+pub fn Chunks.annex(self, chunk: ChunkId) -> edit u32 { @chunks[chunk].annex }
 
 pub fn Chunks.size(self, chunk: ChunkId) -> Int { @chunks[chunk].tokens }
 

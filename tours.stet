@@ -132,6 +132,12 @@ pub fn Tours.totals(self, node: Index) -> Totals { @chunks.tour_totals(@chunk_of
 // Returns the root of the tree that a node is in, which is where its tour starts.
 pub fn Tours.root(self, node: Index) -> Index { @chunks.tour_start(@chunk_of(node)) / 2 }
 
+// Returns the node whose token is just before a gap.
+pub fn Tours.node_before(self, gap: Gap) -> Index { @token_before(gap) / 2 }
+
+// Returns a number that the caller keeps with a node's chunk. It starts as that of a nearby node.
+pub fn Tours.annex(self, node: Index) -> edit u32 { @chunks.annex(@chunk_of(node)) }
+
 pub fn Tours.chunk_of(self, node: Index) -> ChunkId { @visits[node].chunk[0] }
 
 // Takes the first node off a tour that's being dismantled, and returns the one that follows it in

@@ -8,6 +8,7 @@ pub module
 
 import ./chunks { ChunkId }
 import ./tours { Gap, Index, Tours, entry_token, exit_token }
+import ./vacancies { Vacancies, group_size }
 
 const chunk_capacity = 128
 const block_width = 64
@@ -57,7 +58,9 @@ type Teardown { next: Index, tour: ChunkId }
 // It's unique because a copy would count handles that nobody could release.
 pub unique type Forest<T: Owned> {
   tours: Tours<Slot<T>, chunk_capacity, block_width>,
-  vacant: List<Index>,
+  vacancies: Vacancies,
+  // The slot of the latest root, which the next one goes near.
+  last_planted: Index,
   // The roots of the condemned trees whose teardown hasn't begun, oldest first.
   waiting: Deque<Index>,
   teardown: Teardown?,
@@ -74,7 +77,8 @@ pub unique type Forest<T: Owned> {
 pub fn Forest.new(batch: Size = 64) -> Forest<T> {
   Forest {
     tours: Tours.new(),
-    vacant: [],
+    vacancies: Vacancies.new(),
+    last_planted: 0,
     waiting: Deque(),
     teardown: none,
     batch,
@@ -88,7 +92,10 @@ pub fn Forest.plant(edit self, take value: T) -> Handle<T> {
   tested claim @live_count == old @live_count + 1
     and @condemned_count == max(old @condemned_count - @batch, 0)
 
-  index = @new_slot(value)
+  @count_new_node()
+  index = @vacancies.take_near(@last_planted) else @roomy_slot()
+  @last_planted = index
+  @tours.payload(index).value = value
   @tours.plant(index)
   _ = @tours.add_handles(index, 1)
   Handle { node: @node_at(index) }
@@ -102,8 +109,11 @@ pub fn Forest.add(edit self, take value: T, place: Place<T>) -> Node<T> fails Re
   }
 
   @check_place(place)
-  index = @new_slot(value)
-  @tours.insert(index, place.gap())
+  @count_new_node()
+  gap = place.gap()
+  index = @slot_near(@tours.node_before(gap))
+  @tours.payload(index).value = value
+  @tours.insert(index, gap)
   @node_at(index)
 }
 
@@ -282,16 +292,25 @@ fn Forest.has_slot(self, node: Node<T>) -> Bool {
 }
 
 // Freeing comes first, so that the forest doesn't grow while it has condemned nodes to reuse.
-fn Forest.new_slot(edit self, take value: T) -> Index {
+fn Forest.count_new_node(edit self) {
   _ = @free(@batch)
   @live_count += 1
-  if @vacant.pop() is some(index) {
-    @tours.payload(index).value = value
-    return index
-  }
+}
 
+// Takes a slot in a neighbor's group. If that's full, the nodes that are added to one stretch of a
+// tour share another group, called its annex.
+fn Forest.slot_near(edit self, neighbor: Index) -> Index {
+  if @vacancies.take_near(neighbor) is some(index) { return index }
+  index = @vacancies.take_near(@tours.annex(neighbor)) else @roomy_slot()
+  @tours.annex(neighbor) = index
+  index
+}
+
+fn Forest.roomy_slot(edit self) -> Index {
+  if @vacancies.take_roomy() is some(index) { return index }
   index = Index.of(@tours.size()) else panic("a forest has room for 2^31 nodes")
-  @tours.grow(Slot { generation: 0, value })
+  for _ in 0..group_size { @tours.grow(Slot { value: none, generation: 0 }) }
+  @vacancies.grow()
   index
 }
 
@@ -315,7 +334,7 @@ fn Forest.begin_teardown(edit self) -> Teardown {
 fn Forest.vacate(edit self, index: Index) -> T {
   edit slot = @tours.payload(index)
   slot.generation += 1
-  if slot.generation < last_generation { @vacant.push(index) }
+  if slot.generation < last_generation { @vacancies.add(index) }
   slot.value.take() else panic("a node is only freed once")
 }
 

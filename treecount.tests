@@ -115,7 +115,7 @@ test "no node of a half-freed tree can be reached, though its slots are being re
   var (forest, nodes, top) = chain(1000)
   _ = forest.must_cut(nodes[1])
   newcomer = forest.must_add(-1, :last_in(nodes[0]))
-  expect forest.condemned_count > 0 and forest.tours.size() == 1000
+  expect forest.condemned_count > 0 and forest.tours.size() == 1000.round_up(group_size)
   for node in nodes[1..] {
     if take forest.hold(node) is not none { panic("a condemned node was held") }
     expect forest.get(node) is none and forest.first_child(node) is none
@@ -134,7 +134,21 @@ test "a steady turnover of trees needs no more slots, even if nobody calls free"
     _ = forest.release(handle)
   }
 
-  expect forest.tours.size() == 500
+  // One more group is added while the first nodes are freed, before any of theirs is roomy.
+  expect forest.tours.size() == 500.round_up(group_size) + group_size
+}
+
+test "many tiny trees share their groups of slots" {
+  var forest = Forest<Int>.new(), handles = List<Handle<Int>>()
+  size = each(1, 2, 3, 17)
+  for _ in 0..1000 {
+    handle = forest.plant(0)
+    for n in 1..size { _ = forest.must_add(n, :last_in(handle.node)) }
+    handles.push(handle)
+  }
+
+  expect forest.tours.size() <= forest.live_count * 3 / 2
+  for handle in take handles { _ = forest.release(handle) }
 }
 
 // No generated test would get this far, so it starts just short of the limit.
