@@ -7,12 +7,16 @@
 // with its chunk. chunks.stet keeps those in a balanced tree with their totals. So a small branch
 // moves by relabeling its tokens, and a large one by moving whole chunks.
 
+import hint
 import ./chunks { ChunkId, Chunks, Side, Totals }
 
 // Nodes are numbered from 0 by the caller. The limit lets a token fit in a u32.
 pub type Index = u32 where it < 1 << 31
 
 type Token = u32
+
+// A node with this many handles or more has its count in a Map.
+const many_handles: u16 = 0xffff
 
 pub fn entry_token(node: Index) -> Token { node * 2 }
 
@@ -26,7 +30,9 @@ pub data Gap { side: Side, token: Token }
 // token is linked to itself, and a root is its own parent.
 type Visit<P: Owned> {
   payload: P,
-  handles: Int,
+  handles: u16,
+  // This is the caller's too, but inside the payload it would need padding.
+  generation: u32,
   parent: Index,
   next: [Token; 2],
   previous: [Token; 2],
@@ -35,9 +41,13 @@ type Visit<P: Owned> {
 
 // Between calls a chunk has at most `capacity` tokens, and at least an eighth of that unless it's a
 // whole tour. A node's handles are counted at its entry token.
-pub type Tours<P: Owned, capacity, width> { visits: List<Visit<P>>, chunks: Chunks<width> }
+pub type Tours<P: Owned, capacity, width> {
+  visits: List<Visit<P>> = [],
+  chunks: Chunks<width> = Chunks.new(),
+  large_counts: Map<Index, Int> = Map(),
+}
 
-pub fn Tours.new() -> Tours<P, capacity, width> { Tours { visits: [], chunks: Chunks.new() } }
+pub fn Tours.new() -> Tours<P, capacity, width> { Tours {} }
 
 // The number of nodes that there's room for, whether or not they're in a tour.
 pub fn Tours.size(self) -> Size { @visits.size }
@@ -47,6 +57,7 @@ pub fn Tours.grow(edit self, take payload: P) {
   @visits.push(Visit {
     payload,
     handles: 0,
+    generation: 0,
     parent: 0,
     next: [0, 0],
     previous: [0, 0],
@@ -56,6 +67,8 @@ pub fn Tours.grow(edit self, take payload: P) {
 
 // Returns what the caller keeps with a node.
 pub fn Tours.payload(self, node: Index) -> edit P { @visits[node].payload }
+
+pub fn Tours.generation(self, node: Index) -> edit u32 { @visits[node].generation }
 
 // Starts a tour for a new node, which has no handles yet.
 pub fn Tours.plant(edit self, node: Index) {
@@ -120,7 +133,12 @@ pub fn Tours.contains(self, node: Index, other: Index) -> Bool {
 
 // Changes the number of handles to a node, and returns the new totals of its tree.
 pub fn Tours.add_handles(edit self, node: Index, change: Int) -> Totals {
-  @visits[node].handles += change
+  count = @handles(node) + change
+  if @visits[node].handles == many_handles or count >= many_handles {
+    @set_large_count(node, count)
+  }
+
+  @visits[node].handles = u16(min(count, many_handles))
   @chunks.add(@chunk_of(node), Totals { handles: change })
 }
 
@@ -172,6 +190,27 @@ fn entered(token: Token) -> Index? {
 
 fn exited(token: Token) -> Index? {
   if token % 2 == 1 { token / 2 } else { none }
+}
+
+// Handles
+
+fn Tours.handles(self, node: Index) -> Int {
+  count = @visits[node].handles
+  if count < many_handles { count } else { @large_count(node) }
+}
+
+fn Tours.large_count(self, node: Index) -> Int {
+  hint.no_inline()
+  @large_counts.get(node) else panic("a count that doesn't fit is in the Map")
+}
+
+fn Tours.set_large_count(edit self, node: Index, count: Int) {
+  hint.no_inline()
+  if count >= many_handles {
+    @large_counts[node] = count
+  } else {
+    _ = @large_counts.swap_remove(node)
+  }
 }
 
 // Links
@@ -233,11 +272,10 @@ inline fn Tours.relabel(
 ) -> (Totals, Token) {
   var token = first, totals = Totals {}
   loop {
-    edit visit = @visits[token / 2]
-    visit.chunk[token % 2] = chunk
+    next = @next(token)
+    @chunk(token) = chunk
     totals.tokens += 1
-    totals.handles += Int(1 - token % 2) * visit.handles
-    next = visit.next[token % 2]
+    totals.handles += Int(1 - token % 2) * @handles(token / 2)
     if is_last(token, totals.tokens) { return (totals, next) }
     token = next
   }

@@ -69,7 +69,7 @@ fn Pair.insert(edit self, tour: Int, edit rng: random.Rng) {
   @tours.insert(node, gap)
   @lists[tour].insert(at, node * 2 + 1)
   @lists[tour].insert(at, node * 2)
-  handles = rng.below(3)
+  handles = if rng.below(10) == 0 { many_handles - 1 + rng.below(3) } else { rng.below(3) }
   @handles[node] = handles
   expect @tours.add_handles(node, handles) == @tours.totals(node)
 }
@@ -192,7 +192,7 @@ test "the chunks of a discarded tour are reused" (seed: u32) {
   var rng = random.new(seed), same_rng = random.new(seed)
   var tours = grown(Narrow.new(), 200, edit rng).tours
   highest = tours.highest_chunk()
-  for node in u32(0)..200 { _ = tours.add_handles(node, -tours.visits[node].handles) }
+  for node in u32(0)..200 { _ = tours.add_handles(node, -tours.handles(node)) }
   tours.discard(tours.chunk_of(0))
   again = grown(tours, 200, edit same_rng)
   again.check()

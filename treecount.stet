@@ -13,9 +13,10 @@ import ./vacancies { Vacancies, group_size }
 const chunk_capacity = 128
 const block_width = 64
 
-// A slot that reaches this generation is never used again, since starting over at 0 would revive
-// its old ids.
-const last_generation: u32 = 0xffff_ffff
+// A slot's generation goes up when it's filled and when it's emptied, so an id's is odd and can't
+// match an empty slot's. A slot that reaches this one is never used again, since starting over at 0
+// would revive its old ids.
+const last_generation: u32 = 0xffff_fffe
 
 // Names a node without keeping it alive. Once the node is condemned, this finds nothing, even after
 // its memory has been reused. Use it only with the forest that it came from.
@@ -48,16 +49,14 @@ Refusal is Shown {
   }
 }
 
-// The generation counts the nodes that have been freed from this slot.
-type Slot<T: Owned> { value: T?, generation: u32 }
-
 // A condemned tree that's partly freed. Its tour's chunks are kept to the end, since they're what
 // shows that the remaining nodes are condemned.
 type Teardown { next: Index, tour: ChunkId }
 
 // It's unique because a copy would count handles that nobody could release.
 pub unique type Forest<T: Owned> {
-  tours: Tours<Slot<T>, chunk_capacity, block_width>,
+  // A slot has a value from when its node is added until it's freed.
+  tours: Tours<T?, chunk_capacity, block_width>,
   vacancies: Vacancies,
   // The slot of the latest root, which the next one goes near.
   last_planted: Index,
@@ -95,7 +94,7 @@ pub fn Forest.plant(edit self, take value: T) -> Handle<T> {
   @count_new_node()
   index = @vacancies.take_near(@last_planted) else @roomy_slot()
   @last_planted = index
-  @tours.payload(index).value = value
+  @fill(index, value)
   @tours.plant(index)
   _ = @tours.add_handles(index, 1)
   Handle { node: @node_at(index) }
@@ -112,7 +111,7 @@ pub fn Forest.add(edit self, take value: T, place: Place<T>) -> Node<T> fails Re
   @count_new_node()
   gap = place.gap()
   index = @slot_near(@tours.node_before(gap))
-  @tours.payload(index).value = value
+  @fill(index, value)
   @tours.insert(index, gap)
   @node_at(index)
 }
@@ -200,7 +199,7 @@ pub fn Forest.is_alive(self, node: Node<T>) -> Bool {
 // Returns the value itself and not a copy, so "if edit forest.get(node) is some(value)" can change
 // it in place.
 pub fn Forest.get(self, node: Node<T>) -> edit T? {
-  if @is_alive(node) { try @tours.payload(node.index).value } else { none }
+  if @is_alive(node) { try @tours.payload(node.index) } else { none }
 }
 
 pub fn Forest.parent(self, node: Node<T>) -> Node<T>? {
@@ -281,14 +280,12 @@ fn Forest.detach(edit self, index: Index) -> Index? {
 // The life of a slot
 
 fn Forest.node_at(self, index: Index) -> Node<T> {
-  Node { index, generation: @tours.payload(index).generation }
+  Node { index, generation: @tours.generation(index) }
 }
 
 // Whether a node is still in its slot, alive or condemned.
 fn Forest.has_slot(self, node: Node<T>) -> Bool {
-  if node.index >= @tours.size() { return false }
-  slot = @tours.payload(node.index)
-  slot.generation == node.generation and slot.value is not none
+  node.index < @tours.size() and @tours.generation(node.index) == node.generation
 }
 
 // Freeing comes first, so that the forest doesn't grow while it has condemned nodes to reuse.
@@ -309,9 +306,14 @@ fn Forest.slot_near(edit self, neighbor: Index) -> Index {
 fn Forest.roomy_slot(edit self) -> Index {
   if @vacancies.take_roomy() is some(index) { return index }
   index = Index.of(@tours.size()) else panic("a forest has room for 2^31 nodes")
-  for _ in 0..group_size { @tours.grow(Slot { value: none, generation: 0 }) }
+  for _ in 0..group_size { @tours.grow(none) }
   @vacancies.grow()
   index
+}
+
+fn Forest.fill(edit self, index: Index, take value: T) {
+  @tours.generation(index) += 1
+  @tours.payload(index) = value
 }
 
 // Condemns the tree that a node is in, if it has no handles.
@@ -332,10 +334,9 @@ fn Forest.begin_teardown(edit self) -> Teardown {
 }
 
 fn Forest.vacate(edit self, index: Index) -> T {
-  edit slot = @tours.payload(index)
-  slot.generation += 1
-  if slot.generation < last_generation { @vacancies.add(index) }
-  slot.value.take() else panic("a node is only freed once")
+  @tours.generation(index) += 1
+  if @tours.generation(index) < last_generation { @vacancies.add(index) }
+  @tours.payload(index).take() else panic("a node is only freed once")
 }
 
 // Whether the counts went from `live` and `condemned` to what they are now by condemning just the

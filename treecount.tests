@@ -155,9 +155,31 @@ test "many tiny trees share their groups of slots" {
 test "a slot is retired before its generation can wrap around" {
   var forest = Forest<Int>.new()
   _ = forest.release(forest.plant(0))
-  forest.tours.payload(0).generation = last_generation - 1
+  forest.tours.generation(0) = last_generation - 2
   expect forest.release(forest.plant(1))?.root.index == 0
   expect forest.release(forest.plant(2))?.root.index == 1
+}
+
+test "a node can have more handles than its own record can count" {
+  var (forest, nodes, top) = chain(3)
+  var handles = List<Handle<Int>>()
+  for _ in 0..70_000 { handles.push(forest.must_hold(nodes[2])) }
+  expect forest.must_cut(nodes[1]) is none
+  expect forest.release(top) == Abandoned { root: nodes[0], size: 1 }
+  while handles.pop() is some(handle) {
+    expect forest.tree_of(nodes[1])?.handles == handles.size + 1
+    expect (forest.release(handle) is none) == (handles.size > 0)
+  }
+
+  handles.drop_empty()
+}
+
+test "an id from another forest finds nothing in a slot that's empty" {
+  var (ours, _, our_top) = chain(1), (theirs, nodes, their_top) = chain(40)
+  for node in nodes[1..] { expect not ours.is_alive(node) }
+  _ = ours.release(our_top)
+  expect not ours.is_alive(nodes[0])
+  _ = theirs.release(their_top)
 }
 
 port Files {
