@@ -9,6 +9,7 @@
 
 import hint
 import ./chunks { ChunkId, Chunks, Side, Totals }
+import ./vacancies { group_size }
 
 // Nodes are numbered from 0 by the caller. The limit lets a token fit in a u32.
 pub type Index = u32 where it < 1 << 31
@@ -158,9 +159,13 @@ pub fn Tours.annex(self, node: Index) -> edit u32 { @chunks.annex(@chunk_of(node
 
 pub fn Tours.chunk_of(self, node: Index) -> ChunkId { @visits[node].chunk[0] }
 
+pub fn Tours.prefetch_chunk(self, chunk: ChunkId) { @chunks.prefetch(chunk) }
+
 // Takes the first node off a tour that's being dismantled, and returns the one that follows it in
 // document order. The tour's chunks stay as they are, so its other nodes still have their totals.
 pub fn Tours.remove_first(edit self, node: Index) -> Index? {
+  @prefetch_ahead(node)
+
   // Its exit token goes too, so that no step has to pass a long run of those.
   @next(@previous(exit_token(node))) = @next(exit_token(node))
   entered(@next(entry_token(node)))
@@ -176,7 +181,10 @@ pub fn Tours.parent(self, node: Index) -> Index? {
   if parent == node { none } else { parent }
 }
 
-pub fn Tours.first_child(self, node: Index) -> Index? { entered(@visits[node].next[0]) }
+pub inline fn Tours.first_child(self, node: Index) -> Index? {
+  @prefetch_ahead(node)
+  entered(@visits[node].next[0])
+}
 
 pub fn Tours.last_child(self, node: Index) -> Index? { exited(@visits[node].previous[1]) }
 
@@ -190,6 +198,30 @@ fn entered(token: Token) -> Index? {
 
 fn exited(token: Token) -> Index? {
   if token % 2 == 1 { token / 2 } else { none }
+}
+
+// Prefetching. In a large forest, most of the time goes on waiting for memory.
+
+// How many slots ahead a walk in document order is likely to be by the time that a load arrives.
+const lookahead = 32
+
+// The same for a walk within one chunk, which will soon be over.
+const short_lookahead = 8
+
+// Starts loading the nodes that a walk in document order is likely to reach after this one.
+inline fn Tours.prefetch_ahead(self, node: Index) {
+  visit = @visits[node]
+  @visits.prefetch(Int(node) + lookahead)
+  @visits.prefetch(visit.previous[1] / 2)
+  @prefetch_group(visit.next[0] / 2)
+  @prefetch_group(visit.next[1] / 2)
+}
+
+// It asks for each node's links and not its whole record, since values may be large.
+inline fn Tours.prefetch_group(self, node: Index) {
+  start = Int(node) / group_size * group_size
+  group = @visits.slice(start, start + group_size) else return
+  for at in 0..group_size { group[at].next.prefetch(0) }
 }
 
 // Handles
@@ -273,6 +305,8 @@ inline fn Tours.relabel(
   var token = first, totals = Totals {}
   loop {
     next = @next(token)
+    @visits.prefetch(@visits[token / 2].next[1] / 2)
+    @visits.prefetch(Int(token / 2) + short_lookahead)
     @chunk(token) = chunk
     totals.tokens += 1
     totals.handles += Int(1 - token % 2) * @handles(token / 2)
@@ -305,6 +339,8 @@ fn Tours.split_after(edit self, token: Token) {
   while @chunk(right) == chunk {
     count += 1
     if left == first { return @split_off(:before, first, count) }
+    @visits.prefetch(Int(left / 2) - short_lookahead)
+    @visits.prefetch(Int(right / 2) + short_lookahead)
     (left, right) = (@previous(left), @next(right))
   }
 
