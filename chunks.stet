@@ -135,7 +135,7 @@ pub fn Chunks.discard(edit self, chunk: ChunkId) {
 }
 
 // Adds to a chunk's totals, and returns the new totals of its tour.
-pub fn Chunks.add(edit self, chunk: ChunkId, change: Totals) -> Totals {
+pub inline fn Chunks.add(edit self, chunk: ChunkId, change: Totals) -> Totals {
   edit changed = @chunks[chunk]
   changed.add(change)
   @add_upward(changed.owner else return changed.totals(), change)
@@ -265,7 +265,7 @@ fn Chunk.add(edit self, change: Totals) {
 }
 
 // Adds to the totals of a block and all those above it, and returns the totals at the top.
-fn Chunks.add_upward(edit self, start: BlockId, change: Totals) -> Totals {
+inline fn Chunks.add_upward(edit self, start: BlockId, change: Totals) -> Totals {
   var id = start
   loop {
     edit block = @blocks[id]

@@ -91,23 +91,48 @@ pub fn Tours.insert(edit self, node: Index, gap: Gap) {
 
 // Gives a node's branch a tour of its own. The node must not be a root.
 pub fn Tours.cut(edit self, node: Index) {
-  (entry, exit) = (entry_token(node), exit_token(node))
-  chunk = @chunk(entry)
-  if chunk != @chunk(exit) { return @cut_chunks(node) }
-
-  if @chunks.first(chunk) == entry { @chunks.first(chunk) = @next(exit) }
-  @unlink(node)
-  @move_branch(node, chunk, @chunks.start(entry))
+  chunk = @chunk_around(node) else return @cut_chunks(node)
+  @unlink_within(node, chunk)
+  _ = @move_branch(node, chunk, @chunks.start(entry_token(node)))
   @merge_if_short(chunk)
 }
 
-// Moves a root's whole tour to a gap inside another.
-pub fn Tours.splice(edit self, root: Index, gap: Gap) {
+// Moves a node's branch to a gap that's outside it, in any tour. Returns whether that may have
+// taken handles from the tour that it was in.
+pub fn Tours.move(edit self, node: Index, gap: Gap) -> Bool {
+  if @parent(node) is none {
+    @splice(node, gap)
+    return true
+  }
+
+  from = @chunk_around(node) else {
+    @cut_chunks(node)
+    @splice(node, gap)
+    return true
+  }
+
+  @unlink_within(node, from)
   before = @token_before(gap)
-  (guest, host) = (@chunk(entry_token(root)), @chunk(before))
+  to = @chunk(before)
+  if to == from {
+    @link(node, before)
+    return false
+  }
+
+  moved = @move_branch(node, from, to)
+  @link(node, before)
+  @split_if_long(to)
+  @merge_if_short(from)
+  moved.handles > 0
+}
+
+// Moves a root's whole tour to a gap inside another.
+fn Tours.splice(edit self, root: Index, gap: Gap) {
+  before = @token_before(gap)
+  (guest, host) = (@chunk_of(root), @chunk(before))
   if not @chunks.is_alone(guest) { return @splice_chunks(root, before) }
 
-  @move_branch(root, guest, host)
+  _ = @move_branch(root, guest, host)
   @link(root, before)
   @chunks.discard(guest)
   @split_if_long(host)
@@ -133,14 +158,16 @@ pub fn Tours.contains(self, node: Index, other: Index) -> Bool {
 }
 
 // Changes the number of handles to a node, and returns the new totals of its tree.
-pub fn Tours.add_handles(edit self, node: Index, change: Int) -> Totals {
-  count = @handles(node) + change
-  if @visits[node].handles == many_handles or count >= many_handles {
-    @set_large_count(node, count)
+pub inline fn Tours.add_handles(edit self, node: Index, change: Int) -> Totals {
+  edit visit = @visits[node]
+  (chunk, count) = (visit.chunk[0], visit.handles + change)
+  if visit.handles < many_handles and count < many_handles {
+    visit.handles = u16(count)
+  } else {
+    @add_to_large_count(node, change)
   }
 
-  @visits[node].handles = u16(min(count, many_handles))
-  @chunks.add(@chunk_of(node), Totals { handles: change })
+  @chunks.add(chunk, Totals { handles: change })
 }
 
 pub fn Tours.is_held(self, node: Index) -> Bool { @visits[node].handles > 0 }
@@ -236,8 +263,10 @@ fn Tours.large_count(self, node: Index) -> Int {
   @large_counts.get(node) else panic("a count that doesn't fit is in the Map")
 }
 
-fn Tours.set_large_count(edit self, node: Index, count: Int) {
+fn Tours.add_to_large_count(edit self, node: Index, change: Int) {
   hint.no_inline()
+  count = @handles(node) + change
+  @visits[node].handles = u16(min(count, many_handles))
   if count >= many_handles {
     @large_counts[node] = count
   } else {
@@ -292,7 +321,18 @@ fn Tours.unlink(edit self, node: Index) {
   @visits[node].parent = node
 }
 
+fn Tours.unlink_within(edit self, node: Index, chunk: ChunkId) {
+  if @chunks.first(chunk) == entry_token(node) { @chunks.first(chunk) = @next(exit_token(node)) }
+  @unlink(node)
+}
+
 // Labels
+
+// Returns the chunk that has a node's whole branch, if one does.
+fn Tours.chunk_around(self, node: Index) -> ChunkId? {
+  [entry, exit] = @visits[node].chunk
+  if entry == exit { entry } else { none }
+}
 
 // Labels tokens from `first` on, until `is_last` says so of a token or of their count. Returns
 // their totals and the token that follows them.
@@ -315,11 +355,12 @@ inline fn Tours.relabel(
   }
 }
 
-// Relabels a branch that lies in one chunk, and moves its totals to the other.
-fn Tours.move_branch(edit self, node: Index, from: ChunkId, to: ChunkId) {
+// Relabels a branch that lies in one chunk, and moves its totals to the other. Returns them too.
+fn Tours.move_branch(edit self, node: Index, from: ChunkId, to: ChunkId) -> Totals {
   (moved, _) = @relabel(entry_token(node), to, (token, _) => token == exit_token(node))
   _ = @chunks.add(from, moved.negated())
   _ = @chunks.add(to, moved)
+  moved
 }
 
 // Moves `count` tokens from `first` on to a new chunk. They must be at that side of their own.

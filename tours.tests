@@ -85,21 +85,38 @@ fn Pair.cut(edit self, tour: Int, node: Index) {
 
 fn Pair.splice(edit self, from: Int, to: Int, edit rng: random.Rng) {
   (gap, at) = pick_gap(@lists[to], edit rng)
-  @tours.splice(@lists[from][0] / 2, gap)
+  _ = @tours.move(@lists[from][0] / 2, gap)
   @lists[to] = @lists[to][..at] + @lists[from] + @lists[to][at..]
   _ = @lists.swap_remove(from)
+}
+
+// Moves a branch that isn't a whole tour in one step.
+fn Pair.move(edit self, from: Int, to: Int, edit rng: random.Rng) {
+  node = @pick_node(from, edit rng)
+  start = @lists[from].find(node * 2) else panic("the node is in the tour")
+  end = 1 + (@lists[from].find(node * 2 + 1) else panic("the node is in the tour"))
+  if start == 0 { return }
+  branch = copy @lists[from][start..end]
+  @lists[from].remove_range(start, end)
+  (gap, at) = pick_gap(@lists[to], edit rng)
+  may_take_handles = @tours.move(node, gap)
+  expect may_take_handles or from == to or branch.all(token => @handles[token / 2] == 0)
+  @lists[to].replace_range(at, at, branch)
 }
 
 fn Pair.pick_node(self, tour: Int, edit rng: random.Rng) -> Index {
   @lists[tour][rng.below(@lists[tour].size)] / 2
 }
 
-// Cuts and splices at random. A tour is picked whatever its size, so tall ones go into short ones.
+// Cuts, splices and moves at random. A tour is picked whatever its size, so tall ones go into short
+// ones.
 fn Pair.shuffle(edit self, steps: Int, edit rng: random.Rng) {
   for _ in 0..steps {
     from = rng.below(@lists.size)
     to = rng.below(@lists.size)
     if from == to { @cut(from, @pick_node(from, edit rng)) } else { @splice(from, to, edit rng) }
+    @check()
+    @move(rng.below(@lists.size), rng.below(@lists.size), edit rng)
     @check()
   }
 }

@@ -147,7 +147,8 @@ pub fn Forest.cut(edit self, node: Node<T>) -> Abandoned<T>? fails Refusal {
   tested claim if succeeds { @accounts_for(result, old @live_count, old @condemned_count) }
 
   if not @is_alive(node) { fail :gone }
-  old_parent = @detach(node.index) else return none
+  old_parent = @tours.parent(node.index) else return none
+  @tours.cut(node.index)
 
   // The tree had a handle, so one of its two parts still does.
   @condemn_if_unheld(node.index) else @condemn_if_unheld(old_parent)
@@ -164,9 +165,8 @@ pub fn Forest.graft(edit self, node: Node<T>, place: Place<T>) -> Abandoned<T>? 
   if place.is_beside() and place.anchor() == node { return none }
   if @tours.contains(node.index, place.anchor().index) { fail :cycle }
 
-  old_parent = @detach(node.index)
-  @tours.splice(node.index, place.gap())
-  @condemn_if_unheld(try old_parent)
+  old_parent = @tours.parent(node.index)
+  if @tours.move(node.index, place.gap()) { @condemn_if_unheld(try old_parent) } else { none }
 }
 
 // Frees up to `limit` condemned nodes, dropping their values, and returns how many it freed.
@@ -196,7 +196,7 @@ pub fn Forest.free_next(edit self) -> (Node<T>, T)? {
 
 // Reading. Each of these finds nothing for a node that has been condemned.
 
-pub fn Forest.is_alive(self, node: Node<T>) -> Bool {
+pub inline fn Forest.is_alive(self, node: Node<T>) -> Bool {
   // Unless some nodes are waiting to be freed, every node that has a slot is alive.
   @has_slot(node) and (@condemned_count == 0 or @tours.totals(node.index).handles > 0)
 }
@@ -211,7 +211,7 @@ pub fn Forest.parent(self, node: Node<T>) -> Node<T>? {
   if @is_alive(node) { @node_at(try @tours.parent(node.index)) } else { none }
 }
 
-pub fn Forest.first_child(self, node: Node<T>) -> Node<T>? {
+pub inline fn Forest.first_child(self, node: Node<T>) -> Node<T>? {
   if @is_alive(node) { @node_at(try @tours.first_child(node.index)) } else { none }
 }
 
@@ -273,13 +273,6 @@ fn Place.gap(self) -> Gap {
 fn Forest.check_place(self, place: Place<T>) fails Refusal {
   if not @is_alive(place.anchor()) { fail :gone }
   if place.is_beside() and @tours.parent(place.anchor().index) is none { fail :beside_root }
-}
-
-// Makes a node a root, and returns the parent that it had.
-fn Forest.detach(edit self, index: Index) -> Index? {
-  parent = try @tours.parent(index)
-  @tours.cut(index)
-  parent
 }
 
 // The life of a slot
