@@ -204,6 +204,8 @@ pub fn Tours.discard(edit self, chunk: ChunkId) { @chunks.discard(chunk) }
 // A node's links are the tokens beside its own.
 
 pub fn Tours.parent(self, node: Index) -> Index? {
+  // A climb up a deep tree goes backward through memory.
+  @visits.prefetch(Int(node) - lookahead)
   parent = @visits[node].parent
   if parent == node { none } else { parent }
 }
@@ -244,11 +246,12 @@ inline fn Tours.prefetch_ahead(self, node: Index) {
   @prefetch_group(visit.next[1] / 2)
 }
 
-// It asks for each node's links and not its whole record, since values may be large.
+// It asks for links and not whole records, since values may be large. With small ones, these ten
+// nodes are about a cache line apart.
 inline fn Tours.prefetch_group(self, node: Index) {
   start = Int(node) / group_size * group_size
   group = @visits.slice(start, start + group_size) else return
-  for at in 0..group_size { group[at].next.prefetch(0) }
+  for at in [0, 2, 3, 5, 6, 8, 10, 11, 13, 15] { group[at].next.prefetch(0) }
 }
 
 // Handles
