@@ -188,7 +188,7 @@ fn Pair.random_step(self, edit rng: random.Rng) -> Step {
   }
 }
 
-test "they agree on trees that span many blocks" {
+test "they agree on trees that span many chunks" {
   var rng = random.new(each(0..6)), pair = Pair.new(each(0, 1, 64))
   for n in 0..900 {
     // Recent nodes are picked as anchors, which makes the tree deep and its branches large.
@@ -199,6 +199,46 @@ test "they agree on trees that span many blocks" {
   for n in 0..600 {
     pair.step(pair.random_step(edit rng))
     if n % 20 == 0 { pair.check() }
+  }
+
+  pair.finish()
+}
+
+// Adds a node as the last child of another, and returns its number.
+fn Pair.append(edit self, parent: Int) -> Int {
+  @step(:add(:last_in, u16(parent)))
+  @nodes.size - 1
+}
+
+test "they agree on an editor's day, with a run of pipe, a layer and stations" {
+  var rng = random.new(each(0..3)), pair = Pair.new(64)
+  var pipe = 0
+  for _ in 0..300 { pipe = pair.append(pipe) }
+  layer = pair.append(0)
+  for _ in 0..300 { _ = pair.append(layer) }
+  for _ in 0..10 {
+    station = pair.append(0)
+    for size in 1..30 { _ = pair.append(station + rng.below(size)) }
+  }
+
+  var cursor = 0
+  for n in 0..1500 {
+    cursor = if rng.below(10) == 0 {
+      pair.random_node(edit rng)
+    } else {
+      (cursor + rng.between(-3, 3)).clamp(0, pair.nodes.size - 1)
+    }
+
+    (node, how) = (u16(cursor), Where.all[rng.below(4)])
+    pair.step(match rng.below(20) {
+      0..=3 => :hold(node)
+      4..=6 if pair.handles.size > 1 => :release(u16(1 + rng.below(pair.handles.size - 1)))
+      7..=11 => :add(how, node)
+      12..=16 => :graft(node, how, u16(max(cursor + rng.between(-40, 40), 0)))
+      else => :cut(node)
+    })
+
+    if n % 100 == 0 { pair.check() }
   }
 
   pair.finish()
