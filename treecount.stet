@@ -92,7 +92,7 @@ pub fn Forest.new(batch: Size = 64) -> Forest<T> {
 
 // Starts a tree of one node, and returns a handle to it.
 pub fn Forest.plant(edit self, take value: T) -> Handle<T> {
-  tested claim @live_count == old @live_count + 1
+  claim @live_count == old @live_count + 1
     and @condemned_count == max(old @condemned_count - @batch, 0)
 
   @count_new_node()
@@ -106,8 +106,8 @@ pub fn Forest.plant(edit self, take value: T) -> Handle<T> {
 
 // Adds a node to a live tree. If that's refused, the value is dropped.
 pub fn Forest.add(edit self, take value: T, place: Place<T>) -> Node<T> fails Refusal {
-  tested claim if fails { identical(self, old self) }
-  tested claim if succeeds {
+  claim if fails { identical(self, old self) }
+  claim if succeeds {
     @live_count == old @live_count + 1 and @condemned_count == max(old @condemned_count - @batch, 0)
   }
 
@@ -129,7 +129,7 @@ pub fn Forest.hold(edit self, node: Node<T>) -> Handle<T>? {
 
 // Gives up a handle. If it was the last one in its tree, that tree is condemned and reported.
 pub fn Forest.release(edit self, take handle: Handle<T>) -> Abandoned<T>? {
-  tested claim @accounts_for(result, old @live_count, old @condemned_count)
+  claim @accounts_for(result, old @live_count, old @condemned_count)
 
   Handle { node, chunk } = take handle
   @tours.prefetch_chunk(chunk)
@@ -143,8 +143,8 @@ pub fn Forest.release(edit self, take handle: Handle<T>) -> Abandoned<T>? {
 // Detaches a node's branch, making it a tree of its own. If either the branch or the part left
 // behind has no held node, it's condemned and reported. Cutting a root changes nothing.
 pub fn Forest.cut(edit self, node: Node<T>) -> Abandoned<T>? fails Refusal {
-  tested claim if fails { identical(self, old self) }
-  tested claim if succeeds { @accounts_for(result, old @live_count, old @condemned_count) }
+  claim if fails { identical(self, old self) }
+  claim if succeeds { @accounts_for(result, old @live_count, old @condemned_count) }
 
   if not @is_alive(node) { fail :gone }
   old_parent = @tours.parent(node.index) else return none
@@ -157,8 +157,8 @@ pub fn Forest.cut(edit self, node: Node<T>) -> Abandoned<T>? fails Refusal {
 // Moves a node's branch to a place in any live tree, including its own. If that takes the last
 // handle from another tree, the part left behind is condemned and reported.
 pub fn Forest.graft(edit self, node: Node<T>, place: Place<T>) -> Abandoned<T>? fails Refusal {
-  tested claim if fails { identical(self, old self) }
-  tested claim if succeeds { @accounts_for(result, old @live_count, old @condemned_count) }
+  claim if fails { identical(self, old self) }
+  claim if succeeds { @accounts_for(result, old @live_count, old @condemned_count) }
 
   if not @is_alive(node) { fail :gone }
   @check_place(place)
@@ -171,8 +171,8 @@ pub fn Forest.graft(edit self, node: Node<T>, place: Place<T>) -> Abandoned<T>? 
 
 // Frees up to `limit` condemned nodes, dropping their values, and returns how many it freed.
 pub fn Forest.free(edit self, limit: Size) -> Size {
-  tested claim result == min(limit, old @condemned_count)
-  tested claim @condemned_count == old @condemned_count - result and @live_count == old @live_count
+  claim result == min(limit, old @condemned_count)
+  claim @condemned_count == old @condemned_count - result and @live_count == old @live_count
 
   count = min(limit, @condemned_count)
   for _ in 0..count { _ = @free_next() }
