@@ -7,7 +7,6 @@
 // with its chunk. chunks.stet keeps those in a balanced tree with their totals. So a small branch
 // moves by relabeling its tokens, and a large one by moving whole chunks.
 
-import hint
 import ./chunks { ChunkId, Chunks, Side, Totals }
 import ./vacancies { group_size }
 
@@ -262,12 +261,10 @@ fn Tours.handles(self, node: Index) -> Int {
 }
 
 fn Tours.large_count(self, node: Index) -> Int {
-  hint.no_inline()
   @large_counts.get(node) else panic("a count that doesn't fit is in the Map")
 }
 
 fn Tours.add_to_large_count(edit self, node: Index, change: Int) {
-  hint.no_inline()
   count = @handles(node) + change
   @visits[node].handles = u16(min(count, many_handles))
   if count >= many_handles {
