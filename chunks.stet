@@ -151,8 +151,6 @@ pub fn Chunks.first(self, chunk: ChunkId) -> edit u32 { @chunks[chunk].first }
 
 pub fn Chunks.annex(self, chunk: ChunkId) -> edit u32 { @chunks[chunk].annex }
 
-pub fn Chunks.prefetch(self, chunk: ChunkId) { @chunks.prefetch(chunk) }
-
 pub fn Chunks.size(self, chunk: ChunkId) -> Int { @chunks[chunk].tokens }
 
 pub fn Chunks.is_alone(self, chunk: ChunkId) -> Bool { @chunks[chunk].owner is none }

@@ -22,7 +22,7 @@ pub fn entry_token(node: Index) -> Token { node * 2 }
 
 pub fn exit_token(node: Index) -> Token { node * 2 + 1 }
 
-// A place between two tokens. Beside a node it's a place for a sibling, and inside one for a child.
+// A place between two tokens.
 pub data Gap { side: Side, token: Token }
 
 // All that's known about a node is in one record, since a cache miss costs more than any call does.
@@ -184,8 +184,6 @@ pub fn Tours.node_before(self, gap: Gap) -> Index { @token_before(gap) / 2 }
 pub fn Tours.annex(self, node: Index) -> edit u32 { @chunks.annex(@chunk_of(node)) }
 
 pub fn Tours.chunk_of(self, node: Index) -> ChunkId { @visits[node].chunk[0] }
-
-pub fn Tours.prefetch_chunk(self, chunk: ChunkId) { @chunks.prefetch(chunk) }
 
 // Takes the first node off a tour that's being dismantled, and returns the one that follows it in
 // document order. The tour's chunks stay as they are, so its other nodes still have their totals.

@@ -26,11 +26,7 @@ Node is Equal
 
 // Keeps a node's tree alive. It can't be copied or dropped, so it goes back to `release` exactly
 // once. That has to be the `release` of the forest that it came from.
-pub unique type Handle<T> {
-  pub readonly node: Node<T>,
-  // The node's chunk when it was held. It's only a hint, for `release` to start loading.
-  chunk: ChunkId,
-} must finish
+pub unique type Handle<T> { pub readonly node: Node<T> } must finish
 
 // Where a node is to go: among a node's children, or beside a sibling.
 pub type Place<T> = first_in(Node<T>) | last_in(Node<T>) | before(Node<T>) | after(Node<T>)
@@ -101,7 +97,7 @@ pub fn Forest.plant(edit self, take value: T) -> Handle<T> {
   @fill(index, value)
   @tours.plant(index)
   _ = @tours.add_handles(index, 1)
-  Handle { node: @node_at(index), chunk: @tours.chunk_of(index) }
+  Handle { node: @node_at(index) }
 }
 
 // Adds a node to a live tree. If that's refused, the value is dropped.
@@ -124,15 +120,14 @@ pub fn Forest.add(edit self, take value: T, place: Place<T>) -> Node<T> fails Re
 pub fn Forest.hold(edit self, node: Node<T>) -> Handle<T>? {
   if not @is_alive(node) { return none }
   _ = @tours.add_handles(node.index, 1)
-  Handle { node, chunk: @tours.chunk_of(node.index) }
+  Handle { node }
 }
 
 // Gives up a handle. If it was the last one in its tree, that tree is condemned and reported.
 pub fn Forest.release(edit self, take handle: Handle<T>) -> Abandoned<T>? {
   claim @accounts_for(result, old @live_count, old @condemned_count)
 
-  Handle { node, chunk } = take handle
-  @tours.prefetch_chunk(chunk)
+  Handle { node } = take handle
   if not (@has_slot(node) and @tours.is_held(node.index)) {
     panic("a handle was released in a forest that it didn't come from")
   }

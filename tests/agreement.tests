@@ -54,7 +54,11 @@ fn Pair.step(edit self, step: Step) {
     @model.sweep().map(root => Abandoned { root: @nodes[root], size: @model.branch(root).size })
   expect abandoned.size <= 1 and report == abandoned.first()
   expect @forest.condemned_count == @model.unfreed.size
-  for handle in @handles { @check_path_to_root(handle.node) }
+  for handle in @handles {
+    // Callers may write this pattern, so a Handle can't be given another field.
+    Handle { node } = handle
+    @check_path_to_root(node)
+  }
 }
 
 fn Pair.run(edit self, step: Step, edit objection: Objection?) -> Abandoned<Int>? {
