@@ -52,22 +52,24 @@ A `Handle` keeps a tree alive, and `handle.node` is its node. A program that los
 ## Freeing
 Each call that condemns a tree or adds a node also frees up to `batch` condemned nodes, oldest tree first. So a small branch normally goes at once, and adding nodes reuses the rest. To finish sooner, call `free` when you're idle. To see every value as it goes, use a batch of 0 and call `free_next`.
 
-Freeing a node drops its value. The forest keeps the node's own memory for reuse, and never shrinks.
+Freeing a node drops its value. The forest keeps the node's own memory for reuse, and never shrinks. It puts new nodes near their neighbors, in groups of 16 slots, so it may grow while some slots are empty, but not while more than one group in 32 is at least half empty.
 
 ## Speed
-Each tree's Euler tour is a B-tree with running totals (tours.stet). `add`, `hold`, `release`, `cut` and `graft` take O(log n) steps whatever the tree's shape, apart from their batch and from growing the forest's lists. Following a link takes constant time, or O(log n) while condemned nodes are waiting.
+Each tree's Euler tour is a linked list in chunks of up to 128 nodes (tours.stet), under a B-tree with running totals (chunks.stet). `add`, `hold`, `release`, `cut` and `graft` take O(log n) steps whatever the tree's shape, apart from their batch, from growing the forest's lists, and from an occasional search for empty slots (vacancies.stet). Following a link takes constant time, or O(log n) while condemned nodes are waiting.
 
-These are times for randomly chosen nodes on one core of an AMD EPYC, over bushy, deep, flat and chain-shaped trees. To measure your own machine: `stet build test/large.stet -o tmp/large && tmp/large 1000000`.
+test/day.stet runs a diagram editor's working day, with 1.5 million nodes, five million edits and 22 million nodes redrawn. On one core of an AMD EPYC a day takes about 1.4 s and 85 MB, including the editor's own work. To time three days: `stet build test/day.stet -o tmp/day && tmp/day 3`.
+
+These are times for randomly chosen nodes on the same machine, over bushy, deep, flat and chain-shaped trees. To measure your own machine: `stet build test/large.stet -o tmp/large && tmp/large 1000000`.
 
 | Nodes in the tree | 10,000 | 1,000,000 | 30,000,000 |
 |-|-|-|-|
-| Add a node | 25 to 70 ns | 35 to 230 ns | 25 to 440 ns |
-| Hold and release | 12 ns | 120 to 200 ns | 380 to 580 ns |
-| Hold, cut, graft back and release | 0.1 to 0.9 µs | 0.5 to 2.2 µs | 0.8 to 3.4 µs |
-| Graft to a random place | 0.3 µs | 0.7 to 1.4 µs | 0.9 to 3 µs |
-| Free a batch of 64 | 0.5 µs | 3 to 7 µs | 0.5 to 8 µs |
+| Add a node | 20 to 50 ns | 25 to 320 ns | 25 to 570 ns |
+| Hold and release | 10 ns | 130 to 180 ns | 270 to 360 ns |
+| Hold, cut, graft back and release | 0.06 to 1 µs | 0.5 to 2.2 µs | 0.7 to 3.3 µs |
+| Graft to a random place | 0.2 µs | 0.4 to 2 µs | 0.6 to 3.2 µs |
+| Free a batch of 64 | 0.6 µs | 4 to 6 µs | 1 to 4 µs |
 
-With an Int as its value, a node takes about 75 bytes in a large tree, and about 200 if it's alone.
+With an Int as its value, a node takes about 45 bytes in a large tree, and about 70 if it's alone.
 
 ## What's proved, and what's tested
 These are proved, for a forest of Ints and for calls that return:
@@ -75,6 +77,6 @@ These are proved, for a forest of Ints and for calls that return:
 - `release`, `cut` and `graft` lower `live_count` by just the size that they report. Which tree is condemned, and that its size is right, is only tested.
 - By the forest's own counts, a call that adds a node or condemns a tree frees one batch, and `free` frees its limit, or all that's waiting if that's less. That the counts match the nodes really freed is only tested.
 
-The rest is tested, including that a held node keeps its tree alive and that a condemned node never comes back. The forest is compared with a plain collector that counts nothing (tests/), the tours are compared with plain lists, and test/large.stet runs trees of a million nodes.
+The rest is tested, including that a held node keeps its tree alive and that a condemned node never comes back. The forest is compared with a plain collector that counts nothing (tests/), the tours, their chunks and the empty slots are compared with plain lists, and test/large.stet runs trees of a million nodes. test/day.stet checks that a whole day's answers are the same as before the package was tuned.
 
 Indexes and sums are checked at run time. A forest panics if it needs more than 2^31 nodes, or if it's given a handle to release that it has no count for.
