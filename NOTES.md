@@ -3,6 +3,7 @@
 ## Open questions about the spec
 - **"Immediately", or "in bounded batches"?** The spec says both of freeing. Here a tree is condemned and reported by the very call that abandons it, and that call frees one batch. So a small branch is freed at once, unless older trees are still waiting, and a large one takes further calls.
 - **What does grafting a node that already has a parent do?** The spec doesn't say. Here it moves the branch in one step, so the branch needs no handle on the way. The part left behind is judged as it is after a cut.
+- **May the package ask for `Random`?** Two forests that were built by the same calls are equal values, so only a port can tell their handles apart, as rule 1 needs. `Forest.new` therefore draws one random number, and a program that calls it has to grant `may use Random`. `Forest.seeded` needs no grant, and leaves it to the caller to give each forest its own seed.
 
 ## Rules that must always hold
 1. While I hold any node, no node of its current tree is condemned or freed.

@@ -1,7 +1,7 @@
 # treecount
 A collector for documents whose nodes point to their parents, children and siblings. It keeps one count for each whole tree, so a handle to any node keeps its entire current tree alive. The call that leaves a tree with no handle condemns it and reports it, and its nodes are freed in bounded batches.
 
-Add it to a program with `stet add DIR gas/treecount`, where DIR is this folder.
+Add it to a program with `stet add DIR gas/treecount`, where DIR is this folder, and put `may use Random` below its entry in package.stet.
 
 ```stet
 import gas/treecount { Forest }
@@ -26,11 +26,12 @@ A `Node` is an id that you can copy, compare, store and use as a key. It keeps n
 
 A `Handle` keeps a tree alive, and `handle.node` is its node. A program that loses a handle, releases one twice or stores one in a node's value doesn't compile. So a function that owns a handle has to catch failures, as above, or leave the edits to a function that doesn't own it.
 
-**Keep all your documents in one forest.** An id or a handle doesn't know which forest it came from, and in another forest of the same type it may stand for some other node.
+An id finds nothing in another forest, and releasing a handle there is a panic. Each forest numbers its nodes from a random start, so such a mistake has about one chance in a billion of being missed. To graft between documents, keep them in one forest.
 
 | Call | What it does |
 |-|-|
 | `Forest<T>.new(batch = 64)` | Makes an empty forest whose nodes each hold a T. |
+| `Forest<T>.seeded(seed, batch = 64)` | The same, without using Random. Give each forest its own seed, or they'll accept each other's ids and handles. |
 | `plant(value)` | Starts a tree of one node, and returns a handle to it. |
 | `add(value, place)` | Adds a node at `:first_in(parent)`, `:last_in(parent)`, `:before(sibling)` or `:after(sibling)`. |
 | `hold(node)` | Returns a new handle, or none if the node is condemned. |

@@ -53,11 +53,11 @@ pub fn Tours.new() -> Tours<P, capacity, width> { Tours {} }
 pub fn Tours.size(self) -> Size { @visits.size }
 
 // Makes room for one more node, which isn't in a tour yet.
-pub fn Tours.grow(edit self, take payload: P) {
+pub fn Tours.grow(edit self, take payload: P, generation: u32) {
   @visits.push(Visit {
     payload,
     handles: 0,
-    generation: 0,
+    generation,
     parent: 0,
     next: [0, 0],
     previous: [0, 0],

@@ -46,7 +46,7 @@ fn Pair.check(self) {
 
 fn Pair.new_node(edit self) -> Index {
   @handles.push(0)
-  if @tours.size() < @handles.size { @tours.grow(true) }
+  if @tours.size() < @handles.size { @tours.grow(true, 0) }
   u32(@handles.size - 1)
 }
 

@@ -6,6 +6,7 @@
 
 pub module
 
+import random
 import ./chunks { ChunkId }
 import ./tours { Gap, Index, Tours, entry_token, exit_token }
 import ./vacancies { Vacancies, group_size }
@@ -18,14 +19,18 @@ const block_width = 64
 // would revive its old ids.
 const last_generation: u32 = 0xffff_fffe
 
+// Each forest starts its slots at one of this many even generations, picked at random, so that its
+// ids don't match another forest's. That leaves a slot at least half of its generations.
+const first_generations = 1 << 30
+
 // Names a node without keeping it alive. Once the node is condemned, this finds nothing, even after
-// its memory has been reused. Use it only with the forest that it came from.
+// its memory has been reused. It finds nothing in another forest either.
 pub type Node<T> { index: Index, generation: u32 }
 
 Node is Equal
 
 // Keeps a node's tree alive. It can't be copied or dropped, so it goes back to `release` exactly
-// once. That has to be the `release` of the forest that it came from.
+// once. Releasing it in another forest than it came from is a panic.
 pub unique type Handle<T> { pub readonly node: Node<T> } must finish
 
 // Where a node is to go: among a node's children, or beside a sibling.
@@ -58,6 +63,7 @@ pub unique type Forest<T: Owned> {
   // A slot has a value from when its node is added until it's freed.
   tours: Tours<T?, chunk_capacity, block_width>,
   vacancies: Vacancies,
+  first_generation: u32,
   // The slot of the latest root, which the next one goes near.
   last_planted: Index,
   // The roots of the condemned trees whose teardown hasn't begun, oldest first.
@@ -73,10 +79,18 @@ pub unique type Forest<T: Owned> {
 
 // Each call that adds a node or condemns a tree also frees up to `batch` condemned nodes. With a
 // batch of 0, only `free` and `free_next` do.
-pub fn Forest.new(batch: Size = 64) -> Forest<T> {
+pub fn Forest.new(batch: Size = 64) -> Forest<T> uses Random {
+  Forest.seeded(Random.below(Int.max_value()), batch)
+}
+
+// The same, for code that can't use Random. Forests that have the same seed can't tell each other's
+// ids and handles from their own.
+pub fn Forest.seeded(seed: Int, batch: Size = 64) -> Forest<T> {
+  var rng = random.new(seed)
   Forest {
     tours: Tours.new(),
     vacancies: Vacancies.new(),
+    first_generation: u32(2 * rng.below(first_generations)),
     last_planted: 0,
     waiting: Deque(),
     teardown: none,
@@ -299,7 +313,7 @@ fn Forest.slot_near(edit self, neighbor: Index) -> Index {
 fn Forest.roomy_slot(edit self) -> Index {
   if @vacancies.take_roomy() is some(index) { return index }
   index = Index.of(@tours.size()) else panic("a forest has room for 2^31 nodes")
-  for _ in 0..group_size { @tours.grow(none) }
+  for _ in 0..group_size { @tours.grow(none, @first_generation) }
   @vacancies.grow()
   index
 }

@@ -56,8 +56,9 @@ test "a handle to a leaf keeps the whole tree alive, until the last one is relea
 }
 
 // Returns a forest with one chain of nodes, listed from the root down, and a handle to the root.
+// All of these have one seed, so their ids match.
 fn chain(size: Int) -> (Forest<Int>, List<Node<Int>>, Handle<Int>) {
-  var forest = Forest<Int>.new()
+  var forest = Forest<Int>.seeded(0)
   handle = forest.plant(0)
   var nodes: List<Node<Int>> = [handle.node]
   for n in 1..size { nodes.push(forest.must_add(n, :last_in(nodes[n - 1]))) }
@@ -174,7 +175,7 @@ test "a node can have more handles than its own record can count" {
   handles.drop_empty()
 }
 
-test "an id from another forest finds nothing in a slot that's empty" {
+test "even with the same seed, another forest's id finds nothing in a slot that's empty" {
   var (ours, _, our_top) = chain(1), (theirs, nodes, their_top) = chain(40)
   for node in nodes[1..] { expect not ours.is_alive(node) }
   _ = ours.release(our_top)
@@ -195,6 +196,42 @@ test "a value's cleanup runs when its node is freed" {
   expect Files.close.calls.map(call => call.args.id) == [2]
   _ = forest.release(handle)
   expect Files.close.calls.map(call => call.args.id) == [2, 1]
+}
+
+fn two_forests(is_seeded: Bool) -> (Forest<Int>, Forest<Int>) {
+  if is_seeded { (Forest.seeded(1), Forest.seeded(2)) } else { (Forest.new(), Forest.new()) }
+}
+
+test "an id from another forest finds nothing, though its slot is in use" {
+  var (ours, theirs) = two_forests(each(false, true))
+
+  // The two slots needn't have been reused equally often.
+  for _ in 0..each(0..4) { _ = ours.release(ours.plant(0)) }
+  for _ in 0..each(0..4) { _ = theirs.release(theirs.plant(0)) }
+  (our_top, their_top) = (ours.plant(1), theirs.plant(2))
+  (stranger, root) = (our_top.node, their_top.node)
+  expect stranger.index == root.index and stranger != root
+  expect theirs.get(stranger) is none and theirs.tree_of(stranger) is none
+  if take theirs.hold(stranger) is not none { panic("another forest's node was held") }
+  expect theirs.add(3, :last_in(stranger)) fails :gone
+  expect theirs.cut(stranger) fails :gone
+  expect theirs.graft(stranger, :last_in(root)) fails :gone
+  expect theirs.graft(root, :last_in(stranger)) fails :gone
+  expect ours.release(our_top) == Abandoned { root: stranger, size: 1 }
+  expect theirs.release(their_top) == Abandoned { root, size: 1 }
+}
+
+fn swap_handles(is_seeded: Bool) {
+  var (ours, theirs) = two_forests(is_seeded)
+  (our_top, their_top) = (ours.plant(1), theirs.plant(2))
+  _ = theirs.release(our_top)
+  _ = ours.release(their_top)
+}
+
+test "releasing a handle in another forest is a panic, though the same slot is held there" {
+  sim.allow_panics(1)
+  is_seeded = each(false, true)
+  expect tasks.isolated(() => swap_handles(is_seeded)) fails tasks.StopReport { .. }
 }
 
 fn release_in_another_forest() {
