@@ -5,6 +5,8 @@
 // kind of entry is called an item. Nothing is searched for from the top: every item knows which
 // block owns it, so each operation starts at a chunk and climbs.
 
+part proofs/chunk_links, proofs/chunk_spans
+
 pub type ChunkId = u32
 
 type BlockId = u32
@@ -40,22 +42,30 @@ pub type Chunks<width> {
   // items, and is taken apart when a chunk or a block is needed.
   spare_block: BlockId? = none,
   discarded: BlockId? = none,
+  // The rest is only for the proofs.
+  roles: ProofOnly<Roles> = proof_only(Roles {}),
+  pub readonly layout: ProofOnly<Layout> = proof_only(Layout {}),
+  block_spans: ProofOnly<List<Span>> = proof_only([]),
+  tops: ProofOnly<List<Top>> = proof_only([]),
 }
 
-pub fn Chunks.new() -> Chunks<width> { Chunks {} }
+pub fn Chunks.new() -> Chunks<width> {
+  claim result.is_valid() and result.layout == Layout {}
+
+  Chunks {}
+}
 
 // Starts a tour with an empty chunk.
 pub fn Chunks.start(edit self, first: u32) -> ChunkId {
-  while @spare_chunk is none and @discarded is some(block) { @take_apart(block) }
-  empty = Chunk { owner: none, first, annex: first / 2, tokens: 0, handles: 0 }
-  if @spare_chunk is some(id) {
-    @spare_chunk = @chunks[id].owner
-    @chunks[id] = empty
-    return id
-  }
+  proved require @is_valid()
+  claim @is_valid() and @keeps_firsts(old self) and @first_of(result) == first
+  claim result <= old @layout.spans.size and not (old @layout).has(result)
+  claim @layout == (old @layout).after_start(result) and @is_top(result)
 
-  @chunks.push(empty)
-  u32(@chunks.size - 1)
+  chunk = @new_chunk(first)
+  @tops = proof_only(with_entry(@tops, @tops.size, Top { level: 0, item: chunk }))
+  @layout = proof_only((old @layout).after_start(chunk))
+  chunk
 }
 
 // Adds an empty chunk beside another, with the same owner.
@@ -131,56 +141,189 @@ pub fn Chunks.splice(edit self, guest: ChunkId, host: ChunkId) {
 
 // Gives up the whole tour that a chunk is in, without visiting its other chunks.
 pub fn Chunks.discard(edit self, chunk: ChunkId) {
+  spec tour = (old @layout).span(chunk).tour
+
+  proved require @is_valid() and @layout.has(chunk)
+  claim @is_valid() and @keeps_firsts(old self) and @layout == (old @layout).after_discard(tour)
+
+  proof @is_below_the_top(0, chunk)
   if @top(chunk) is some(top) { @discard_block(top) } else { @recycle_chunk(chunk) }
+  @layout = proof_only(@layout.after_discard(tour))
+  @block_spans = proof_only(without_tour(@block_spans, tour))
 }
 
 // Adds to a chunk's totals, and returns the new totals of its tour.
 pub inline fn Chunks.add(edit self, chunk: ChunkId, change: Totals) -> Totals {
+  spec span = (old @layout).span(chunk)
+
+  proved require @is_valid() and @layout.has(chunk)
+  proved require not span.is_empty() or @is_top(chunk)
+  claim @is_valid() and @keeps_firsts(old self)
+  claim @layout == (old @layout).after_add(chunk, change.offset())
+  claim every other: Int { @is_top(other) == (old self).is_top(other) }
+  claim result.offset() == @layout.total(span.tour)
+
+  proof {
+    @is_in_its_owner(0, chunk)
+    @tiles_its_tours()
+    if @owner_of(0, chunk) is some(owner) {
+      @finds_the_way_up(owner)
+      @all_nest_with(owner)
+      @all_cover_or_miss(chunk)
+      prove every block, other in @block_spans { @is_above(block, owner) == other.covers(span) }
+    } else {
+      @is_all_of_its_tour(chunk)
+    }
+  }
+
   edit changed = @chunks[chunk]
   changed.add(change)
-  @add_upward(changed.owner else return changed.totals(), change)
+  totals = if changed.owner is some(owner) { @add_upward(owner, change) } else { changed.totals() }
+  @layout = proof_only(@layout.after_add(chunk, change.offset()))
+  @block_spans = proof_only(@block_spans.map(other => other.shifted(span, change.offset())))
+  prove every block in 0..@blocks.size {
+    if @has_block(block) {
+      @totals_of(1, block) == @block_span(block).length()
+        and @block_span(block).start.tokens >= 0
+        and @block_span(block).start.tokens <= @block_span(block).end.tokens
+    }
+  }
+
+  prove every block in 0..@blocks.size {
+    if @has_block(block) { @is_tiled(block) }
+  } by {
+    @stays_tiled(old self, block, span, change.offset())
+  }
+
+  totals
 }
 
-// Moves totals between two chunks that have the same owner.
-pub fn Chunks.transfer(edit self, from: ChunkId, to: ChunkId, moved: Totals) {
+// Moves totals from a chunk to its neighbor at one side, which must have the same owner.
+pub fn Chunks.transfer(edit self, from: ChunkId, side: Side, to: ChunkId, moved: Totals) {
+  proved require @is_valid() and @is_sibling(to, side, from)
+  claim @is_valid() and @keeps_firsts(old self)
+  claim @layout == (old @layout).after_transfer(from, side, to, moved.offset())
+
   @chunks[from].add(moved.negated())
   @chunks[to].add(moved)
+  @layout = proof_only(@layout.after_transfer(from, side, to, moved.offset()))
 }
 
-pub fn Chunks.first(self, chunk: ChunkId) -> edit u32 { @chunks[chunk].first }
+pub fn Chunks.first(self, chunk: ChunkId) -> u32 {
+  claim result == @first_of(chunk)
 
-pub fn Chunks.annex(self, chunk: ChunkId) -> edit u32 { @chunks[chunk].annex }
+  @chunks[chunk].first
+}
 
-pub fn Chunks.size(self, chunk: ChunkId) -> Int { @chunks[chunk].tokens }
+pub fn Chunks.set_first(edit self, chunk: ChunkId, first: u32) {
+  proved require @is_valid()
+  claim @is_valid() and identical(@layout, old @layout)
+  claim every other: Int {
+    @first_of(other) == if other == chunk { first } else { (old self).first_of(other) }
+  }
 
-pub fn Chunks.is_alone(self, chunk: ChunkId) -> Bool { @chunks[chunk].owner is none }
+  @chunks[chunk].first = first
+}
+
+pub fn Chunks.annex(self, chunk: ChunkId) -> u32 { @chunks[chunk].annex }
+
+pub fn Chunks.set_annex(edit self, chunk: ChunkId, annex: u32) {
+  proved require @is_valid()
+  claim @is_valid() and @looks_like(old self)
+
+  @chunks[chunk].annex = annex
+}
+
+pub fn Chunks.size(self, chunk: ChunkId) -> Int {
+  proved require @is_valid() and @layout.has(chunk)
+  claim result == @layout.span(chunk).length().tokens
+
+  @chunks[chunk].tokens
+}
+
+pub fn Chunks.is_alone(self, chunk: ChunkId) -> Bool {
+  proved require @is_valid() and @layout.has(chunk)
+  claim result == @is_top(chunk)
+  claim if result { @layout.is_alone(chunk) }
+
+  proof if @owner_of(0, chunk) is none { @is_all_of_its_tour(chunk) }
+  @chunks[chunk].owner is none
+}
 
 // Returns a neighbor with the same owner, and the side of the chunk that it's on.
 pub fn Chunks.sibling(self, chunk: ChunkId) -> (Side, ChunkId) {
+  proved require @is_valid() and @layout.has(chunk)
+  claim @is_sibling(result.1, result.0, chunk) and @layout.is_beside(result.1, result.0, chunk)
+
   block = @owner(0, chunk)
   position = @position(block, chunk)
+  if @blocks[block].size < 2 { panic("a block has at least two items") }
   if position == 0 { (:after, @items[block][1]) } else { (:before, @items[block][position - 1]) }
 }
 
 // Returns the totals of the tour that a chunk is in.
 pub fn Chunks.tour_totals(self, chunk: ChunkId) -> Totals {
+  proved require @is_valid() and @layout.has(chunk)
+  claim result.offset() == @layout.total(@layout.span(chunk).tour)
+
   if @top(chunk) is some(top) { @blocks[top].totals } else { @chunks[chunk].totals() }
 }
 
 // Returns the first token of the tour that a chunk is in.
 pub fn Chunks.tour_start(self, chunk: ChunkId) -> u32 {
+  spec tour = @layout.span(chunk).tour
+
+  proved require @is_valid() and @layout.has(chunk)
+  claim any other, span in @layout.spans {
+    span.tour == tour and span.start == Offset {} and result == @first_of(other)
+  }
+
   var block = @top(chunk) else return @first(chunk)
-  while @blocks[block].level > 0 { block = @items[block][0] }
+  while @blocks[block].level > 0 {
+    invariant @block_span(block).tour == tour and @block_span(block).start == Offset {}
+
+    block = @items[block][0]
+  }
+
+  prove @span_at(block, 0).tour == tour and @span_at(block, 0).start == Offset {}
   @first(@items[block][0])
 }
 
 // Whether `probe` is in the range from one chunk to a later one. It may be in another tour.
 pub fn Chunks.is_within(self, probe: ChunkId, first_chunk: ChunkId, last_chunk: ChunkId) -> Bool {
+  spec range = @layout.range(first_chunk, last_chunk)
+
+  proved require @is_valid() and @layout.has_no_empty_chunk()
+  proved require @layout.has(probe) and @layout.is_before(first_chunk, last_chunk)
+  claim result == range.covers(@layout.span(probe))
+
   if @is_alone(probe) { return false }
   var level: u8 = 0, first = first_chunk, last = last_chunk, item = probe
   loop {
+    invariant @is_placed(level, first) and @is_placed(level, last) and @is_placed(level, item)
+    invariant @span_of(level, first).covers(@layout.span(first_chunk))
+    invariant @span_of(level, last).covers(@layout.span(last_chunk))
+    invariant @span_of(level, item).covers(@layout.span(probe))
+    invariant @span_of(level, first).end.tokens <= @span_of(level, last).start.tokens
+    invariant if level == 0 {
+      first == first_chunk and last == last_chunk and item == probe
+    } else {
+      item != first and item != last
+    }
+
     (first_block, last_block, block) =
       (@owner(level, first), @owner(level, last), @owner(level, item))
+    proof {
+      @is_in_its_owner(level, first)
+      @is_in_its_owner(level, last)
+      @is_in_its_owner(level, item)
+      @nests(level + 1, first_block, level + 1, last_block)
+      @nests(level + 1, first_block, level + 1, block)
+      @nests(level + 1, last_block, level + 1, block)
+      @is_below_the_top(level + 1, first_block)
+      @is_below_the_top(level + 1, block)
+    }
+
     if block == first_block and @position(block, item) < @position(block, first) { return false }
     if block == last_block and @position(block, item) > @position(block, last) { return false }
     if block == first_block or block == last_block { return true }
@@ -194,8 +337,20 @@ pub fn Chunks.is_within(self, probe: ChunkId, first_chunk: ChunkId, last_chunk: 
 
 // Returns the top block of the tour that a chunk is in, or none if the chunk is alone.
 fn Chunks.top(self, chunk: ChunkId) -> BlockId? {
+  proved require @is_sound() and @layout.has(chunk)
+  claim if result is some(top) {
+    @block_span(top).tour == @layout.span(chunk).tour and @owner_of(1, top) is none
+  } else {
+    @owner_of(0, chunk) is none
+  }
+
   var block = try @chunks[chunk].owner
-  while @blocks[block].parent is some(parent) { block = parent }
+  while @blocks[block].parent is some(parent) {
+    invariant @block_span(block).tour == @layout.span(chunk).tour
+
+    block = parent
+  }
+
   block
 }
 
@@ -207,9 +362,14 @@ fn Chunks.owner(self, level: u8, item: Item) -> BlockId {
 // This compares all the items at once, since the end of a search is a branch that's hard to
 // predict. Those past the block's size are stale, but the first match comes before them.
 simd fn Chunks.position(self, block: BlockId, item: Item) -> Int {
+  proved require @size_of(block) <= width
+  claim 0 <= result < @size_of(block) and @item_at(block, result) == item
+
   items = @items[block][..]
   var matches: u64 = 0
   for at in 0..width {
+    invariant every bit in 0..64 { has_bit(matches, bit) == (bit < at and items[bit] == item) }
+
     matches |= if items[at] == item { u64(1) << at } else { 0 }
   }
 
@@ -264,8 +424,16 @@ fn Chunk.add(edit self, change: Totals) {
 
 // Adds to the totals of a block and all those above it, and returns the totals at the top.
 inline fn Chunks.add_upward(edit self, start: BlockId, change: Totals) -> Totals {
+  proved require @has_block(start) and @has_one_way_up(start)
+  proved require @block_spans.size == @blocks.size
+  claim @adds_above(old self, start, 256, change)
+  claim result.offset() == @layout.total(@block_span(start).tour).plus(change.offset())
+
   var id = start
   loop {
+    invariant (old self).is_above(id, start)
+    invariant @adds_above(old self, start, (old self).level_of(id), change)
+
     edit block = @blocks[id]
     block.totals.add(change)
     id = block.parent else return block.totals
@@ -439,39 +607,91 @@ fn Chunks.remove_top(edit self, top: BlockId) {
 fn Chunks.recycle_chunk(edit self, chunk: ChunkId) {
   @chunks[chunk].owner = @spare_chunk
   @spare_chunk = chunk
+  @roles = proof_only(@roles.with_spare_chunk(chunk))
 }
 
 fn Chunks.recycle_block(edit self, block: BlockId) {
   @blocks[block].parent = @spare_block
   @spare_block = block
+  @roles = proof_only(@roles.with_spare_block(block))
 }
 
 fn Chunks.discard_block(edit self, block: BlockId) {
   @blocks[block].parent = @discarded
   @discarded = block
+  @roles = proof_only(@roles.with_discarded(block))
 }
 
 // Takes the first discarded block apart.
 fn Chunks.take_apart(edit self, block: BlockId) {
-  @discarded = @blocks[block].parent
-  for at in reverse 0..@blocks[block].size {
-    item = @items[block][at]
+  proved require @is_sound() and @discarded == block
+  claim @is_sound() and @keeps_tours(old self) and identical(@layout, old @layout)
+
+  @discarded = @blocks[block].parent.take()
+  @roles = proof_only(@roles.using_discarded(block))
+  while @blocks[block].size > 0 {
+    invariant @is_linked() and @is_block(block) and @blocks[block].parent is none
+    invariant @is_sound() and not @has_block(block)
+    invariant @keeps_tours(old self) and identical(@layout, old @layout)
+
+    @blocks[block].size -= 1
+    item = @items[block][@blocks[block].size]
     if @blocks[block].level == 0 { @recycle_chunk(item) } else { @discard_block(item) }
   }
 
   @recycle_block(block)
 }
 
+// Returns an empty chunk, which is in no tour yet.
+fn Chunks.new_chunk(edit self, first: u32) -> ChunkId {
+  proved require @is_sound()
+  claim @is_sound() and @keeps_tours(old self)
+  claim result <= old @layout.spans.size and not (old @layout).has(result)
+  claim @layout.spans.size == max(old @layout.spans.size, result + 1)
+  claim @is_item(0, result) and @owner_of(0, result) is none
+  claim @totals_of(0, result) == Offset {} and @first_of(result) == first
+
+  while @spare_chunk is none and @discarded is some(block) {
+    invariant @is_sound() and @keeps_tours(old self) and identical(@layout, old @layout)
+
+    @take_apart(block)
+  }
+
+  empty = Chunk { owner: none, first, annex: first / 2, tokens: 0, handles: 0 }
+  if @spare_chunk is some(id) {
+    @spare_chunk = @chunks[id].owner
+    @chunks[id] = empty
+    @roles = proof_only(@roles.using_chunk(id))
+    return id
+  }
+
+  id = u32(@chunks.size)
+  @chunks.push(empty)
+  @roles = proof_only(@roles.using_chunk(id))
+  @layout = proof_only(@layout.with_span(id, Span {}))
+  id
+}
+
+// Returns an empty block, which is in no tour yet.
 fn Chunks.new_block(edit self, level: u8) -> BlockId {
+  proved require @is_sound()
+  claim @is_sound() and @keeps_tours(old self) and identical(@layout, old @layout)
+  claim @is_block(result) and not @has_block(result)
+  claim @blocks[result] == Block { parent: none, level, size: 0, totals: Totals {} }
+
   if @spare_block is none and @discarded is some(block) { @take_apart(block) }
   empty = Block { parent: none, level, size: 0, totals: Totals {} }
   if @spare_block is some(id) {
     @spare_block = @blocks[id].parent
     @blocks[id] = empty
+    @roles = proof_only(@roles.using_block(id))
     return id
   }
 
+  id = u32(@blocks.size)
   @blocks.push(empty)
   @items.push([0; width])
-  u32(@blocks.size - 1)
+  @roles = proof_only(@roles.using_block(id))
+  @block_spans = proof_only(with_entry(@block_spans, id, Span {}))
+  id
 }

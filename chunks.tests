@@ -46,7 +46,7 @@ fn Pair.check(self) {
 }
 
 fn Pair.fill(edit self, chunk: ChunkId, edit rng: random.Rng) {
-  @chunks.first(chunk) = chunk
+  @chunks.set_first(chunk, chunk)
   totals = @chunks.add(chunk, Totals { tokens: 1 + rng.below(9), handles: rng.below(3) })
   expect totals == @chunks.tour_totals(chunk)
 }
@@ -70,7 +70,7 @@ fn Pair.remove(edit self, tour: Int, at: Int) {
   chunk = @lists[tour][at]
   (side, sibling) = @chunks.sibling(chunk)
   expect sibling == @lists[tour][if side == :before { at - 1 } else { at + 1 }]
-  @chunks.transfer(chunk, sibling, @chunks.chunks[chunk].totals())
+  @chunks.transfer(chunk, side, sibling, @chunks.chunks[chunk].totals())
   @chunks.remove(@lists[tour].remove(at))
 }
 

@@ -181,7 +181,11 @@ pub fn Tours.root(self, node: Index) -> Index { @chunks.tour_start(@chunk_of(nod
 pub fn Tours.node_before(self, gap: Gap) -> Index { @token_before(gap) / 2 }
 
 // Returns a number that the caller keeps with a node's chunk. It starts as that of a nearby node.
-pub fn Tours.annex(self, node: Index) -> edit u32 { @chunks.annex(@chunk_of(node)) }
+pub fn Tours.annex(self, node: Index) -> u32 { @chunks.annex(@chunk_of(node)) }
+
+pub fn Tours.set_annex(edit self, node: Index, annex: u32) {
+  @chunks.set_annex(@chunk_of(node), annex)
+}
 
 pub fn Tours.chunk_of(self, node: Index) -> ChunkId { @visits[node].chunk[0] }
 
@@ -320,7 +324,7 @@ fn Tours.unlink(edit self, node: Index) {
 }
 
 fn Tours.unlink_within(edit self, node: Index, chunk: ChunkId) {
-  if @chunks.first(chunk) == entry_token(node) { @chunks.first(chunk) = @next(exit_token(node)) }
+  if @chunks.first(chunk) == entry_token(node) { @chunks.set_first(chunk, @next(exit_token(node))) }
   @unlink(node)
 }
 
@@ -366,8 +370,8 @@ fn Tours.split_off(edit self, side: Side, first: Token, count: Int) {
   chunk = @chunk(first)
   part = @chunks.insert(side, chunk, first)
   (moved, following) = @relabel(first, part, (_, done) => done == count)
-  @chunks.transfer(chunk, part, moved)
-  if side == :before { @chunks.first(chunk) = following }
+  @chunks.transfer(chunk, side, part, moved)
+  if side == :before { @chunks.set_first(chunk, following) }
 }
 
 // Makes a token the last of its chunk. It looks both ways, so as to relabel only the shorter part.
@@ -407,8 +411,8 @@ fn Tours.merge(edit self, short: ChunkId) {
     (first, size) = (@chunks.first(chunk), @chunks.size(chunk))
     if size > 0 {
       (moved, _) = @relabel(first, sibling, (_, done) => done == size)
-      @chunks.transfer(chunk, sibling, moved)
-      if side == :after { @chunks.first(sibling) = first }
+      @chunks.transfer(chunk, side, sibling, moved)
+      if side == :after { @chunks.set_first(sibling, first) }
     }
 
     @chunks.remove(chunk)

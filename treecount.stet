@@ -306,7 +306,7 @@ fn Forest.count_new_node(edit self) {
 fn Forest.slot_near(edit self, neighbor: Index) -> Index {
   if @vacancies.take_near(neighbor) is some(index) { return index }
   index = @vacancies.take_near(@tours.annex(neighbor)) else @roomy_slot()
-  @tours.annex(neighbor) = index
+  @tours.set_annex(neighbor, index)
   index
 }
 
