@@ -5,7 +5,7 @@
 // kind of entry is called an item. Nothing is searched for from the top: every item knows which
 // block owns it, so each operation starts at a chunk and climbs.
 
-part proofs/chunk_links, proofs/chunk_spans
+part proofs/chunk_links, proofs/chunk_spans, proofs/chunk_lemmas
 
 pub type ChunkId = u32
 
@@ -70,19 +70,38 @@ pub fn Chunks.start(edit self, first: u32) -> ChunkId {
 
 // Adds an empty chunk beside another, with the same owner.
 pub fn Chunks.insert(edit self, side: Side, neighbor: ChunkId, first: u32) -> ChunkId {
+  spec beside = (old @layout).span(neighbor)
+  spec span = Span { tour: beside.tour, start: beside.edge(side), end: beside.edge(side) }
+
+  proved require @is_valid() and @layout.has(neighbor)
+  claim @is_valid() and @keeps_firsts(old self) and @first_of(result) == first
+  claim result <= old @layout.spans.size and not (old @layout).has(result)
+  claim @layout == (old @layout).with_span(result, span) and @is_sibling(result, side, neighbor)
+
   if @is_alone(neighbor) { _ = @add_top(0, neighbor) }
   @make_room(0, neighbor, 1)
-  chunk = @start(first)
-  @put(0, Gap { side, item: neighbor }, chunk)
+  chunk = @new_chunk(first)
+  (block, at) = @locate(0, Gap { side, item: neighbor })
+  spec was = self
+  @put(block, at, chunk)
+  @layout = proof_only(@layout.with_span(chunk, span))
+  prove @item_at(block, at) == chunk
+    and @item_at(block, if side == :before { at + 1 } else { at - 1 }) == neighbor
+  proof @tiles_with_empty_item(was, block, at)
+  proof @all_stay_tiled(was, [block])
   chunk
 }
 
 // Removes an empty chunk from a tour that has others.
 pub fn Chunks.remove(edit self, chunk: ChunkId) {
+  proved require @is_valid() and @layout.has(chunk) and @layout.span(chunk).length() == Offset {}
+  claim @is_valid() and @layout == (old @layout).with_span(chunk, Span {})
+  claim every other: Int {
+    if @layout.has(other) { @first_of(other) == (old self).first_of(other) }
+  }
+
   (_, sibling) = @sibling(chunk)
-  block = @owner(0, chunk)
-  @close_space(block, @position(block, chunk), 1)
-  @recycle_chunk(chunk)
+  @remove_empty(0, chunk)
   @mend(sibling)
 }
 
@@ -111,7 +130,7 @@ pub fn Chunks.cut(edit self, first_chunk: ChunkId, last_chunk: ChunkId) {
 
   (common, start) = @locate(level, first)
   @extract(common, start, @locate(level, last).1)
-  if @blocks[common].size == 0 { @remove_empty(common) }
+  if @blocks[common].size == 0 { @remove_empty(level + 1, common) }
   for chunk in ends { @mend(chunk) }
 }
 
@@ -380,17 +399,29 @@ simd fn Chunks.position(self, block: BlockId, item: Item) -> Int {
 
 // Returns the block that a gap is in, and how many of its items come before the gap.
 fn Chunks.locate(self, level: u8, gap: Gap) -> (BlockId, Int) {
+  proved require @is_sound() and @is_placed(level, gap.item)
+  claim @owner_of(level, gap.item) == result.0 and @is_placed(level + 1, result.0)
+  claim 0 <= result.1 - Int(gap.side == :after) < @size_of(result.0)
+  claim @item_at(result.0, result.1 - Int(gap.side == :after)) == gap.item
+  claim @edge_at(result.0, result.1) == @span_of(level, gap.item).edge(gap.side)
+
   block = @owner(level, gap.item)
   (block, @position(block, gap.item) + Int(gap.side == :after))
 }
 
 // Returns the chunk on the other side of a gap from the one that names it.
 fn Chunks.chunk_across(self, gap: Gap) -> Item {
+  proved require @is_sound() and @layout.has(gap.item)
+  claim @layout.has(result)
+
   var level: u8 = 0, item = gap.item
   loop {
+    invariant @is_placed(level, item)
+
     block = @owner(level, item)
     across = @position(block, item) + if gap.side == :before { -1 } else { 1 }
     if 0 <= across < @blocks[block].size {
+      prove @span_at(block, across).tour >= 0
       item = @items[block][across]
       break
     }
@@ -399,7 +430,9 @@ fn Chunks.chunk_across(self, gap: Gap) -> Item {
     level += 1
   }
 
-  for _ in 0..level {
+  for done in 0..level {
+    invariant @is_placed(level - done, item)
+
     item = @items[item][if gap.side == :before { @blocks[item].size - 1 } else { 0 }]
   }
 
@@ -443,20 +476,34 @@ inline fn Chunks.add_upward(edit self, start: BlockId, change: Totals) -> Totals
 // Moving items
 
 // Puts an item in a block that has room for it, and leaves the block's totals as they are.
-fn Chunks.put(edit self, level: u8, gap: Gap, item: Item) {
-  (block, at) = @locate(level, gap)
+fn Chunks.put(edit self, block: BlockId, at: Int, item: Item) {
+  spec level = (old self).level_of(block)
+
+  proved require @is_linked() and @is_block(block) and 0 <= at <= @size_of(block)
+  proved require @is_item(level, item) and @owner_of(level, item) is none
+  claim @is_linked() and @only_adopts(old self, block, item)
+  claim @size_of(block) == (old self).size_of(block) + 1
+  claim @item_at(block, at) == item and @makes_space(old self, block, at, 1)
+
   @open_space(block, at, 1)
   @items[block][at] = item
-  _ = @set_owner(level, item, block)
+  _ = @set_owner(@blocks[block].level, item, block)
+  prove @makes_space(old self, block, at, 1)
 }
 
 fn Chunks.open_space(edit self, block: BlockId, at: Int, count: Int) {
+  proved require count >= 0
+  claim @only_resizes(old self, block, count) and @makes_space(old self, block, at, count)
+
   size = Int(@blocks[block].size)
   @items[block].copy_items(at, at + count, size - at)
   @blocks[block].size = u8(size + count)
 }
 
 fn Chunks.close_space(edit self, block: BlockId, at: Int, count: Int) {
+  proved require count >= 0
+  claim @only_resizes(old self, block, -count) and (old self).makes_space(self, block, at, count)
+
   size = Int(@blocks[block].size)
   @items[block].copy_items(at + count, at, size - at - count)
   @blocks[block].size = u8(size - count)
@@ -472,11 +519,37 @@ fn Chunks.move_items(
   to: BlockId,
   at: Int,
 ) -> Totals {
+  spec was = old self
+
+  proved require @is_sound() and @has_block(from) and @is_block(to) and from != to
+  proved require @level_of(from) == @level_of(to)
+  proved require 0 <= start <= end <= @size_of(from) and 0 <= at <= @size_of(to)
+  claim @is_linked() and @only_hands_over(was, from, to)
+  claim result.offset() == was.range_at(from, start, end).length()
+  claim @totals_of(1, from) == was.totals_of(1, from).minus(result.offset())
+  claim @totals_of(1, to) == was.totals_of(1, to).plus(result.offset())
+  claim @size_of(from) == was.size_of(from) - (end - start)
+  claim @size_of(to) == was.size_of(to) + (end - start)
+  claim was.makes_space(self, from, start, end - start) and @makes_space(was, to, at, end - start)
+  claim @has_copied(was, from, start, to, at, end - start)
+
   @open_space(to, at, end - start)
   level = @blocks[from].level
   var moved = Totals {}
   for offset in 0..end - start {
+    invariant @only_hands_over(was, from, to)
+    invariant @keeps_items(was, from) and @totals_of(1, from) == was.totals_of(1, from)
+    invariant @size_of(to) == was.size_of(to) + (end - start) <= width
+    invariant @totals_of(1, to) == was.totals_of(1, to) and @makes_space(was, to, at, end - start)
+    invariant @has_copied(was, from, start, to, at, offset)
+    invariant every i in 0..was.size_of(from) {
+      @owner_of(level, was.item_at(from, i)) == if start <= i < start + offset { to } else { from }
+    }
+
+    invariant moved.offset() == was.range_at(from, start, start + offset).length()
+
     item = @items[from][start + offset]
+    prove item == was.item_at(from, start + offset) and was.fits_its_span(level, item)
     @items[to][at + offset] = item
     moved.add(@set_owner(level, item, to))
   }
@@ -484,6 +557,11 @@ fn Chunks.move_items(
   @close_space(from, start, end - start)
   @blocks[from].totals.add(moved.negated())
   @blocks[to].totals.add(moved)
+  prove @only_hands_over(was, from, to)
+  prove was.makes_space(self, from, start, end - start) and @makes_space(was, to, at, end - start)
+  prove @has_copied(was, from, start, to, at, end - start)
+  prove @owns_its_items(from)
+  prove @owns_its_items(to)
   moved
 }
 
@@ -509,6 +587,8 @@ fn Chunks.set_owner(edit self, level: u8, item: Item, owner: BlockId) -> Totals 
 // Makes sure that an item's owner has room for `count` more items.
 fn Chunks.make_room(edit self, level: u8, item: Item, count: Int) {
   require count <= width / 2
+  proved require @is_sound() and @is_placed(level, item)
+  claim @is_sound() and @keeps_below(old self, (old self).span_of(level, item).tour, level)
 
   block = @owner(level, item)
   size = Int(@blocks[block].size)
@@ -520,6 +600,16 @@ fn Chunks.make_room(edit self, level: u8, item: Item, count: Int) {
 // Returns the same gap as one between the items of the next level up, splitting a block if the gap
 // is in the middle of it. That may leave blocks too small, for `mend` to put right.
 fn Chunks.raise(edit self, level: u8, gap: Gap) -> Gap {
+  spec span = (old self).span_of(level, gap.item)
+
+  proved require @is_sound() and @is_placed(level, gap.item)
+  claim @is_sound() and @is_placed(level + 1, result.item) and result.side == gap.side
+  claim @block_span(result.item).tour == span.tour
+  claim @block_span(result.item).edge(gap.side) == span.edge(gap.side)
+  claim (old self).owner_of(level, gap.item) is some(block)
+    and @only_split(old self, block)
+    and (result.item == block or not (old self).has_block(result.item))
+
   (block, at) = @locate(level, gap)
   if 0 < at < @blocks[block].size { @split(block, at) }
   Gap { side: gap.side, item: @owner(level, gap.item) }
@@ -527,24 +617,80 @@ fn Chunks.raise(edit self, level: u8, gap: Gap) -> Gap {
 
 // Divides a block's items at a position, by moving the shorter part to a new block beside it.
 fn Chunks.split(edit self, block: BlockId, at: Int) {
+  spec was = old self
+
+  proved require @is_sound() and @has_block(block) and 0 < at < @size_of(block)
+  claim @is_sound() and @only_split(was, block)
+  claim @owner_of(was.level_of(block), was.item_at(block, at - 1)) is some(left)
+    and @block_span(left).end == was.edge_at(block, at)
+  claim @owner_of(was.level_of(block), was.item_at(block, at)) is some(right)
+    and @block_span(right).start == was.edge_at(block, at)
+
   level = @blocks[block].level
-  size = Int(@blocks[block].size)
   if @blocks[block].parent is none { _ = @add_top(level + 1, block) }
   @make_room(level + 1, block, 1)
-
   sibling = @new_block(level)
+  prove @keeps_below(was, was.block_span(block).tour, level + 1)
+  prove @span_at(block, at) == was.span_at(block, at)
+  @divide(block, at, sibling)
+}
+
+// The same, once there's an empty block and room for it.
+fn Chunks.divide(edit self, block: BlockId, at: Int, sibling: BlockId) {
+  spec was = old self
+
+  proved require @is_sound() and @has_block(block) and 0 < at < @size_of(block)
+  proved require @is_block(sibling) and not @has_block(sibling)
+  proved require @blocks[sibling]
+    == Block { parent: none, level: @blocks[block].level, size: 0, totals: Totals {} }
+  claim @is_sound() and @only_split(was, block)
+  claim @owner_of(was.level_of(block), was.item_at(block, at - 1)) is some(left)
+    and @block_span(left).end == was.edge_at(block, at)
+  claim @owner_of(was.level_of(block), was.item_at(block, at)) is some(right)
+    and @block_span(right).start == was.edge_at(block, at)
+
+  size = Int(@blocks[block].size)
   side: Side = if at < size - at { :before } else { :after }
   (start, end) = if side == :before { (0, at) } else { (at, size) }
+  (parent, place) = @locate(@blocks[block].level + 1, Gap { side, item: block })
   _ = @move_items(block, start, end, sibling, 0)
-  @put(level + 1, Gap { side, item: block }, sibling)
+  @put(parent, place, sibling)
+
+  spec kept = if side == :before {
+    was.range_at(block, at, size)
+  } else {
+    was.range_at(block, 0, at)
+  }
+
+  @block_spans = proof_only(with_entry(@block_spans, block, kept))
+  @block_spans = proof_only(with_entry(@block_spans, sibling, was.range_at(block, start, end)))
+  proof {
+    prove was.is_tiled(block) and was.is_tiled(parent)
+    @tiles_with_part(was, block, block, if side == :before { at } else { 0 })
+    @tiles_with_part(was, sibling, block, start)
+    @tiles_with_halves(was, parent, place - Int(side == :after), was.edge_at(block, at))
+    @all_stay_tiled(was, [block, sibling, parent])
+  }
 }
 
 // Puts a new block above the top of a tour, with that as its only item.
 fn Chunks.add_top(edit self, level: u8, item: Item) -> BlockId {
+  spec span = (old self).span_of(level, item)
+
+  proved require @is_sound() and @is_placed(level, item) and @owner_of(level, item) is none
+  claim @is_sound() and @keeps_below(old self, span.tour, level)
+  claim @is_placed(level + 1, result) and @block_span(result) == span
+  claim @owner_of(1, result) is none
+
   top = @new_block(level)
   @blocks[top].size = 1
   @items[top][0] = item
   @blocks[top].totals = @set_owner(level, item, top)
+  @block_spans = proof_only(with_entry(@block_spans, top, span))
+  @tops = proof_only(with_entry(@tops, span.tour, Top { level: level + 1, item: top }))
+  prove @item_at(top, 0) == item
+  prove @is_linked()
+  prove @is_spanned()
   top
 }
 
@@ -552,15 +698,38 @@ fn Chunks.add_top(edit self, level: u8, item: Item) -> BlockId {
 
 // Refills every block above a chunk that has too few items. No other block gets too small by it.
 fn Chunks.mend(edit self, chunk: ChunkId) {
+  proved require @is_sound() and @layout.has(chunk)
+  claim @is_sound() and @looks_like(old self)
+
   // The highest goes first, so that each block has a sibling by the time that it's refilled.
   while @highest_short_block(chunk) is some(block) {
+    invariant @is_sound() and @looks_like(old self)
+
     if @blocks[block].parent is some(parent) { @refill(block, parent) } else { @remove_top(block) }
   }
 }
 
 fn Chunks.highest_short_block(self, chunk: ChunkId) -> BlockId? {
+  proved require @is_sound() and @layout.has(chunk)
+  claim if result is some(block) {
+    @has_block(block)
+      and if @owner_of(1, block) is some(parent) {
+        @size_of(block) < width / 4 and @size_of(parent) >= 2
+      } else {
+        @size_of(block) == 1
+      }
+  }
+
   var id = try @chunks[chunk].owner, found: BlockId? = none
   while @blocks[id].parent is some(parent) {
+    invariant @has_block(id)
+    invariant if found is some(block) {
+      @has_block(block)
+        and @size_of(block) < width / 4
+        and @owner_of(1, block) is some(above)
+        and (above == id or @size_of(above) >= 2)
+    }
+
     if @blocks[id].size < width / 4 { found = id }
     id = parent
   }
@@ -570,36 +739,110 @@ fn Chunks.highest_short_block(self, chunk: ChunkId) -> BlockId? {
 
 // Merges a block into a sibling, or evens the two out if they don't fit in one.
 fn Chunks.refill(edit self, block: BlockId, parent: BlockId) {
+  proved require @is_sound() and @has_block(block) and @owner_of(1, block) == parent
+  proved require @size_of(block) < width / 4 and @size_of(parent) >= 2
+  claim @is_sound() and @looks_like(old self)
+
   position = @position(parent, block)
   is_first = position == 0
-  sibling = @items[parent][if is_first { 1 } else { position - 1 }]
+  beside = if is_first { 1 } else { position - 1 }
   size = Int(@blocks[block].size)
-  sibling_size = Int(@blocks[sibling].size)
+  sibling_size = Int(@blocks[@items[parent][beside]].size)
   if size + sibling_size <= width {
-    _ = @move_items(block, 0, size, sibling, if is_first { 0 } else { sibling_size })
-    @remove_empty(block)
+    @hand_over(parent, position, if is_first { :after } else { :before }, size)
+    @remove_empty(@blocks[block].level + 1, block)
     return
   }
 
-  count = (sibling_size - size) / 2
-  if is_first {
-    _ = @move_items(sibling, 0, count, block, size)
-  } else {
-    _ = @move_items(sibling, sibling_size - count, sibling_size, block, 0)
+  @hand_over(parent, beside, if is_first { :before } else { :after }, (sibling_size - size) / 2)
+}
+
+// Moves the items at one side of a parent's item to its neighbor on that side.
+fn Chunks.hand_over(edit self, parent: BlockId, position: Int, side: Side, count: Int) {
+  spec was = old self
+  spec giver = was.item_at(parent, position)
+  spec right = position + Int(side == :after)
+
+  proved require @is_sound() and @has_block(parent) and @level_of(parent) > 0
+  proved require 0 < right < @size_of(parent) and 0 <= count <= @size_of(giver)
+  claim @is_sound_but_for(giver) and @looks_like(was)
+  claim @is_placed(was.level_of(parent), giver) and @size_of(giver) == was.size_of(giver) - count
+
+  beside = if side == :before { position - 1 } else { position + 1 }
+  (from, to) = (@items[parent][position], @items[parent][beside])
+  prove from == giver and to == @item_at(parent, beside)
+  prove was.is_tiled(from) and was.is_tiled(to) and was.is_tiled(parent)
+  size = Int(@blocks[from].size)
+  (start, at) = if side == :before { (0, Int(@blocks[to].size)) } else { (size - count, 0) }
+  _ = @move_items(from, start, start + count, to, at)
+
+  spec border = was.edge_at(from, if side == :before { count } else { start })
+  @block_spans = proof_only(
+    with_border(@block_spans, was.item_at(parent, right - 1), was.item_at(parent, right), border),
+  )
+  proof {
+    prove every block in 0..@blocks.size {
+      if block != from and block != to { @block_span(block) == was.block_span(block) }
+    }
+
+    @tiles_with_part(was, from, from, if side == :before { count } else { 0 })
+    @tiles_with_more(was, from, side, to, count)
+    @tiles_with_border(was, parent, right, border)
+    @all_stay_tiled(was, [from, to, parent])
   }
 }
 
-fn Chunks.remove_empty(edit self, block: BlockId) {
-  parent = @owner(@blocks[block].level + 1, block)
-  @close_space(parent, @position(parent, block), 1)
-  @recycle_block(block)
+// Takes an item that has no tokens out of its block, and keeps it for reuse.
+fn Chunks.remove_empty(edit self, level: u8, item: Item) {
+  proved require @is_sound_but_for(if level == 0 { -1 } else { item }) and @is_placed(level, item)
+  proved require if level == 0 {
+    @layout.span(item).length() == Offset {}
+  } else {
+    @size_of(item) == 0
+  }
+
+  claim @is_sound()
+  claim @layout == if level == 0 { (old @layout).with_span(item, Span {}) } else { old @layout }
+  claim every chunk: Int { @first_of(chunk) == (old self).first_of(chunk) }
+
+  block = @owner(level, item)
+  if @blocks[block].size < 2 { panic("a block never loses its last item") }
+  at = @position(block, item)
+  @close_space(block, at, 1)
+  if level == 0 {
+    @recycle_chunk(item)
+    @layout = proof_only(@layout.with_span(item, Span {}))
+  } else {
+    @recycle_block(item)
+    @block_spans = proof_only(with_entry(@block_spans, item, Span {}))
+  }
+
+  proof {
+    prove @owns_its_items(block)
+    prove @has_sound_chains()
+    prove @is_linked()
+    @tiles_without_empty_item(old self, block, at)
+    @all_stay_tiled(old self, [block])
+  }
 }
 
 // Removes a top block that has only one item, which becomes the top.
 fn Chunks.remove_top(edit self, top: BlockId) {
+  spec tour = (old self).block_span(top).tour
+  spec level = (old self).level_of(top)
+
+  proved require @is_sound() and @has_block(top)
+  proved require @owner_of(1, top) is none and @size_of(top) == 1
+  claim @is_sound() and @looks_like(old self)
+
   item = @items[top][0]
+  prove item == @item_at(top, 0)
   if @blocks[top].level == 0 { @chunks[item].owner = none } else { @blocks[item].parent = none }
   @recycle_block(top)
+  @block_spans = proof_only(with_entry(@block_spans, top, Span {}))
+  @tops = proof_only(with_entry(@tops, tour, Top { level, item }))
+  prove @is_linked()
+  prove @is_spanned()
 }
 
 // Reusing chunks and blocks

@@ -144,3 +144,87 @@ spec fn Chunks.is_linked(self) -> Bool {
       if @has_items(block) { @owns_its_items(block) }
     }
 }
+
+// What the calls that move items do
+
+// Whether the only change to the chunks' and blocks' own fields is that some items of `from` now
+// belong to `to`. This leaves out the blocks' sizes and totals.
+spec fn Chunks.only_hands_over(self, before: Chunks<width>, from: Int, to: Int) -> Bool {
+  level = before.level_of(from)
+  @chunks.size == before.chunks.size
+    and @blocks.size == before.blocks.size
+    and @items.size == before.items.size
+    and identical(self, Chunks { ..before, chunks: @chunks, blocks: @blocks, items: @items })
+    and (every chunk, was in before.chunks {
+      @chunks[chunk] == Chunk { ..was, owner: @chunks[chunk].owner }
+        and (@chunks[chunk].owner == was.owner
+          or (level == 0
+            and before.is_item(0, chunk)
+            and was.owner == from
+            and @chunks[chunk].owner == to))
+    })
+    and every block, was in before.blocks {
+      @blocks[block].level == was.level
+        and (@blocks[block].parent == was.parent
+          or (level > 0
+            and before.is_item(level, block)
+            and was.parent == from
+            and @blocks[block].parent == to))
+        and (block == from
+          or block == to
+          or (@blocks[block].totals == was.totals and @keeps_items(before, block)))
+    }
+}
+
+// Whether the only change is that a block has adopted an item, apart from its list of items.
+spec fn Chunks.only_adopts(self, before: Chunks<width>, owner: BlockId, item: Int) -> Bool {
+  level = before.level_of(owner)
+  @chunks.size == before.chunks.size
+    and @blocks.size == before.blocks.size
+    and identical(self, Chunks { ..before, chunks: @chunks, blocks: @blocks, items: @items })
+    and (every chunk, was in before.chunks {
+      @chunks[chunk] == if level == 0 and chunk == item { Chunk { ..was, owner } } else { was }
+    })
+    and every block, was in before.blocks {
+      parent = if level > 0 and block == item { some(owner) } else { was.parent }
+      @blocks[block] == Block { ..was, parent, size: @blocks[block].size }
+        and (block == owner or @keeps_items(before, block))
+    }
+}
+
+// Whether the only change is to one block's list of items.
+spec fn Chunks.only_resizes(self, before: Chunks<width>, resized: Int, change: Int) -> Bool {
+  @blocks.size == before.blocks.size
+    and @items.size == before.items.size
+    and identical(self, Chunks { ..before, blocks: @blocks, items: @items })
+    and @size_of(resized) == before.size_of(resized) + change <= width
+    and every block, was in before.blocks {
+      @blocks[block] == Block { ..was, size: @blocks[block].size }
+        and (block == resized or @keeps_items(before, block))
+    }
+}
+
+// Whether a block has the items that it has in `other`, with `count` more at a position. It says so
+// from both ends, so that a proof can start from either.
+spec fn Chunks.makes_space(self, other: Chunks<width>, block: Int, at: Int, count: Int) -> Bool {
+  (every i in 0..other.size_of(block) {
+    other.item_at(block, i) == @item_at(block, if i < at { i } else { i + count })
+  })
+    and every i in 0..@size_of(block) {
+      at <= i < at + count
+        or @item_at(block, i) == other.item_at(block, if i < at { i } else { i - count })
+    }
+}
+
+spec fn Chunks.has_copied(
+  self,
+  before: Chunks<width>,
+  from: Int,
+  start: Int,
+  to: Int,
+  at: Int,
+  count: Int,
+) -> Bool {
+  (every i in at..at + count { @item_at(to, i) == before.item_at(from, i - at + start) })
+    and every i in start..start + count { before.item_at(from, i) == @item_at(to, i - start + at) }
+}

@@ -132,8 +132,7 @@ pub spec fn Layout.after_start(self, chunk: Int) -> Layout {
 pub spec fn Layout.after_transfer(self, from: Int, side: Side, to: Int, moved: Offset) -> Layout {
   (left, right) = if side == :before { (to, from) } else { (from, to) }
   border = if side == :before { @span(to).end.plus(moved) } else { @span(from).end.minus(moved) }
-  @with_span(left, Span { ..@span(left), end: border })
-    .with_span(right, Span { ..@span(right), start: border })
+  Layout { ..self, spans: with_border(@spans, left, right, border) }
 }
 
 pub spec fn Layout.after_add(self, chunk: Int, change: Offset) -> Layout {
@@ -166,6 +165,15 @@ pub spec fn Layout.after_discard(self, tour: Int) -> Layout {
 
 spec fn without_tour(spans: [Span], tour: Int) -> [Span] {
   spans.map(span => if span.tour == tour { Span {} } else { span })
+}
+
+// Moves the point at which two neighbors meet.
+spec fn with_border(spans: [Span], left: Int, right: Int, border: Offset) -> [Span] {
+  (first, second) = (spans.get(left) else Span {}, spans.get(right) else Span {})
+  with_entry(with_entry(spans, left, Span { ..first, end: border }), right, Span {
+    ..second,
+    start: border,
+  })
 }
 
 // The item at the top of a tour, and the level of the block that it would belong in.
@@ -242,9 +250,13 @@ spec fn Chunks.is_spanned(self) -> Bool {
     and (every block in 0..@blocks.size {
       if @has_block(block) { @fits_its_span(@level_of(block) + 1, block) }
     })
-    and every block in 0..@blocks.size {
-      if @has_block(block) { @is_tiled(block) }
-    }
+    and @all_are_tiled()
+}
+
+spec fn Chunks.all_are_tiled(self) -> Bool {
+  every block in 0..@blocks.size {
+    if @has_block(block) { @is_tiled(block) }
+  }
 }
 
 // Only a cut empties a block, and it then removes it.
@@ -348,35 +360,6 @@ spec fn Chunks.only_split(self, before: Chunks<width>, block: Int) -> Bool {
     }
 }
 
-// Whether the only change to the chunks' and blocks' own fields is that some items of `from` now
-// belong to `to`. This leaves out the blocks' sizes and totals.
-spec fn Chunks.only_hands_over(self, before: Chunks<width>, from: Int, to: Int) -> Bool {
-  level = before.level_of(from)
-  @chunks.size == before.chunks.size
-    and @blocks.size == before.blocks.size
-    and @items.size == before.items.size
-    and identical(self, Chunks { ..before, chunks: @chunks, blocks: @blocks, items: @items })
-    and (every chunk, was in before.chunks {
-      @chunks[chunk] == Chunk { ..was, owner: @chunks[chunk].owner }
-        and (@chunks[chunk].owner == was.owner
-          or (level == 0
-            and before.is_item(0, chunk)
-            and was.owner == from
-            and @chunks[chunk].owner == to))
-    })
-    and every block, was in before.blocks {
-      @blocks[block].level == was.level
-        and (@blocks[block].parent == was.parent
-          or (level > 0
-            and before.is_item(level, block)
-            and was.parent == from
-            and @blocks[block].parent == to))
-        and (block == from
-          or block == to
-          or (@blocks[block].totals == was.totals and @keeps_items(before, block)))
-    }
-}
-
 // The way up from a block
 
 spec fn Chunks.is_above(self, block: Int, start: Int) -> Bool {
@@ -420,183 +403,4 @@ spec fn Chunks.has_one_way_up(self, start: Int) -> Bool {
         }
       }
     }
-}
-
-// Lemmas
-
-proof fn Chunks.is_in_its_owner(self, level: Int, item: Int) {
-  require @is_sound(), 0 <= level, @is_placed(level, item)
-  claim level <= 256 and @fits_its_span(level, item)
-  claim if @owner_of(level, item) is some(block) {
-    @is_placed(level + 1, block) and @block_span(block).covers(@span_of(level, item))
-  }
-}
-
-proof fn Chunks.is_below_the_top(self, level: Int, item: Int) {
-  require @is_sound(), 0 <= level, @is_placed(level, item)
-  decreases 257 - level
-  claim @tops.get(@span_of(level, item).tour) is some(top)
-    and level <= top.level
-    and (level == top.level) == (@owner_of(level, item) is none)
-    and (level < top.level or item == top.item)
-  claim @layout.whole(@span_of(level, item).tour).covers(@span_of(level, item))
-
-  @is_in_its_owner(level, item)
-  if @owner_of(level, item) is some(block) { @is_below_the_top(level + 1, block) }
-}
-
-// An item is inside one that's higher, or else apart from it.
-proof fn Chunks.nests(self, low: Int, a: Int, high: Int, b: Int) {
-  require @is_sound(), 0 <= low <= high, @is_placed(low, a), @is_placed(high, b)
-  decreases 514 - low - high
-  claim @span_of(low, a).is_apart(@span_of(high, b))
-    or (@span_of(high, b).covers(@span_of(low, a)) and (low < high or a == b))
-
-  @is_in_its_owner(low, a)
-  @is_in_its_owner(high, b)
-  @is_below_the_top(low, a)
-  @is_below_the_top(high, b)
-  if @owner_of(low, a) is some(owner) {
-    if low < high {
-      @nests(low + 1, owner, high, b)
-    } else {
-      if @owner_of(high, b) is some(other) { @nests(low + 1, owner, high + 1, other) }
-    }
-  }
-}
-
-spec fn Chunks.is_nested_with(self, block: Int, level: Int, item: Int) -> Bool {
-  (mine, theirs) = (@block_span(block), @span_of(level, item))
-  mine.is_apart(theirs)
-    or if level <= @level_of(block) {
-      mine.covers(theirs)
-    } else {
-      theirs.covers(mine) and (level > @level_of(block) + 1 or item == block)
-    }
-}
-
-proof fn Chunks.all_nest_with(self, block: Int) {
-  require @is_sound(), @has_block(block)
-  claim every chunk in 0..@chunks.size {
-    if @layout.has(chunk) { @is_nested_with(block, 0, chunk) }
-  } by {
-    if @layout.has(chunk) { @nests(0, chunk, @level_of(block) + 1, block) }
-  }
-
-  claim every other in 0..@blocks.size {
-    if @has_block(other) { @is_nested_with(block, @level_of(other) + 1, other) }
-  } by {
-    if @has_block(other) {
-      if @level_of(other) < @level_of(block) {
-        @nests(@level_of(other) + 1, other, @level_of(block) + 1, block)
-      } else {
-        @nests(@level_of(block) + 1, block, @level_of(other) + 1, other)
-      }
-    }
-  }
-}
-
-proof fn Chunks.finds_the_way_up(self, start: Int) {
-  require @is_sound(), @has_block(start), not @block_span(start).is_empty()
-  claim @has_one_way_up(start)
-
-  @is_in_its_owner(@level_of(start) + 1, start)
-  prove every block in 0..@blocks.size {
-    if @is_above(block, start) and @owner_of(1, block) is some(parent) {
-      @is_above(parent, start) and @level_of(parent) == @level_of(block) + 1
-    }
-  } by {
-    @is_in_its_owner(@level_of(block) + 1, block)
-  }
-
-  prove every a in 0..@blocks.size {
-    every b in 0..@blocks.size {
-      if a != b and @is_above(a, start) and @is_above(b, start) and @level_of(a) <= @level_of(b) {
-        @level_of(a) < @level_of(b) and @owner_of(1, a) is not none
-      }
-    }
-  } by {
-    @nests(@level_of(a) + 1, a, @level_of(b) + 1, b)
-    @is_below_the_top(@level_of(a) + 1, a)
-    @is_below_the_top(@level_of(b) + 1, b)
-  }
-}
-
-proof fn Chunks.has_tokens(self, level: Int, item: Int) {
-  require @is_sound(), @layout.has_no_empty_chunk(), 0 <= level, @is_placed(level, item)
-  decreases level
-  claim @span_of(level, item).start.tokens < @span_of(level, item).end.tokens
-
-  @is_in_its_owner(level, item)
-  if level > 0 { @has_tokens(level - 1, @item_at(item, 0)) }
-}
-
-proof fn Chunks.is_all_of_its_tour(self, chunk: Int) {
-  require @is_sound(), @layout.has(chunk), @owner_of(0, chunk) is none
-  claim @layout.is_alone(chunk)
-  claim every span in @block_spans { span.tour != @layout.span(chunk).tour }
-
-  @is_below_the_top(0, chunk)
-  prove every other, span in @layout.spans {
-    if span.tour == @layout.span(chunk).tour { other == chunk }
-  } by {
-    @is_below_the_top(0, other)
-  }
-
-  prove every block, span in @block_spans { span.tour != @layout.span(chunk).tour } by {
-    @is_below_the_top(@level_of(block) + 1, block)
-  }
-}
-
-proof fn Chunks.all_cover_or_miss(self, chunk: Int) {
-  require @is_sound(), @layout.has(chunk)
-  claim every block, span in @block_spans {
-    span.covers(@layout.span(chunk)) or span.is_apart(@layout.span(chunk))
-  } by {
-    @nests(0, chunk, @level_of(block) + 1, block)
-  }
-}
-
-proof fn Chunks.all_have_tokens(self) {
-  require @is_sound(), @layout.has_no_empty_chunk()
-  claim every block, span in @block_spans {
-    if span.tour >= 0 { span.start.tokens < span.end.tokens }
-  } by {
-    @has_tokens(@level_of(block) + 1, block)
-  }
-}
-
-pub proof fn Chunks.tiles_its_tours(self) {
-  require @is_valid()
-  claim @layout.is_tiled()
-
-  prove @is_sound()
-  prove every chunk, span in @layout.spans {
-    if span.tour >= 0 { @layout.whole(span.tour).covers(span) }
-  } by {
-    @is_below_the_top(0, chunk)
-  }
-
-  prove every a, one in @layout.spans {
-    every b, other in @layout.spans {
-      if a != b and one.tour >= 0 and other.tour >= 0 { one.is_apart(other) }
-    }
-  } by {
-    @nests(0, a, 0, b)
-  }
-}
-
-// Shifting a block and its items alike leaves it tiled, as long as nothing ends inside the span
-// that has changed.
-proof fn Chunks.stays_tiled(self, before: Chunks<width>, block: Int, span: Span, change: Offset) {
-  require before.is_tiled(block), @size_of(block) == before.size_of(block)
-  require @block_span(block) == before.block_span(block).shifted(span, change)
-  require span.length().tokens + change.tokens >= 0
-  require not before.block_span(block).has_edge_in(span)
-  require every at in 0..@size_of(block) {
-    @span_at(block, at) == before.span_at(block, at).shifted(span, change)
-      and not before.span_at(block, at).has_edge_in(span)
-  }
-
-  claim @is_tiled(block)
 }
