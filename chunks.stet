@@ -5,7 +5,7 @@
 // kind of entry is called an item. Nothing is searched for from the top: every item knows which
 // block owns it, so each operation starts at a chunk and climbs.
 
-part proofs/chunk_links, proofs/chunk_spans, proofs/chunk_lemmas
+part proofs/chunk_links, proofs/chunk_spans, proofs/chunk_lemmas, proofs/chunk_cuts
 
 pub type ChunkId = u32
 
@@ -108,6 +108,12 @@ pub fn Chunks.remove(edit self, chunk: ChunkId) {
 // Gives the chunks from one to a later one a tour of their own. Neither may be at an end of its
 // tour.
 pub fn Chunks.cut(edit self, first_chunk: ChunkId, last_chunk: ChunkId) {
+  spec range = (old @layout).range(first_chunk, last_chunk)
+
+  proved require @is_valid() and @layout.has_no_empty_chunk()
+  proved require @layout.is_before(first_chunk, last_chunk)
+  claim @is_valid() and @keeps_firsts(old self) and @layout == (old @layout).after_cut(range)
+
   var first = Gap { side: :before, item: first_chunk }
   var last = Gap { side: :after, item: last_chunk }
 
@@ -123,6 +129,12 @@ pub fn Chunks.cut(edit self, first_chunk: ChunkId, last_chunk: ChunkId) {
   // Split blocks at both ends of the range, until it's a run of items in one block.
   var level: u8 = 0
   while @owner(level, first.item) != @owner(level, last.item) {
+    invariant @is_sound() and @looks_like(old self)
+    invariant first.side == :before and last.side == :after
+    invariant @is_placed(level, first.item) and @is_placed(level, last.item)
+    invariant range == Span { ..@span_of(level, first.item), end: @span_of(level, last.item).end }
+    invariant @span_of(level, last.item).tour == range.tour
+
     first = @raise(level, first)
     last = @raise(level, last)
     level += 1
@@ -131,27 +143,46 @@ pub fn Chunks.cut(edit self, first_chunk: ChunkId, last_chunk: ChunkId) {
   (common, start) = @locate(level, first)
   @extract(common, start, @locate(level, last).1)
   if @blocks[common].size == 0 { @remove_empty(level + 1, common) }
-  for chunk in ends { @mend(chunk) }
+  for chunk in ends {
+    invariant @is_sound() and @keeps_firsts(old self) and @layout == (old @layout).after_cut(range)
+
+    @mend(chunk)
+  }
 }
 
 // Moves a whole tour of several chunks to just after `host`, which mustn't end its own tour.
 pub fn Chunks.splice(edit self, guest: ChunkId, host: ChunkId) {
+  spec tour = (old @layout).span(guest).tour
+  spec point = (old @layout).span(host).at_end()
+
+  proved require @is_valid() and @layout.has_no_empty_chunk()
+  proved require @layout.has(guest) and @layout.has(host) and tour != point.tour
+  claim @is_valid() and @keeps_firsts(old self)
+  claim @layout == (old @layout).after_splice(tour, point)
+
   // The top block's items will join a block of the other tour, and making room there can only be
   // sure to free half of one.
   var top = @top(guest) else panic("the tour has several chunks")
   if @blocks[top].size > width / 2 { top = @add_top(@blocks[top].level + 1, top) }
   level = @blocks[top].level
-  count = Int(@blocks[top].size)
 
   // At level 0 nothing is split at the gap, so there will be nothing to mend.
   var gap = Gap { side: :after, item: host }
   chunk_across = if level > 0 { some(@chunk_across(gap)) } else { none }
-  for below in 0..level { gap = @raise(below, gap) }
-  @make_room(level, gap.item, count)
+  for below in 0..level {
+    invariant @is_sound() and @looks_like(old self)
+    invariant @block_span(top).tour == tour
+      and @level_of(top) == level
+      and @owner_of(1, top) is none
+    invariant gap.side == :after and @is_placed(below, gap.item)
+    invariant @span_of(below, gap.item).at_end() == point
+
+    gap = @raise(below, gap)
+  }
+
+  @make_room(level, gap.item, @blocks[top].size)
   (block, at) = @locate(level, gap)
-  moved = @move_items(top, 0, count, block, at)
-  @recycle_block(top)
-  if @blocks[block].parent is some(parent) { _ = @add_upward(parent, moved) }
+  @absorb(top, block, at)
   if chunk_across is some(chunk) {
     @mend(host)
     @mend(chunk)
@@ -567,8 +598,57 @@ fn Chunks.move_items(
 
 // Moves the items in start..end of a block to the top block of a new tour.
 fn Chunks.extract(edit self, block: BlockId, start: Int, end: Int) {
-  moved = @move_items(block, start, end, @new_block(@blocks[block].level), 0)
+  spec range = (old self).range_at(block, start, end)
+  spec level = (old self).level_of(block)
+  spec tour = (old @layout).next_tour()
+
+  proved require @is_sound() and @layout.has_no_empty_chunk()
+  proved require @has_block(block) and 0 <= start < end <= @size_of(block)
+  claim @is_sound_but_for(block) and @keeps_firsts(old self)
+  claim @layout == (old @layout).after_cut(range)
+  claim @is_placed(level + 1, block)
+    and @size_of(block) == (old self).size_of(block) - (end - start)
+
+  top = @new_block(@blocks[block].level)
+  spec was = self
+  proof {
+    prove was.range_at(block, start, end) == range
+    @is_ready_to_cut(block, start, end)
+  }
+
+  moved = @move_items(block, start, end, top, 0)
   if @blocks[block].parent is some(parent) { _ = @add_upward(parent, moved.negated()) }
+  prove @is_linked()
+
+  @layout = proof_only(@layout.after_cut(range))
+  @block_spans =
+    proof_only(with_entry(was.blocks_after_cut(range, level), top, range.moved_to(tour)))
+  @tops = proof_only(with_entry(@tops, tour, Top { level: level + 1, item: top }))
+  proof @cut_is_spanned(was, block, start, end, top)
+}
+
+// Moves all the items of a top block to a position in a block of another tour.
+fn Chunks.absorb(edit self, top: BlockId, block: BlockId, at: Int) {
+  spec was = old self
+  spec guest = was.block_span(top)
+  spec point = was.range_at(block, at, at)
+
+  proved require @is_sound() and @layout.has_no_empty_chunk()
+  proved require @has_block(top) and @owner_of(1, top) is none and guest.tour != point.tour
+  proved require @is_placed(@level_of(top) + 1, block) and 0 < at <= @size_of(block)
+  claim @is_sound() and @keeps_firsts(was) and @layout == was.layout.after_splice(guest.tour, point)
+
+  proof @is_ready_to_splice(top, block, at)
+  moved = @move_items(top, 0, @blocks[top].size, block, at)
+  if @blocks[block].parent is some(parent) { _ = @add_upward(parent, moved) }
+  prove @is_linked() and @size_of(top) == 0 and @owner_of(1, top) is none and @is_block(top)
+  prove @has_moved(was, top, block, block, guest.end)
+  @recycle_top(top)
+  prove @has_moved(was, top, block, block, guest.end)
+
+  @layout = proof_only(@layout.after_splice(guest.tour, point))
+  @block_spans = proof_only(with_entry(was.blocks_after_splice(top, point), top, Span {}))
+  proof @splice_is_spanned(was, top, block, at)
 }
 
 // Returns what the item adds to its owner's totals.
@@ -857,6 +937,23 @@ fn Chunks.recycle_block(edit self, block: BlockId) {
   @blocks[block].parent = @spare_block
   @spare_block = block
   @roles = proof_only(@roles.with_spare_block(block))
+}
+
+fn Chunks.recycle_top(edit self, top: BlockId) {
+  proved require @is_linked()
+    and @is_block(top)
+    and @size_of(top) == 0
+    and @owner_of(1, top) is none
+  claim @is_linked() and not @has_items(top)
+  claim identical(self, Chunks { ..old self, blocks: @blocks, spare_block: top, roles: @roles })
+  claim identical(@roles.chunks, old @roles.chunks) and @blocks.size == old @blocks.size
+  claim every block, was in old @blocks {
+    @blocks[block].level == was.level
+      and (block == top
+        or (@blocks[block] == was and @is_block(block) == (old self).is_block(block)))
+  }
+
+  @recycle_block(top)
 }
 
 fn Chunks.discard_block(edit self, block: BlockId) {

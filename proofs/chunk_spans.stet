@@ -41,6 +41,8 @@ pub spec fn Span.edge(self, side: Side) -> Offset {
   if side == :before { @start } else { @end }
 }
 
+pub spec fn Span.at_end(self) -> Span { Span { ..self, start: @end } }
+
 // Moves whichever of a span's ends are at the end of `changed` or later.
 pub spec fn Span.shifted(self, changed: Span, change: Offset) -> Span {
   if @tour != changed.tour { return self }
