@@ -7,7 +7,9 @@
 // with its chunk. chunks.stet keeps those in a balanced tree with their totals. So a small branch
 // moves by relabeling its tokens, and a large one by moving whole chunks.
 
-import ./chunks { ChunkId, Chunks, Side, Totals }
+part proofs/tour_shapes
+
+import ./chunks { ChunkId, Chunks, Layout, Offset, Side, Span, Totals, with_entry, without_tour }
 import ./vacancies { group_size }
 
 // Nodes are numbered from 0 by the caller. The limit lets a token fit in a u32.

@@ -165,7 +165,7 @@ pub spec fn Layout.after_discard(self, tour: Int) -> Layout {
   Layout { ..self, spans: without_tour(@spans, tour) }
 }
 
-spec fn without_tour(spans: [Span], tour: Int) -> [Span] {
+pub spec fn without_tour(spans: [Span], tour: Int) -> [Span] {
   spans.map(span => if span.tour == tour { Span {} } else { span })
 }
 
