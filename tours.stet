@@ -7,7 +7,7 @@
 // with its chunk. chunks.stet keeps those in a balanced tree with their totals. So a small branch
 // moves by relabeling its tokens, and a large one by moving whole chunks.
 
-part proofs/tour_shapes
+part proofs/tour_shapes, proofs/tour_links
 
 import ./chunks { ChunkId, Chunks, Layout, Offset, Side, Span, Totals, with_entry, without_tour }
 import ./vacancies { group_size }
@@ -47,6 +47,9 @@ pub type Tours<P: Owned, capacity, width> {
   visits: List<Visit<P>> = [],
   chunks: Chunks<width> = Chunks.new(),
   large_counts: Map<Index, Int> = Map(),
+  // These two are only for the proofs.
+  pub readonly shape: ProofOnly<Shape> = proof_only(Shape {}),
+  pub readonly ruin: ProofOnly<Ruin> = proof_only(Ruin {}),
 }
 
 pub fn Tours.new() -> Tours<P, capacity, width> { Tours {} }
@@ -87,7 +90,7 @@ pub fn Tours.insert(edit self, node: Index, gap: Gap) {
   @write_node(node, before, after, chunk)
   @next(before) = entry_token(node)
   @previous(after) = exit_token(node)
-  @split_if_long(chunk)
+  @split_if_long(chunk, proof_only(-1))
 }
 
 // Gives a node's branch a tour of its own. The node must not be a root.
@@ -122,7 +125,7 @@ pub fn Tours.move(edit self, node: Index, gap: Gap) -> Bool {
 
   moved = @move_branch(node, from, to)
   @link(node, before)
-  @split_if_long(to)
+  @split_if_long(to, proof_only(-1))
   @merge_if_short(from)
   moved.handles > 0
 }
@@ -136,7 +139,7 @@ fn Tours.splice(edit self, root: Index, gap: Gap) {
   _ = @move_branch(root, guest, host)
   @link(root, before)
   @chunks.discard(guest)
-  @split_if_long(host)
+  @split_if_long(host, proof_only(-1))
 }
 
 // Whether `other` is `node` or one of its descendants. They may be in different trees.
@@ -339,21 +342,54 @@ fn Tours.chunk_around(self, node: Index) -> ChunkId? {
 }
 
 // Labels tokens from `first` on, until `is_last` says so of a token or of their count. Returns
-// their totals and the token that follows them.
+// their totals and the token that follows them. The proof needs to know what `run` they cover.
 inline fn Tours.relabel(
   edit self,
   first: Token,
   chunk: ChunkId,
+  run: ProofOnly<Span>,
   is_last: fn(Token, Int) -> Bool,
 ) -> (Totals, Token) {
+  spec was = old self
+
+  proved require @is_linked() and run.tour >= 0 and run.start.tokens < run.end.tokens
+  proved require @shape.spot(first).tour == run.tour and @shape.spot(first).start == run.start
+  proved require every token: Token {
+    every count: Int {
+      spot = @shape.spot(token)
+      if run.covers(spot) and count == spot.end.tokens - run.start.tokens {
+        is_last(token, count) == (spot.end.tokens == run.end.tokens)
+          and (spot.end.tokens == run.end.tokens or not @shape.is_last(token))
+      }
+    }
+  }
+
+  claim @is_linked() and @only_relabels(was, run, chunk) and identical(@chunks, was.chunks)
+  claim result.0.tokens == run.length().tokens
+  claim any last, spot in @shape.spots {
+    spot.tour == run.tour
+      and spot.end == run.start.plus(result.0.offset())
+      and result.1 == @next_of(last)
+  }
+
   var token = first, totals = Totals {}
   loop {
+    spec spot = was.shape.spot(token)
+
+    invariant run.covers(spot) and spot.start == run.start.plus(totals.offset())
+    invariant @only_relabels(was, Span { ..run, end: spot.start }, chunk)
+      and identical(@chunks, was.chunks)
+
+    proof was.shape.tells_apart(token)
+    prove was.is_linked_at(token) and was.has_right_record(token / 2)
     next = @next(token)
     @visits.prefetch(@visits[token / 2].next[1] / 2)
     @visits.prefetch(Int(token / 2) + short_lookahead)
     @chunk(token) = chunk
     totals.tokens += 1
     totals.handles += Int(1 - token % 2) * @handles(token / 2)
+    prove spot.end == run.start.plus(totals.offset())
+    prove @only_relabels(was, Span { ..run, end: spot.end }, chunk)
     if is_last(token, totals.tokens) { return (totals, next) }
     token = next
   }
@@ -361,67 +397,155 @@ inline fn Tours.relabel(
 
 // Relabels a branch that lies in one chunk, and moves its totals to the other. Returns them too.
 fn Tours.move_branch(edit self, node: Index, from: ChunkId, to: ChunkId) -> Totals {
-  (moved, _) = @relabel(entry_token(node), to, (token, _) => token == exit_token(node))
+  (moved, _) = @relabel(
+    entry_token(node),
+    to,
+    proof_only(@shape.branch(node)),
+    (token, _) => token == exit_token(node),
+  )
   _ = @chunks.add(from, moved.negated())
   _ = @chunks.add(to, moved)
   moved
 }
 
 // Moves `count` tokens from `first` on to a new chunk. They must be at that side of their own.
-fn Tours.split_off(edit self, side: Side, first: Token, count: Int) {
+fn Tours.split_off(edit self, side: Side, first: Token, count: Int, empty: ProofOnly<Int>) {
+  spec was = old self
+  spec start = was.shape.spot(first).start
+  spec span = was.span_around(first)
+
+  proved require @is_sound_but_for(empty) and @shape.spot(first).tour >= 0
+  proved require 0 < count < span.length().tokens
+  proved require start.tokens
+    == if side == :before { span.start.tokens } else { span.end.tokens - count }
+  claim @is_sound_but_for(empty) and @only_splits(was)
+  claim every token, spot in @shape.spots {
+    if spot.tour == span.tour
+        and spot.end.tokens == start.tokens + (if side == :before { count } else { 0 }) {
+      @span_around(token).end == spot.end
+    }
+  }
+
+  proof @knows_its_chunk(first, empty)
+  spec run = Span { tour: span.tour, start, end: start.plus(Offset { tokens: count }) }
   chunk = @chunk(first)
   part = @chunks.insert(side, chunk, first)
-  (moved, following) = @relabel(first, part, (_, done) => done == count)
+  (moved, following) = @relabel(first, part, proof_only(run), (_, done) => done == count)
   @chunks.transfer(chunk, side, part, moved)
   if side == :before { @chunks.set_first(chunk, following) }
+  proof @splits_soundly(was, side, first, part, moved.offset(), empty)
 }
 
 // Makes a token the last of its chunk. It looks both ways, so as to relabel only the shorter part.
 fn Tours.split_after(edit self, token: Token) {
+  spec spot = (old self).shape.spot(token)
+  spec span = (old self).span_around(token)
+
+  proved require @is_sound() and spot.tour >= 0 and not @shape.is_last(token)
+  claim @is_sound() and @only_splits(old self) and @span_around(token).end == spot.end
+
+  proof @knows_its_chunk(token, -1)
   chunk = @chunk(token)
   first = @chunks.first(chunk)
+  prove @shape.spot(first).tour == span.tour and @shape.spot(first).start == span.start
+  proof @shape.tells_apart(first)
   var left = token, right = @next(token), count = 0
   while @chunk(right) == chunk {
+    spec ahead = @shape.spot(right)
+
+    invariant count >= 0 and span.covers(@shape.spot(left))
+    invariant @shape.spot(left).end.tokens == spot.end.tokens - count
+    invariant ahead.tour == span.tour and spot.end.tokens <= ahead.start.tokens <= span.end.tokens
+    invariant ahead.start.tokens == spot.end.tokens + count
+      or (@shape.is_last(right) and span.covers(ahead))
+
+    prove @is_linked_at(left) and @is_linked_at(right)
     count += 1
-    if left == first { return @split_off(:before, first, count) }
+    if left == first { return @split_off(:before, first, count, proof_only(-1)) }
     @visits.prefetch(Int(left / 2) - short_lookahead)
     @visits.prefetch(Int(right / 2) + short_lookahead)
     (left, right) = (@previous(left), @next(right))
   }
 
-  if count > 0 { @split_off(:after, @next(token), count) }
+  prove spot.end.tokens + count == span.end.tokens
+  if count > 0 { @split_off(:after, @next(token), count, proof_only(-1)) }
 }
 
-fn Tours.split_if_long(edit self, chunk: ChunkId) {
+fn Tours.split_if_long(edit self, chunk: ChunkId, empty: ProofOnly<Int>) {
+  proved require @is_sound_but_for(empty) and @has_chunk(chunk)
+  claim @is_sound_but_for(empty) and @only_splits(old self)
+
   size = @chunks.size(chunk)
-  if size > capacity { @split_off(:before, @chunks.first(chunk), size / 2) }
+  if size > capacity {
+    first = @chunks.first(chunk)
+    proof @labels_its_first(chunk, empty)
+    @split_off(:before, first, size / 2, empty)
+  }
 }
 
 fn Tours.is_short(self, chunk: ChunkId) -> Bool {
+  proved require @chunks.is_valid() and @has_chunk(chunk)
+  claim result or not @chunks.layout.span(chunk).is_empty()
+
   @chunks.size(chunk) < capacity / 8 and not @chunks.is_alone(chunk)
 }
 
 fn Tours.merge_if_short(edit self, chunk: ChunkId) {
+  proved require @is_sound_but_for(chunk) and @has_chunk(chunk)
+  claim @is_sound() and identical(@shape, old @shape) and @keeps_the_rest(old self)
+
   if @is_short(chunk) { @merge(chunk) }
 }
 
 // Merges a short chunk into a neighbor, and again if that's still short.
 fn Tours.merge(edit self, short: ChunkId) {
+  proved require @is_sound_but_for(short) and @has_chunk(short)
+  claim @is_sound() and identical(@shape, old @shape) and @keeps_the_rest(old self)
+
   var chunk = short
   while @is_short(chunk) {
-    (side, sibling) = @chunks.sibling(chunk)
-    (first, size) = (@chunks.first(chunk), @chunks.size(chunk))
-    if size > 0 {
-      (moved, _) = @relabel(first, sibling, (_, done) => done == size)
-      @chunks.transfer(chunk, side, sibling, moved)
-      if side == :after { @chunks.set_first(sibling, first) }
-    }
+    invariant @is_sound_but_for(chunk) and @has_chunk(chunk)
+    invariant identical(@shape, old @shape) and @keeps_the_rest(old self)
 
-    @chunks.remove(chunk)
-    chunk = sibling
+    chunk = @merge_into_sibling(chunk)
   }
 
-  @split_if_long(chunk)
+  @split_if_long(chunk, proof_only(-1))
+}
+
+fn Tours.merge_into_sibling(edit self, chunk: ChunkId) -> ChunkId {
+  spec was = old self
+  spec span = was.chunks.layout.span(chunk)
+
+  proved require @is_sound_but_for(chunk) and @has_chunk(chunk)
+  claim @is_sound() and @has_chunk(result)
+  claim identical(@shape, was.shape) and @keeps_the_rest(was)
+
+  (side, sibling) = @chunks.sibling(chunk)
+  (first, size) = (@chunks.first(chunk), @chunks.size(chunk))
+  if size > 0 {
+    proof @labels_its_first(chunk, chunk)
+    proof @knows_its_chunk(first, chunk)
+    (moved, _) = @relabel(first, sibling, proof_only(span), (_, done) => done == size)
+    prove moved.offset() == span.length()
+    @chunks.transfer(chunk, side, sibling, moved)
+    if side == :after { @chunks.set_first(sibling, first) }
+    proof @merges_soundly(was, chunk, side, sibling)
+  }
+
+  prove @is_sound_but_for(chunk) and @keeps_the_rest(was) and @has_chunk(sibling)
+  @remove_empty(chunk)
+  sibling
+}
+
+fn Tours.remove_empty(edit self, chunk: ChunkId) {
+  proved require @is_sound_but_for(chunk)
+    and @has_chunk(chunk)
+    and @chunks.layout.span(chunk).is_empty()
+  claim @is_sound() and identical(@shape, old @shape) and @keeps_the_rest(old self)
+  claim @chunks.layout == (old @chunks).layout.with_span(chunk, Span {})
+
+  @chunks.remove(chunk)
 }
 
 // Large branches
