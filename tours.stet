@@ -7,7 +7,7 @@
 // with its chunk. chunks.stet keeps those in a balanced tree with their totals. So a small branch
 // moves by relabeling its tokens, and a large one by moving whole chunks.
 
-part proofs/tour_shapes, proofs/tour_links
+part proofs/tour_shapes, proofs/tour_links, proofs/tour_moves, proofs/tour_ruins
 
 import ./chunks { ChunkId, Chunks, Layout, Offset, Side, Span, Totals, with_entry, without_tour }
 import ./vacancies { group_size }
@@ -77,69 +77,199 @@ pub fn Tours.generation(self, node: Index) -> edit u32 { @visits[node].generatio
 
 // Starts a tour for a new node, which has no handles yet.
 pub fn Tours.plant(edit self, node: Index) {
+  proved require @is_valid() and @is_free(node)
+  claim @is_valid() and @keeps_nodes(old self) and @shape.only_changes(old @shape, node)
+  claim @shape.is_root(node)
+    and @shape.handles(node) == 0
+    and (old @shape).is_unused(@shape.tour(node))
+
+  proof @has_unused_tour()
   chunk = @chunks.start(entry_token(node))
-  @write_node(node, entry_token(node), exit_token(node), chunk)
-  @visits[node].parent = node
+  @write_node(node, chunk, proof_only(old @chunks.layout))
+  _ = @chunks.add(chunk, Totals { tokens: 2 })
+  proof @labels_a_new_tour(old self, (old @chunks).layout, node, chunk)
+  proof @stays_valid(old self)
 }
 
 // Adds a new node, which has no handles yet, at a gap inside a tour.
 pub fn Tours.insert(edit self, node: Index, gap: Gap) {
+  spec layout = (old @chunks).layout
+
+  proved require @is_valid() and @is_free(node) and @shape.has_gap(gap)
+  claim @is_valid() and @keeps_nodes(old self) and @shape.only_changes(old @shape, node)
+  claim @shape.tour(node) == (old @shape).tour(gap.token / 2) and @shape.handles(node) == 0
+  claim @shape.parent(node) == (old @shape).parent_at(gap)
+
+  proof @has_unused_tour()
   before = @token_before(gap)
-  (after, chunk) = (@next(before), @chunk(before))
-  @visits[node].parent = @parent_after(before)
-  @write_node(node, before, after, chunk)
-  @next(before) = entry_token(node)
-  @previous(after) = exit_token(node)
+  chunk = @chunk(before)
+  proof @knows_its_chunk(before, -1)
+  @write_node(node, chunk, proof_only(layout))
+  prove @is_loose(node, before, layout)
+  prove every other in 0..@shape.size() { @shape.contains(node, other) == (other == node) }
+  _ = @chunks.add(chunk, Totals { tokens: 2 })
+  prove @keeps_the_rest(old self)
+  @link_within(node, before, proof_only(layout), proof_only(-1))
+  prove @keeps_the_rest(old self)
   @split_if_long(chunk, proof_only(-1))
+  proof @stays_valid(old self)
 }
 
 // Gives a node's branch a tour of its own. The node must not be a root.
 pub fn Tours.cut(edit self, node: Index) {
-  chunk = @chunk_around(node) else return @cut_chunks(node)
+  spec layout = (old @chunks).layout
+
+  proved require @is_valid() and @shape.has(node) and not @shape.is_root(node)
+  claim @is_valid() and @keeps_nodes(old self) and (old @shape).is_unused(@shape.tour(node))
+  claim @shape.has_moved(old @shape, node, @shape.tour(node), node)
+
+  proof @has_unused_tour()
+  proof @shape.cuts_soundly(node, layout.next_tour())
+  if @chunk_around(node) is some(chunk) { @cut_within(node, chunk) } else { @cut_chunks(node) }
+  proof @stays_valid(old self)
+}
+
+fn Tours.cut_within(edit self, node: Index, chunk: ChunkId) {
+  spec layout = (old @chunks).layout
+  spec lighter = layout.after_add(chunk, (old @shape).branch(node).length().negated())
+
+  proved require @is_sound() and @is_within(node, chunk)
+  claim @is_sound() and @keeps_the_rest(old self)
+  claim @shape == (old @shape).after_cut(node, layout.next_tour())
+
+  proof @has_unused_tour()
   @unlink_within(node, chunk)
-  _ = @move_branch(node, chunk, @chunks.start(entry_token(node)))
+  spec was = self
+  alone = @chunks.start(entry_token(node))
+  _ = @move_branch(node, chunk, alone)
+  proof {
+    layout.stays_tiled(chunk, (old @shape).branch(node).length().negated())
+    layout.starts_after_add(
+      chunk,
+      (old @shape).branch(node).length().negated(),
+      alone,
+      @shape.branch(node).length(),
+    )
+    @shape.splits_no_node(node)
+    @labels_a_new_tour(was, lighter, node, alone)
+  }
+
+  prove @is_sound_but_for(chunk) and @has_chunk(chunk)
+  prove @keeps_the_rest(old self)
   @merge_if_short(chunk)
 }
 
 // Moves a node's branch to a gap that's outside it, in any tour. Returns whether that may have
 // taken handles from the tour that it was in.
 pub fn Tours.move(edit self, node: Index, gap: Gap) -> Bool {
+  spec was = old @shape
+  spec tour = was.tour(gap.token / 2)
+
+  proved require @is_valid() and @shape.has(node) and @shape.has_gap(gap)
+  proved require not @shape.contains(node, gap.token / 2)
+  claim @is_valid()
+    and @keeps_nodes(old self)
+    and @shape.has_moved(was, node, tour, was.parent_at(gap))
+  claim result or was.tour(node) == tour or was.is_unheld_below(node)
+
+  prove @is_sound() and @has_right_record(node)
+  var may_take_handles = true
   if @parent(node) is none {
+    proof was.splits_no_node(node)
     @splice(node, gap)
-    return true
+  } else {
+    proof @has_unused_tour()
+    proof was.cuts_soundly(node, @chunks.layout.next_tour())
+    proof was.moves_by_cutting(node, gap, @chunks.layout.next_tour())
+    proof @counts_the_handles_below(node)
+    if @chunk_around(node) is some(from) {
+      may_take_handles = @move_within(node, from, gap)
+    } else {
+      @cut_chunks(node)
+      @splice(node, gap)
+    }
   }
 
-  from = @chunk_around(node) else {
-    @cut_chunks(node)
-    @splice(node, gap)
-    return true
-  }
+  proof @stays_valid(old self)
+  may_take_handles
+}
 
+// The same, for a branch that lies in one chunk.
+fn Tours.move_within(edit self, node: Index, from: ChunkId, gap: Gap) -> Bool {
+  spec layout = (old @chunks).layout
+  spec length = (old @shape).branch(node).length()
+  spec lighter = layout.after_add(from, length.negated())
+  spec cut = (old @shape).after_cut(node, layout.next_tour())
+
+  proved require @is_sound() and @is_within(node, from)
+  proved require cut.has_gap(gap) and cut.tour(gap.token / 2) != layout.next_tour()
+  claim @is_sound() and @keeps_the_rest(old self)
+  claim @shape.has_moved(cut, node, cut.tour(gap.token / 2), cut.parent_at(gap))
+  claim result or (old @shape).tour(node) == cut.tour(gap.token / 2) or length.handles <= 0
+
+  proof @has_unused_tour()
   @unlink_within(node, from)
   before = @token_before(gap)
   to = @chunk(before)
+  prove @is_labeled_at(lighter, before)
   if to == from {
-    @link(node, before)
+    proof layout.adds_back(from, length)
+    @link_within(node, before, proof_only(lighter), proof_only(-1))
     return false
   }
 
   moved = @move_branch(node, from, to)
-  @link(node, before)
-  @split_if_long(to, proof_only(-1))
+  prove @is_loose(node, before, lighter)
+  @link_within(node, before, proof_only(lighter), proof_only(from))
+  prove @has_chunk(from) and @has_chunk(to)
+  prove @keeps_the_rest(old self)
+  @split_if_long(to, proof_only(from))
   @merge_if_short(from)
   moved.handles > 0
 }
 
 // Moves a root's whole tour to a gap inside another.
 fn Tours.splice(edit self, root: Index, gap: Gap) {
+  spec was = old @shape
+  spec layout = (old @chunks).layout
+
+  proved require @is_sound() and @shape.is_root(root) and @shape.has_gap(gap)
+  proved require @shape.tour(gap.token / 2) != @shape.tour(root)
+  claim @is_sound() and @keeps_the_rest(old self)
+  claim @shape.has_moved(was, root, was.tour(gap.token / 2), was.parent_at(gap))
+
   before = @token_before(gap)
   (guest, host) = (@chunk_of(root), @chunk(before))
+  proof @knows_its_chunk(2 * root, -1)
+  proof @knows_its_chunk(before, -1)
   if not @chunks.is_alone(guest) { return @splice_chunks(root, before) }
 
+  spec lighter = layout.after_add(guest, was.branch(root).length().negated())
+  proof @empties_its_chunk(root, guest)
   _ = @move_branch(root, guest, host)
-  @link(root, before)
-  @chunks.discard(guest)
+  proof {
+    layout.stays_tiled(guest, was.branch(root).length().negated())
+    lighter.stays_tiled(host, was.branch(root).length())
+    prove @is_loose(root, before, lighter)
+    prove @keeps_the_rest(old self) and @chunks.layout.span(guest).tour == was.tour(root)
+  }
+
+  @link_within(root, before, proof_only(lighter), proof_only(guest))
+  prove @keeps_the_rest(old self)
+  @discard_unused(guest)
+  prove @keeps_the_rest(old self)
   @split_if_long(host, proof_only(-1))
+}
+
+// Gives up the chunks of a tour whose tokens have all left it.
+fn Tours.discard_unused(edit self, chunk: ChunkId) {
+  spec tour = (old @chunks).layout.span(chunk).tour
+
+  proved require @is_sound_but_for(chunk) and @shape.is_unused(tour) and tour != @ruin.tour
+  claim @is_sound() and identical(@shape, old @shape) and @keeps_the_rest(old self)
+  claim @chunks.layout == (old @chunks).layout.after_discard(tour)
+
+  @chunks.discard(chunk)
 }
 
 // Whether `other` is `node` or one of its descendants. They may be in different trees.
@@ -290,6 +420,13 @@ fn Tours.previous(self, token: Token) -> edit Token { @visits[token / 2].previou
 fn Tours.chunk(self, token: Token) -> edit ChunkId { @visits[token / 2].chunk[token % 2] }
 
 fn Tours.token_before(self, gap: Gap) -> Token {
+  proved require @is_linked() and @shape.has_gap(gap)
+  claim @shape.has_gap(Gap { side: :after, token: result })
+  claim @shape.spot(result).tour == @shape.tour(gap.token / 2)
+  claim @shape.parent_at(Gap { side: :after, token: result }) == @shape.parent_at(gap)
+
+  prove @is_linked_at(gap.token)
+  proof if gap.side == :before { @shape.names_a_gap_twice(@previous_of(gap.token), gap.token) }
   if gap.side == :after { gap.token } else { @previous(gap.token) }
 }
 
@@ -299,38 +436,133 @@ fn Tours.parent_after(self, token: Token) -> Index {
   if token % 2 == 0 { token / 2 } else { parent }
 }
 
-fn Tours.write_node(edit self, node: Index, before: Token, after: Token, chunk: ChunkId) {
+// Makes a node a tour of its own. That isn't counted in any chunk yet.
+fn Tours.write_node(edit self, node: Index, chunk: ChunkId, layout: ProofOnly<Layout>) {
+  spec tour = layout.next_tour()
+
+  proved require @is_linked()
+    and not @shape.has(node)
+    and node < @visits.size
+    and @shape.is_unused(tour)
+  claim @is_linked() and @shape == (old @shape).with_root(node, tour)
+  claim @shape.only_changes(old @shape, node) and @shape.is_root(node) and @shape.handles(node) == 0
+  claim @shape.branch(node) == Span { tour, end: Offset { tokens: 2 } }
+  claim @keeps_other_nodes(old self) and identical(@chunks, old @chunks)
+  claim every token, spot in @shape.spots {
+    if token / 2 == node {
+      @label_of(token) == chunk and spot.tour == tour and (old @shape).spot(token).tour < 0
+    } else {
+      @label_of(token) == (old self).label_of(token)
+        and spot == (old @shape).spot(token)
+        and @shape.is_last(token) == (old @shape).is_last(token)
+    }
+  }
+
+  proof @shape.plants_soundly(node, tour)
   edit visit = @visits[node]
-  visit.next = [exit_token(node), after]
-  visit.previous = [before, entry_token(node)]
+  visit.parent = node
+  visit.next = [exit_token(node), exit_token(node)]
+  visit.previous = [entry_token(node), entry_token(node)]
   visit.chunk = [chunk, chunk]
-  _ = @chunks.add(chunk, Totals { tokens: 2 })
+  @shape = proof_only(@shape.with_root(node, tour))
 }
 
-fn Tours.join(edit self, left: Token, right: Token) {
+inline fn Tours.join(edit self, left: Token, right: Token) {
+  claim @only_joins(old self, left, right)
+
   @next(left) = right
   @previous(right) = left
 }
 
 fn Tours.link(edit self, root: Index, before: Token) {
+  spec was = old self
+
+  proved require @is_linked() and @shape.may_link(root, before)
+  claim @is_linked() and @only_relinks(was) and @shape == was.shape.after_link(root, before)
+
+  prove @has_right_record(before / 2) and @is_linked_at(before)
   @visits[root].parent = @parent_after(before)
   @join(exit_token(root), @next(before))
   @join(before, entry_token(root))
+  @shape = proof_only(@shape.after_link(root, before))
+  proof @links_soundly(was, root, before)
+}
+
+// The same, for a branch that already has the label of its new chunk, and is counted there.
+inline fn Tours.link_within(
+  edit self,
+  root: Index,
+  before: Token,
+  earlier: ProofOnly<Layout>,
+  empty: ProofOnly<Int>,
+) {
+  spec was = old self
+  spec gap = Gap { side: :after, token: before }
+
+  proved require @is_loose(root, before, earlier) and @chunks.is_valid()
+  proved require @chunks.layout
+    == earlier.after_add(@label_of(before), @shape.branch(root).length())
+  proved require earlier.has_no_empty_chunk_but(empty) and @ruin.tour < earlier.next_tour()
+  claim @is_sound_but_for(empty) and @only_relinks(was)
+  claim @shape.has_moved(was.shape, root, was.shape.spot(before).tour, was.shape.parent_at(gap))
+  claim @shape.is_unused(was.shape.tour(root)) and @has_chunk(@label_of(before))
+  claim every token: Int {
+    (@shape.spot(token).tour < 0) == (was.shape.spot(token).tour < 0)
+  }
+
+  proof @shape.links_soundly(root, before)
+  @link(root, before)
+  proof @labels_follow_link(was, root, before, earlier, empty)
 }
 
 // Takes a branch out of its list. Its tokens keep their labels.
 fn Tours.unlink(edit self, node: Index) {
+  spec was = old self
+  spec tour = was.chunks.layout.next_tour()
+
+  proved require @is_linked()
+    and @shape.has(node)
+    and not @shape.is_root(node)
+    and @shape.is_unused(tour)
+  claim @is_linked() and @only_relinks(was) and @shape == was.shape.after_cut(node, tour)
+
   (entry, exit) = (entry_token(node), exit_token(node))
   (before, after) = (@previous(entry), @next(exit))
+  prove @is_linked_at(entry) and @is_linked_at(exit)
   @join(before, after)
   @previous(entry) = entry
   @next(exit) = exit
   @visits[node].parent = node
+  @shape = proof_only(@shape.after_cut(node, tour))
+  proof @unlinks_soundly(was, node, tour)
 }
 
+// The same, for a branch that lies in one chunk. It's still counted there.
 fn Tours.unlink_within(edit self, node: Index, chunk: ChunkId) {
+  spec was = old self
+  spec layout = was.chunks.layout
+  spec length = was.shape.branch(node).length()
+  spec lighter = layout.after_add(chunk, length.negated())
+
+  proved require @is_sound() and @is_within(node, chunk)
+  claim @is_linked() and @chunks.is_valid() and identical(@chunks.layout, layout)
+  claim @keeps_other_nodes(was) and @shape == was.shape.after_cut(node, layout.next_tour())
+  claim @shape.is_root(node)
+    and @shape.branch(node) == Span { tour: layout.next_tour(), end: length }
+  claim @is_labeled(lighter, layout.next_tour()) and lighter.is_tiled()
+  claim lighter.has_no_empty_chunk_but(chunk) and lighter.total(was.shape.tour(node)).tokens > 0
+  claim was.has_chunk(chunk)
+    and layout.span(chunk).tour == was.shape.tour(node) < layout.next_tour()
+  claim 0 < length.tokens <= layout.span(chunk).length().tokens
+  claim every token, spot in @shape.spots {
+    spot.tour != layout.next_tour() or @label_of(token) == chunk
+  }
+
+  proof @has_unused_tour()
+  proof @knows_its_chunk(2 * node, -1)
   if @chunks.first(chunk) == entry_token(node) { @chunks.set_first(chunk, @next(exit_token(node))) }
   @unlink(node)
+  proof @labels_follow_unlink(was, node, chunk)
 }
 
 // Labels
@@ -395,14 +627,32 @@ inline fn Tours.relabel(
   }
 }
 
-// Relabels a branch that lies in one chunk, and moves its totals to the other. Returns them too.
+// Relabels a tour that's counted in one chunk, and moves its totals to another. Returns them too.
 fn Tours.move_branch(edit self, node: Index, from: ChunkId, to: ChunkId) -> Totals {
-  (moved, _) = @relabel(
-    entry_token(node),
-    to,
-    proof_only(@shape.branch(node)),
-    (token, _) => token == exit_token(node),
-  )
+  spec was = old self
+  spec branch = was.shape.branch(node)
+  spec layout = was.chunks.layout
+
+  proved require @is_linked() and @chunks.is_valid() and @shape.is_root(node)
+  proved require layout.has(from) and layout.has(to) and from != to
+  proved require branch.length().tokens <= layout.span(from).length().tokens
+  proved require @chunks.is_top(to) or not layout.span(to).is_empty()
+  claim @is_linked() and @only_relabels(was, branch, to) and result.offset() == branch.length()
+  claim @chunks.is_valid() and @chunks.keeps_firsts(was.chunks)
+  claim @chunks.layout
+    == layout.after_add(from, branch.length().negated()).after_add(to, branch.length())
+  claim every spot in @shape.spots { spot.tour != branch.tour or branch.covers(spot) }
+
+  proof {
+    @chunks.tiles_its_tours()
+    @shape.splits_no_node(node)
+    @shape.has_one_root(node)
+    @shape.tells_apart(2 * node + 1)
+  }
+
+  (moved, _) =
+    @relabel(entry_token(node), to, proof_only(branch), (token, _) => token == exit_token(node))
+  prove moved.offset() == branch.length()
   _ = @chunks.add(from, moved.negated())
   _ = @chunks.add(to, moved)
   moved
@@ -551,19 +801,59 @@ fn Tours.remove_empty(edit self, chunk: ChunkId) {
 // Large branches
 
 fn Tours.cut_chunks(edit self, node: Index) {
+  spec shape = old @shape
+  spec tour = (old @chunks).layout.next_tour()
+
+  proved require @is_sound() and @shape.has(node) and not @shape.is_root(node)
+  proved require @label_of(2 * node) != @label_of(2 * node + 1)
+  claim @is_sound() and @keeps_the_rest(old self) and @shape == shape.after_cut(node, tour)
+
   (entry, exit) = (entry_token(node), exit_token(node))
   (before, after) = (@previous(entry), @next(exit))
+  proof @knows_its_chunk(entry, -1)
+  proof @knows_its_chunk(exit, -1)
+  proof @meets_at(before)
   @split_after(before)
   @split_after(exit)
+  spec was = self
+  proof @has_own_chunks(old self, node)
   @unlink(node)
   @chunks.cut(@chunk(entry), @chunk(exit))
-  for token in [before, after, entry, exit] { @merge_if_short(@chunk(token)) }
+  proof @labels_follow_cut(was, node)
+  prove @keeps_the_rest(old self)
+  for token in [before, after, entry, exit] {
+    invariant @is_sound() and @keeps_the_rest(old self) and @shape == shape.after_cut(node, tour)
+
+    prove @shape.spot(token).tour >= 0
+    proof @knows_its_chunk(token, -1)
+    @merge_if_short(@chunk(token))
+  }
 }
 
 fn Tours.splice_chunks(edit self, root: Index, before: Token) {
+  spec shape = old @shape
+  spec gap = Gap { side: :after, token: before }
+
+  proved require @is_sound() and @shape.may_link(root, before)
+  claim @is_sound() and @keeps_the_rest(old self)
+  claim @shape.has_moved(shape, root, shape.spot(before).tour, shape.parent_at(gap))
+
   after = @next(before)
+  prove @is_linked_at(before)
+  proof shape.links_soundly(root, before)
   @split_after(before)
+  spec was = self
+  proof @knows_its_chunk(before, -1)
+  proof @knows_its_chunk(2 * root, -1)
   @chunks.splice(@chunk_of(root), @chunk(before))
   @link(root, before)
-  for token in [before, after] { @merge_if_short(@chunk(token)) }
+  proof @labels_follow_splice(was, root, before)
+  prove @keeps_the_rest(old self)
+  for token in [before, after] {
+    invariant @is_sound() and @keeps_the_rest(old self) and @shape == shape.after_link(root, before)
+
+    prove @shape.spot(token).tour >= 0
+    proof @knows_its_chunk(token, -1)
+    @merge_if_short(@chunk(token))
+  }
 }

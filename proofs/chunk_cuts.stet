@@ -314,12 +314,12 @@ proof fn Chunks.cut_tiles(
   }
 
   if other == top {
-    @tiles_when_moved(was, top, block, start, Offset {}.minus(range.start))
+    @tiles_when_moved(was, top, block, start, range.start.negated())
     return
   }
 
   if was.level_of(other) < was.level_of(block) and range.covers(was.block_span(other)) {
-    @tiles_when_moved(was, other, other, 0, Offset {}.minus(range.start))
+    @tiles_when_moved(was, other, other, 0, range.start.negated())
   } else {
     @stays_tiled(was, other, range, range.start.minus(range.end))
   }

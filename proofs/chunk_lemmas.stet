@@ -324,3 +324,32 @@ proof fn Chunks.all_stay_tiled(self, before: Chunks<width>, changed: [Int]) {
     }
   }
 }
+
+// Layouts, for other modules' proofs
+
+pub proof fn Layout.adds_back(self, chunk: Int, change: Offset) {
+  require @is_tiled(), @has(chunk), 0 < change.tokens < @span(chunk).length().tokens
+  claim @after_add(chunk, change.negated()).after_add(chunk, change) == self
+}
+
+pub proof fn Layout.stays_tiled(self, chunk: Int, change: Offset) {
+  spec after = @after_add(chunk, change)
+
+  require @is_tiled(), @has(chunk), not @span(chunk).is_empty()
+  require @span(chunk).length().tokens + change.tokens >= 0
+
+  claim after.is_tiled() and after.spans.size == @spans.size and after.next_tour() == @next_tour()
+  claim every other, span in @spans {
+    after.span(other) == span.shifted(@span(chunk), change)
+      and (other == chunk or after.span(other).length() == span.length() or span.is_empty())
+      and (other == chunk or after.span(other).is_empty() == span.is_empty())
+  }
+}
+
+pub proof fn Layout.starts_after_add(self, chunk: Int, change: Offset, new: Int, length: Offset) {
+  require @is_tiled(), @has(chunk), not @has(new), 0 <= new <= @spans.size
+  claim @after_start(new).after_add(chunk, change).after_add(new, length)
+    == @after_add(chunk, change).after_start(new).after_add(new, length)
+
+  prove @after_start(new).after_add(chunk, change) == @after_add(chunk, change).after_start(new)
+}

@@ -14,6 +14,8 @@ pub spec fn Offset.minus(self, other: Offset) -> Offset {
   Offset { tokens: @tokens - other.tokens, handles: @handles - other.handles }
 }
 
+pub spec fn Offset.negated(self) -> Offset { Offset {}.minus(self) }
+
 pub spec fn Totals.offset(self) -> Offset { Offset { tokens: @tokens, handles: @handles } }
 
 // Tours are numbered from 0, and a number is never used again. The default is in no tour.
@@ -87,8 +89,10 @@ pub spec fn Layout.range(self, first: Int, last: Int) -> Span {
   Span { ..@span(first), end: @span(last).end }
 }
 
-pub spec fn Layout.has_no_empty_chunk(self) -> Bool {
-  every span in @spans { span.tour < 0 or not span.is_empty() }
+pub spec fn Layout.has_no_empty_chunk(self) -> Bool { @has_no_empty_chunk_but(-1) }
+
+pub spec fn Layout.has_no_empty_chunk_but(self, empty: Int) -> Bool {
+  every chunk, span in @spans { span.tour < 0 or chunk == empty or not span.is_empty() }
 }
 
 pub spec fn Layout.is_before(self, first: Int, last: Int) -> Bool {

@@ -80,12 +80,22 @@ spec fn Tours.is_sound_but_for(self, empty: Int) -> Bool {
     and @chunks.is_valid()
     and @is_labeled(@chunks.layout, -1)
     and @ruin.tour < @chunks.layout.next_tour()
-    and every chunk, span in @chunks.layout.spans {
-      span.tour < 0 or chunk == empty or not span.is_empty()
-    }
+    and @chunks.layout.has_no_empty_chunk_but(empty)
 }
 
 spec fn Tours.is_sound(self) -> Bool { @is_sound_but_for(-1) }
+
+// The same and more, for other modules, whose proofs shouldn't have to look inside.
+pub spec fn Tours.is_valid(self) -> Bool {
+  opaque
+
+  @is_sound() and @has_sound_ruin()
+}
+
+// Whether a node is in no tour, not even one that's being dismantled.
+pub spec fn Tours.is_free(self, node: Int) -> Bool {
+  0 <= node < @shape.size() and not @shape.has(node) and not @ruin.has(node)
+}
 
 // Whether a chunk is in a tour that has tokens, and isn't being dismantled.
 spec fn Tours.has_chunk(self, chunk: Int) -> Bool {
@@ -127,6 +137,30 @@ spec fn Tours.keeps_labels(self, before: Tours<P, capacity, width>) -> Bool {
   every token in 0..2 * @visits.size { @label_of(token) == before.label_of(token) }
 }
 
+// All that other modules need of `keeps_the_rest`.
+pub spec fn Tours.keeps_nodes(self, before: Tours<P, capacity, width>) -> Bool {
+  @keeps_payloads(before) and identical(@ruin, before.ruin)
+}
+
+spec fn Tours.only_joins(
+  self,
+  before: Tours<P, capacity, width>,
+  left: Token,
+  right: Token,
+) -> Bool {
+  identical(self, Tours { ..before, visits: @visits })
+    and @keeps_payloads(before)
+    and @keeps_labels(before)
+    and (every node in 0..@visits.size {
+      @visits[node].handles == before.visits[node].handles
+        and @visits[node].parent == before.visits[node].parent
+    })
+    and every token in 0..2 * @visits.size {
+      @next_of(token) == (if token == left { right } else { before.next_of(token) })
+        and @previous_of(token) == (if token == right { left } else { before.previous_of(token) })
+    }
+}
+
 spec fn Tours.only_relinks(self, before: Tours<P, capacity, width>) -> Bool {
   @keeps_other_nodes(before) and @keeps_labels(before) and identical(@chunks, before.chunks)
 }
@@ -166,10 +200,6 @@ spec fn Tours.only_splits(self, before: Tours<P, capacity, width>) -> Bool {
       span.tour < 0 or @chunks.layout.span(chunk).tour == span.tour
     }
 }
-
-// The tour that's being dismantled. `places` has the position that each of its remaining tokens
-// had.
-pub spec data Ruin { tour: Int = -1, places: List<Int> = [] }
 
 // Lemmas
 

@@ -8,7 +8,7 @@ pub spec data Shape { spots: List<Span> = [], parents: List<Int> = [] }
 
 spec fn Shape.spot(self, token: Int) -> Span { @spots.get(token) else Span {} }
 
-spec fn Shape.branch(self, node: Int) -> Span {
+pub spec fn Shape.branch(self, node: Int) -> Span {
   Span { ..@spot(2 * node), end: @spot(2 * node + 1).end }
 }
 
@@ -29,6 +29,10 @@ pub spec fn Shape.is_root(self, node: Int) -> Bool { @has(node) and @parent(node
 // Whether `other` is `node` or one of its descendants. `is_nested` ties this to their parents.
 pub spec fn Shape.contains(self, node: Int, other: Int) -> Bool {
   @has(node) and @branch(node).covers(@spot(2 * other))
+}
+
+pub spec fn Shape.is_unheld_below(self, node: Int) -> Bool {
+  every other in 0..@size() { not @contains(node, other) or @handles(other) == 0 }
 }
 
 spec fn Shape.is_first(self, token: Int) -> Bool { token % 2 == 0 and @is_root(token / 2) }
@@ -95,7 +99,7 @@ spec fn Shape.is_nested(self) -> Bool {
 
 spec fn Shape.is_sound(self) -> Bool { @has_sound_spots() and @is_in_order() and @is_nested() }
 
-spec fn Shape.is_unused(self, tour: Int) -> Bool {
+pub spec fn Shape.is_unused(self, tour: Int) -> Bool {
   tour >= 0 and every spot in @spots { spot.tour != tour }
 }
 
