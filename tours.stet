@@ -7,7 +7,7 @@
 // with its chunk. chunks.stet keeps those in a balanced tree with their totals. So a small branch
 // moves by relabeling its tokens, and a large one by moving whole chunks.
 
-part proofs/tour_shapes, proofs/tour_links, proofs/tour_moves, proofs/tour_ruins
+part proofs/tour_shapes, proofs/tour_links, proofs/tour_moves, proofs/tour_ruins, proofs/tour_totals
 
 import ./chunks { ChunkId, Chunks, Layout, Offset, Side, Span, Totals, with_entry, without_tour }
 import ./vacancies { group_size }
@@ -52,13 +52,26 @@ pub type Tours<P: Owned, capacity, width> {
   pub readonly ruin: ProofOnly<Ruin> = proof_only(Ruin {}),
 }
 
-pub fn Tours.new() -> Tours<P, capacity, width> { Tours {} }
+pub fn Tours.new() -> Tours<P, capacity, width> {
+  claim result.is_valid() and result.shape == Shape {} and result.ruin == Ruin {}
+
+  Tours {}
+}
 
 // The number of nodes that there's room for, whether or not they're in a tour.
 pub fn Tours.size(self) -> Size { @visits.size }
 
 // Makes room for one more node, which isn't in a tour yet.
 pub fn Tours.grow(edit self, take payload: P, generation: u32) {
+  spec size = (old @shape).size()
+
+  proved require @is_valid() and size < 1 << 31
+  claim @is_valid() and @shape.size() == size + 1 and @is_free(size) and identical(@ruin, old @ruin)
+  claim @shape.looks_like(old @shape)
+  claim identical(@visits[size].payload, payload) and @generation_of(size) == generation
+  claim every node in 0..size { @keeps_payload(old self, node) }
+
+  proof @shape.grows_soundly()
   @visits.push(Visit {
     payload,
     handles: 0,
@@ -68,6 +81,10 @@ pub fn Tours.grow(edit self, take payload: P, generation: u32) {
     previous: [0, 0],
     chunk: [0, 0],
   })
+
+  @shape = proof_only(@shape.grown())
+  prove every token: Int { @shape.spot(token) == (old @shape).spot(token) }
+  prove @is_sound()
 }
 
 // Returns what the caller keeps with a node.
@@ -274,17 +291,47 @@ fn Tours.discard_unused(edit self, chunk: ChunkId) {
 
 // Whether `other` is `node` or one of its descendants. They may be in different trees.
 pub fn Tours.contains(self, node: Index, other: Index) -> Bool {
+  spec branch = @shape.branch(node)
+  spec place = @shape.spot(2 * other).start.tokens
+
+  proved require @is_valid() and @shape.has(node) and @shape.has(other)
+  claim result == @shape.contains(node, other)
+
   (entry, exit, probe) = (entry_token(node), exit_token(node), entry_token(other))
+  proof {
+    @knows_its_chunk(entry, -1)
+    @knows_its_chunk(exit, -1)
+    @knows_its_chunk(probe, -1)
+    @shape.tells_apart(probe)
+    @shape.tells_apart(exit)
+    @shape.splits_no_node(node)
+  }
+
   (first, last, chunk) = (@chunk(entry), @chunk(exit), @chunk(probe))
   if chunk == first {
     var token = entry
-    while token != probe and token != exit and @chunk(token) == chunk { token = @next(token) }
+    while token != probe and token != exit and @chunk(token) == chunk {
+      invariant branch.covers(@shape.spot(token))
+      invariant not (branch.start.tokens <= place < @shape.spot(token).start.tokens)
+
+      proof @shape.splits_no_node(token / 2)
+      prove @is_linked_at(token)
+      token = @next(token)
+    }
+
     return token == probe
   }
 
   if chunk == last {
     var token = exit
-    while token != probe and @chunk(token) == chunk { token = @previous(token) }
+    while token != probe and @chunk(token) == chunk {
+      invariant branch.covers(@shape.spot(token))
+      invariant not (@shape.spot(token).end.tokens <= place < branch.end.tokens)
+
+      prove @is_linked_at(token)
+      token = @previous(token)
+    }
+
     return token == probe
   }
 
@@ -293,6 +340,15 @@ pub fn Tours.contains(self, node: Index, other: Index) -> Bool {
 
 // Changes the number of handles to a node, and returns the new totals of its tree.
 pub inline fn Tours.add_handles(edit self, node: Index, change: Int) -> Totals {
+  proved require @is_valid() and @shape.has(node)
+  claim @is_valid() and @keeps_nodes(old self) and @shape.only_changes(old @shape, node)
+  claim @shape.tour(node) == (old @shape).tour(node)
+    and @shape.parent(node) == (old @shape).parent(node)
+  claim @shape.handles(node) == (old @shape).handles(node) + change
+  claim (result.handles > 0) == @shape.is_kept(node)
+
+  prove @is_sound() and @has_right_record(node)
+  proof @knows_its_chunk(2 * node, -1)
   edit visit = @visits[node]
   (chunk, count) = (visit.chunk[0], visit.handles + change)
   if visit.handles < many_handles and count < many_handles {
@@ -301,45 +357,142 @@ pub inline fn Tours.add_handles(edit self, node: Index, change: Int) -> Totals {
     @add_to_large_count(node, change)
   }
 
-  @chunks.add(chunk, Totals { handles: change })
+  totals = @chunks.add(chunk, Totals { handles: change })
+  @shape = proof_only(@shape.with_handles(node, change))
+  proof {
+    @holds_soundly(old self, node, change)
+    @stays_valid(old self)
+    @has_right_totals(node)
+  }
+
+  totals
 }
 
-pub fn Tours.is_held(self, node: Index) -> Bool { @visits[node].handles > 0 }
+pub fn Tours.is_held(self, node: Index) -> Bool {
+  proved require @is_valid()
+  claim result == (@shape.handles(node) > 0)
+
+  prove @is_sound()
+  @visits[node].handles > 0
+}
 
 // Returns the totals of the tree that a node is in.
-pub fn Tours.totals(self, node: Index) -> Totals { @chunks.tour_totals(@chunk_of(node)) }
+pub fn Tours.totals(self, node: Index) -> Totals {
+  proved require @is_valid() and (@shape.has(node) or @ruin.has(node))
+  claim (result.handles > 0) == @shape.is_kept(node)
+  claim if @shape.has(node) {
+    result.tokens == 2 * @shape.size_of_tree(node)
+      and result.handles == @shape.handles_to_tree(node)
+  }
+
+  proof if @shape.has(node) {
+    @knows_its_chunk(2 * node, -1)
+    @has_right_totals(node)
+  } else {
+    @is_ruined(node)
+  }
+
+  @chunks.tour_totals(@chunk_of(node))
+}
 
 // Returns the root of the tree that a node is in, which is where its tour starts.
-pub fn Tours.root(self, node: Index) -> Index { @chunks.tour_start(@chunk_of(node)) / 2 }
+pub fn Tours.root(self, node: Index) -> Index {
+  proved require @is_valid() and @shape.has(node)
+  claim @shape.is_root(result) and @shape.tour(result) == @shape.tour(node)
+
+  proof @knows_its_chunk(2 * node, -1)
+  first = @chunks.tour_start(@chunk_of(node))
+  prove @shape.spot(first).tour == @shape.tour(node) and @shape.spot(first).start == Offset {}
+  prove @is_linked_at(first)
+  first / 2
+}
 
 // Returns the node whose token is just before a gap.
-pub fn Tours.node_before(self, gap: Gap) -> Index { @token_before(gap) / 2 }
+pub fn Tours.node_before(self, gap: Gap) -> Index {
+  proved require @is_valid() and @shape.has_gap(gap)
+
+  @token_before(gap) / 2
+}
 
 // Returns a number that the caller keeps with a node's chunk. It starts as that of a nearby node.
 pub fn Tours.annex(self, node: Index) -> u32 { @chunks.annex(@chunk_of(node)) }
 
 pub fn Tours.set_annex(edit self, node: Index, annex: u32) {
+  proved require @is_valid()
+  claim @is_valid() and @keeps_nodes(old self) and identical(@shape, old @shape)
+
   @chunks.set_annex(@chunk_of(node), annex)
+  prove @is_sound()
+  proof @stays_valid(old self)
 }
 
-pub fn Tours.chunk_of(self, node: Index) -> ChunkId { @visits[node].chunk[0] }
+fn Tours.chunk_of(self, node: Index) -> ChunkId { @visits[node].chunk[0] }
+
+// Starts to dismantle a tree that has no handles, and returns the chunk to discard at the end.
+pub fn Tours.begin_dismantling(edit self, root: Index) -> ChunkId {
+  spec tour = (old @shape).tour(root)
+
+  proved require @is_valid()
+    and @shape.is_root(root)
+    and not @shape.is_kept(root)
+    and @ruin.tour < 0
+  claim @is_valid() and @keeps_payloads(old self) and @shape.size() == (old @shape).size()
+  claim @ruin.tour >= 0 and @ruin.next == root and @ruin.chunk == result
+  claim every node in 0..@shape.size() {
+    is_ruined = (old @shape).tour(node) == tour
+    @ruin.has(node) == is_ruined
+      and @shape.tour(node) == (if is_ruined { -1 } else { (old @shape).tour(node) })
+      and @shape.parent(node) == (old @shape).parent(node)
+      and @shape.handles(node) == (old @shape).handles(node)
+  }
+
+  chunk = @chunk_of(root)
+  @ruin = proof_only(@shape.ruin_of(root, chunk))
+  @shape = proof_only(@shape.without(tour))
+  proof @ruins_soundly(old self, root)
+  chunk
+}
 
 // Takes the first node off a tour that's being dismantled, and returns the one that follows it in
 // document order. The tour's chunks stay as they are, so its other nodes still have their totals.
 pub fn Tours.remove_first(edit self, node: Index) -> Index? {
+  proved require @is_valid() and @ruin.next == node
+  claim @is_valid() and @keeps_payloads(old self) and identical(@shape, old @shape)
+  claim @ruin.tour == old @ruin.tour and @ruin.chunk == old @ruin.chunk and @ruin.next == result
+  claim every other: Int {
+    @ruin.has(other) == ((old @ruin).has(other) and other != node)
+  }
+
   @prefetch_ahead(node)
 
   // Its exit token goes too, so that no step has to pass a long run of those.
   @next(@previous(exit_token(node))) = @next(exit_token(node))
-  entered(@next(entry_token(node)))
+  next = entered(@next(entry_token(node)))
+  @ruin = proof_only(@ruin.without(node, next))
+  proof @removes_soundly(old self, node)
+  next
 }
 
 // Gives up the whole tour that a chunk is in. None of its nodes may be asked about afterward.
-pub fn Tours.discard(edit self, chunk: ChunkId) { @chunks.discard(chunk) }
+pub fn Tours.discard(edit self, chunk: ChunkId) {
+  proved require @is_valid() and @ruin.tour >= 0 and @ruin.chunk == chunk and @ruin.next is none
+  claim @is_valid() and @keeps_payloads(old self) and identical(@shape, old @shape)
+  claim @ruin == Ruin {}
+
+  prove @is_sound() and @has_sound_ruin()
+  @chunks.discard(chunk)
+  @ruin = proof_only(Ruin {})
+  prove @is_sound()
+}
 
 // A node's links are the tokens beside its own.
 
 pub fn Tours.parent(self, node: Index) -> Index? {
+  proved require @is_valid() and @shape.has(node)
+  claim (result else node) == @shape.parent(node) and result != node
+
+  prove @is_sound() and @has_right_record(node)
+
   // A climb up a deep tree goes backward through memory.
   @visits.prefetch(Int(node) - lookahead)
   parent = @visits[node].parent

@@ -210,7 +210,7 @@ test "the chunks of a discarded tour are reused" (seed: u32) {
   var tours = grown(Narrow.new(), 200, edit rng).tours
   highest = tours.highest_chunk()
   for node in u32(0)..200 { _ = tours.add_handles(node, -tours.handles(node)) }
-  tours.discard(tours.chunk_of(0))
+  tours.discard(tours.begin_dismantling(0))
   again = grown(tours, 200, edit same_rng)
   again.check()
   expect again.tours.highest_chunk() == highest

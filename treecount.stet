@@ -337,7 +337,7 @@ fn Forest.condemn_if_unheld(edit self, index: Index) -> Abandoned<T>? {
 
 fn Forest.begin_teardown(edit self) -> Teardown {
   root = @waiting.pop_front() else panic("each condemned node is in a waiting tree")
-  Teardown { next: root, tour: @tours.chunk_of(root) }
+  Teardown { next: root, tour: @tours.begin_dismantling(root) }
 }
 
 fn Forest.vacate(edit self, index: Index) -> T {

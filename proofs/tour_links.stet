@@ -107,11 +107,17 @@ spec fn Tours.has_chunk(self, chunk: Int) -> Bool {
 
 // Whether the nodes still have what the caller keeps with them.
 pub spec fn Tours.keeps_payloads(self, before: Tours<P, capacity, width>) -> Bool {
-  @visits.size == before.visits.size and every node in 0..@visits.size {
-    identical(@visits[node].payload, before.visits[node].payload)
-      and @visits[node].generation == before.visits[node].generation
-  }
+  @visits.size == before.visits.size
+    and every node in 0..@visits.size { @keeps_payload(before, node) }
 }
+
+pub spec fn Tours.keeps_payload(self, before: Tours<P, capacity, width>, node: Int) -> Bool {
+  0 <= node < min(@visits.size, before.visits.size)
+    and identical(@visits[node].payload, before.visits[node].payload)
+    and @visits[node].generation == before.visits[node].generation
+}
+
+pub spec fn Tours.generation_of(self, node: Int) -> Int { @visits.get(node)?.generation else 0 }
 
 // Whether the nodes that are in no tour are as they were.
 spec fn Tours.keeps_other_nodes(self, before: Tours<P, capacity, width>) -> Bool {

@@ -150,6 +150,15 @@ pub spec fn Shape.has_moved(self, before: Shape, node: Int, tour: Int, parent: I
   }
 }
 
+// Whether each node has the same tour, parent and handles, though there may be more in no tour.
+pub spec fn Shape.looks_like(self, before: Shape) -> Bool {
+  every node: Int {
+    @tour(node) == before.tour(node)
+      and @parent(node) == before.parent(node)
+      and @handles(node) == before.handles(node)
+  }
+}
+
 // Whether only one node has changed its tour, its parent or its handles.
 pub spec fn Shape.only_changes(self, before: Shape, node: Int) -> Bool {
   @size() == before.size() and every other in 0..@size() {
