@@ -50,6 +50,7 @@ pub type Chunks<width> {
 }
 
 pub fn Chunks.new() -> Chunks<width> {
+  proved require is_usable_width(width)
   claim result.is_valid() and result.layout == Layout {}
 
   Chunks {}
@@ -89,6 +90,18 @@ pub fn Chunks.insert(edit self, side: Side, neighbor: ChunkId, first: u32) -> Ch
     and @item_at(block, if side == :before { at + 1 } else { at - 1 }) == neighbor
   proof @tiles_with_empty_item(was, block, at)
   proof @all_stay_tiled(was, [block])
+  prove every other in 0..@chunks.size {
+    if @layout.has(other) { @fits_its_span(0, other) }
+  } by {
+    if other != chunk { prove was.fits_its_span(0, other) }
+  }
+
+  prove every other in 0..@blocks.size {
+    if @has_block(other) { @fits_its_span(@level_of(other) + 1, other) }
+  } by {
+    prove was.fits_its_span(was.level_of(other) + 1, other)
+  }
+
   chunk
 }
 
@@ -851,7 +864,6 @@ fn Chunks.hand_over(edit self, parent: BlockId, position: Int, side: Side, count
   beside = if side == :before { position - 1 } else { position + 1 }
   (from, to) = (@items[parent][position], @items[parent][beside])
   prove from == giver and to == @item_at(parent, beside)
-  prove was.is_tiled(from) and was.is_tiled(to) and was.is_tiled(parent)
   size = Int(@blocks[from].size)
   (start, at) = if side == :before { (0, Int(@blocks[to].size)) } else { (size - count, 0) }
   _ = @move_items(from, start, start + count, to, at)
@@ -860,16 +872,7 @@ fn Chunks.hand_over(edit self, parent: BlockId, position: Int, side: Side, count
   @block_spans = proof_only(
     with_border(@block_spans, was.item_at(parent, right - 1), was.item_at(parent, right), border),
   )
-  proof {
-    prove every block in 0..@blocks.size {
-      if block != from and block != to { @block_span(block) == was.block_span(block) }
-    }
-
-    @tiles_with_part(was, from, from, if side == :before { count } else { 0 })
-    @tiles_with_more(was, from, side, to, count)
-    @tiles_with_border(was, parent, right, border)
-    @all_stay_tiled(was, [from, to, parent])
-  }
+  proof @hands_over_soundly(was, parent, position, side, count)
 }
 
 // Takes an item that has no tokens out of its block, and keeps it for reuse.

@@ -9,7 +9,9 @@
 
 part proofs/tour_shapes, proofs/tour_links, proofs/tour_moves, proofs/tour_ruins, proofs/tour_totals
 
-import ./chunks { ChunkId, Chunks, Layout, Offset, Side, Span, Totals, with_entry, without_tour }
+import ./chunks {
+  ChunkId, Chunks, Layout, Offset, Side, Span, Totals, is_usable_width, with_entry, without_tour,
+}
 import ./vacancies { group_size }
 
 // Nodes are numbered from 0 by the caller. The limit lets a token fit in a u32.
@@ -53,13 +55,20 @@ pub type Tours<P: Owned, capacity, width> {
 }
 
 pub fn Tours.new() -> Tours<P, capacity, width> {
+  proved require are_usable_sizes(capacity, width)
   claim result.is_valid() and result.shape == Shape {} and result.ruin == Ruin {}
 
   Tours {}
 }
 
 // The number of nodes that there's room for, whether or not they're in a tour.
-pub fn Tours.size(self) -> Size { @visits.size }
+pub fn Tours.size(self) -> Size {
+  proved require @is_valid()
+  claim result == @shape.size()
+
+  prove @is_sound()
+  @visits.size
+}
 
 // Makes room for one more node, which isn't in a tour yet.
 pub fn Tours.grow(edit self, take payload: P, generation: u32) {
@@ -68,8 +77,8 @@ pub fn Tours.grow(edit self, take payload: P, generation: u32) {
   proved require @is_valid() and size < 1 << 31
   claim @is_valid() and @shape.size() == size + 1 and @is_free(size) and identical(@ruin, old @ruin)
   claim @shape.looks_like(old @shape)
-  claim identical(@visits[size].payload, payload) and @generation_of(size) == generation
-  claim every node in 0..size { @keeps_payload(old self, node) }
+  claim identical(@payload_of(size), some(payload)) and @generation_of(size) == generation
+  claim every node: Int { node == size or @keeps_payload(old self, node) }
 
   proof @shape.grows_soundly()
   @visits.push(Visit {
@@ -91,6 +100,20 @@ pub fn Tours.grow(edit self, take payload: P, generation: u32) {
 pub fn Tours.payload(self, node: Index) -> edit P { @visits[node].payload }
 
 pub fn Tours.generation(self, node: Index) -> edit u32 { @visits[node].generation }
+
+// Swaps what the caller keeps with a node, and adds one to its generation.
+pub inline fn Tours.replace_payload(edit self, node: Index, take payload: P) -> P {
+  proved require @is_valid()
+  claim @is_valid() and identical(@shape, old @shape) and identical(@ruin, old @ruin)
+  claim identical(some(result), (old self).payload_of(node))
+    and identical(@payload_of(node), some(payload))
+  claim @generation_of(node) == (old self).generation_of(node) + 1
+  claim every other: Int { other == node or @keeps_payload(old self, other) }
+
+  edit visit = @visits[node]
+  visit.generation += 1
+  replace(edit visit.payload, payload)
+}
 
 // Starts a tour for a new node, which has no handles yet.
 pub fn Tours.plant(edit self, node: Index) {
@@ -500,15 +523,37 @@ pub fn Tours.parent(self, node: Index) -> Index? {
 }
 
 pub inline fn Tours.first_child(self, node: Index) -> Index? {
+  proved require @is_valid() and @shape.has(node)
+  claim if result is some(child) { @shape.is_child(child, node) }
+
+  proof @has_one_parent_at(2 * node)
   @prefetch_ahead(node)
   entered(@visits[node].next[0])
 }
 
-pub fn Tours.last_child(self, node: Index) -> Index? { exited(@visits[node].previous[1]) }
+pub fn Tours.last_child(self, node: Index) -> Index? {
+  proved require @is_valid() and @shape.has(node)
+  claim if result is some(child) { @shape.is_child(child, node) }
 
-pub fn Tours.previous_sibling(self, node: Index) -> Index? { exited(@visits[node].previous[0]) }
+  proof @has_one_parent_at(2 * node + 1)
+  exited(@visits[node].previous[1])
+}
 
-pub fn Tours.next_sibling(self, node: Index) -> Index? { entered(@visits[node].next[1]) }
+pub fn Tours.previous_sibling(self, node: Index) -> Index? {
+  proved require @is_valid() and @shape.has(node)
+  claim if result is some(sibling) { @shape.are_siblings(node, sibling) }
+
+  proof @has_one_parent_at(2 * node)
+  exited(@visits[node].previous[0])
+}
+
+pub fn Tours.next_sibling(self, node: Index) -> Index? {
+  proved require @is_valid() and @shape.has(node)
+  claim if result is some(sibling) { @shape.are_siblings(node, sibling) }
+
+  proof @has_one_parent_at(2 * node + 1)
+  entered(@visits[node].next[1])
+}
 
 fn entered(token: Token) -> Index? {
   if token % 2 == 0 { token / 2 } else { none }
@@ -887,7 +932,7 @@ fn Tours.split_if_long(edit self, chunk: ChunkId, empty: ProofOnly<Int>) {
 }
 
 fn Tours.is_short(self, chunk: ChunkId) -> Bool {
-  proved require @chunks.is_valid() and @has_chunk(chunk)
+  proved require @is_sound_but_for(chunk) and @has_chunk(chunk)
   claim result or not @chunks.layout.span(chunk).is_empty()
 
   @chunks.size(chunk) < capacity / 8 and not @chunks.is_alone(chunk)

@@ -6,9 +6,11 @@
 
 pub module
 
+part proofs/forest_slots
+
 import random
 import ./chunks { ChunkId }
-import ./tours { Gap, Index, Tours, entry_token, exit_token }
+import ./tours { Gap, Index, Ruin, Shape, Tours, entry_token, exit_token }
 import ./vacancies { Vacancies, group_size }
 
 const chunk_capacity = 256
@@ -26,6 +28,7 @@ const first_generations = 1 << 30
 // Names a node without keeping it alive. Once the node is condemned, this finds nothing, even after
 // its memory has been reused. It finds nothing in another forest either.
 pub type Node<T> { index: Index, generation: u32 }
+  claim @generation % 2 == 1
 
 Node is Equal
 
@@ -76,6 +79,10 @@ pub unique type Forest<T: Owned> {
   // The number of nodes that are condemned, and not yet freed.
   pub readonly condemned_count: Size,
 }
+  claim @tours.is_valid()
+  claim @has_sound_slots() and @has_sound_teardown() and are_waiting(@waiting.items(), @tours.shape)
+  claim @live_count == kept_count(@tours.shape)
+  claim @live_count + @condemned_count == filled_count(@tours.shape, @tours.ruin)
 
 // Each call that adds a node or condemns a tree also frees up to `batch` condemned nodes. With a
 // batch of 0, only `free` and `free_next` do.
@@ -105,12 +112,17 @@ pub fn Forest.plant(edit self, take value: T) -> Handle<T> {
   claim @live_count == old @live_count + 1
     and @condemned_count == max(old @condemned_count - @batch, 0)
 
-  @count_new_node()
+  // Freeing comes first, so that the forest doesn't grow while it has condemned nodes to reuse.
+  _ = @free(@batch)
   index = @vacancies.take_near(@last_planted) else @roomy_slot()
+  spec (shape, ruin) = (@tours.shape, @tours.ruin)
+  proof @tours.has_sound_nodes()
   @last_planted = index
-  @fill(index, value)
+  _ = @tours.replace_payload(index, value)
   @tours.plant(index)
   _ = @tours.add_handles(index, 1)
+  @live_count += 1
+  proof adds_one(shape, @tours.shape, ruin, @waiting.items(), index)
   Handle { node: @node_at(index) }
 }
 
@@ -122,11 +134,15 @@ pub fn Forest.add(edit self, take value: T, place: Place<T>) -> Node<T> fails Re
   }
 
   @check_place(place)
-  @count_new_node()
+  _ = @free(@batch)
   gap = place.gap()
   index = @slot_near(@tours.node_before(gap))
-  @fill(index, value)
+  spec (shape, ruin) = (@tours.shape, @tours.ruin)
+  proof @tours.has_sound_nodes()
+  _ = @tours.replace_payload(index, value)
   @tours.insert(index, gap)
+  @live_count += 1
+  proof adds_one(shape, @tours.shape, ruin, @waiting.items(), index)
   @node_at(index)
 }
 
@@ -134,6 +150,7 @@ pub fn Forest.add(edit self, take value: T, place: Place<T>) -> Node<T> fails Re
 pub fn Forest.hold(edit self, node: Node<T>) -> Handle<T>? {
   if not @is_alive(node) { return none }
   _ = @tours.add_handles(node.index, 1)
+  proof keeps_all(old @tours.shape, @tours.shape, @tours.ruin, @waiting.items())
   Handle { node }
 }
 
@@ -146,7 +163,24 @@ pub fn Forest.release(edit self, take handle: Handle<T>) -> Abandoned<T>? {
     panic("a handle was released in a forest that it didn't come from")
   }
 
-  if @tours.add_handles(node.index, -1).handles > 0 { none } else { @condemn_if_unheld(node.index) }
+  proof @tours.has_sound_nodes()
+  if @tours.add_handles(node.index, -1).handles > 0 {
+    proof keeps_all(old @tours.shape, @tours.shape, @tours.ruin, @waiting.items())
+    return none
+  }
+
+  report =
+    condemn_if_unheld(@tours, node.index, edit @waiting, edit @live_count, edit @condemned_count)
+  proof loses_one_tree(
+    old @tours.shape,
+    @tours.shape,
+    @tours.ruin,
+    old @waiting.items(),
+    @waiting.items(),
+    node.index,
+  )
+  _ = @free(@batch)
+  report
 }
 
 // Detaches a node's branch, making it a tree of its own. If either the branch or the part left
@@ -157,10 +191,22 @@ pub fn Forest.cut(edit self, node: Node<T>) -> Abandoned<T>? fails Refusal {
 
   if not @is_alive(node) { fail :gone }
   old_parent = @tours.parent(node.index) else return none
+  proof @tours.follows_parents(node.index, node.index)
   @tours.cut(node.index)
 
   // The tree had a handle, so one of its two parts still does.
-  @condemn_if_unheld(node.index) else @condemn_if_unheld(old_parent)
+  part = if @tours.totals(node.index).handles == 0 { node.index } else { old_parent }
+  report = condemn_if_unheld(@tours, part, edit @waiting, edit @live_count, edit @condemned_count)
+  proof loses_one_tree(
+    old @tours.shape,
+    @tours.shape,
+    @tours.ruin,
+    old @waiting.items(),
+    @waiting.items(),
+    part,
+  )
+  if report is not none { _ = @free(@batch) }
+  report
 }
 
 // Moves a node's branch to a place in any live tree, including its own. If that takes the last
@@ -174,38 +220,78 @@ pub fn Forest.graft(edit self, node: Node<T>, place: Place<T>) -> Abandoned<T>? 
   if place.is_beside() and place.anchor() == node { return none }
   if @tours.contains(node.index, place.anchor().index) { fail :cycle }
 
+  // A root leaves nothing behind.
   old_parent = @tours.parent(node.index)
-  if @tours.move(node.index, place.gap()) { @condemn_if_unheld(try old_parent) } else { none }
+  proof @tours.follows_parents(node.index, node.index)
+  proof @tours.has_sound_nodes()
+  spec shape = @tours.shape
+  proof @tours.has_whole_trees(node.index)
+  may_take_handles = @tours.move(node.index, place.gap())
+  part = (if may_take_handles { old_parent } else { none }) else {
+    proof keeps_all(shape, @tours.shape, @tours.ruin, @waiting.items())
+    return none
+  }
+
+  report = condemn_if_unheld(@tours, part, edit @waiting, edit @live_count, edit @condemned_count)
+  proof loses_one_tree(
+    shape,
+    @tours.shape,
+    @tours.ruin,
+    old @waiting.items(),
+    @waiting.items(),
+    part,
+  )
+  if report is not none { _ = @free(@batch) }
+  report
 }
 
 // Frees up to `limit` condemned nodes, dropping their values, and returns how many it freed.
 pub fn Forest.free(edit self, limit: Size) -> Size {
   claim result == min(limit, old @condemned_count)
   claim @condemned_count == old @condemned_count - result and @live_count == old @live_count
+  claim @only_frees(old self)
 
   count = min(limit, @condemned_count)
-  for _ in 0..count { _ = @free_next() }
+  for done in 0..count {
+    invariant @only_frees(old self) and @condemned_count == old @condemned_count - done
+
+    _ = @free_next()
+  }
+
   count
 }
 
 // Frees one condemned node, and returns the id that it had and its value. Trees are freed in the
 // order that they were condemned, and each one in document order, with parents before children.
 pub fn Forest.free_next(edit self) -> (Node<T>, T)? {
+  claim (result is none) == (old @condemned_count == 0)
+  claim @condemned_count == max(old @condemned_count - 1, 0) and @only_frees(old self)
+
   if @condemned_count == 0 { return none }
   Teardown { next: index, tour } = (@teardown else @begin_teardown())
+  spec ruin = @tours.ruin
+  proof @tours.has_sound_nodes()
+  node = @node_at(index)
 
   following = @tours.remove_first(index)
+  proof @tours.has_sound_nodes()
   @teardown = following.map(next => Teardown { next, tour })
   if following is none { @tours.discard(tour) }
 
+  value = @tours.replace_payload(index, none) else panic("a node is only freed once")
+  if @tours.generation(index) < last_generation { @vacancies.add(index) }
   @condemned_count -= 1
-  node = @node_at(index)
-  (node, @vacate(index))
+  proof frees_one(@tours.shape, ruin, @tours.ruin, index)
+  (node, value)
 }
 
 // Reading. Each of these finds nothing for a node that has been condemned.
 
 pub inline fn Forest.is_alive(self, node: Node<T>) -> Bool {
+  claim result == @lives(node)
+
+  proof if @condemned_count == 0 { all_are_kept(@tours.shape, @tours.ruin) }
+
   // Unless some nodes are waiting to be freed, every node that has a slot is alive.
   @has_slot(node) and (@condemned_count == 0 or @tours.totals(node.index).handles > 0)
 }
@@ -241,6 +327,8 @@ pub fn Forest.children(self, node: Node<T>) -> List<Node<T>> {
   if not @is_alive(node) { return [] }
   var children = List<Node<T>>(), next = @tours.first_child(node.index)
   while next is some(child) {
+    invariant if next is some(index) { @tours.shape.is_child(index, node.index) }
+
     children.push(@node_at(child))
     next = @tours.next_sibling(child)
   }
@@ -287,23 +375,26 @@ fn Forest.check_place(self, place: Place<T>) fails Refusal {
 // The life of a slot
 
 fn Forest.node_at(self, index: Index) -> Node<T> {
+  proved require @tours.shape.has(index) or @tours.ruin.has(index)
+  claim result.index == index and result.generation == @tours.generation_of(index)
+
+  proof @tours.has_sound_nodes()
   Node { index, generation: @tours.generation(index) }
 }
 
 // Whether a node is still in its slot, alive or condemned.
 fn Forest.has_slot(self, node: Node<T>) -> Bool {
-  node.index < @tours.size() and @tours.generation(node.index) == node.generation
-}
+  claim result == @stores(node)
+  claim if result { @tours.shape.has(node.index) or @tours.ruin.has(node.index) }
 
-// Freeing comes first, so that the forest doesn't grow while it has condemned nodes to reuse.
-fn Forest.count_new_node(edit self) {
-  _ = @free(@batch)
-  @live_count += 1
+  node.index < @tours.size() and @tours.generation(node.index) == node.generation
 }
 
 // Takes a slot in a neighbor's group. If that's full, the nodes that are added to one stretch of a
 // tour share another group, called its annex.
 fn Forest.slot_near(edit self, neighbor: Index) -> Index {
+  claim @only_takes(old self, result)
+
   if @vacancies.take_near(neighbor) is some(index) { return index }
   index = @vacancies.take_near(@tours.annex(neighbor)) else @roomy_slot()
   @tours.set_annex(neighbor, index)
@@ -311,39 +402,88 @@ fn Forest.slot_near(edit self, neighbor: Index) -> Index {
 }
 
 fn Forest.roomy_slot(edit self) -> Index {
+  spec was = old @tours
+
+  claim @only_takes(old self, result)
+
   if @vacancies.take_roomy() is some(index) { return index }
   index = Index.of(@tours.size()) else panic("a forest has room for 2^31 nodes")
-  for _ in 0..group_size { @tours.grow(none, @first_generation) }
+  proof @tours.has_sound_nodes()
+  for added in 0..group_size {
+    invariant @tours.is_valid() and @tours.shape.size() == index + added
+    invariant @tours.shape.looks_like(was.shape) and identical(@tours.ruin, was.ruin)
+    invariant every slot in 0..index { @tours.keeps_payload(was, slot) }
+    invariant every slot in index..index + added {
+      @tours.payload_of(slot) is some(none) and @tours.generation_of(slot) == @first_generation
+    }
+
+    @tours.grow(none, @first_generation)
+  }
+
   @vacancies.grow()
+  proof keeps_all(was.shape, @tours.shape, @tours.ruin, @waiting.items())
   index
 }
 
-fn Forest.fill(edit self, index: Index, take value: T) {
-  @tours.generation(index) += 1
-  @tours.payload(index) = value
-}
+// Condemns the tree that a node is in, if it has no handles. It takes a forest's fields, since
+// until it's done they don't keep the Forest's claims.
+fn condemn_if_unheld<T: Owned>(
+  tours: Tours<T?, chunk_capacity, block_width>,
+  index: Index,
+  edit waiting: Deque<Index>,
+  edit live_count: Size,
+  edit condemned_count: Size,
+) -> Abandoned<T>? {
+  spec shape = tours.shape
 
-// Condemns the tree that a node is in, if it has no handles.
-fn Forest.condemn_if_unheld(edit self, index: Index) -> Abandoned<T>? {
-  totals = @tours.totals(index)
+  proved require tours.is_valid() and shape.has(index)
+  proved require every slot in 0..shape.size() {
+    not shape.has(slot) or tours.generation_of(slot) % 2 == 1
+  }
+
+  claim (result is none) == shape.is_kept(index) and shape.has_one_root_with(index)
+  claim live_count == old live_count - (result?.size else 0)
+  claim condemned_count == old condemned_count + (result?.size else 0)
+  claim if result is some(tree) {
+    tree.size == shape.size_of_tree(index)
+      and shape.is_root(tree.root.index)
+      and shape.tour(tree.root.index) == shape.tour(index)
+      and tree.root.generation == tours.generation_of(tree.root.index)
+      and waiting.items() == old waiting.items() + [tree.root.index]
+  } else {
+    identical(waiting, old waiting)
+  }
+
+  proof tours.has_sound_nodes()
+  proof tours.has_whole_trees(index)
+  totals = tours.totals(index)
   if totals.handles > 0 { return none }
-  @live_count -= totals.tokens / 2
-  @condemned_count += totals.tokens / 2
-  root = @node_at(@tours.root(index))
-  @waiting.push_back(root.index)
-  _ = @free(@batch)
-  Abandoned { root, size: totals.tokens / 2 }
+  (root, size) = (tours.root(index), totals.tokens / 2)
+  live_count -= size
+  condemned_count += size
+  waiting.push_back(root)
+  Abandoned { root: Node { index: root, generation: tours.generation(root) }, size }
 }
 
 fn Forest.begin_teardown(edit self) -> Teardown {
-  root = @waiting.pop_front() else panic("each condemned node is in a waiting tree")
-  Teardown { next: root, tour: @tours.begin_dismantling(root) }
-}
+  proved require @teardown is none
+  claim @teardown == result and @only_frees(old self) and @condemned_count == old @condemned_count
+  claim @tours.keeps_payloads(old @tours)
 
-fn Forest.vacate(edit self, index: Index) -> T {
-  @tours.generation(index) += 1
-  if @tours.generation(index) < last_generation { @vacancies.add(index) }
-  @tours.payload(index).take() else panic("a node is only freed once")
+  proof @tours.has_sound_nodes()
+  root = @waiting.pop_front() else panic("each condemned node is in a waiting tree")
+  proof @tours.has_whole_trees(root)
+  teardown = Teardown { next: root, tour: @tours.begin_dismantling(root) }
+  @teardown = teardown
+  proof begins_a_ruin(
+    old @tours.shape,
+    old @tours.ruin,
+    @tours.shape,
+    @tours.ruin,
+    old @waiting.items(),
+    @waiting.items(),
+  )
+  teardown
 }
 
 // Whether the counts went from `live` and `condemned` to what they are now by condemning just the

@@ -325,6 +325,84 @@ proof fn Chunks.all_stay_tiled(self, before: Chunks<width>, changed: [Int]) {
   }
 }
 
+// A parent's item has given its nearest items to its neighbor at one side.
+proof fn Chunks.hands_over_soundly(
+  self,
+  was: Chunks<width>,
+  parent: Int,
+  position: Int,
+  side: Side,
+  count: Int,
+) {
+  spec from = was.item_at(parent, position)
+  spec to = was.item_at(parent, if side == :before { position - 1 } else { position + 1 })
+  spec right = position + Int(side == :after)
+  spec start = if side == :before { 0 } else { was.size_of(from) - count }
+  spec at = if side == :before { was.size_of(to) } else { 0 }
+  spec border = was.edge_at(from, if side == :before { count } else { start })
+  spec moved = was.range_at(from, start, start + count).length()
+
+  require was.is_sound(), was.has_block(parent), was.level_of(parent) > 0
+  require 0 < right < was.size_of(parent), 0 <= count <= was.size_of(from)
+  require @is_linked(),
+    Chunks { ..self, block_spans: was.block_spans }.only_hands_over(was, from, to)
+  require @totals_of(1, from) == was.totals_of(1, from).minus(moved)
+  require @totals_of(1, to) == was.totals_of(1, to).plus(moved)
+  require @size_of(from) == was.size_of(from) - count, @size_of(to) == was.size_of(to) + count
+  require was.makes_space(self, from, start, count), @makes_space(was, to, at, count)
+  require @has_copied(was, from, start, to, at, count)
+  require @block_spans == with_border(
+    was.block_spans,
+    was.item_at(parent, right - 1),
+    was.item_at(parent, right),
+    border,
+  )
+
+  claim @is_sound_but_for(from) and @is_placed(was.level_of(parent), from)
+
+  prove was.is_tiled(parent) and was.owns_its_items(parent)
+  prove was.is_placed(was.level_of(parent), from)
+    and was.is_placed(was.level_of(parent), to)
+    and from != to
+  prove was.fits_its_span(was.level_of(parent), from)
+    and was.fits_its_span(was.level_of(parent), to)
+  prove was.is_tiled(from) and was.is_tiled(to)
+  prove was.block_span(from).start.tokens <= border.tokens <= was.block_span(from).end.tokens
+  prove every block: Int {
+    @level_of(block) == was.level_of(block)
+      and @block_span(block).tour == was.block_span(block).tour
+      and (block == from or block == to or @block_span(block) == was.block_span(block))
+  }
+
+  prove @is_tiled(from) by {
+    @tiles_with_part(was, from, from, if side == :before { count } else { 0 })
+  }
+
+  prove @is_tiled(to) by { @tiles_with_more(was, from, side, to, count) }
+  prove @keeps_items(was, parent)
+  prove @is_tiled(parent) by { @tiles_with_border(was, parent, right, border) }
+  prove every block in 0..@blocks.size {
+    if @has_block(block) and block != from and block != to and block != parent {
+      @keeps_tiles(was, block)
+    }
+  } by {
+    prove was.owns_its_items(block) and @keeps_items(was, block)
+  }
+
+  @all_stay_tiled(was, [from, to, parent])
+  prove every chunk in 0..@chunks.size {
+    if @layout.has(chunk) { @fits_its_span(0, chunk) }
+  } by {
+    prove was.fits_its_span(0, chunk)
+  }
+
+  prove every block in 0..@blocks.size {
+    if @has_block(block) { @fits_its_span(@level_of(block) + 1, block) }
+  } by {
+    prove was.fits_its_span(was.level_of(block) + 1, block)
+  }
+}
+
 // Layouts, for other modules' proofs
 
 pub proof fn Layout.adds_back(self, chunk: Int, change: Offset) {

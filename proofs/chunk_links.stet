@@ -59,8 +59,11 @@ spec fn Roles.using_discarded(self, block: Int) -> Roles {
   Roles { ..self, blocks: with_entry(@blocks, block, :used), discarded: popped(@discarded) }
 }
 
+pub spec fn is_usable_width(width: Int) -> Bool { 8 <= width <= 64 and width % 4 == 0 }
+
 spec fn Chunks.is_sized(self) -> Bool {
-  @roles.chunks.size == @chunks.size <= 1 << 32
+  is_usable_width(width)
+    and @roles.chunks.size == @chunks.size <= 1 << 32
     and @roles.blocks.size == @blocks.size <= 1 << 32
     and @items.size == @blocks.size
 }

@@ -40,8 +40,13 @@ spec fn Tours.is_linked_at(self, token: Int) -> Bool {
     }
 }
 
+spec fn are_usable_sizes(capacity: Int, width: Int) -> Bool {
+  capacity >= 8 and is_usable_width(width)
+}
+
 spec fn Tours.is_linked(self) -> Bool {
-  @shape.is_sound()
+  are_usable_sizes(capacity, width)
+    and @shape.is_sound()
     and @shape.size() == @visits.size <= 1 << 31
     and (every node in 0..@visits.size { @has_right_record(node) })
     and every token, spot in @shape.spots { spot.tour < 0 or @is_linked_at(token) }
@@ -112,9 +117,12 @@ pub spec fn Tours.keeps_payloads(self, before: Tours<P, capacity, width>) -> Boo
 }
 
 pub spec fn Tours.keeps_payload(self, before: Tours<P, capacity, width>, node: Int) -> Bool {
-  0 <= node < min(@visits.size, before.visits.size)
-    and identical(@visits[node].payload, before.visits[node].payload)
-    and @visits[node].generation == before.visits[node].generation
+  identical(@payload_of(node), before.payload_of(node))
+    and @generation_of(node) == before.generation_of(node)
+}
+
+pub spec fn Tours.payload_of(self, node: Int) -> P? {
+  if 0 <= node < @visits.size { some(@visits[node].payload) } else { none }
 }
 
 pub spec fn Tours.generation_of(self, node: Int) -> Int { @visits.get(node)?.generation else 0 }

@@ -60,6 +60,29 @@ proof fn Tours.counts_the_handles_below(self, node: Int) {
   }
 }
 
+// The gaps on both sides of a token have the same parent for its neighbors as they do for it.
+proof fn Tours.has_one_parent_at(self, token: Token) {
+  spec (next, previous) = (@next_of(token), @previous_of(token))
+  spec (after, before) = (Gap { side: :after, token }, Gap { side: :before, token })
+
+  require @is_valid(), @shape.has(token / 2)
+
+  claim @is_linked_at(token) and @shape.tour(@shape.parent(token / 2)) == @shape.tour(token / 2)
+  claim @shape.is_last(token)
+    or (@shape.has_gap(Gap { side: :before, token: next })
+      and @shape.tour(next / 2) == @shape.tour(token / 2)
+      and @shape.parent_at(Gap { side: :before, token: next }) == @shape.parent_at(after))
+  claim @shape.is_first(token)
+    or (@shape.has_gap(Gap { side: :after, token: previous })
+      and @shape.tour(previous / 2) == @shape.tour(token / 2)
+      and @shape.parent_at(Gap { side: :after, token: previous }) == @shape.parent_at(before))
+
+  prove @is_sound() and @is_linked_at(token)
+  @shape.nests_with(token / 2, token / 2)
+  if not @shape.is_last(token) { @shape.names_a_gap_twice(token, next) }
+  if not @shape.is_first(token) { @shape.names_a_gap_twice(previous, token) }
+}
+
 // Shapes
 
 // The gap between two tokens has the same parent, whichever of them it's named by.
@@ -443,6 +466,10 @@ proof fn Tours.labels_follow_cut(self, was: Tours<P, capacity, width>, node: Ind
 
   prove every other in 0..layout.spans.size { @knows_its_first(@chunks.layout, other) } by {
     prove was.knows_its_first(layout, other)
+    (first, tour) = (was.chunks.first_of(other), layout.next_tour())
+    prove @chunks.layout.span(other) == layout.span(other).after_cut(branch, tour, true)
+    prove @shape.spot(first) == was.shape.spot(first).after_cut(branch, tour, true)
+    prove layout.span(other).covers(was.shape.spot(first))
   }
 }
 

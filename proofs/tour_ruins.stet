@@ -152,6 +152,7 @@ proof fn Tours.is_ruined(self, node: Int) {
   require @is_valid(), @ruin.has(node)
   claim @ruin.tour >= 0 and @span_around(2 * node).tour == @ruin.tour and not @shape.has(node)
   claim @chunks.layout.total(@ruin.tour).handles == 0
+  claim @ruin.next is not none and 0 <= node < @shape.size()
 
   unfold @has_sound_ruin()
   prove @remains_at(2 * node)

@@ -26,6 +26,24 @@ pub spec fn Shape.parent(self, node: Int) -> Int { @parents.get(node) else node 
 
 pub spec fn Shape.is_root(self, node: Int) -> Bool { @has(node) and @parent(node) == node }
 
+// Whether a node's tree has no more than one root.
+pub spec fn Shape.has_one_root_with(self, node: Int) -> Bool {
+  every a in 0..@size() {
+    every b in 0..@size() {
+      a == b
+        or not (@is_root(a) and @is_root(b) and @tour(a) == @tour(node) and @tour(b) == @tour(node))
+    }
+  }
+}
+
+pub spec fn Shape.is_child(self, node: Int, parent: Int) -> Bool {
+  @has(node) and @parent(node) == parent and node != parent and @tour(parent) == @tour(node)
+}
+
+pub spec fn Shape.are_siblings(self, one: Int, other: Int) -> Bool {
+  one != other and @is_child(one, @parent(one)) and @is_child(other, @parent(one))
+}
+
 // Whether `other` is `node` or one of its descendants. `is_nested` ties this to their parents.
 pub spec fn Shape.contains(self, node: Int, other: Int) -> Bool {
   @has(node) and @branch(node).covers(@spot(2 * other))
@@ -199,7 +217,7 @@ proof fn Shape.splits_no_node(self, node: Int) {
   }
 
   claim if @is_root(node) {
-    every token, spot in @spots { spot.tour != @tour(node) or @branch(node).covers(spot) }
+    every spot in @spots { spot.tour != @tour(node) or @branch(node).covers(spot) }
   } by {
     prove every token, spot in @spots {
       spot.tour != @tour(node) or @branch(node).covers(spot)

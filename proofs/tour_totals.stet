@@ -186,3 +186,71 @@ proof fn Tours.holds_soundly(self, was: Tours<P, capacity, width>, held: Index, 
     prove was.knows_its_first(layout, other)
   }
 }
+
+// What other modules need to know of any valid tours.
+
+pub proof fn Tours.has_sound_nodes(self) {
+  require @is_valid()
+  claim every node: Int {
+    @shape.handles(node) >= 0
+      and (@shape.has(node) or @shape.handles(node) == 0)
+      and not (@shape.has(node) and @ruin.has(node))
+      and (0 <= node < @shape.size() or not (@shape.has(node) or @ruin.has(node)))
+      and (@payload_of(node) is not none) == (0 <= node < @shape.size())
+      and (@ruin.next is not none or not @ruin.has(node))
+  } by {
+    if @ruin.has(node) { @is_ruined(node) }
+  }
+
+  claim @shape.size() <= 1 << 31
+  claim if @ruin.next is some(node) { @ruin.has(node) and @ruin.tour >= 0 }
+
+  prove @is_sound() and @has_sound_ruin()
+
+  unfold @has_sound_ruin()
+}
+
+// A branch is a node and its descendants, by their parents, and a tree is a root's branch.
+pub proof fn Tours.follows_parents(self, outer: Int, node: Int) {
+  spec parent = @shape.parent(node)
+
+  require @is_valid(), @shape.has(node)
+
+  claim @shape.tour(parent) == @shape.tour(node)
+  claim @shape.contains(outer, node)
+    == (outer == node or (parent != node and @shape.contains(outer, parent)))
+  claim parent == node or not @shape.contains(node, parent)
+  claim if @shape.is_root(outer) {
+    @shape.contains(outer, node) == (@shape.tour(outer) == @shape.tour(node))
+  }
+
+  claim any root in 0..@shape.size() {
+    @shape.is_root(root) and @shape.tour(root) == @shape.tour(node)
+  }
+
+  prove @is_sound()
+  @shape.nests_with(outer, node)
+  @shape.has_a_root(node)
+  if parent != node { @shape.is_inside_its_parent(node) }
+}
+
+pub proof fn Tours.has_whole_trees(self, node: Int) {
+  require @is_valid()
+  claim @shape.has_one_root_with(node)
+  claim if @shape.is_root(node) {
+    every other in 0..@shape.size() {
+      @shape.contains(node, other) == (@shape.tour(other) == @shape.tour(node))
+    }
+  }
+
+  prove @is_sound()
+
+  if @shape.is_root(node) { @shape.splits_no_node(node) }
+  prove every a in 0..@shape.size() {
+    every b in 0..@shape.size() {
+      a == b or not (@shape.is_root(a) and @shape.is_root(b) and @shape.tour(a) == @shape.tour(b))
+    }
+  } by {
+    @shape.has_one_root(a)
+  }
+}
