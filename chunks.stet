@@ -50,8 +50,7 @@ pub type Chunks<width> {
 }
 
 pub fn Chunks.new() -> Chunks<width> {
-  proved require is_usable_width(width)
-  claim result.is_valid() and result.layout == Layout {}
+  claim result.is_valid() == is_usable_width(width) and result.layout == Layout {}
 
   Chunks {}
 }

@@ -6,7 +6,7 @@
 
 pub module
 
-part proofs/forest_slots
+part rules, proofs/forest_slots
 
 import random
 import ./chunks { ChunkId }
@@ -83,16 +83,21 @@ pub unique type Forest<T: Owned> {
   claim @has_sound_slots() and @has_sound_teardown() and are_waiting(@waiting.items(), @tours.shape)
   claim @live_count == kept_count(@tours.shape)
   claim @live_count + @condemned_count == filled_count(@tours.shape, @tours.ruin)
+  claim every pub method except [get] { @revives_nothing(old self) and @keeps_values(old self) }
 
 // Each call that adds a node or condemns a tree also frees up to `batch` condemned nodes. With a
 // batch of 0, only `free` and `free_next` do.
 pub fn Forest.new(batch: Size = 64) -> Forest<T> uses Random {
+  claim result.batch == batch and result.live_count == 0 and result.condemned_count == 0
+
   Forest.seeded(Random.below(Int.max_value()), batch)
 }
 
 // The same, for code that can't use Random. Forests that have the same seed can't tell each other's
 // ids and handles from their own.
 pub fn Forest.seeded(seed: Int, batch: Size = 64) -> Forest<T> {
+  claim result.batch == batch and result.live_count == 0 and result.condemned_count == 0
+
   var rng = random.new(seed)
   Forest {
     tours: Tours.new(),
@@ -111,6 +116,9 @@ pub fn Forest.seeded(seed: Int, batch: Size = 64) -> Forest<T> {
 pub fn Forest.plant(edit self, take value: T) -> Handle<T> {
   claim @live_count == old @live_count + 1
     and @condemned_count == max(old @condemned_count - @batch, 0)
+  claim not (old self).has_used(result.node) and identical(@value_of(result.node), some(value))
+  claim @is_root(result.node) and @adds_handles(old self, result.node, 1)
+  claim @keeps_lives(old self, result.node) and @keeps_parents(old self, result.node)
 
   // Freeing comes first, so that the forest doesn't grow while it has condemned nodes to reuse.
   _ = @free(@batch)
@@ -133,6 +141,18 @@ pub fn Forest.add(edit self, take value: T, place: Place<T>) -> Node<T> fails Re
     @live_count == old @live_count + 1 and @condemned_count == max(old @condemned_count - @batch, 0)
   }
 
+  claim if (old self).refusal_of(place) is some(refusal) { fails refusal } else { succeeds }
+  claim if succeeds {
+    not (old self).has_used(result)
+      and identical(@value_of(result), some(value))
+      and @adds_handles(old self, result, 0)
+      and @keeps_lives(old self, result)
+      and @keeps_parents(old self, result)
+      and every parent: Node<T> {
+        @is_parent(parent, result) == (old self).is_parent_at(parent, place)
+      }
+  }
+
   @check_place(place)
   _ = @free(@batch)
   gap = place.gap()
@@ -143,11 +163,18 @@ pub fn Forest.add(edit self, take value: T, place: Place<T>) -> Node<T> fails Re
   @tours.insert(index, gap)
   @live_count += 1
   proof adds_one(shape, @tours.shape, ruin, @waiting.items(), index)
-  @node_at(index)
+  node = @node_at(index)
+  proof @keeps_other_parents(old self, node)
+  node
 }
 
 // Returns a new handle to a node, or none if the node has been condemned.
 pub fn Forest.hold(edit self, node: Node<T>) -> Handle<T>? {
+  claim result?.node == if (old self).lives(node) { some(node) } else { none }
+  claim @adds_handles(old self, node, Int(result is not none))
+  claim @keeps_lives(old self, none) and @keeps_parents(old self, none)
+  claim @accounts_for(none, old @live_count, old @condemned_count)
+
   if not @is_alive(node) { return none }
   _ = @tours.add_handles(node.index, 1)
   proof keeps_all(old @tours.shape, @tours.shape, @tours.ruin, @waiting.items())
@@ -156,7 +183,18 @@ pub fn Forest.hold(edit self, node: Node<T>) -> Handle<T>? {
 
 // Gives up a handle. If it was the last one in its tree, that tree is condemned and reported.
 pub fn Forest.release(edit self, take handle: Handle<T>) -> Abandoned<T>? {
+  spec was = old self
+
   claim @accounts_for(result, old @live_count, old @condemned_count)
+  claim was.handles_to(handle.node) > 0 and @adds_handles(was, handle.node, -1)
+  claim @reports(result, was) and @keeps_parents(was, none)
+
+  // A node stays alive just if its tree has some other handle.
+  claim every other: Node<T> {
+    @lives(other) == any held: Node<T> {
+      was.handles_to(held) > Int(held == handle.node) and was.is_one_tree(held, other)
+    }
+  }
 
   Handle { node } = take handle
   if not (@has_slot(node) and @tours.is_held(node.index)) {
@@ -165,31 +203,50 @@ pub fn Forest.release(edit self, take handle: Handle<T>) -> Abandoned<T>? {
 
   proof @tours.has_sound_nodes()
   if @tours.add_handles(node.index, -1).handles > 0 {
-    proof keeps_all(old @tours.shape, @tours.shape, @tours.ruin, @waiting.items())
+    proof keeps_all(was.tours.shape, @tours.shape, @tours.ruin, @waiting.items())
+    proof @keeps_other_parents(was, none)
+    proof @releases_rightly(was, @tours.shape, node)
     return none
   }
 
   report =
     condemn_if_unheld(@tours, node.index, edit @waiting, edit @live_count, edit @condemned_count)
-  proof loses_one_tree(
-    old @tours.shape,
-    @tours.shape,
-    @tours.ruin,
-    old @waiting.items(),
-    @waiting.items(),
-    node.index,
-  )
+  spec middle = @tours.shape
+  proof was.loses_one_tree(middle, @waiting.items(), node.index)
   _ = @free(@batch)
+  proof {
+    was.tours.has_whole_trees(report?.root.index else 0)
+    @reports_its_tree(was, middle, node.index, report)
+    @keeps_other_parents(was, none)
+    @releases_rightly(was, middle, node)
+  }
+
   report
 }
 
 // Detaches a node's branch, making it a tree of its own. If either the branch or the part left
 // behind has no held node, it's condemned and reported. Cutting a root changes nothing.
 pub fn Forest.cut(edit self, node: Node<T>) -> Abandoned<T>? fails Refusal {
+  spec was = old self
+
   claim if fails { identical(self, old self) }
   claim if succeeds { @accounts_for(result, old @live_count, old @condemned_count) }
+  claim if was.lives(node) { succeeds } else { fails :gone }
+  claim if succeeds { @reports(result, was) and @adds_handles(was, node, 0) }
+  claim @keeps_parents(was, node) and @is_root(node) == @lives(node)
 
+  // A node stays alive just if a held node is on its side of the cut.
+  claim every other: Node<T> {
+    @lives(other) == any held: Node<T> {
+      was.handles_to(held) > 0
+        and was.is_one_tree(held, other)
+        and was.is_under(held, node) == was.is_under(other, node)
+    }
+  }
+
+  proof @has_ids()
   if not @is_alive(node) { fail :gone }
+  proof @tours.has_whole_trees(node.index)
   old_parent = @tours.parent(node.index) else return none
   proof @tours.follows_parents(node.index, node.index)
   @tours.cut(node.index)
@@ -197,51 +254,100 @@ pub fn Forest.cut(edit self, node: Node<T>) -> Abandoned<T>? fails Refusal {
   // The tree had a handle, so one of its two parts still does.
   part = if @tours.totals(node.index).handles == 0 { node.index } else { old_parent }
   report = condemn_if_unheld(@tours, part, edit @waiting, edit @live_count, edit @condemned_count)
-  proof loses_one_tree(
-    old @tours.shape,
-    @tours.shape,
-    @tours.ruin,
-    old @waiting.items(),
-    @waiting.items(),
-    part,
-  )
+  spec middle = @tours.shape
+  proof was.loses_one_tree(middle, @waiting.items(), part)
   if report is not none { _ = @free(@batch) }
+  proof {
+    was.tours.has_whole_trees(report?.root.index else 0)
+    @reports_its_tree(was, middle, part, report)
+    @keeps_other_parents(was, node)
+    @cuts_rightly(was, middle, node)
+  }
+
   report
 }
 
 // Moves a node's branch to a place in any live tree, including its own. If that takes the last
 // handle from another tree, the part left behind is condemned and reported.
 pub fn Forest.graft(edit self, node: Node<T>, place: Place<T>) -> Abandoned<T>? fails Refusal {
+  spec was = old self
+
   claim if fails { identical(self, old self) }
   claim if succeeds { @accounts_for(result, old @live_count, old @condemned_count) }
+  claim if not was.lives(node) {
+    fails :gone
+  } else if was.refusal_of(place) is some(refusal) {
+    fails refusal
+  } else if any parent: Node<T> {
+    was.is_parent_at(parent, place) and was.is_under(parent, node)
+  } {
+    fails :cycle
+  } else {
+    succeeds
+  }
+
+  claim if succeeds {
+    @reports(result, was)
+      and @adds_handles(was, node, 0)
+      and @keeps_parents(was, node)
+      and every parent: Node<T> { @is_parent(parent, node) == was.is_parent_at(parent, place) }
+  }
+
+  // The branch and the tree that it joins stay alive. Any other node does just if a held node is
+  // left in its tree.
+  claim if succeeds {
+    every other: Node<T> {
+      @lives(other)
+        == (was.is_under(other, node)
+          or was.is_one_tree(other, place.anchor())
+          or any held: Node<T> {
+            was.handles_to(held) > 0
+              and was.is_one_tree(held, other)
+              and not was.is_under(held, node)
+          })
+    }
+  }
 
   if not @is_alive(node) { fail :gone }
   @check_place(place)
-  if place.is_beside() and place.anchor() == node { return none }
+  proof @finds_cycles(node, place)
+  if place.is_beside() and place.anchor() == node {
+    proof @grafts_rightly(was, @tours.shape, node, node)
+    return none
+  }
+
   if @tours.contains(node.index, place.anchor().index) { fail :cycle }
 
-  // A root leaves nothing behind.
   old_parent = @tours.parent(node.index)
-  proof @tours.follows_parents(node.index, node.index)
-  proof @tours.has_sound_nodes()
-  spec shape = @tours.shape
-  proof @tours.has_whole_trees(node.index)
+  proof {
+    @tours.follows_parents(node.index, node.index)
+    @tours.has_sound_nodes()
+    @tours.has_whole_trees(node.index)
+  }
+
+  // A root leaves nothing behind.
   may_take_handles = @tours.move(node.index, place.gap())
+  spec middle = @tours.shape
   part = (if may_take_handles { old_parent } else { none }) else {
-    proof keeps_all(shape, @tours.shape, @tours.ruin, @waiting.items())
+    proof {
+      keeps_all(was.tours.shape, middle, @tours.ruin, @waiting.items())
+      @keeps_other_parents(was, node)
+      @grafts_rightly(was, middle, node, place.anchor())
+    }
+
     return none
   }
 
   report = condemn_if_unheld(@tours, part, edit @waiting, edit @live_count, edit @condemned_count)
-  proof loses_one_tree(
-    shape,
-    @tours.shape,
-    @tours.ruin,
-    old @waiting.items(),
-    @waiting.items(),
-    part,
-  )
+  proof was.loses_one_tree(middle, @waiting.items(), part)
   if report is not none { _ = @free(@batch) }
+  proof {
+    was.tours.has_whole_trees(report?.root.index else 0)
+    @reports_its_tree(was, middle, part, report)
+    @keeps_other_parents(was, node)
+    @grafts_rightly(was, middle, node, place.anchor())
+  }
+
   report
 }
 
@@ -250,6 +356,8 @@ pub fn Forest.free(edit self, limit: Size) -> Size {
   claim result == min(limit, old @condemned_count)
   claim @condemned_count == old @condemned_count - result and @live_count == old @live_count
   claim @only_frees(old self)
+  claim @keeps_lives(old self, none) and @keeps_parents(old self, none)
+  claim every node: Node<T> { @handles_to(node) == (old self).handles_to(node) }
 
   count = min(limit, @condemned_count)
   for done in 0..count {
@@ -266,6 +374,13 @@ pub fn Forest.free(edit self, limit: Size) -> Size {
 pub fn Forest.free_next(edit self) -> (Node<T>, T)? {
   claim (result is none) == (old @condemned_count == 0)
   claim @condemned_count == max(old @condemned_count - 1, 0) and @only_frees(old self)
+  claim if result is some((node, value)) {
+    identical(some(value), (old self).value_of(node)) and not (old self).lives(node)
+  }
+
+  claim every node: Node<T> {
+    @stores(node) == ((old self).stores(node) and node != result?.0)
+  }
 
   if @condemned_count == 0 { return none }
   Teardown { next: index, tour } = (@teardown else @begin_teardown())
@@ -303,31 +418,45 @@ pub fn Forest.get(self, node: Node<T>) -> edit T? {
 }
 
 pub fn Forest.parent(self, node: Node<T>) -> Node<T>? {
+  claim every parent: Node<T> { (result == parent) == @is_parent(parent, node) }
+
+  proof if @lives(node) { @tours.follows_parents(node.index, node.index) }
   if @is_alive(node) { @node_at(try @tours.parent(node.index)) } else { none }
 }
 
 pub inline fn Forest.first_child(self, node: Node<T>) -> Node<T>? {
+  claim if result is some(child) { @is_parent(node, child) }
+
   if @is_alive(node) { @node_at(try @tours.first_child(node.index)) } else { none }
 }
 
 pub fn Forest.last_child(self, node: Node<T>) -> Node<T>? {
+  claim if result is some(child) { @is_parent(node, child) }
+
   if @is_alive(node) { @node_at(try @tours.last_child(node.index)) } else { none }
 }
 
 pub fn Forest.previous_sibling(self, node: Node<T>) -> Node<T>? {
+  claim if result is some(sibling) { @are_siblings(node, sibling) }
+
   if @is_alive(node) { @node_at(try @tours.previous_sibling(node.index)) } else { none }
 }
 
 pub fn Forest.next_sibling(self, node: Node<T>) -> Node<T>? {
+  claim if result is some(sibling) { @are_siblings(node, sibling) }
+
   if @is_alive(node) { @node_at(try @tours.next_sibling(node.index)) } else { none }
 }
 
 // Lists a node's children in order.
 pub fn Forest.children(self, node: Node<T>) -> List<Node<T>> {
+  claim every child in result { @is_parent(node, child) }
+
   if not @is_alive(node) { return [] }
   var children = List<Node<T>>(), next = @tours.first_child(node.index)
   while next is some(child) {
     invariant if next is some(index) { @tours.shape.is_child(index, node.index) }
+    invariant every earlier in children { @is_parent(node, earlier) }
 
     children.push(@node_at(child))
     next = @tours.next_sibling(child)
@@ -338,6 +467,14 @@ pub fn Forest.children(self, node: Node<T>) -> List<Node<T>> {
 
 // Describes the tree that a node is in now.
 pub fn Forest.tree_of(self, node: Node<T>) -> Tree<T>? {
+  claim (result is not none) == @lives(node)
+  claim if result is some(tree) {
+    @is_root(tree.root)
+      and @is_one_tree(tree.root, node)
+      and tree.size == @tours.shape.size_of_tree(node.index)
+      and tree.handles == @tours.shape.handles_to_tree(node.index)
+  }
+
   if not @is_alive(node) { return none }
   totals = @tours.totals(node.index)
   Tree { root: @node_at(@tours.root(node.index)), size: totals.tokens / 2, handles: totals.handles }
@@ -345,6 +482,8 @@ pub fn Forest.tree_of(self, node: Node<T>) -> Tree<T>? {
 
 // Whether `other` is `node` or one of its descendants.
 pub fn Forest.contains(self, node: Node<T>, other: Node<T>) -> Bool {
+  claim result == @is_under(other, node)
+
   @is_alive(node) and @is_alive(other) and @tours.contains(node.index, other.index)
 }
 
@@ -484,11 +623,4 @@ fn Forest.begin_teardown(edit self) -> Teardown {
     @waiting.items(),
   )
   teardown
-}
-
-// Whether the counts went from `live` and `condemned` to what they are now by condemning just the
-// tree in the report, and then freeing one batch. With no report, they must be the same.
-spec fn Forest.accounts_for(self, report: Abandoned<T>?, live: Int, condemned: Int) -> Bool {
-  tree = report else return @live_count == live and @condemned_count == condemned
-  @live_count == live - tree.size and @condemned_count == max(condemned + tree.size - @batch, 0)
 }

@@ -2,15 +2,6 @@
 
 part of treecount
 
-// Whether a node is still in its slot, alive or condemned.
-spec fn Forest.stores(self, node: Node<T>) -> Bool {
-  node.index < @tours.shape.size() and @tours.generation_of(node.index) == node.generation
-}
-
-spec fn Forest.lives(self, node: Node<T>) -> Bool {
-  @stores(node) and @tours.shape.is_kept(node.index)
-}
-
 spec fn is_filled(shape: Shape, ruin: Ruin, slot: Int) -> Bool { shape.has(slot) or ruin.has(slot) }
 
 // A slot has a value, and an odd generation, just while it has a node.
@@ -92,6 +83,22 @@ spec fn Forest.only_takes(self, before: Forest<T>, slot: Index) -> Bool {
 
 // Lemmas
 
+// The id of the node in a slot, if there is one.
+spec fn Forest.id_at(self, slot: Int) -> Node<T>? {
+  generation = @tours.generation_of(slot)
+  if not (0 <= slot < 1 << 31 and generation % 2 == 1) { return none }
+  Node { index: u32(slot), generation: u32(generation) }
+}
+
+proof fn Forest.has_ids(self) {
+  claim every slot in 0..@tours.shape.size() {
+    not @tours.shape.has(slot)
+      or (@id_at(slot) is some(node) and node.index == slot and @stores(node))
+  }
+
+  @tours.has_sound_nodes()
+}
+
 proof fn all_are_kept(shape: Shape, ruin: Ruin) {
   require kept_count(shape) == filled_count(shape, ruin)
   claim every slot in 0..shape.size() { is_filled(shape, ruin, slot) == shape.is_kept(slot) }
@@ -153,17 +160,11 @@ proof fn adds_one(before: Shape, after: Shape, ruin: Ruin, roots: [Index], new: 
 }
 
 // The tree of `part` may have lost its last handle, and if so it has joined the queue.
-proof fn loses_one_tree(
-  before: Shape,
-  after: Shape,
-  ruin: Ruin,
-  roots: [Index],
-  queue: [Index],
-  part: Index,
-) {
+proof fn Forest.loses_one_tree(self, after: Shape, queue: [Index], part: Index) {
+  spec (before, ruin, roots) = (@tours.shape, @tours.ruin, @waiting.items())
   spec is_lost = not after.is_kept(part)
 
-  require are_waiting(roots, before), after.size() == before.size()
+  require after.size() == before.size()
   require every slot in 0..after.size() {
     is_in_part = after.tour(slot) == after.tour(part)
     after.has(slot) == before.has(slot)
@@ -187,6 +188,11 @@ proof fn loses_one_tree(
   }
 
   claim are_waiting(queue, after) and filled_count(after, ruin) == filled_count(before, ruin)
+  claim every slot in 0..after.size() {
+    after.is_kept(slot)
+      == (before.is_kept(slot) and (not is_lost or after.tour(slot) != after.tour(part)))
+  }
+
   claim kept_count(after) == kept_count(before) - if is_lost { after.size_of_tree(part) } else { 0 }
 
   prove every slot in 0..after.size() {
@@ -257,4 +263,178 @@ proof fn frees_one(shape: Shape, before: Ruin, after: Ruin, freed: Index) {
     slot => is_filled(shape, before, slot),
     slot => is_filled(shape, after, slot),
   )
+}
+
+// From slots to ids
+
+// Whether each live node but one was alive before, in the same slot and under the same parent.
+spec fn Forest.keeps_slots(self, before: Forest<T>, moved: Int) -> Bool {
+  (shape, earlier) = (@tours.shape, before.tours.shape)
+  every slot in 0..shape.size() {
+    if shape.is_kept(slot) and earlier.is_kept(slot) {
+      @tours.generation_of(slot) == before.tours.generation_of(slot)
+        and (slot == moved or shape.parent(slot) == earlier.parent(slot))
+    } else {
+      slot == moved or not shape.is_kept(slot)
+    }
+  }
+}
+
+proof fn Forest.keeps_parent(
+  self,
+  was: Forest<T>,
+  moved: Node<T>?,
+  node: Node<T>,
+  parent: Node<T>,
+) {
+  require @keeps_slots(was, moved?.index else -1), @lives(node), node.index != moved?.index
+  claim @is_parent(parent, node) == was.is_parent(parent, node)
+
+  @tours.has_sound_nodes()
+  was.tours.has_sound_nodes()
+  prove was.tours.shape.is_kept(node.index)
+  @tours.follows_parents(node.index, node.index)
+  was.tours.follows_parents(node.index, node.index)
+  slot = @tours.shape.parent(node.index)
+  prove @tours.shape.is_kept(slot) and was.tours.shape.is_kept(slot)
+}
+
+proof fn Forest.keeps_other_parents(self, was: Forest<T>, moved: Node<T>?) {
+  require @keeps_slots(was, moved?.index else -1)
+  require if moved is some(node) { @stores(node) or not @tours.shape.is_kept(node.index) }
+  claim @keeps_parents(was, moved)
+
+  prove every node: Node<T> {
+    every parent: Node<T> {
+      node == moved or not @lives(node) or @is_parent(parent, node) == was.is_parent(parent, node)
+    }
+  } by {
+    @keeps_parent(was, moved, node, parent)
+  }
+}
+
+// The nodes that a call has condemned were the tree of `part` in `middle`, before any were freed.
+proof fn Forest.reports_its_tree(
+  self,
+  was: Forest<T>,
+  middle: Shape,
+  part: Index,
+  report: Abandoned<T>?,
+) {
+  spec (shape, earlier) = (@tours.shape, was.tours.shape)
+
+  require shape.size() == earlier.size()
+  require every slot in 0..shape.size() {
+    shape.is_kept(slot)
+        == (earlier.is_kept(slot) and (report is none or middle.tour(slot) != middle.tour(part)))
+      and (not shape.is_kept(slot) or @tours.generation_of(slot) == was.tours.generation_of(slot))
+  }
+
+  require if report is some(tree) {
+    was.lives(tree.root)
+      and middle.tour(tree.root.index) == middle.tour(part)
+      and every slot in 0..shape.size() {
+        middle.tour(slot) != middle.tour(part) or earlier.contains(tree.root.index, slot)
+      }
+  }
+
+  claim @reports(report, was)
+}
+
+// Whether the live nodes are those whose trees in `middle` have a held node, with the same ids.
+spec fn Forest.follows(self, was: Forest<T>, middle: Shape) -> Bool {
+  @tours.shape.size() == middle.size() == was.tours.shape.size()
+    and every slot in 0..middle.size() {
+      @tours.shape.is_kept(slot) == middle.is_kept(slot)
+        and (not middle.is_kept(slot)
+          or @tours.generation_of(slot) == was.tours.generation_of(slot))
+    }
+}
+
+proof fn Forest.releases_rightly(self, was: Forest<T>, middle: Shape, node: Node<T>) {
+  spec earlier = was.tours.shape
+
+  require @follows(was, middle), was.handles_to(node) > 0, middle.only_changes(earlier, node.index)
+  require middle.tour(node.index) == earlier.tour(node.index)
+  require middle.handles(node.index) == earlier.handles(node.index) - 1
+
+  claim every other: Node<T> {
+    @lives(other) == any held: Node<T> {
+      was.handles_to(held) > Int(held == node) and was.is_one_tree(held, other)
+    }
+  }
+
+  was.has_ids()
+}
+
+proof fn Forest.cuts_rightly(self, was: Forest<T>, middle: Shape, node: Node<T>) {
+  spec (earlier, tour) = (was.tours.shape, middle.tour(node.index))
+
+  require @follows(was, middle), was.lives(node)
+  require earlier.is_unused(tour), middle.has_moved(earlier, node.index, tour, node.index)
+
+  claim every other: Node<T> {
+    @lives(other) == any held: Node<T> {
+      was.handles_to(held) > 0
+        and was.is_one_tree(held, other)
+        and was.is_under(held, node) == was.is_under(other, node)
+    }
+  }
+
+  was.has_ids()
+}
+
+proof fn Forest.grafts_rightly(
+  self,
+  was: Forest<T>,
+  middle: Shape,
+  node: Node<T>,
+  anchor: Node<T>,
+) {
+  spec earlier = was.tours.shape
+
+  require @follows(was, middle), was.lives(node), was.lives(anchor)
+  require middle.has_moved(
+    earlier,
+    node.index,
+    earlier.tour(anchor.index),
+    middle.parent(node.index),
+  )
+
+  claim every other: Node<T> {
+    @lives(other)
+      == (was.is_under(other, node) or was.is_one_tree(other, anchor) or any held: Node<T> {
+        was.handles_to(held) > 0 and was.is_one_tree(held, other) and not was.is_under(held, node)
+      })
+  }
+
+  was.has_ids()
+  prove middle.is_kept(node.index)
+  prove every slot in 0..middle.size() {
+    if middle.is_kept(slot) and middle.tour(slot) != earlier.tour(anchor.index) {
+      earlier.is_kept(slot) and any held in 0..middle.size() {
+        was.id_at(held) is some(id)
+          and was.handles_to(id) > 0
+          and was.lives(id)
+          and earlier.tour(id.index) == earlier.tour(slot)
+          and not earlier.contains(node.index, id.index)
+      }
+    }
+  }
+}
+
+// Beside itself is the one place whose anchor is in a node's branch, though its parent isn't.
+proof fn Forest.finds_cycles(self, node: Node<T>, place: Place<T>) {
+  spec anchor = place.anchor()
+
+  require @lives(node), @refusal_of(place) is none
+
+  claim (any parent: Node<T> { @is_parent_at(parent, place) and @is_under(parent, node) })
+    == (@is_under(anchor, node) and not (place.is_beside() and anchor == node))
+
+  @has_ids()
+  @tours.follows_parents(node.index, anchor.index)
+  prove @id_at(@tours.shape.parent(anchor.index)) is some(parent)
+    and @lives(parent)
+    and @is_parent_at(if place.is_beside() { parent } else { anchor }, place)
 }

@@ -1,0 +1,187 @@
+// The words that the forest's claims use, and the rules that hold of any forest at any time.
+//
+// The calls that read a forest claim to agree with these words, so each can be read as that call.
+
+part of treecount
+
+// Whether a node is still in its slot, alive or condemned.
+spec fn Forest.stores(self, node: Node<T>) -> Bool {
+  node.index < @tours.shape.size() and @tours.generation_of(node.index) == node.generation
+}
+
+// Whether it's too late for `plant` or `add` to return this id.
+spec fn Forest.has_used(self, node: Node<T>) -> Bool {
+  node.index < @tours.shape.size() and @tours.generation_of(node.index) >= node.generation
+}
+
+spec fn Forest.lives(self, node: Node<T>) -> Bool {
+  @stores(node) and @tours.shape.is_kept(node.index)
+}
+
+spec fn Forest.value_of(self, node: Node<T>) -> T? {
+  if @stores(node) { try @tours.payload_of(node.index) } else { none }
+}
+
+// The number of handles to this very node that haven't been released.
+spec fn Forest.handles_to(self, node: Node<T>) -> Int {
+  if @stores(node) { @tours.shape.handles(node.index) } else { 0 }
+}
+
+spec fn Forest.is_root(self, node: Node<T>) -> Bool {
+  @lives(node) and @tours.shape.is_root(node.index)
+}
+
+spec fn Forest.is_parent(self, parent: Node<T>, child: Node<T>) -> Bool {
+  @lives(parent) and @lives(child) and @tours.shape.is_child(child.index, parent.index)
+}
+
+spec fn Forest.are_siblings(self, a: Node<T>, b: Node<T>) -> Bool {
+  @lives(a) and @lives(b) and @tours.shape.are_siblings(a.index, b.index)
+}
+
+// Whether `node` is `top` or one of its descendants.
+spec fn Forest.is_under(self, node: Node<T>, top: Node<T>) -> Bool {
+  @lives(node) and @lives(top) and @tours.shape.contains(top.index, node.index)
+}
+
+spec fn Forest.is_one_tree(self, a: Node<T>, b: Node<T>) -> Bool {
+  @lives(a) and @lives(b) and @tours.shape.tour(a.index) == @tours.shape.tour(b.index)
+}
+
+// Whether a node is the parent of whatever goes in a place.
+spec fn Forest.is_parent_at(self, parent: Node<T>, place: Place<T>) -> Bool {
+  match place {
+    :first_in(node) | :last_in(node) => parent == node
+    :before(sibling) | :after(sibling) => @is_parent(parent, sibling)
+  }
+}
+
+// The reason, if any, why nothing can go in a place.
+spec fn Forest.refusal_of(self, place: Place<T>) -> Refusal? {
+  match place {
+    :first_in(parent) | :last_in(parent) => if @lives(parent) { none } else { :gone }
+    :before(sibling) | :after(sibling) => if not @lives(sibling) {
+      :gone
+    } else if @is_root(sibling) {
+      :beside_root
+    } else {
+      none
+    }
+  }
+}
+
+// What a call has done
+
+// Whether each id that had been used still has, and no condemned or freed node has come back.
+spec fn Forest.revives_nothing(self, before: Forest<T>) -> Bool {
+  every node: Node<T> {
+    not before.has_used(node)
+      or (@has_used(node)
+        and (not @lives(node) or before.lives(node))
+        and (not @stores(node) or before.stores(node)))
+  }
+}
+
+// Whether each node still has its value, unless it has been freed.
+spec fn Forest.keeps_values(self, before: Forest<T>) -> Bool {
+  every node: Node<T> {
+    not (before.stores(node) and @stores(node)) or identical(@value_of(node), before.value_of(node))
+  }
+}
+
+// Whether one node has gained this many handles, and no other has gained or lost any.
+spec fn Forest.adds_handles(self, before: Forest<T>, held: Node<T>, change: Int) -> Bool {
+  every node: Node<T> {
+    @handles_to(node) == before.handles_to(node) + if node == held { change } else { 0 }
+  }
+}
+
+// Whether no node has been added or condemned, apart from any new one.
+spec fn Forest.keeps_lives(self, before: Forest<T>, new: Node<T>?) -> Bool {
+  every node: Node<T> { @lives(node) == (before.lives(node) or node == new) }
+}
+
+// Whether each live node has the parent that it had, apart from any that has moved.
+spec fn Forest.keeps_parents(self, before: Forest<T>, moved: Node<T>?) -> Bool {
+  every node: Node<T> {
+    every parent: Node<T> {
+      node == moved
+        or not @lives(node)
+        or @is_parent(parent, node) == before.is_parent(parent, node)
+    }
+  }
+}
+
+// Whether the report names the top of all the nodes that have just been condemned, or is none if
+// there are none.
+spec fn Forest.reports(self, report: Abandoned<T>?, before: Forest<T>) -> Bool {
+  tree = report else return @keeps_lives(before, none)
+  before.lives(tree.root) and not @lives(tree.root) and every node: Node<T> {
+    @lives(node) or not before.lives(node) or before.is_under(node, tree.root)
+  }
+}
+
+// Whether the counts went from `live` and `condemned` to what they are now by condemning just the
+// tree in the report, and then freeing one batch. With no report, they must be the same.
+spec fn Forest.accounts_for(self, report: Abandoned<T>?, live: Int, condemned: Int) -> Bool {
+  tree = report else return @live_count == live and @condemned_count == condemned
+  @live_count == live - tree.size and @condemned_count == max(condemned + tree.size - @batch, 0)
+}
+
+// Rules
+
+// A node is alive just if its tree has a held node. So a held node is alive, and so are the parent
+// and the children of a live one.
+pub proof fn Forest.keeps_held_trees(self, node: Node<T>) {
+  claim if @handles_to(node) > 0 { @lives(node) }
+  claim @lives(node) == any held: Node<T> { @handles_to(held) > 0 and @is_one_tree(node, held) }
+  claim if @lives(node) { @value_of(node) is not none }
+  claim if @is_alive(node) returns is_alive {
+    identical(@get(node), if is_alive { @value_of(node) } else { none })
+  }
+
+  claim if @lives(node) {
+    @is_root(node) != any parent: Node<T> { @is_parent(parent, node) }
+  }
+
+  @has_ids()
+  if @lives(node) {
+    @tours.follows_parents(node.index, node.index)
+    prove @id_at(@tours.shape.parent(node.index)) is some(parent) and @lives(parent)
+  }
+}
+
+// A branch is a node and its descendants, a tree is a root's branch, and there are no cycles.
+pub proof fn Forest.follows_parents(self, node: Node<T>, parent: Node<T>, top: Node<T>) {
+  claim if @is_root(node) { @is_under(node, top) == (node == top) }
+  claim if @is_parent(parent, node) {
+    @is_under(node, top) == (node == top or @is_under(parent, top))
+  }
+
+  claim if @is_parent(parent, node) { not @is_under(parent, node) }
+  claim if @is_root(top) { @is_under(node, top) == @is_one_tree(node, top) }
+
+  if @lives(node) { @tours.follows_parents(top.index, node.index) }
+}
+
+// The two counts add up to the values that the forest really has, so a call drops just as many as
+// it takes off them.
+pub proof fn Forest.counts_its_nodes(self) {
+  spec slots = range_list(0, @tours.shape.size())
+
+  claim @live_count == slots.count(slot => @id_at(slot) is some(node) and @lives(node))
+  claim @live_count + @condemned_count
+    == slots.count(slot => @tours.payload_of(slot) is some(some(_)))
+
+  @has_ids()
+  count_same(
+    slots,
+    slot => @id_at(slot) is some(node) and @lives(node),
+    slot => @tours.shape.is_kept(slot),
+  )
+  count_same(
+    slots,
+    slot => @tours.payload_of(slot) is some(some(_)),
+    slot => is_filled(@tours.shape, @tours.ruin, slot),
+  )
+}
