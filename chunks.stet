@@ -4,23 +4,26 @@
 // block at level 0 lists chunks, and a block above that lists blocks of the level below. Either
 // kind of entry is called an item. Nothing is searched for from the top: every item knows which
 // block owns it, so each operation starts at a chunk and climbs.
+//
+// Names here and in tours.stet are `internal`, since a `pub` function's `proved require` would have
+// to be proved again by every program that imports the package, which takes a minute.
 
 part proofs/chunk_links, proofs/chunk_spans, proofs/chunk_lemmas, proofs/chunk_cuts
 
-pub type ChunkId = u32
+internal type ChunkId = u32
 
 type BlockId = u32
 
 // A ChunkId at level 0, and a BlockId above that.
 type Item = u32
 
-pub type Side = before | after
+internal type Side = before | after
 
 // A place between two items. It's named by an item and not by a position, so that it stays valid
 // while blocks are split.
 data Gap { side: Side, item: Item }
 
-pub data Totals { tokens: Int = 0, handles: Int = 0 }
+internal data Totals { tokens: Int = 0, handles: Int = 0 }
 
 // A stretch of a tour. Its tokens are linked to each other, so it only needs to know the first.
 // The annex is a hint at where in memory to put its new nodes.
@@ -31,7 +34,7 @@ type Block { parent: BlockId?, level: u8, size: u8, totals: Totals }
 
 // A block has at most `width` items. Between calls, a top block has at least two, and any other has
 // at least a quarter of the width. The width must be a multiple of 4, from 8 to 64.
-pub type Chunks<width> {
+internal type Chunks<width> {
   chunks: List<Chunk> = [],
   blocks: List<Block> = [],
   // These are kept apart from the blocks so that a climb reads as little memory as it can.
@@ -49,14 +52,14 @@ pub type Chunks<width> {
   tops: ProofOnly<List<Top>> = proof_only([]),
 }
 
-pub fn Chunks.new() -> Chunks<width> {
+internal fn Chunks.new() -> Chunks<width> {
   claim result.is_valid() == is_usable_width(width) and result.layout == Layout {}
 
   Chunks {}
 }
 
 // Starts a tour with an empty chunk.
-pub fn Chunks.start(edit self, first: u32) -> ChunkId {
+internal fn Chunks.start(edit self, first: u32) -> ChunkId {
   proved require @is_valid()
   claim @is_valid() and @keeps_firsts(old self) and @first_of(result) == first
   claim result <= old @layout.spans.size and not (old @layout).has(result)
@@ -69,7 +72,7 @@ pub fn Chunks.start(edit self, first: u32) -> ChunkId {
 }
 
 // Adds an empty chunk beside another, with the same owner.
-pub fn Chunks.insert(edit self, side: Side, neighbor: ChunkId, first: u32) -> ChunkId {
+internal fn Chunks.insert(edit self, side: Side, neighbor: ChunkId, first: u32) -> ChunkId {
   spec beside = (old @layout).span(neighbor)
   spec span = Span { tour: beside.tour, start: beside.edge(side), end: beside.edge(side) }
 
@@ -105,7 +108,7 @@ pub fn Chunks.insert(edit self, side: Side, neighbor: ChunkId, first: u32) -> Ch
 }
 
 // Removes an empty chunk from a tour that has others.
-pub fn Chunks.remove(edit self, chunk: ChunkId) {
+internal fn Chunks.remove(edit self, chunk: ChunkId) {
   proved require @is_valid() and @layout.has(chunk) and @layout.span(chunk).length() == Offset {}
   claim @is_valid() and @layout == (old @layout).with_span(chunk, Span {})
   claim every other: Int {
@@ -119,7 +122,7 @@ pub fn Chunks.remove(edit self, chunk: ChunkId) {
 
 // Gives the chunks from one to a later one a tour of their own. Neither may be at an end of its
 // tour.
-pub fn Chunks.cut(edit self, first_chunk: ChunkId, last_chunk: ChunkId) {
+internal fn Chunks.cut(edit self, first_chunk: ChunkId, last_chunk: ChunkId) {
   spec range = (old @layout).range(first_chunk, last_chunk)
 
   proved require @is_valid() and @layout.has_no_empty_chunk()
@@ -163,7 +166,7 @@ pub fn Chunks.cut(edit self, first_chunk: ChunkId, last_chunk: ChunkId) {
 }
 
 // Moves a whole tour of several chunks to just after `host`, which mustn't end its own tour.
-pub fn Chunks.splice(edit self, guest: ChunkId, host: ChunkId) {
+internal fn Chunks.splice(edit self, guest: ChunkId, host: ChunkId) {
   spec tour = (old @layout).span(guest).tour
   spec point = (old @layout).span(host).at_end()
 
@@ -202,7 +205,7 @@ pub fn Chunks.splice(edit self, guest: ChunkId, host: ChunkId) {
 }
 
 // Gives up the whole tour that a chunk is in, without visiting its other chunks.
-pub fn Chunks.discard(edit self, chunk: ChunkId) {
+internal fn Chunks.discard(edit self, chunk: ChunkId) {
   spec tour = (old @layout).span(chunk).tour
 
   proved require @is_valid() and @layout.has(chunk)
@@ -215,7 +218,7 @@ pub fn Chunks.discard(edit self, chunk: ChunkId) {
 }
 
 // Adds to a chunk's totals, and returns the new totals of its tour.
-pub inline fn Chunks.add(edit self, chunk: ChunkId, change: Totals) -> Totals {
+internal inline fn Chunks.add(edit self, chunk: ChunkId, change: Totals) -> Totals {
   spec span = (old @layout).span(chunk)
 
   proved require @is_valid() and @layout.has(chunk)
@@ -261,7 +264,7 @@ pub inline fn Chunks.add(edit self, chunk: ChunkId, change: Totals) -> Totals {
 }
 
 // Moves totals from a chunk to its neighbor at one side, which must have the same owner.
-pub fn Chunks.transfer(edit self, from: ChunkId, side: Side, to: ChunkId, moved: Totals) {
+internal fn Chunks.transfer(edit self, from: ChunkId, side: Side, to: ChunkId, moved: Totals) {
   proved require @is_valid() and @is_sibling(to, side, from)
   claim @is_valid() and @keeps_firsts(old self)
   claim @layout == (old @layout).after_transfer(from, side, to, moved.offset())
@@ -271,13 +274,13 @@ pub fn Chunks.transfer(edit self, from: ChunkId, side: Side, to: ChunkId, moved:
   @layout = proof_only(@layout.after_transfer(from, side, to, moved.offset()))
 }
 
-pub fn Chunks.first(self, chunk: ChunkId) -> u32 {
+internal fn Chunks.first(self, chunk: ChunkId) -> u32 {
   claim result == @first_of(chunk)
 
   @chunks[chunk].first
 }
 
-pub fn Chunks.set_first(edit self, chunk: ChunkId, first: u32) {
+internal fn Chunks.set_first(edit self, chunk: ChunkId, first: u32) {
   proved require @is_valid()
   claim @is_valid() and identical(@layout, old @layout)
   claim every other: Int {
@@ -287,23 +290,23 @@ pub fn Chunks.set_first(edit self, chunk: ChunkId, first: u32) {
   @chunks[chunk].first = first
 }
 
-pub fn Chunks.annex(self, chunk: ChunkId) -> u32 { @chunks[chunk].annex }
+internal fn Chunks.annex(self, chunk: ChunkId) -> u32 { @chunks[chunk].annex }
 
-pub fn Chunks.set_annex(edit self, chunk: ChunkId, annex: u32) {
+internal fn Chunks.set_annex(edit self, chunk: ChunkId, annex: u32) {
   proved require @is_valid()
   claim @is_valid() and @looks_like(old self)
 
   @chunks[chunk].annex = annex
 }
 
-pub fn Chunks.size(self, chunk: ChunkId) -> Int {
+internal fn Chunks.size(self, chunk: ChunkId) -> Int {
   proved require @is_valid() and @layout.has(chunk)
   claim result == @layout.span(chunk).length().tokens
 
   @chunks[chunk].tokens
 }
 
-pub fn Chunks.is_alone(self, chunk: ChunkId) -> Bool {
+internal fn Chunks.is_alone(self, chunk: ChunkId) -> Bool {
   proved require @is_valid() and @layout.has(chunk)
   claim result == @is_top(chunk)
   claim if result { @layout.is_alone(chunk) }
@@ -313,7 +316,7 @@ pub fn Chunks.is_alone(self, chunk: ChunkId) -> Bool {
 }
 
 // Returns a neighbor with the same owner, and the side of the chunk that it's on.
-pub fn Chunks.sibling(self, chunk: ChunkId) -> (Side, ChunkId) {
+internal fn Chunks.sibling(self, chunk: ChunkId) -> (Side, ChunkId) {
   proved require @is_valid() and @layout.has(chunk)
   claim @is_sibling(result.1, result.0, chunk) and @layout.is_beside(result.1, result.0, chunk)
 
@@ -324,7 +327,7 @@ pub fn Chunks.sibling(self, chunk: ChunkId) -> (Side, ChunkId) {
 }
 
 // Returns the totals of the tour that a chunk is in.
-pub fn Chunks.tour_totals(self, chunk: ChunkId) -> Totals {
+internal fn Chunks.tour_totals(self, chunk: ChunkId) -> Totals {
   proved require @is_valid() and @layout.has(chunk)
   claim result.offset() == @layout.total(@layout.span(chunk).tour)
 
@@ -332,7 +335,7 @@ pub fn Chunks.tour_totals(self, chunk: ChunkId) -> Totals {
 }
 
 // Returns the first token of the tour that a chunk is in.
-pub fn Chunks.tour_start(self, chunk: ChunkId) -> u32 {
+internal fn Chunks.tour_start(self, chunk: ChunkId) -> u32 {
   spec tour = @layout.span(chunk).tour
 
   proved require @is_valid() and @layout.has(chunk)
@@ -352,7 +355,12 @@ pub fn Chunks.tour_start(self, chunk: ChunkId) -> u32 {
 }
 
 // Whether `probe` is in the range from one chunk to a later one. It may be in another tour.
-pub fn Chunks.is_within(self, probe: ChunkId, first_chunk: ChunkId, last_chunk: ChunkId) -> Bool {
+internal fn Chunks.is_within(
+  self,
+  probe: ChunkId,
+  first_chunk: ChunkId,
+  last_chunk: ChunkId,
+) -> Bool {
   spec range = @layout.range(first_chunk, last_chunk)
 
   proved require @is_valid() and @layout.has_no_empty_chunk()
@@ -484,7 +492,7 @@ fn Chunks.chunk_across(self, gap: Gap) -> Item {
 
 // Keeping the totals
 
-pub fn Totals.negated(self) -> Totals { Totals { tokens: -@tokens, handles: -@handles } }
+internal fn Totals.negated(self) -> Totals { Totals { tokens: -@tokens, handles: -@handles } }
 
 fn Totals.add(edit self, change: Totals) {
   @tokens += change.tokens

@@ -15,19 +15,19 @@ import ./chunks {
 import ./vacancies { group_size }
 
 // Nodes are numbered from 0 by the caller. The limit lets a token fit in a u32.
-pub type Index = u32 where it < 1 << 31
+internal type Index = u32 where it < 1 << 31
 
 type Token = u32
 
 // A node with this many handles or more has its count in a Map.
 const many_handles: u16 = 0xffff
 
-pub fn entry_token(node: Index) -> Token { node * 2 }
+internal fn entry_token(node: Index) -> Token { node * 2 }
 
-pub fn exit_token(node: Index) -> Token { node * 2 + 1 }
+internal fn exit_token(node: Index) -> Token { node * 2 + 1 }
 
 // A place between two tokens.
-pub data Gap { side: Side, token: Token }
+internal data Gap { side: Side, token: Token }
 
 // All that's known about a node is in one record, since a cache miss costs more than any call does.
 // Each array has the entry token's part, and then the exit token's. At the two ends of a tour, a
@@ -45,7 +45,7 @@ type Visit<P: Owned> {
 
 // Between calls a chunk has at most `capacity` tokens, and at least an eighth of that unless it's a
 // whole tour. A node's handles are counted at its entry token.
-pub type Tours<P: Owned, capacity, width> {
+internal type Tours<P: Owned, capacity, width> {
   visits: List<Visit<P>> = [],
   chunks: Chunks<width> = Chunks.new(),
   large_counts: Map<Index, Int> = Map(),
@@ -54,7 +54,7 @@ pub type Tours<P: Owned, capacity, width> {
   pub readonly ruin: ProofOnly<Ruin> = proof_only(Ruin {}),
 }
 
-pub fn Tours.new() -> Tours<P, capacity, width> {
+internal fn Tours.new() -> Tours<P, capacity, width> {
   proved require are_usable_sizes(capacity, width)
   claim result.is_valid() and result.shape == Shape {} and result.ruin == Ruin {}
 
@@ -62,7 +62,7 @@ pub fn Tours.new() -> Tours<P, capacity, width> {
 }
 
 // The number of nodes that there's room for, whether or not they're in a tour.
-pub fn Tours.size(self) -> Size {
+internal fn Tours.size(self) -> Size {
   proved require @is_valid()
   claim result == @shape.size()
 
@@ -71,7 +71,7 @@ pub fn Tours.size(self) -> Size {
 }
 
 // Makes room for one more node, which isn't in a tour yet.
-pub fn Tours.grow(edit self, take payload: P, generation: u32) {
+internal fn Tours.grow(edit self, take payload: P, generation: u32) {
   spec size = (old @shape).size()
 
   proved require @is_valid() and size < 1 << 31
@@ -97,12 +97,12 @@ pub fn Tours.grow(edit self, take payload: P, generation: u32) {
 }
 
 // Returns what the caller keeps with a node.
-pub fn Tours.payload(self, node: Index) -> edit P { @visits[node].payload }
+internal fn Tours.payload(self, node: Index) -> edit P { @visits[node].payload }
 
-pub fn Tours.generation(self, node: Index) -> edit u32 { @visits[node].generation }
+internal fn Tours.generation(self, node: Index) -> edit u32 { @visits[node].generation }
 
 // Swaps what the caller keeps with a node, and adds one to its generation.
-pub inline fn Tours.replace_payload(edit self, node: Index, take payload: P) -> P {
+internal inline fn Tours.replace_payload(edit self, node: Index, take payload: P) -> P {
   proved require @is_valid()
   claim @is_valid() and identical(@shape, old @shape) and identical(@ruin, old @ruin)
   claim identical(some(result), (old self).payload_of(node))
@@ -116,7 +116,7 @@ pub inline fn Tours.replace_payload(edit self, node: Index, take payload: P) -> 
 }
 
 // Starts a tour for a new node, which has no handles yet.
-pub fn Tours.plant(edit self, node: Index) {
+internal fn Tours.plant(edit self, node: Index) {
   proved require @is_valid() and @is_free(node)
   claim @is_valid() and @keeps_nodes(old self) and @shape.only_changes(old @shape, node)
   claim @shape.is_root(node)
@@ -132,7 +132,7 @@ pub fn Tours.plant(edit self, node: Index) {
 }
 
 // Adds a new node, which has no handles yet, at a gap inside a tour.
-pub fn Tours.insert(edit self, node: Index, gap: Gap) {
+internal fn Tours.insert(edit self, node: Index, gap: Gap) {
   spec layout = (old @chunks).layout
 
   proved require @is_valid() and @is_free(node) and @shape.has_gap(gap)
@@ -156,7 +156,7 @@ pub fn Tours.insert(edit self, node: Index, gap: Gap) {
 }
 
 // Gives a node's branch a tour of its own. The node must not be a root.
-pub fn Tours.cut(edit self, node: Index) {
+internal fn Tours.cut(edit self, node: Index) {
   spec layout = (old @chunks).layout
 
   proved require @is_valid() and @shape.has(node) and not @shape.is_root(node)
@@ -201,7 +201,7 @@ fn Tours.cut_within(edit self, node: Index, chunk: ChunkId) {
 
 // Moves a node's branch to a gap that's outside it, in any tour. Returns whether that may have
 // taken handles from the tour that it was in.
-pub fn Tours.move(edit self, node: Index, gap: Gap) -> Bool {
+internal fn Tours.move(edit self, node: Index, gap: Gap) -> Bool {
   spec was = old @shape
   spec tour = was.tour(gap.token / 2)
 
@@ -313,7 +313,7 @@ fn Tours.discard_unused(edit self, chunk: ChunkId) {
 }
 
 // Whether `other` is `node` or one of its descendants. They may be in different trees.
-pub fn Tours.contains(self, node: Index, other: Index) -> Bool {
+internal fn Tours.contains(self, node: Index, other: Index) -> Bool {
   spec branch = @shape.branch(node)
   spec place = @shape.spot(2 * other).start.tokens
 
@@ -362,7 +362,7 @@ pub fn Tours.contains(self, node: Index, other: Index) -> Bool {
 }
 
 // Changes the number of handles to a node, and returns the new totals of its tree.
-pub inline fn Tours.add_handles(edit self, node: Index, change: Int) -> Totals {
+internal inline fn Tours.add_handles(edit self, node: Index, change: Int) -> Totals {
   proved require @is_valid() and @shape.has(node)
   claim @is_valid() and @keeps_nodes(old self) and @shape.only_changes(old @shape, node)
   claim @shape.tour(node) == (old @shape).tour(node)
@@ -391,7 +391,7 @@ pub inline fn Tours.add_handles(edit self, node: Index, change: Int) -> Totals {
   totals
 }
 
-pub fn Tours.is_held(self, node: Index) -> Bool {
+internal fn Tours.is_held(self, node: Index) -> Bool {
   proved require @is_valid()
   claim result == (@shape.handles(node) > 0)
 
@@ -400,7 +400,7 @@ pub fn Tours.is_held(self, node: Index) -> Bool {
 }
 
 // Returns the totals of the tree that a node is in.
-pub fn Tours.totals(self, node: Index) -> Totals {
+internal fn Tours.totals(self, node: Index) -> Totals {
   proved require @is_valid() and (@shape.has(node) or @ruin.has(node))
   claim (result.handles > 0) == @shape.is_kept(node)
   claim if @shape.has(node) {
@@ -419,7 +419,7 @@ pub fn Tours.totals(self, node: Index) -> Totals {
 }
 
 // Returns the root of the tree that a node is in, which is where its tour starts.
-pub fn Tours.root(self, node: Index) -> Index {
+internal fn Tours.root(self, node: Index) -> Index {
   proved require @is_valid() and @shape.has(node)
   claim @shape.is_root(result) and @shape.tour(result) == @shape.tour(node)
 
@@ -431,16 +431,16 @@ pub fn Tours.root(self, node: Index) -> Index {
 }
 
 // Returns the node whose token is just before a gap.
-pub fn Tours.node_before(self, gap: Gap) -> Index {
+internal fn Tours.node_before(self, gap: Gap) -> Index {
   proved require @is_valid() and @shape.has_gap(gap)
 
   @token_before(gap) / 2
 }
 
 // Returns a number that the caller keeps with a node's chunk. It starts as that of a nearby node.
-pub fn Tours.annex(self, node: Index) -> u32 { @chunks.annex(@chunk_of(node)) }
+internal fn Tours.annex(self, node: Index) -> u32 { @chunks.annex(@chunk_of(node)) }
 
-pub fn Tours.set_annex(edit self, node: Index, annex: u32) {
+internal fn Tours.set_annex(edit self, node: Index, annex: u32) {
   proved require @is_valid()
   claim @is_valid() and @keeps_nodes(old self) and identical(@shape, old @shape)
 
@@ -452,7 +452,7 @@ pub fn Tours.set_annex(edit self, node: Index, annex: u32) {
 fn Tours.chunk_of(self, node: Index) -> ChunkId { @visits[node].chunk[0] }
 
 // Starts to dismantle a tree that has no handles, and returns the chunk to discard at the end.
-pub fn Tours.begin_dismantling(edit self, root: Index) -> ChunkId {
+internal fn Tours.begin_dismantling(edit self, root: Index) -> ChunkId {
   spec tour = (old @shape).tour(root)
 
   proved require @is_valid()
@@ -478,7 +478,7 @@ pub fn Tours.begin_dismantling(edit self, root: Index) -> ChunkId {
 
 // Takes the first node off a tour that's being dismantled, and returns the one that follows it in
 // document order. The tour's chunks stay as they are, so its other nodes still have their totals.
-pub fn Tours.remove_first(edit self, node: Index) -> Index? {
+internal fn Tours.remove_first(edit self, node: Index) -> Index? {
   proved require @is_valid() and @ruin.next == node
   claim @is_valid() and @keeps_payloads(old self) and identical(@shape, old @shape)
   claim @ruin.tour == old @ruin.tour and @ruin.chunk == old @ruin.chunk and @ruin.next == result
@@ -497,7 +497,7 @@ pub fn Tours.remove_first(edit self, node: Index) -> Index? {
 }
 
 // Gives up the whole tour that a chunk is in. None of its nodes may be asked about afterward.
-pub fn Tours.discard(edit self, chunk: ChunkId) {
+internal fn Tours.discard(edit self, chunk: ChunkId) {
   proved require @is_valid() and @ruin.tour >= 0 and @ruin.chunk == chunk and @ruin.next is none
   claim @is_valid() and @keeps_payloads(old self) and identical(@shape, old @shape)
   claim @ruin == Ruin {}
@@ -510,7 +510,7 @@ pub fn Tours.discard(edit self, chunk: ChunkId) {
 
 // A node's links are the tokens beside its own.
 
-pub fn Tours.parent(self, node: Index) -> Index? {
+internal fn Tours.parent(self, node: Index) -> Index? {
   proved require @is_valid() and @shape.has(node)
   claim (result else node) == @shape.parent(node) and result != node
 
@@ -522,7 +522,7 @@ pub fn Tours.parent(self, node: Index) -> Index? {
   if parent == node { none } else { parent }
 }
 
-pub inline fn Tours.first_child(self, node: Index) -> Index? {
+internal inline fn Tours.first_child(self, node: Index) -> Index? {
   proved require @is_valid() and @shape.has(node)
   claim if result is some(child) { @shape.is_child(child, node) }
 
@@ -531,7 +531,7 @@ pub inline fn Tours.first_child(self, node: Index) -> Index? {
   entered(@visits[node].next[0])
 }
 
-pub fn Tours.last_child(self, node: Index) -> Index? {
+internal fn Tours.last_child(self, node: Index) -> Index? {
   proved require @is_valid() and @shape.has(node)
   claim if result is some(child) { @shape.is_child(child, node) }
 
@@ -539,7 +539,7 @@ pub fn Tours.last_child(self, node: Index) -> Index? {
   exited(@visits[node].previous[1])
 }
 
-pub fn Tours.previous_sibling(self, node: Index) -> Index? {
+internal fn Tours.previous_sibling(self, node: Index) -> Index? {
   proved require @is_valid() and @shape.has(node)
   claim if result is some(sibling) { @shape.are_siblings(node, sibling) }
 
@@ -547,7 +547,7 @@ pub fn Tours.previous_sibling(self, node: Index) -> Index? {
   exited(@visits[node].previous[0])
 }
 
-pub fn Tours.next_sibling(self, node: Index) -> Index? {
+internal fn Tours.next_sibling(self, node: Index) -> Index? {
   proved require @is_valid() and @shape.has(node)
   claim if result is some(sibling) { @shape.are_siblings(node, sibling) }
 

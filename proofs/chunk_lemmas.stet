@@ -146,7 +146,7 @@ proof fn Chunks.all_have_tokens(self) {
   }
 }
 
-pub proof fn Chunks.tiles_its_tours(self) {
+internal proof fn Chunks.tiles_its_tours(self) {
   require @is_valid()
   claim @layout.is_tiled()
 
@@ -405,12 +405,12 @@ proof fn Chunks.hands_over_soundly(
 
 // Layouts, for other modules' proofs
 
-pub proof fn Layout.adds_back(self, chunk: Int, change: Offset) {
+internal proof fn Layout.adds_back(self, chunk: Int, change: Offset) {
   require @is_tiled(), @has(chunk), 0 < change.tokens < @span(chunk).length().tokens
   claim @after_add(chunk, change.negated()).after_add(chunk, change) == self
 }
 
-pub proof fn Layout.stays_tiled(self, chunk: Int, change: Offset) {
+internal proof fn Layout.stays_tiled(self, chunk: Int, change: Offset) {
   spec after = @after_add(chunk, change)
 
   require @is_tiled(), @has(chunk), not @span(chunk).is_empty()
@@ -424,7 +424,13 @@ pub proof fn Layout.stays_tiled(self, chunk: Int, change: Offset) {
   }
 }
 
-pub proof fn Layout.starts_after_add(self, chunk: Int, change: Offset, new: Int, length: Offset) {
+internal proof fn Layout.starts_after_add(
+  self,
+  chunk: Int,
+  change: Offset,
+  new: Int,
+  length: Offset,
+) {
   require @is_tiled(), @has(chunk), not @has(new), 0 <= new <= @spans.size
   claim @after_start(new).after_add(chunk, change).after_add(new, length)
     == @after_add(chunk, change).after_start(new).after_add(new, length)

@@ -16,7 +16,7 @@ spec data Roles {
 }
 
 // Replaces an item, or adds one just past the end.
-pub spec fn with_entry<T: Exact>(list: [T], at: Int, entry: T) -> [T] {
+internal spec fn with_entry<T: Exact>(list: [T], at: Int, entry: T) -> [T] {
   opaque
 
   claim result.size == list.size + Int(at == list.size)
@@ -59,7 +59,7 @@ spec fn Roles.using_discarded(self, block: Int) -> Roles {
   Roles { ..self, blocks: with_entry(@blocks, block, :used), discarded: popped(@discarded) }
 }
 
-pub spec fn is_usable_width(width: Int) -> Bool { 8 <= width <= 64 and width % 4 == 0 }
+internal spec fn is_usable_width(width: Int) -> Bool { 8 <= width <= 64 and width % 4 == 0 }
 
 spec fn Chunks.is_sized(self) -> Bool {
   is_usable_width(width)

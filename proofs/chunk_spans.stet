@@ -4,32 +4,32 @@
 part of chunks
 
 // A point in a tour, given by the tokens and the handles that come before it.
-pub spec data Offset { tokens: Int = 0, handles: Int = 0 }
+internal spec data Offset { tokens: Int = 0, handles: Int = 0 }
 
-pub spec fn Offset.plus(self, other: Offset) -> Offset {
+internal spec fn Offset.plus(self, other: Offset) -> Offset {
   Offset { tokens: @tokens + other.tokens, handles: @handles + other.handles }
 }
 
-pub spec fn Offset.minus(self, other: Offset) -> Offset {
+internal spec fn Offset.minus(self, other: Offset) -> Offset {
   Offset { tokens: @tokens - other.tokens, handles: @handles - other.handles }
 }
 
-pub spec fn Offset.negated(self) -> Offset { Offset {}.minus(self) }
+internal spec fn Offset.negated(self) -> Offset { Offset {}.minus(self) }
 
-pub spec fn Totals.offset(self) -> Offset { Offset { tokens: @tokens, handles: @handles } }
+internal spec fn Totals.offset(self) -> Offset { Offset { tokens: @tokens, handles: @handles } }
 
 // Tours are numbered from 0, and a number is never used again. The default is in no tour.
-pub spec data Span { tour: Int = -1, start: Offset = Offset {}, end: Offset = Offset {} }
+internal spec data Span { tour: Int = -1, start: Offset = Offset {}, end: Offset = Offset {} }
 
-pub spec fn Span.length(self) -> Offset { @end.minus(@start) }
+internal spec fn Span.length(self) -> Offset { @end.minus(@start) }
 
-pub spec fn Span.is_empty(self) -> Bool { @start.tokens == @end.tokens }
+internal spec fn Span.is_empty(self) -> Bool { @start.tokens == @end.tokens }
 
-pub spec fn Span.covers(self, other: Span) -> Bool {
+internal spec fn Span.covers(self, other: Span) -> Bool {
   @tour == other.tour and @start.tokens <= other.start.tokens and other.end.tokens <= @end.tokens
 }
 
-pub spec fn Span.is_apart(self, other: Span) -> Bool {
+internal spec fn Span.is_apart(self, other: Span) -> Bool {
   @tour != other.tour or @end.tokens <= other.start.tokens or other.end.tokens <= @start.tokens
 }
 
@@ -39,14 +39,14 @@ spec fn Span.has_edge_in(self, other: Span) -> Bool {
       or other.start.tokens < @end.tokens < other.end.tokens)
 }
 
-pub spec fn Span.edge(self, side: Side) -> Offset {
+internal spec fn Span.edge(self, side: Side) -> Offset {
   if side == :before { @start } else { @end }
 }
 
-pub spec fn Span.at_end(self) -> Span { Span { ..self, start: @end } }
+internal spec fn Span.at_end(self) -> Span { Span { ..self, start: @end } }
 
 // Moves whichever of a span's ends are at the end of `changed` or later.
-pub spec fn Span.shifted(self, changed: Span, change: Offset) -> Span {
+internal spec fn Span.shifted(self, changed: Span, change: Offset) -> Span {
   if @tour != changed.tour { return self }
   start = if @start.tokens >= changed.end.tokens { @start.plus(change) } else { @start }
   end = if @end.tokens >= changed.end.tokens { @end.plus(change) } else { @end }
@@ -54,7 +54,7 @@ pub spec fn Span.shifted(self, changed: Span, change: Offset) -> Span {
 }
 
 // Where a span is once `range` has been cut out to be a new tour. It only goes along if it may.
-pub spec fn Span.after_cut(self, range: Span, tour: Int, may_go: Bool) -> Span {
+internal spec fn Span.after_cut(self, range: Span, tour: Int, may_go: Bool) -> Span {
   if may_go and range.covers(self) {
     return Span { tour, start: @start.minus(range.start), end: @end.minus(range.start) }
   }
@@ -64,7 +64,7 @@ pub spec fn Span.after_cut(self, range: Span, tour: Int, may_go: Bool) -> Span {
 
 // Where a span is once the whole tour `guest` has been put just after `host`. Only a span that may
 // grow takes in a guest that comes at its end.
-pub spec fn Span.after_splice(self, guest: Span, host: Span, may_grow: Bool) -> Span {
+internal spec fn Span.after_splice(self, guest: Span, host: Span, may_grow: Bool) -> Span {
   if @tour == guest.tour {
     return Span { tour: host.tour, start: @start.plus(host.end), end: @end.plus(host.end) }
   }
@@ -73,46 +73,46 @@ pub spec fn Span.after_splice(self, guest: Span, host: Span, may_grow: Bool) -> 
 }
 
 // All that other modules know of the chunks: the span of each, and the totals of each tour.
-pub spec data Layout { spans: List<Span> = [], totals: List<Offset> = [] }
+internal spec data Layout { spans: List<Span> = [], totals: List<Offset> = [] }
 
-pub spec fn Layout.span(self, chunk: Int) -> Span { @spans.get(chunk) else Span {} }
+internal spec fn Layout.span(self, chunk: Int) -> Span { @spans.get(chunk) else Span {} }
 
-pub spec fn Layout.has(self, chunk: Int) -> Bool { @span(chunk).tour >= 0 }
+internal spec fn Layout.has(self, chunk: Int) -> Bool { @span(chunk).tour >= 0 }
 
-pub spec fn Layout.total(self, tour: Int) -> Offset { @totals.get(tour) else Offset {} }
+internal spec fn Layout.total(self, tour: Int) -> Offset { @totals.get(tour) else Offset {} }
 
-pub spec fn Layout.whole(self, tour: Int) -> Span { Span { tour, end: @total(tour) } }
+internal spec fn Layout.whole(self, tour: Int) -> Span { Span { tour, end: @total(tour) } }
 
-pub spec fn Layout.next_tour(self) -> Int { @totals.size }
+internal spec fn Layout.next_tour(self) -> Int { @totals.size }
 
-pub spec fn Layout.range(self, first: Int, last: Int) -> Span {
+internal spec fn Layout.range(self, first: Int, last: Int) -> Span {
   Span { ..@span(first), end: @span(last).end }
 }
 
-pub spec fn Layout.has_no_empty_chunk(self) -> Bool { @has_no_empty_chunk_but(-1) }
+internal spec fn Layout.has_no_empty_chunk(self) -> Bool { @has_no_empty_chunk_but(-1) }
 
-pub spec fn Layout.has_no_empty_chunk_but(self, empty: Int) -> Bool {
+internal spec fn Layout.has_no_empty_chunk_but(self, empty: Int) -> Bool {
   every chunk, span in @spans { span.tour < 0 or chunk == empty or not span.is_empty() }
 }
 
-pub spec fn Layout.is_before(self, first: Int, last: Int) -> Bool {
+internal spec fn Layout.is_before(self, first: Int, last: Int) -> Bool {
   @has(first)
     and @span(first).tour == @span(last).tour
     and @span(first).end.tokens <= @span(last).start.tokens
 }
 
-pub spec fn Layout.is_beside(self, chunk: Int, side: Side, other: Int) -> Bool {
+internal spec fn Layout.is_beside(self, chunk: Int, side: Side, other: Int) -> Bool {
   (left, right) = if side == :before { (chunk, other) } else { (other, chunk) }
   left != right and @is_before(left, right) and @span(left).end == @span(right).start
 }
 
-pub spec fn Layout.is_alone(self, chunk: Int) -> Bool {
+internal spec fn Layout.is_alone(self, chunk: Int) -> Bool {
   @span(chunk) == @whole(@span(chunk).tour)
     and every other, span in @spans { other == chunk or span.tour != @span(chunk).tour }
 }
 
 // Whether the chunks lie inside their tours, and don't overlap.
-pub spec fn Layout.is_tiled(self) -> Bool {
+internal spec fn Layout.is_tiled(self) -> Bool {
   (every span in @spans {
     span.tour < 0
       or (span.tour < @next_tour()
@@ -124,24 +124,30 @@ pub spec fn Layout.is_tiled(self) -> Bool {
     }
 }
 
-pub spec fn Layout.with_span(self, chunk: Int, span: Span) -> Layout {
+internal spec fn Layout.with_span(self, chunk: Int, span: Span) -> Layout {
   Layout { ..self, spans: with_entry(@spans, chunk, span) }
 }
 
-pub spec fn Layout.after_start(self, chunk: Int) -> Layout {
+internal spec fn Layout.after_start(self, chunk: Int) -> Layout {
   Layout {
     spans: with_entry(@spans, chunk, Span { tour: @next_tour() }),
     totals: with_entry(@totals, @next_tour(), Offset {}),
   }
 }
 
-pub spec fn Layout.after_transfer(self, from: Int, side: Side, to: Int, moved: Offset) -> Layout {
+internal spec fn Layout.after_transfer(
+  self,
+  from: Int,
+  side: Side,
+  to: Int,
+  moved: Offset,
+) -> Layout {
   (left, right) = if side == :before { (to, from) } else { (from, to) }
   border = if side == :before { @span(to).end.plus(moved) } else { @span(from).end.minus(moved) }
   Layout { ..self, spans: with_border(@spans, left, right, border) }
 }
 
-pub spec fn Layout.after_add(self, chunk: Int, change: Offset) -> Layout {
+internal spec fn Layout.after_add(self, chunk: Int, change: Offset) -> Layout {
   changed = @span(chunk)
   spans = @spans.map(span => span.shifted(changed, change))
   Layout {
@@ -150,7 +156,7 @@ pub spec fn Layout.after_add(self, chunk: Int, change: Offset) -> Layout {
   }
 }
 
-pub spec fn Layout.after_cut(self, range: Span) -> Layout {
+internal spec fn Layout.after_cut(self, range: Span) -> Layout {
   totals = with_entry(@totals, range.tour, @total(range.tour).minus(range.length()))
   Layout {
     spans: @spans.map(span => span.after_cut(range, @next_tour(), true)),
@@ -158,18 +164,18 @@ pub spec fn Layout.after_cut(self, range: Span) -> Layout {
   }
 }
 
-pub spec fn Layout.after_splice(self, guest: Int, host: Span) -> Layout {
+internal spec fn Layout.after_splice(self, guest: Int, host: Span) -> Layout {
   Layout {
     spans: @spans.map(span => span.after_splice(@whole(guest), host, false)),
     totals: with_entry(@totals, host.tour, @total(host.tour).plus(@total(guest))),
   }
 }
 
-pub spec fn Layout.after_discard(self, tour: Int) -> Layout {
+internal spec fn Layout.after_discard(self, tour: Int) -> Layout {
   Layout { ..self, spans: without_tour(@spans, tour) }
 }
 
-pub spec fn without_tour(spans: [Span], tour: Int) -> [Span] {
+internal spec fn without_tour(spans: [Span], tour: Int) -> [Span] {
   spans.map(span => if span.tour == tour { Span {} } else { span })
 }
 
@@ -275,17 +281,17 @@ spec fn Chunks.is_sound_but_for(self, empty: Int) -> Bool {
 spec fn Chunks.is_sound(self) -> Bool { @is_sound_but_for(-1) }
 
 // The same, for other modules, whose proofs shouldn't have to look inside.
-pub spec fn Chunks.is_valid(self) -> Bool {
+internal spec fn Chunks.is_valid(self) -> Bool {
   opaque
 
   @is_sound()
 }
 
 // Whether a chunk has no block above it.
-pub spec fn Chunks.is_top(self, chunk: Int) -> Bool { @owner_of(0, chunk) is none }
+internal spec fn Chunks.is_top(self, chunk: Int) -> Bool { @owner_of(0, chunk) is none }
 
 // Whether a chunk is just at one side of another, in the same block.
-pub spec fn Chunks.is_sibling(self, chunk: Int, side: Side, other: Int) -> Bool {
+internal spec fn Chunks.is_sibling(self, chunk: Int, side: Side, other: Int) -> Bool {
   opaque
 
   block = @owner_of(0, other) else return false
@@ -297,9 +303,9 @@ pub spec fn Chunks.is_sibling(self, chunk: Int, side: Side, other: Int) -> Bool 
 
 // What a call leaves alone
 
-pub spec fn Chunks.first_of(self, chunk: Int) -> u32 { @chunks.get(chunk)?.first else 0 }
+internal spec fn Chunks.first_of(self, chunk: Int) -> u32 { @chunks.get(chunk)?.first else 0 }
 
-pub spec fn Chunks.keeps_firsts(self, before: Chunks<width>) -> Bool {
+internal spec fn Chunks.keeps_firsts(self, before: Chunks<width>) -> Bool {
   every chunk in 0..before.layout.spans.size {
     if before.layout.has(chunk) { @first_of(chunk) == before.first_of(chunk) }
   }

@@ -91,14 +91,14 @@ spec fn Tours.is_sound_but_for(self, empty: Int) -> Bool {
 spec fn Tours.is_sound(self) -> Bool { @is_sound_but_for(-1) }
 
 // The same and more, for other modules, whose proofs shouldn't have to look inside.
-pub spec fn Tours.is_valid(self) -> Bool {
+internal spec fn Tours.is_valid(self) -> Bool {
   opaque
 
   @is_sound() and @has_sound_ruin()
 }
 
 // Whether a node is in no tour, not even one that's being dismantled.
-pub spec fn Tours.is_free(self, node: Int) -> Bool {
+internal spec fn Tours.is_free(self, node: Int) -> Bool {
   0 <= node < @shape.size() and not @shape.has(node) and not @ruin.has(node)
 }
 
@@ -111,21 +111,23 @@ spec fn Tours.has_chunk(self, chunk: Int) -> Bool {
 // What a call leaves alone
 
 // Whether the nodes still have what the caller keeps with them.
-pub spec fn Tours.keeps_payloads(self, before: Tours<P, capacity, width>) -> Bool {
+internal spec fn Tours.keeps_payloads(self, before: Tours<P, capacity, width>) -> Bool {
   @visits.size == before.visits.size
     and every node in 0..@visits.size { @keeps_payload(before, node) }
 }
 
-pub spec fn Tours.keeps_payload(self, before: Tours<P, capacity, width>, node: Int) -> Bool {
+internal spec fn Tours.keeps_payload(self, before: Tours<P, capacity, width>, node: Int) -> Bool {
   identical(@payload_of(node), before.payload_of(node))
     and @generation_of(node) == before.generation_of(node)
 }
 
-pub spec fn Tours.payload_of(self, node: Int) -> P? {
+internal spec fn Tours.payload_of(self, node: Int) -> P? {
   if 0 <= node < @visits.size { some(@visits[node].payload) } else { none }
 }
 
-pub spec fn Tours.generation_of(self, node: Int) -> Int { @visits.get(node)?.generation else 0 }
+internal spec fn Tours.generation_of(self, node: Int) -> Int {
+  @visits.get(node)?.generation else 0
+}
 
 // Whether the nodes that are in no tour are as they were.
 spec fn Tours.keeps_other_nodes(self, before: Tours<P, capacity, width>) -> Bool {
@@ -152,7 +154,7 @@ spec fn Tours.keeps_labels(self, before: Tours<P, capacity, width>) -> Bool {
 }
 
 // All that other modules need of `keeps_the_rest`.
-pub spec fn Tours.keeps_nodes(self, before: Tours<P, capacity, width>) -> Bool {
+internal spec fn Tours.keeps_nodes(self, before: Tours<P, capacity, width>) -> Bool {
   @keeps_payloads(before) and identical(@ruin, before.ruin)
 }
 

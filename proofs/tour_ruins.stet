@@ -5,11 +5,16 @@ part of tours
 
 // `places` has the position of each token that remains, or -1. `next` is the first of their nodes,
 // and `chunk` is one of the tour's chunks.
-pub spec data Ruin { tour: Int = -1, chunk: Int = 0, next: Index? = none, places: List<Int> = [] }
+internal spec data Ruin {
+  tour: Int = -1,
+  chunk: Int = 0,
+  next: Index? = none,
+  places: List<Int> = [],
+}
 
 spec fn Ruin.place(self, token: Int) -> Int { @places.get(token) else -1 }
 
-pub spec fn Ruin.has(self, node: Int) -> Bool { @place(2 * node) >= 0 }
+internal spec fn Ruin.has(self, node: Int) -> Bool { @place(2 * node) >= 0 }
 
 spec fn Shape.ruin_of(self, root: Index, chunk: Int) -> Ruin {
   places = @spots.map(spot => if spot.tour == @tour(root) { spot.start.tokens } else { -1 })

@@ -4,30 +4,30 @@
 part of tours
 
 // A token's span is one token long, and takes in its node's handles if it's an entry token.
-pub spec data Shape { spots: List<Span> = [], parents: List<Int> = [] }
+internal spec data Shape { spots: List<Span> = [], parents: List<Int> = [] }
 
 spec fn Shape.spot(self, token: Int) -> Span { @spots.get(token) else Span {} }
 
-pub spec fn Shape.branch(self, node: Int) -> Span {
+internal spec fn Shape.branch(self, node: Int) -> Span {
   Span { ..@spot(2 * node), end: @spot(2 * node + 1).end }
 }
 
-pub spec fn Shape.size(self) -> Int { @parents.size }
+internal spec fn Shape.size(self) -> Int { @parents.size }
 
 // The number of the tour that a node is in, or -1.
-pub spec fn Shape.tour(self, node: Int) -> Int { @spot(2 * node).tour }
+internal spec fn Shape.tour(self, node: Int) -> Int { @spot(2 * node).tour }
 
-pub spec fn Shape.has(self, node: Int) -> Bool { @tour(node) >= 0 }
+internal spec fn Shape.has(self, node: Int) -> Bool { @tour(node) >= 0 }
 
-pub spec fn Shape.handles(self, node: Int) -> Int { @spot(2 * node).length().handles }
+internal spec fn Shape.handles(self, node: Int) -> Int { @spot(2 * node).length().handles }
 
 // A root is its own parent.
-pub spec fn Shape.parent(self, node: Int) -> Int { @parents.get(node) else node }
+internal spec fn Shape.parent(self, node: Int) -> Int { @parents.get(node) else node }
 
-pub spec fn Shape.is_root(self, node: Int) -> Bool { @has(node) and @parent(node) == node }
+internal spec fn Shape.is_root(self, node: Int) -> Bool { @has(node) and @parent(node) == node }
 
 // Whether a node's tree has no more than one root.
-pub spec fn Shape.has_one_root_with(self, node: Int) -> Bool {
+internal spec fn Shape.has_one_root_with(self, node: Int) -> Bool {
   every a in 0..@size() {
     every b in 0..@size() {
       a == b
@@ -36,20 +36,20 @@ pub spec fn Shape.has_one_root_with(self, node: Int) -> Bool {
   }
 }
 
-pub spec fn Shape.is_child(self, node: Int, parent: Int) -> Bool {
+internal spec fn Shape.is_child(self, node: Int, parent: Int) -> Bool {
   @has(node) and @parent(node) == parent and node != parent and @tour(parent) == @tour(node)
 }
 
-pub spec fn Shape.are_siblings(self, one: Int, other: Int) -> Bool {
+internal spec fn Shape.are_siblings(self, one: Int, other: Int) -> Bool {
   one != other and @is_child(one, @parent(one)) and @is_child(other, @parent(one))
 }
 
 // Whether `other` is `node` or one of its descendants. `is_nested` ties this to their parents.
-pub spec fn Shape.contains(self, node: Int, other: Int) -> Bool {
+internal spec fn Shape.contains(self, node: Int, other: Int) -> Bool {
   @has(node) and @branch(node).covers(@spot(2 * other))
 }
 
-pub spec fn Shape.is_unheld_below(self, node: Int) -> Bool {
+internal spec fn Shape.is_unheld_below(self, node: Int) -> Bool {
   every other in 0..@size() { not @contains(node, other) or @handles(other) == 0 }
 }
 
@@ -58,13 +58,13 @@ spec fn Shape.is_first(self, token: Int) -> Bool { token % 2 == 0 and @is_root(t
 spec fn Shape.is_last(self, token: Int) -> Bool { token % 2 == 1 and @is_root(token / 2) }
 
 // Whether a gap is inside a tour.
-pub spec fn Shape.has_gap(self, gap: Gap) -> Bool {
+internal spec fn Shape.has_gap(self, gap: Gap) -> Bool {
   @has(gap.token / 2)
     and not (if gap.side == :before { @is_first(gap.token) } else { @is_last(gap.token) })
 }
 
 // The parent of a node that goes in a gap.
-pub spec fn Shape.parent_at(self, gap: Gap) -> Int {
+internal spec fn Shape.parent_at(self, gap: Gap) -> Int {
   if (gap.side == :after) == (gap.token % 2 == 0) { gap.token / 2 } else { @parent(gap.token / 2) }
 }
 
@@ -117,7 +117,7 @@ spec fn Shape.is_nested(self) -> Bool {
 
 spec fn Shape.is_sound(self) -> Bool { @has_sound_spots() and @is_in_order() and @is_nested() }
 
-pub spec fn Shape.is_unused(self, tour: Int) -> Bool {
+internal spec fn Shape.is_unused(self, tour: Int) -> Bool {
   tour >= 0 and every spot in @spots { spot.tour != tour }
 }
 
@@ -160,7 +160,7 @@ spec fn Shape.without(self, tour: Int) -> Shape {
 }
 
 // Whether a node's branch has gone to a tour and a parent, and no other node has moved.
-pub spec fn Shape.has_moved(self, before: Shape, node: Int, tour: Int, parent: Int) -> Bool {
+internal spec fn Shape.has_moved(self, before: Shape, node: Int, tour: Int, parent: Int) -> Bool {
   @size() == before.size() and every other in 0..@size() {
     @tour(other) == (if before.contains(node, other) { tour } else { before.tour(other) })
       and @parent(other) == (if other == node { parent } else { before.parent(other) })
@@ -169,7 +169,7 @@ pub spec fn Shape.has_moved(self, before: Shape, node: Int, tour: Int, parent: I
 }
 
 // Whether each node has the same tour, parent and handles, though there may be more in no tour.
-pub spec fn Shape.looks_like(self, before: Shape) -> Bool {
+internal spec fn Shape.looks_like(self, before: Shape) -> Bool {
   every node: Int {
     @tour(node) == before.tour(node)
       and @parent(node) == before.parent(node)
@@ -178,7 +178,7 @@ pub spec fn Shape.looks_like(self, before: Shape) -> Bool {
 }
 
 // Whether only one node has changed its tour, its parent or its handles.
-pub spec fn Shape.only_changes(self, before: Shape, node: Int) -> Bool {
+internal spec fn Shape.only_changes(self, before: Shape, node: Int) -> Bool {
   @size() == before.size() and every other in 0..@size() {
     other == node
       or (@tour(other) == before.tour(other)

@@ -3,15 +3,15 @@
 part of tours
 
 // Whether a node's tree has a held node.
-pub spec fn Shape.is_kept(self, node: Int) -> Bool {
+internal spec fn Shape.is_kept(self, node: Int) -> Bool {
   @has(node) and any held in 0..@size() { @tour(held) == @tour(node) and @handles(held) > 0 }
 }
 
-pub spec fn Shape.size_of_tree(self, node: Int) -> Int {
+internal spec fn Shape.size_of_tree(self, node: Int) -> Int {
   range_list(0, @size()).count(other => @tour(other) == @tour(node))
 }
 
-pub spec fn Shape.handles_to_tree(self, node: Int) -> Int {
+internal spec fn Shape.handles_to_tree(self, node: Int) -> Int {
   range_list(0, @size()).sum(other => if @tour(other) == @tour(node) { @handles(other) } else { 0 })
 }
 
@@ -189,7 +189,7 @@ proof fn Tours.holds_soundly(self, was: Tours<P, capacity, width>, held: Index, 
 
 // What other modules need to know of any valid tours.
 
-pub proof fn Tours.has_sound_nodes(self) {
+internal proof fn Tours.has_sound_nodes(self) {
   require @is_valid()
   claim every node: Int {
     @shape.handles(node) >= 0
@@ -211,7 +211,7 @@ pub proof fn Tours.has_sound_nodes(self) {
 }
 
 // A branch is a node and its descendants, by their parents, and a tree is a root's branch.
-pub proof fn Tours.follows_parents(self, outer: Int, node: Int) {
+internal proof fn Tours.follows_parents(self, outer: Int, node: Int) {
   spec parent = @shape.parent(node)
 
   require @is_valid(), @shape.has(node)
@@ -234,7 +234,7 @@ pub proof fn Tours.follows_parents(self, outer: Int, node: Int) {
   if parent != node { @shape.is_inside_its_parent(node) }
 }
 
-pub proof fn Tours.has_whole_trees(self, node: Int) {
+internal proof fn Tours.has_whole_trees(self, node: Int) {
   require @is_valid()
   claim @shape.has_one_root_with(node)
   claim if @shape.is_root(node) {
