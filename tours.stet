@@ -635,7 +635,7 @@ fn Tours.parent_after(self, token: Token) -> Index {
 }
 
 // Makes a node a tour of its own. That isn't counted in any chunk yet.
-fn Tours.write_node(edit self, node: Index, chunk: ChunkId, layout: ProofOnly<Layout>) {
+inline fn Tours.write_node(edit self, node: Index, chunk: ChunkId, layout: ProofOnly<Layout>) {
   spec tour = layout.next_tour()
 
   proved require @is_linked()
@@ -672,7 +672,7 @@ inline fn Tours.join(edit self, left: Token, right: Token) {
   @previous(right) = left
 }
 
-fn Tours.link(edit self, root: Index, before: Token) {
+inline fn Tours.link(edit self, root: Index, before: Token) {
   spec was = old self
 
   proved require @is_linked() and @shape.may_link(root, before)
@@ -919,7 +919,7 @@ fn Tours.split_after(edit self, token: Token) {
   if count > 0 { @split_off(:after, @next(token), count, proof_only(-1)) }
 }
 
-fn Tours.split_if_long(edit self, chunk: ChunkId, empty: ProofOnly<Int>) {
+inline fn Tours.split_if_long(edit self, chunk: ChunkId, empty: ProofOnly<Int>) {
   proved require @is_sound_but_for(empty) and @has_chunk(chunk)
   claim @is_sound_but_for(empty) and @only_splits(old self)
 
