@@ -83,7 +83,9 @@ pub unique type Forest<T: Owned> {
   claim @has_sound_slots() and @has_sound_teardown() and are_waiting(@waiting.items(), @tours.shape)
   claim @live_count == kept_count(@tours.shape)
   claim @live_count + @condemned_count == filled_count(@tours.shape, @tours.ruin)
-  claim every pub method except [get] { @revives_nothing(old self) and @keeps_values(old self) }
+  claim every pub method except [get] {
+    @revives_nothing(old self) and @keeps_values(old self) and @batch == old @batch
+  }
 
 // Each call that adds a node or condemns a tree also frees up to `batch` condemned nodes. With a
 // batch of 0, only `free` and `free_next` do.

@@ -198,6 +198,29 @@ test "a value's cleanup runs when its node is freed" {
   expect Files.close.calls.map(call => call.args.id) == [2, 1]
 }
 
+test "each call really drops one batch of values, and every value is dropped once" {
+  batch = each(0, 1, 7)
+  var forest = Forest<Attachment>.new(batch)
+  doomed = forest.plant(Attachment { id: 0 })
+  kept = forest.plant(Attachment { id: 100 })
+  for id in 1..100 {
+    _ = forest.must_add(Attachment { id }, :last_in(doomed.node))
+  }
+
+  _ = forest.release(doomed)
+  expect Files.close.calls.size == batch
+  leaf = forest.must_add(Attachment { id: 101 }, :last_in(kept.node))
+  expect Files.close.calls.size == 2 * batch
+  _ = forest.release(forest.must_hold(leaf))
+  expect Files.close.calls.size == 2 * batch
+  _ = forest.must_cut(leaf)
+  expect Files.close.calls.size == 3 * batch
+  _ = forest.free(1000)
+  _ = forest.release(kept)
+  _ = forest.free(1000)
+  expect Files.close.calls.map(call => call.args.id) == List.filled_by(100, id => id) + [101, 100]
+}
+
 fn two_forests(is_seeded: Bool) -> (Forest<Int>, Forest<Int>) {
   if is_seeded { (Forest.seeded(1), Forest.seeded(2)) } else { (Forest.new(), Forest.new()) }
 }

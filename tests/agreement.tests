@@ -119,6 +119,9 @@ fn Pair.check(self) {
     if not expected.is_alive {
       expect @forest.get(node) is none and @forest.tree_of(node) is none
       expect @forest.parent(node) is none and @forest.children(node).is_empty()
+      expect @forest.first_child(node) is none and @forest.last_child(node) is none
+      expect @forest.previous_sibling(node) is none and @forest.next_sibling(node) is none
+      expect not @forest.contains(node, node)
       continue
     }
 
