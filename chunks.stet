@@ -100,8 +100,6 @@ internal fn Chunks.insert(edit self, side: Side, neighbor: ChunkId, first: u32) 
 
   prove every other in 0..@blocks.size {
     if @has_block(other) { @fits_its_span(@level_of(other) + 1, other) }
-  } by {
-    prove was.fits_its_span(was.level_of(other) + 1, other)
   }
 
   chunk
@@ -144,7 +142,6 @@ internal fn Chunks.cut(edit self, first_chunk: ChunkId, last_chunk: ChunkId) {
   // Split blocks at both ends of the range, until it's a run of items in one block.
   var level: u8 = 0
   while @owner(level, first.item) != @owner(level, last.item) {
-    invariant @is_sound() and @looks_like(old self)
     invariant first.side == :before and last.side == :after
     invariant @is_placed(level, first.item) and @is_placed(level, last.item)
     invariant range == Span { ..@span_of(level, first.item), end: @span_of(level, last.item).end }
@@ -591,6 +588,8 @@ fn Chunks.move_items(
     invariant @only_hands_over(was, from, to)
     invariant @keeps_items(was, from) and @totals_of(1, from) == was.totals_of(1, from)
     invariant @size_of(to) == was.size_of(to) + (end - start) <= width
+
+    // The space is open, and the items that have been copied into it have their new owner.
     invariant @totals_of(1, to) == was.totals_of(1, to) and @makes_space(was, to, at, end - start)
     invariant @has_copied(was, from, start, to, at, offset)
     invariant every i in 0..was.size_of(from) {
@@ -803,8 +802,6 @@ fn Chunks.mend(edit self, chunk: ChunkId) {
 
   // The highest goes first, so that each block has a sibling by the time that it's refilled.
   while @highest_short_block(chunk) is some(block) {
-    invariant @is_sound() and @looks_like(old self)
-
     if @blocks[block].parent is some(parent) { @refill(block, parent) } else { @remove_top(block) }
   }
 }

@@ -145,10 +145,7 @@ pub proof fn Forest.keeps_held_trees(self, node: Node<T>) {
   }
 
   @has_ids()
-  if @lives(node) {
-    @tours.follows_parents(node.index, node.index)
-    prove @id_at(@tours.shape.parent(node.index)) is some(parent) and @lives(parent)
-  }
+  if @lives(node) { @tours.follows_parents(node.index, node.index) }
 }
 
 // A branch is a node and its descendants, a tree is a root's branch, and there are no cycles.
@@ -174,14 +171,4 @@ pub proof fn Forest.counts_its_nodes(self) {
     == slots.count(slot => @tours.payload_of(slot) is some(some(_)))
 
   @has_ids()
-  count_same(
-    slots,
-    slot => @id_at(slot) is some(node) and @lives(node),
-    slot => @tours.shape.is_kept(slot),
-  )
-  count_same(
-    slots,
-    slot => @tours.payload_of(slot) is some(some(_)),
-    slot => is_filled(@tours.shape, @tours.ruin, slot),
-  )
 }

@@ -66,7 +66,6 @@ internal fn Tours.size(self) -> Size {
   proved require @is_valid()
   claim result == @shape.size()
 
-  prove @is_sound()
   @visits.size
 }
 
@@ -371,7 +370,6 @@ internal inline fn Tours.add_handles(edit self, node: Index, change: Int) -> Tot
   claim (result.handles > 0) == @shape.is_kept(node)
 
   prove @is_sound() and @has_right_record(node)
-  proof @knows_its_chunk(2 * node, -1)
   edit visit = @visits[node]
   (chunk, count) = (visit.chunk[0], visit.handles + change)
   if visit.handles < many_handles and count < many_handles {
@@ -395,7 +393,6 @@ internal fn Tours.is_held(self, node: Index) -> Bool {
   proved require @is_valid()
   claim result == (@shape.handles(node) > 0)
 
-  prove @is_sound()
   @visits[node].handles > 0
 }
 
@@ -408,12 +405,7 @@ internal fn Tours.totals(self, node: Index) -> Totals {
       and result.handles == @shape.handles_to_tree(node)
   }
 
-  proof if @shape.has(node) {
-    @knows_its_chunk(2 * node, -1)
-    @has_right_totals(node)
-  } else {
-    @is_ruined(node)
-  }
+  proof if @shape.has(node) { @has_right_totals(node) } else { @is_ruined(node) }
 
   @chunks.tour_totals(@chunk_of(node))
 }
@@ -445,8 +437,6 @@ internal fn Tours.set_annex(edit self, node: Index, annex: u32) {
   claim @is_valid() and @keeps_nodes(old self) and identical(@shape, old @shape)
 
   @chunks.set_annex(@chunk_of(node), annex)
-  prove @is_sound()
-  proof @stays_valid(old self)
 }
 
 fn Tours.chunk_of(self, node: Index) -> ChunkId { @visits[node].chunk[0] }
@@ -513,8 +503,6 @@ internal fn Tours.discard(edit self, chunk: ChunkId) {
 internal fn Tours.parent(self, node: Index) -> Index? {
   proved require @is_valid() and @shape.has(node)
   claim (result else node) == @shape.parent(node) and result != node
-
-  prove @is_sound() and @has_right_record(node)
 
   // A climb up a deep tree goes backward through memory.
   @visits.prefetch(Int(node) - lookahead)
@@ -623,7 +611,6 @@ fn Tours.token_before(self, gap: Gap) -> Token {
   claim @shape.spot(result).tour == @shape.tour(gap.token / 2)
   claim @shape.parent_at(Gap { side: :after, token: result }) == @shape.parent_at(gap)
 
-  prove @is_linked_at(gap.token)
   proof if gap.side == :before { @shape.names_a_gap_twice(@previous_of(gap.token), gap.token) }
   if gap.side == :after { gap.token } else { @previous(gap.token) }
 }
@@ -850,7 +837,6 @@ fn Tours.move_branch(edit self, node: Index, from: ChunkId, to: ChunkId) -> Tota
 
   (moved, _) =
     @relabel(entry_token(node), to, proof_only(branch), (token, _) => token == exit_token(node))
-  prove moved.offset() == branch.length()
   _ = @chunks.add(from, moved.negated())
   _ = @chunks.add(to, moved)
   moved
@@ -952,8 +938,8 @@ fn Tours.merge(edit self, short: ChunkId) {
 
   var chunk = short
   while @is_short(chunk) {
+    // Only the chunk that's being merged may be empty.
     invariant @is_sound_but_for(chunk) and @has_chunk(chunk)
-    invariant identical(@shape, old @shape) and @keeps_the_rest(old self)
 
     chunk = @merge_into_sibling(chunk)
   }
@@ -1037,7 +1023,6 @@ fn Tours.splice_chunks(edit self, root: Index, before: Token) {
   claim @shape.has_moved(shape, root, shape.spot(before).tour, shape.parent_at(gap))
 
   after = @next(before)
-  prove @is_linked_at(before)
   proof shape.links_soundly(root, before)
   @split_after(before)
   spec was = self
@@ -1048,8 +1033,6 @@ fn Tours.splice_chunks(edit self, root: Index, before: Token) {
   proof @labels_follow_splice(was, root, before)
   prove @keeps_the_rest(old self)
   for token in [before, after] {
-    invariant @is_sound() and @keeps_the_rest(old self) and @shape == shape.after_link(root, before)
-
     prove @shape.spot(token).tour >= 0
     proof @knows_its_chunk(token, -1)
     @merge_if_short(@chunk(token))

@@ -219,7 +219,6 @@ pub fn Forest.release(edit self, take handle: Handle<T>) -> Abandoned<T>? {
   proof {
     was.tours.has_whole_trees(report?.root.index else 0)
     @reports_its_tree(was, middle, node.index, report)
-    @keeps_other_parents(was, none)
     @releases_rightly(was, middle, node)
   }
 
@@ -313,10 +312,7 @@ pub fn Forest.graft(edit self, node: Node<T>, place: Place<T>) -> Abandoned<T>? 
   if not @is_alive(node) { fail :gone }
   @check_place(place)
   proof @finds_cycles(node, place)
-  if place.is_beside() and place.anchor() == node {
-    proof @grafts_rightly(was, @tours.shape, node, node)
-    return none
-  }
+  if place.is_beside() and place.anchor() == node { return none }
 
   if @tours.contains(node.index, place.anchor().index) { fail :cycle }
 
@@ -458,7 +454,6 @@ pub fn Forest.children(self, node: Node<T>) -> List<Node<T>> {
   var children = List<Node<T>>(), next = @tours.first_child(node.index)
   while next is some(child) {
     invariant if next is some(index) { @tours.shape.is_child(index, node.index) }
-    invariant every earlier in children { @is_parent(node, earlier) }
 
     children.push(@node_at(child))
     next = @tours.next_sibling(child)
@@ -519,7 +514,6 @@ fn Forest.node_at(self, index: Index) -> Node<T> {
   proved require @tours.shape.has(index) or @tours.ruin.has(index)
   claim result.index == index and result.generation == @tours.generation_of(index)
 
-  proof @tours.has_sound_nodes()
   Node { index, generation: @tours.generation(index) }
 }
 
@@ -595,7 +589,6 @@ fn condemn_if_unheld<T: Owned>(
     identical(waiting, old waiting)
   }
 
-  proof tours.has_sound_nodes()
   proof tours.has_whole_trees(index)
   totals = tours.totals(index)
   if totals.handles > 0 { return none }

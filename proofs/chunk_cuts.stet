@@ -178,9 +178,7 @@ proof fn Chunks.is_ready_to_cut(self, block: Int, start: Int, end: Int) {
 
   @nests_above(block)
   @clears_each_edge(block, start)
-  @clears_each_edge(block, end)
   prove @is_tiled(block)
-  prove every at in 0..@size_of(block) { @span_at(block, at).length().tokens > 0 }
 }
 
 proof fn Chunks.tiles_without_run(self, before: Chunks<width>, block: Int, start: Int, end: Int) {
@@ -202,9 +200,6 @@ proof fn Chunks.tiles_without_run(self, before: Chunks<width>, block: Int, start
   }
 
   claim @is_tiled(block)
-
-  prove before.span_at(block, end - 1).end == range.end
-  prove start == 0 or before.span_at(block, start - 1).end == range.start
 }
 
 spec fn Chunks.is_cut_of(
@@ -272,16 +267,8 @@ proof fn Chunks.cut_fits(
       prove @block_span(owner).tour == @span_of(level, item).tour
     }
   } else {
-    prove @owner_of(level, item) is none and was.span_of(level, item).tour < was.layout.next_tour()
     tour = was.span_of(level, item).tour
-    prove was.span_of(level, item) == was.layout.whole(tour)
-    if tour == range.tour {
-      prove level > was.level_of(block)
-      was.is_below_the_top(was.level_of(block) + 1, block)
-      prove @layout.total(tour) == was.layout.total(tour).minus(range.length())
-    } else {
-      prove @layout.total(tour) == was.layout.total(tour)
-    }
+    if tour == range.tour { was.is_below_the_top(was.level_of(block) + 1, block) }
   }
 }
 
@@ -373,10 +360,8 @@ proof fn Chunks.is_ready_to_splice(self, top: Int, block: Int, at: Int) {
   claim every i in 0..@size_of(block) { (@span_at(block, i).start.tokens >= point) == (i >= at) }
 
   @nests_above(block)
-  @nests_above(top)
   @clears_each_edge(block, at)
   prove @is_tiled(block) and @is_tiled(top)
-  prove every i in 0..@size_of(block) { @span_at(block, i).length().tokens > 0 }
   prove @span_at(block, at - 1).end.tokens == point
 }
 
@@ -403,12 +388,6 @@ proof fn Chunks.tiles_with_run(self, before: Chunks<width>, top: Int, block: Int
   }
 
   claim @is_tiled(block)
-
-  prove before.span_at(block, start - 1).end == point
-  prove every at in 0..start { @span_at(block, at).end.tokens <= point.tokens }
-  prove every at in start + count..@size_of(block) {
-    @span_at(block, at).start.tokens >= point.tokens + guest.end.tokens
-  }
 }
 
 spec fn Chunks.is_splice_of(self, was: Chunks<width>, top: Int, block: Int, at: Int) -> Bool {
@@ -455,14 +434,7 @@ proof fn Chunks.splice_fits(
   if was.owner_of(level, item) is none {
     tour = was.span_of(level, item).tour
     prove @owner_of(level, item) is none and tour != was.block_span(top).tour
-    prove was.span_of(level, item) == was.layout.whole(tour)
-    if tour == was.block_span(block).tour {
-      prove level > was.level_of(top)
-      was.is_below_the_top(was.level_of(block) + 1, block)
-      prove @layout.total(tour) == was.layout.total(tour).plus(was.block_span(top).end)
-    } else {
-      prove @layout.total(tour) == was.layout.total(tour)
-    }
+    if tour == was.block_span(block).tour { was.is_below_the_top(was.level_of(block) + 1, block) }
   }
 }
 

@@ -97,7 +97,6 @@ proof fn Chunks.finds_the_way_up(self, start: Int) {
     }
   } by {
     @nests(@level_of(a) + 1, a, @level_of(b) + 1, b)
-    @is_below_the_top(@level_of(a) + 1, a)
     @is_below_the_top(@level_of(b) + 1, b)
   }
 }
@@ -107,7 +106,6 @@ proof fn Chunks.has_tokens(self, level: Int, item: Int) {
   decreases level
   claim @span_of(level, item).start.tokens < @span_of(level, item).end.tokens
 
-  @is_in_its_owner(level, item)
   if level > 0 { @has_tokens(level - 1, @item_at(item, 0)) }
 }
 
@@ -115,13 +113,6 @@ proof fn Chunks.is_all_of_its_tour(self, chunk: Int) {
   require @is_sound(), @layout.has(chunk), @owner_of(0, chunk) is none
   claim @layout.is_alone(chunk)
   claim every span in @block_spans { span.tour != @layout.span(chunk).tour }
-
-  @is_below_the_top(0, chunk)
-  prove every other, span in @layout.spans {
-    if span.tour == @layout.span(chunk).tour { other == chunk }
-  } by {
-    @is_below_the_top(0, other)
-  }
 
   prove every block, span in @block_spans { span.tour != @layout.span(chunk).tour } by {
     @is_below_the_top(@level_of(block) + 1, block)
@@ -150,7 +141,6 @@ internal proof fn Chunks.tiles_its_tours(self) {
   require @is_valid()
   claim @layout.is_tiled()
 
-  prove @is_sound()
   prove every chunk, span in @layout.spans {
     if span.tour >= 0 { @layout.whole(span.tour).covers(span) }
   } by {
@@ -224,7 +214,7 @@ proof fn Chunks.tiles_with_more(
       == if at < kept { before.span_at(left, start + at) } else { before.span_at(right, at - kept) }
   }
 
-  claim @is_tiled(to) by { cases side }
+  claim @is_tiled(to)
 }
 
 proof fn Chunks.tiles_with_empty_item(self, before: Chunks<width>, block: Int, new: Int) {
@@ -316,13 +306,7 @@ proof fn Chunks.all_stay_tiled(self, before: Chunks<width>, changed: [Int]) {
     if @has_block(block) and not changed.has(block) { @keeps_tiles(before, block) }
   }
 
-  claim @all_are_tiled() by {
-    prove every block in 0..@blocks.size {
-      if @has_block(block) { @is_tiled(block) }
-    } by {
-      if not changed.has(block) { @tiles_as_before(before, block) }
-    }
-  }
+  claim @all_are_tiled()
 }
 
 // A parent's item has given its nearest items to its neighbor at one side.

@@ -95,21 +95,11 @@ proof fn Forest.has_ids(self) {
     not @tours.shape.has(slot)
       or (@id_at(slot) is some(node) and node.index == slot and @stores(node))
   }
-
-  @tours.has_sound_nodes()
 }
 
 proof fn all_are_kept(shape: Shape, ruin: Ruin) {
   require kept_count(shape) == filled_count(shape, ruin)
   claim every slot in 0..shape.size() { is_filled(shape, ruin, slot) == shape.is_kept(slot) }
-
-  prove every size in 0..shape.size() + 1 {
-    kept = range_list(0, size).count(slot => shape.is_kept(slot))
-    filled = range_list(0, size).count(slot => is_filled(shape, ruin, slot))
-    kept <= filled
-      and (kept < filled
-        or every slot in 0..size { is_filled(shape, ruin, slot) == shape.is_kept(slot) })
-  }
 }
 
 // No node has been added or condemned, though there may be more empty slots.
@@ -147,10 +137,7 @@ proof fn adds_one(before: Shape, after: Shape, ruin: Ruin, roots: [Index], new: 
 
   prove every slot in 0..after.size() { slot == new or after.is_kept(slot) == before.is_kept(slot) }
 
-  unfold are_waiting(roots, before)
-  unfold are_waiting(roots, after)
   slots = range_list(0, after.size())
-  count_differs_at(slots, new, slot => before.is_kept(slot), slot => after.is_kept(slot))
   count_differs_at(
     slots,
     new,
@@ -199,19 +186,7 @@ proof fn Forest.loses_one_tree(self, after: Shape, queue: [Index], part: Index) 
     after.tour(slot) != after.tour(part) or after.is_kept(slot) != is_lost
   }
 
-  unfold are_waiting(roots, before)
   unfold are_waiting(queue, after)
-  count_same(
-    range_list(0, after.size()),
-    slot => is_filled(before, ruin, slot),
-    slot => is_filled(after, ruin, slot),
-  )
-  prove every size in 0..after.size() + 1 {
-    slots = range_list(0, size)
-    slots.count(slot => after.is_kept(slot))
-      == slots.count(slot => before.is_kept(slot))
-        - if is_lost { slots.count(other => after.tour(other) == after.tour(part)) } else { 0 }
-  }
 }
 
 // The first tree in the queue has left the shape to be dismantled.
@@ -243,12 +218,7 @@ proof fn begins_a_ruin(
   claim every slot in 0..after.size() { after.is_kept(slot) == before.is_kept(slot) }
 
   unfold are_waiting(roots, before)
-  prove is_abandoned(before, roots[0])
   prove every slot in 0..after.size() { after.is_kept(slot) == before.is_kept(slot) }
-  unfold are_waiting(queue, after)
-  slots = range_list(0, after.size())
-  count_same(slots, slot => before.is_kept(slot), slot => after.is_kept(slot))
-  count_same(slots, slot => is_filled(before, earlier, slot), slot => is_filled(after, ruin, slot))
 }
 
 proof fn frees_one(shape: Shape, before: Ruin, after: Ruin, freed: Index) {
@@ -292,11 +262,8 @@ proof fn Forest.keeps_parent(
 
   @tours.has_sound_nodes()
   was.tours.has_sound_nodes()
-  prove was.tours.shape.is_kept(node.index)
   @tours.follows_parents(node.index, node.index)
   was.tours.follows_parents(node.index, node.index)
-  slot = @tours.shape.parent(node.index)
-  prove @tours.shape.is_kept(slot) and was.tours.shape.is_kept(slot)
 }
 
 proof fn Forest.keeps_other_parents(self, was: Forest<T>, moved: Node<T>?) {
@@ -409,7 +376,6 @@ proof fn Forest.grafts_rightly(
   }
 
   was.has_ids()
-  prove middle.is_kept(node.index)
   prove every slot in 0..middle.size() {
     if middle.is_kept(slot) and middle.tour(slot) != earlier.tour(anchor.index) {
       earlier.is_kept(slot) and any held in 0..middle.size() {

@@ -247,8 +247,6 @@ proof fn Tours.labels_its_first(self, chunk: Int, empty: Int) {
   claim @shape.spot(first).start == span.start and span.start.tokens < span.end.tokens
 
   @chunks.tiles_its_tours()
-  prove @knows_its_first(@chunks.layout, chunk)
-  @knows_its_chunk(first, empty)
 }
 
 // Nothing comes between two tokens that meet, and they agree on the handles before them.
@@ -275,8 +273,6 @@ proof fn Tours.meets_at(self, token: Int) {
 
   prove @is_linked_at(token)
   @shape.splits_no_node(token / 2)
-  @shape.tells_apart(token)
-  @shape.tells_apart(@next_of(token))
   @shape.tells_apart(@previous_of(token))
 }
 

@@ -78,7 +78,6 @@ proof fn Tours.has_one_parent_at(self, token: Token) {
       and @shape.parent_at(Gap { side: :after, token: previous }) == @shape.parent_at(before))
 
   prove @is_sound() and @is_linked_at(token)
-  @shape.nests_with(token / 2, token / 2)
   if not @shape.is_last(token) { @shape.names_a_gap_twice(token, next) }
   if not @shape.is_first(token) { @shape.names_a_gap_twice(previous, token) }
 }
@@ -95,19 +94,13 @@ proof fn Shape.names_a_gap_twice(self, before: Token, after: Token) {
 
   claim @has_gap(left) and @parent_at(left) == @parent_at(right)
 
-  @splits_no_node(before / 2)
-  prove @has_gap(left)
   (one, other) = (@parent_at(left), @parent_at(right))
   @tells_apart(before)
-  @tells_apart(after)
   @surrounds(one, before)
   @surrounds(other, before)
   @nests_with(one, after / 2)
   @nests_with(other, after / 2)
-  if after % 2 == 0 { @is_inside_its_parent(after / 2) }
   prove @contains(other, one)
-  prove @contains(one, other)
-  @tells_apart(2 * one)
 }
 
 // A gap outside a branch is the same gap once the branch has been cut.
@@ -123,8 +116,6 @@ proof fn Shape.moves_by_cutting(self, node: Int, gap: Gap, tour: Int) {
   claim every other in 0..@size() { cut.contains(node, other) == @contains(node, other) }
 
   @cuts_soundly(node, tour)
-  prove cut.is_root(node)
-  cut.splits_no_node(node)
 }
 
 // Links
@@ -169,9 +160,7 @@ proof fn Tours.links_soundly(self, was: Tours<P, capacity, width>, root: Index, 
   was.shape.surrounds(root, before)
   prove was.is_linked_at(before)
   was.meets_at(before)
-  prove every node in 0..@visits.size { @has_right_record(node) } by {
-    prove was.has_right_record(node)
-  }
+  prove every node in 0..@visits.size { @has_right_record(node) }
 
   prove every token, spot in @shape.spots { spot.tour < 0 or @is_linked_at(token) } by {
     prove was.is_linked_at(token)
@@ -227,9 +216,7 @@ proof fn Tours.unlinks_soundly(self, was: Tours<P, capacity, width>, cut: Index,
   was.meets_at(2 * cut + 1)
   was.meets_at(before)
   prove not was.shape.is_last(before) and not was.shape.is_first(after)
-  prove every node in 0..@visits.size { @has_right_record(node) } by {
-    prove was.has_right_record(node)
-  }
+  prove every node in 0..@visits.size { @has_right_record(node) }
 
   prove every token, spot in @shape.spots { spot.tour < 0 or @is_linked_at(token) } by {
     prove was.is_linked_at(token)
@@ -287,7 +274,6 @@ proof fn Tours.labels_a_new_tour(
   }
 
   @shape.splits_no_node(root)
-  @shape.has_one_root(root)
   @shape.tells_apart(2 * root)
   @shape.tells_apart(2 * root + 1)
   prove every other: Int {
@@ -407,7 +393,6 @@ proof fn Tours.empties_its_chunk(self, root: Index, chunk: ChunkId) {
   @chunks.tiles_its_tours()
   prove @is_labeled_at(layout, 2 * root) and @is_labeled_at(layout, 2 * root + 1)
   layout.stays_tiled(chunk, branch.length().negated())
-  prove every other: Int { other == chunk or lighter.span(other) == layout.span(other) }
 }
 
 // A branch that was in several chunks now has whole ones.

@@ -68,8 +68,6 @@ spec fn Tours.remains_at(self, token: Int) -> Bool {
 proof fn Ruin.tells_apart(self, token: Int) {
   require @is_sound(), @place(token) >= 0
   claim every other, place in @places { other == token or place != @place(token) }
-
-  unfold @is_in_order()
 }
 
 // Once the first node is gone, a token leads where it did, or else past that node's exit token.
@@ -83,18 +81,11 @@ proof fn Tours.leads_on(self, ruin: Ruin, first: Index, token: Int) {
   claim ruin.leads_to(@ruin.place(token), @next_of(if token == before { exit } else { token }))
 
   unfold @has_sound_ruin()
-  place = @ruin.place(token)
-  prove @ruin.has_whole(first) and @ruin.has_whole(token / 2)
-  prove @remains_at(exit) and @remains_at(token)
   prove every other: Token {
     ruin.place(other) == if other / 2 == first { -1 } else { @ruin.place(other) }
   }
 
   @ruin.tells_apart(token)
-  @ruin.tells_apart(exit)
-  unfold @ruin.leads_to(place, @next_of(token))
-  unfold @ruin.leads_to(@ruin.place(exit), @next_of(exit))
-  unfold ruin.leads_to(place, @next_of(if token == before { exit } else { token }))
 }
 
 proof fn Ruin.stays_sound(self, first: Index, next: Token) {
@@ -105,23 +96,6 @@ proof fn Ruin.stays_sound(self, first: Index, next: Token) {
   claim after.is_sound()
 
   prove @has_whole(first)
-  @tells_apart(2 * first)
-  unfold after.leads_to(@place(2 * first), next)
-  prove every token: Int {
-    after.place(token) == if 2 * first <= token <= 2 * first + 1 { -1 } else { @place(token) }
-  }
-
-  prove after.is_in_order() by {
-    unfold @is_in_order()
-    unfold after.is_in_order()
-  }
-
-  prove every token, place in after.places { place < 0 or after.has_whole(token / 2) } by {
-    prove @has_whole(token / 2) and after.place(2 * (token / 2)) > @place(2 * first)
-    prove 0 <= after.place(next) <= after.place(2 * (token / 2))
-    prove @has_whole(next / 2) and after.place(2 * (next / 2)) > @place(2 * first)
-    prove next % 2 == 0
-  }
 }
 
 spec fn Tours.has_sound_ruin(self) -> Bool {
@@ -141,16 +115,7 @@ proof fn Tours.stays_valid(self, before: Tours<P, capacity, width>) {
 
   claim @is_valid()
 
-  prove before.has_sound_ruin() and before.is_sound()
-
-  unfold before.has_sound_ruin()
-  prove every token, place in @ruin.places { place < 0 or @remains_at(token) } by {
-    prove before.remains_at(token)
-      and @ruin.has_whole(token / 2)
-      and before.remains_at(2 * (token / 2))
-  }
-
-  unfold @has_sound_ruin()
+  prove every token, place in @ruin.places { place < 0 or @remains_at(token) }
 }
 
 proof fn Tours.is_ruined(self, node: Int) {
@@ -158,9 +123,6 @@ proof fn Tours.is_ruined(self, node: Int) {
   claim @ruin.tour >= 0 and @span_around(2 * node).tour == @ruin.tour and not @shape.has(node)
   claim @chunks.layout.total(@ruin.tour).handles == 0
   claim @ruin.next is not none and 0 <= node < @shape.size()
-
-  unfold @has_sound_ruin()
-  prove @remains_at(2 * node)
 }
 
 proof fn Tours.ruins_soundly(self, was: Tours<P, capacity, width>, root: Index) {
@@ -174,44 +136,31 @@ proof fn Tours.ruins_soundly(self, was: Tours<P, capacity, width>, root: Index) 
   claim @is_valid()
   claim every node in 0..@shape.size() { @shape.handles(node) == was.shape.handles(node) }
 
-  prove was.is_sound()
   was.has_right_totals(root)
   was.knows_its_chunk(2 * root, -1)
   was.shape.shrinks_soundly(tour)
   was.shape.splits_no_node(root)
-  prove every node in 0..@shape.size() { @shape.handles(node) == was.shape.handles(node) }
-  prove every node in 0..@visits.size { @has_right_record(node) } by {
-    prove was.has_right_record(node)
-  }
+  prove every node in 0..@visits.size { @has_right_record(node) }
 
   prove every token, spot in @shape.spots { spot.tour < 0 or @is_linked_at(token) } by {
     prove was.is_linked_at(token)
   }
 
   prove @is_labeled(@chunks.layout, -1)
-  prove @is_sound()
-  prove @ruin.is_in_order() by {
-    unfold was.shape.is_in_order()
-    unfold @ruin.is_in_order()
-  }
+  prove @ruin.is_in_order()
 
   prove @ruin.is_sound()
   prove every token, place in @ruin.places { place < 0 or @remains_at(token) } by {
     prove was.is_linked_at(token) and was.is_labeled_at(@chunks.layout, token)
     was.shape.splits_no_node(token / 2)
-    prove @ruin.leads_to(place, @next_of(token)) by {
-      unfold @ruin.leads_to(place, @next_of(token))
-    }
+    prove @ruin.leads_to(place, @next_of(token))
 
     if token % 2 == 1 {
       previous = was.previous_of(token)
       prove was.shape.branch(token / 2).covers(was.shape.spot(previous))
       prove was.shape.contains(token / 2, previous / 2)
-      prove @ruin.place(2 * (previous / 2)) >= @ruin.place(token - 1)
     }
   }
-
-  unfold @has_sound_ruin()
 }
 
 proof fn Tours.removes_soundly(self, was: Tours<P, capacity, width>, first: Index) {
@@ -235,16 +184,12 @@ proof fn Tours.removes_soundly(self, was: Tours<P, capacity, width>, first: Inde
   claim every node: Int { @ruin.has(node) == (was.ruin.has(node) and node != first) }
 
   prove was.is_sound() and was.has_sound_ruin()
-  unfold was.has_sound_ruin()
   prove was.ruin.has_whole(first)
-  prove was.remains_at(2 * first) and was.remains_at(2 * first + 1) and was.remains_at(before)
   prove every token: Int {
     @ruin.place(token) == if token / 2 == first and token >= 0 { -1 } else { was.ruin.place(token) }
   }
 
-  prove every node in 0..@visits.size { @has_right_record(node) } by {
-    prove was.has_right_record(node)
-  }
+  prove every node in 0..@visits.size { @has_right_record(node) }
 
   prove every token, spot in @shape.spots { spot.tour < 0 or @is_linked_at(token) } by {
     prove was.is_linked_at(token)
@@ -253,11 +198,7 @@ proof fn Tours.removes_soundly(self, was: Tours<P, capacity, width>, first: Inde
   prove @is_sound()
   was.leads_on(@ruin, first, 2 * first)
   was.ruin.stays_sound(first, @next_of(2 * first))
-  was.ruin.tells_apart(2 * first)
   prove every token, place in @ruin.places { place < 0 or @remains_at(token) } by {
-    prove was.remains_at(token) and was.ruin.has_whole(token / 2)
     was.leads_on(@ruin, first, token)
   }
-
-  unfold @has_sound_ruin()
 }

@@ -196,34 +196,20 @@ proof fn Shape.tells_apart(self, token: Int) {
       or spot.tour != @spot(token).tour
       or spot.start.tokens != @spot(token).start.tokens
   }
-
-  unfold @is_in_order()
 }
 
 proof fn Shape.nests_with(self, outer: Int, node: Int) {
   require @is_sound(), @has(node)
   claim @nests(outer, node) and @tour(@parent(node)) == @tour(node)
-
-  unfold @is_nested()
 }
 
 // A node's branch has both tokens of a node, or neither.
 proof fn Shape.splits_no_node(self, node: Int) {
   require @is_sound(), @has(node)
-  claim every token, spot in @spots {
-    @branch(node).covers(spot) == @contains(node, token / 2)
-  } by {
-    if @has(token / 2) { @nests_with(node, token / 2) }
-  }
+  claim every token, spot in @spots { @branch(node).covers(spot) == @contains(node, token / 2) }
 
   claim if @is_root(node) {
     every spot in @spots { spot.tour != @tour(node) or @branch(node).covers(spot) }
-  } by {
-    prove every token, spot in @spots {
-      spot.tour != @tour(node) or @branch(node).covers(spot)
-    } by {
-      @nests_with(node, token / 2)
-    }
   }
 }
 
@@ -236,15 +222,7 @@ proof fn Shape.is_inside_its_parent(self, node: Int) {
   claim @tour(parent) == @tour(node)
   claim @branch(parent).start.tokens < @branch(node).start.tokens
   claim @branch(node).end.tokens < @branch(parent).end.tokens
-  claim every other in 0..@size() { not (@is_root(other) and @contains(node, other)) } by {
-    if @has(other) { @nests_with(node, other) }
-  }
-
-  @nests_with(parent, node)
-  @tells_apart(2 * node)
-  @tells_apart(2 * node + 1)
-  prove @spot(2 * parent).start.tokens != @spot(2 * node).start.tokens
-  prove @spot(2 * parent + 1).start.tokens != @spot(2 * node + 1).start.tokens
+  claim every other in 0..@size() { not (@is_root(other) and @contains(node, other)) }
 }
 
 // Both tokens of each node have kept their order among all the others.
@@ -266,10 +244,7 @@ proof fn Shape.stays_sound(self, before: Shape) {
 
   claim @is_sound()
 
-  prove @is_in_order() by {
-    unfold before.is_in_order()
-    unfold @is_in_order()
-  }
+  prove @is_in_order() by { unfold before.is_in_order() }
 
   prove every node in 0..@size() { not @has(node) or @tour(@parent(node)) == @tour(node) } by {
     before.nests_with(node, node)
@@ -287,8 +262,6 @@ proof fn Shape.stays_sound(self, before: Shape) {
 proof fn Shape.grows_soundly(self) {
   require @is_sound()
   claim @grown().is_sound()
-
-  prove every token: Int { @grown().spot(token) == @spot(token) }
 
   @grown().stays_sound(self)
 }
@@ -310,10 +283,6 @@ proof fn Shape.shrinks_soundly(self, tour: Int) {
   require @is_sound(), tour >= 0
   claim @without(tour).is_sound()
 
-  prove every node in 0..@size() { not @has(node) or @tour(@parent(node)) == @tour(node) } by {
-    @nests_with(node, node)
-  }
-
   @without(tour).stays_sound(self)
 }
 
@@ -325,15 +294,9 @@ proof fn Shape.plants_soundly(self, root: Int, tour: Int) {
   claim after.is_sound() and after.only_changes(self, root)
 
   prove after.has_sound_spots()
-  prove after.is_in_order() by {
-    unfold @is_in_order()
-    unfold after.is_in_order()
-  }
 
   prove every node in 0..@size() {
     not after.has(node) or after.tour(after.parent(node)) == after.tour(node)
-  } by {
-    if node != root { @nests_with(node, node) }
   }
 
   prove every node in 0..@size() {
@@ -341,8 +304,6 @@ proof fn Shape.plants_soundly(self, root: Int, tour: Int) {
   } by {
     if node != root { @nests_with(outer, node) }
   }
-
-  unfold after.is_nested()
 }
 
 proof fn Shape.cut_contains(self, cut: Int, tour: Int, outer: Int, token: Int) {
@@ -359,7 +320,6 @@ proof fn Shape.cut_contains(self, cut: Int, tour: Int, outer: Int, token: Int) {
     prove after.spot(2 * outer) == @spot(2 * outer).after_cut(@branch(cut), tour, true)
     prove after.spot(2 * outer + 1) == @spot(2 * outer + 1).after_cut(@branch(cut), tour, true)
     prove after.spot(token) == @spot(token).after_cut(@branch(cut), tour, true)
-    prove @branch(cut).covers(@spot(token)) == @contains(cut, token / 2)
   }
 }
 
@@ -380,10 +340,6 @@ proof fn Shape.cut_nests(self, cut: Int, tour: Int, outer: Int, node: Int) {
   prove after.tour(node) == if @contains(cut, node) { tour } else { @tour(node) }
   prove after.tour(outer) == if @contains(cut, outer) { tour } else { @tour(outer) }
   prove after.tour(parent) == if @contains(cut, parent) { tour } else { @tour(parent) }
-  if @has(outer) and node == cut {
-    @nests_with(cut, outer)
-    prove not (@contains(cut, outer) and @contains(outer, parent))
-  }
 }
 
 proof fn Shape.cuts_soundly(self, cut: Int, tour: Int) {
@@ -396,10 +352,7 @@ proof fn Shape.cuts_soundly(self, cut: Int, tour: Int) {
   @splits_no_node(cut)
   @is_inside_its_parent(cut)
   prove after.has_sound_spots()
-  prove after.is_in_order() by {
-    unfold @is_in_order()
-    unfold after.is_in_order()
-  }
+  prove after.is_in_order()
 
   prove every node in 0..@size() {
     not after.has(node) or after.tour(after.parent(node)) == after.tour(node)
@@ -412,8 +365,6 @@ proof fn Shape.cuts_soundly(self, cut: Int, tour: Int) {
   } by {
     @cut_nests(cut, tour, outer, node)
   }
-
-  unfold after.is_nested()
 }
 
 spec fn Shape.may_link(self, root: Int, before: Token) -> Bool {
@@ -431,9 +382,6 @@ proof fn Shape.surrounds(self, outer: Int, before: Token) {
   claim @tour(parent) == @spot(before).tour
   claim @contains(outer, parent)
     == (@branch(outer).covers(@spot(before)) and before != 2 * outer + 1)
-
-  @nests_with(outer, before / 2)
-  if before % 2 == 1 { @is_inside_its_parent(before / 2) }
 }
 
 proof fn Shape.link_contains(self, root: Int, before: Token, outer: Int, token: Int) {
@@ -469,7 +417,6 @@ proof fn Shape.link_nests(self, root: Int, before: Token, outer: Int, node: Int)
   (host, parent) = (@spot(before).tour, after.parent(node))
   @surrounds(outer, before)
   @nests_with(outer, node)
-  @nests_with(root, node)
   @nests_with(outer, @parent_at(Gap { side: :after, token: before }))
   @nests_with(node, root)
   @link_contains(root, before, outer, 2 * node)
@@ -485,8 +432,6 @@ proof fn Shape.has_one_root(self, root: Int) {
   require @is_sound(), @is_root(root)
   claim every node in 0..@size() {
     node == root or @tour(node) != @tour(root) or not @is_root(node)
-  } by {
-    @nests_with(root, node)
   }
 }
 
@@ -502,10 +447,7 @@ proof fn Shape.links_soundly(self, root: Int, before: Token) {
   @has_one_root(root)
   @surrounds(root, before)
   prove after.has_sound_spots()
-  prove after.is_in_order() by {
-    unfold @is_in_order()
-    unfold after.is_in_order()
-  }
+  prove after.is_in_order()
 
   prove every node in 0..@size() {
     not after.has(node) or after.tour(after.parent(node)) == after.tour(node)
@@ -518,6 +460,4 @@ proof fn Shape.links_soundly(self, root: Int, before: Token) {
   } by {
     @link_nests(root, before, outer, node)
   }
-
-  unfold after.is_nested()
 }

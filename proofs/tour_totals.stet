@@ -74,10 +74,7 @@ proof fn Shape.has_a_root(self, node: Int) {
   decreases @branch(node).start.tokens
   claim any root in 0..@size() { @is_root(root) and @tour(root) == @tour(node) }
 
-  if not @is_root(node) {
-    @is_inside_its_parent(node)
-    @has_a_root(@parent(node))
-  }
+  if not @is_root(node) { @has_a_root(@parent(node)) }
 }
 
 proof fn Tours.counts_up_to_the_end(self, root: Int) {
@@ -103,10 +100,6 @@ proof fn Tours.counts_up_to_the_end(self, root: Int) {
     node => shape.share(node, tour, total.tokens).handles,
     node => if shape.tour(node) == tour { shape.handles(node) } else { 0 },
   )
-  prove every size in 0..shape.size() + 1 {
-    range_list(0, size).sum(node => if shape.tour(node) == tour { 2 } else { 0 })
-      == 2 * range_list(0, size).count(node => shape.tour(node) == tour)
-  }
 }
 
 proof fn Tours.has_right_totals(self, node: Int) {
@@ -163,12 +156,9 @@ proof fn Tours.holds_soundly(self, was: Tours<P, capacity, width>, held: Index, 
 
   (entry, added) = (was.shape.spot(2 * held), Offset { handles: change })
   was.shape.holds_soundly(held, change)
-  was.has_unused_tour()
   was.knows_its_chunk(2 * held, -1)
   layout.stays_tiled(chunk, added)
-  prove every node in 0..@visits.size { @has_right_record(node) } by {
-    prove was.has_right_record(node)
-  }
+  prove every node in 0..@visits.size { @has_right_record(node) }
 
   prove every token, spot in @shape.spots { spot.tour < 0 or @is_linked_at(token) } by {
     prove was.is_linked_at(token) and @shape.is_root(token / 2) == was.shape.is_root(token / 2)
@@ -198,16 +188,10 @@ internal proof fn Tours.has_sound_nodes(self) {
       and (0 <= node < @shape.size() or not (@shape.has(node) or @ruin.has(node)))
       and (@payload_of(node) is not none) == (0 <= node < @shape.size())
       and (@ruin.next is not none or not @ruin.has(node))
-  } by {
-    if @ruin.has(node) { @is_ruined(node) }
   }
 
   claim @shape.size() <= 1 << 31
   claim if @ruin.next is some(node) { @ruin.has(node) and @ruin.tour >= 0 }
-
-  prove @is_sound() and @has_sound_ruin()
-
-  unfold @has_sound_ruin()
 }
 
 // A branch is a node and its descendants, by their parents, and a tree is a root's branch.
@@ -228,8 +212,6 @@ internal proof fn Tours.follows_parents(self, outer: Int, node: Int) {
     @shape.is_root(root) and @shape.tour(root) == @shape.tour(node)
   }
 
-  prove @is_sound()
-  @shape.nests_with(outer, node)
   @shape.has_a_root(node)
   if parent != node { @shape.is_inside_its_parent(node) }
 }
@@ -241,16 +223,5 @@ internal proof fn Tours.has_whole_trees(self, node: Int) {
     every other in 0..@shape.size() {
       @shape.contains(node, other) == (@shape.tour(other) == @shape.tour(node))
     }
-  }
-
-  prove @is_sound()
-
-  if @shape.is_root(node) { @shape.splits_no_node(node) }
-  prove every a in 0..@shape.size() {
-    every b in 0..@shape.size() {
-      a == b or not (@shape.is_root(a) and @shape.is_root(b) and @shape.tour(a) == @shape.tour(b))
-    }
-  } by {
-    @shape.has_one_root(a)
   }
 }
