@@ -16,6 +16,7 @@
 ## Other rules
 - Cutting a root succeeds and changes nothing. So does grafting a child just before or after itself.
 - If several refusals apply, `:gone` comes first, then `:beside_root`, and then `:cycle`.
+- In another forest, an id is refused as `:gone`.
 - A refused `add` drops the value that it was given, and frees no batch.
 - A tree's nodes are freed in document order, with parents before children.
 - The root in a report is already condemned, so it serves as a key into the caller's own tables, and `get` finds nothing for it.

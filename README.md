@@ -73,11 +73,24 @@ These are times for randomly chosen nodes on the same machine, over bushy, deep,
 With an Int as its value, a node takes about 45 bytes in a large tree, and about 70 if it's alone.
 
 ## What's proved, and what's tested
-These are proved, for a forest of Ints and for calls that return:
-- A refused `add`, `cut` or `graft` leaves the forest exactly as it was. Which calls are refused is only tested.
-- `release`, `cut` and `graft` lower `live_count` by just the size that they report. Which tree is condemned, and that its size is right, is only tested.
-- By the forest's own counts, a call that adds a node or condemns a tree frees one batch, and `free` frees its limit, or all that's waiting if that's less. That the counts match the nodes really freed is only tested.
+These are proved of the real code, down to the links, the B-tree's totals and the reuse of slots. The claims are in treecount.stet, the words that they use are in rules.stet, and the reasoning is in proofs/.
+- **A node is alive exactly when its tree has a held node,** where a tree is what the parent links say. A live node has its value, which only a write through `get` can change.
+- **`release`, `cut` and `graft` condemn exactly the nodes that are left with no held node in their tree.** The report has their root and their number, and is none if there aren't any.
+- **A graft is refused as a `:cycle` exactly when the new parent would be the node itself or its descendant,** unless `:gone` or `:beside_root` applies first. Those two are exact too, and no other call is refused. A refused call leaves the forest as it was.
+- `add`, `cut` and `graft` give their node the parent that was asked for, and no other live node's parent changes. Only `plant`, `hold` and `release` change a node's handles, each by one.
+- **A condemned node never comes back, and no id is given out twice.**
+- **`live_count` and `condemned_count` are the nodes that the forest really has.** A call that adds a node or condemns a tree frees one batch, and `free` frees its limit, or all that's waiting if that's less. Only condemned nodes are freed, and none twice.
+- `is_alive`, `get`, `parent`, `contains` and `tree_of` give the right answers. Whatever the other links return is a live child or sibling of the node.
 
-The rest is tested, including that a held node keeps its tree alive and that a condemned node never comes back. The forest is compared with a plain collector that counts nothing (tests/), the tours, their chunks and the empty slots are compared with plain lists, and test/large.stet runs trees of a million nodes. test/day.stet checks that a whole day's answers are the same as before the package was tuned.
+The proofs stop here:
+- They cover calls that return, and don't rule out a panic or an endless loop. Indexes and sums are checked at run time, as are a few facts of the structure, such as that a block never loses its last item. A forest panics if it needs more than 2^31 nodes, or if it's given a handle to release that it has no count for.
+- They're about one forest, and the handles that it has counted. The compiler keeps a program from copying, losing or forging a handle, which test/misuse.sh checks.
+- They're checked for forests of Ints and of Texts. The code does nothing with a value but move it or drop it.
 
-Indexes and sums are checked at run time. A forest panics if it needs more than 2^31 nodes, or if it's given a handle to release that it has no count for.
+These are only tested:
+- The order of siblings, and that `children` and the child and sibling links miss none.
+- The order in which nodes are freed, and that a value's cleanup runs then.
+- That another forest's ids and handles are turned away.
+- That calls stay quick and memory is reused: that the B-tree stays balanced, that chunks keep their sizes, and that no slot, chunk or block is lost.
+
+The forest is compared with a plain collector that counts nothing (tests/), the tours, their chunks and the empty slots are compared with plain lists, and test/large.stet runs trees of a million nodes. test/day.stet checks that a whole day's answers are the same as before the package was tuned.

@@ -6,6 +6,8 @@
 // A tour is a doubly linked list of tokens. It's divided into chunks, and each token is labeled
 // with its chunk. chunks.stet keeps those in a balanced tree with their totals. So a small branch
 // moves by relabeling its tokens, and a large one by moving whole chunks.
+//
+// The claims are in terms of a Shape, which has just each token's position and each node's parent.
 
 part proofs/tour_shapes, proofs/tour_links, proofs/tour_moves, proofs/tour_ruins, proofs/tour_totals
 

@@ -3,6 +3,8 @@
 // A Forest owns the nodes, and counts the handles to each whole tree. A handle to any node keeps
 // its entire current tree alive. The call that leaves a tree without one condemns it and reports
 // it. Its nodes are then freed in bounded batches, so that no call has to free a huge tree.
+//
+// rules.stet defines the words that the claims use, such as `lives` and `is_under`.
 
 pub module
 
@@ -79,6 +81,7 @@ pub unique type Forest<T: Owned> {
   // The number of nodes that are condemned, and not yet freed.
   pub readonly condemned_count: Size,
 }
+  // The slots, the queue and the counts always agree with the tours.
   claim @tours.is_valid()
   claim @has_sound_slots() and @has_sound_teardown() and are_waiting(@waiting.items(), @tours.shape)
   claim @live_count == kept_count(@tours.shape)
@@ -313,7 +316,6 @@ pub fn Forest.graft(edit self, node: Node<T>, place: Place<T>) -> Abandoned<T>? 
   @check_place(place)
   proof @finds_cycles(node, place)
   if place.is_beside() and place.anchor() == node { return none }
-
   if @tours.contains(node.index, place.anchor().index) { fail :cycle }
 
   old_parent = @tours.parent(node.index)
