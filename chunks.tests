@@ -26,6 +26,33 @@ fn Chunks.height(self, chunk: ChunkId) -> Int {
   @top(chunk).map(top => Int(@blocks[top].level) + 1) else 0
 }
 
+// Counts a block and all the chunks and blocks below it.
+fn Chunks.count_from(self, id: BlockId) -> Int {
+  block = @blocks[id]
+  1 + @items[id][..block.size].sum(item => if block.level == 0 { 1 } else { @count_from(item) })
+}
+
+// Counts the chunks and blocks that are waiting to be reused.
+fn Chunks.count_reusable(self) -> Int {
+  var count = 0, chunk = @spare_chunk, block = @spare_block, discarded = @discarded
+  while chunk is some(id) {
+    count += 1
+    chunk = @chunks[id].owner
+  }
+
+  while block is some(id) {
+    count += 1
+    block = @blocks[id].parent
+  }
+
+  while discarded is some(id) {
+    count += @count_from(id)
+    discarded = @blocks[id].parent
+  }
+
+  count
+}
+
 // The tours beside the same thing as plain lists of chunks.
 type Pair<width> { chunks: Chunks<width>, lists: List<List<ChunkId>> = [] }
 
@@ -43,6 +70,10 @@ fn Pair.check(self) {
     expect @chunks.tour_start(chunk) == @chunks.first(list[0])
     expect @chunks.tour_totals(chunk).tokens == list.sum(id => @chunks.size(id))
   }
+
+  // Nothing is lost: each chunk and block is in a tour, or can be reused.
+  in_tours = @lists.sum(list => @chunks.top(list[0]).map(top => @chunks.count_from(top)) else 1)
+  expect in_tours + @chunks.count_reusable() == @chunks.chunks.size + @chunks.blocks.size
 }
 
 fn Pair.fill(edit self, chunk: ChunkId, edit rng: random.Rng) {
@@ -191,4 +222,19 @@ test "all the chunks and blocks of a discarded tour are reused" (seed: u32) {
   again = grown(chunks, 400, edit same_rng)
   again.check()
   expect again.chunks.blocks.size == needed and again.chunks.chunks.size == 400
+}
+
+test "no chunk or block is lost as tours of any height come and go" (seed: u32) {
+  var rng = random.new(seed), pair = Pair { chunks: Narrow.new() }
+  sizes = [1, 1, 2, 9, 70]
+  for _ in 0..40 {
+    if pair.lists.is_empty() or rng.below(2) == 0 {
+      pair.grow(sizes[rng.below(sizes.size)], edit rng)
+    } else {
+      list = pair.lists.swap_remove(rng.below(pair.lists.size))
+      pair.chunks.discard(list[rng.below(list.size)])
+    }
+
+    pair.check()
+  }
 }
