@@ -218,6 +218,18 @@ test "the chunks of a discarded tour are reused" (seed: u32) {
 
 fn Tours.highest_chunk(self) -> ChunkId? { @visits.flat_map(visit => visit.chunk.list()).max() }
 
+test "a large count of handles takes no memory once it's small again" (seed: u32) {
+  var rng = random.new(seed)
+  var pair = grown(Narrow.new(), 4, edit rng)
+  for _ in 0..50 {
+    (node, count) = (pair.pick_node(0, edit rng), many_handles - 2 + rng.below(4))
+    _ = pair.tours.add_handles(node, count - pair.handles[node])
+    pair.handles[node] = count
+    pair.check()
+    expect pair.tours.large_counts.size == pair.handles.count(held => held >= many_handles)
+  }
+}
+
 test "a tour is dismantled in document order" (seed: u32) {
   var rng = random.new(seed)
   var pair = grown(Narrow.new(), 60, edit rng)
