@@ -244,6 +244,19 @@ test "an id from another forest finds nothing, though its slot is in use" {
   expect theirs.release(their_top) == Abandoned { root, size: 1 }
 }
 
+// These seeds make five billion pairs, so about five should match.
+test "only about one pair of seeds in a billion gives two forests the same ids" {
+  var ids = Set<Node<Int>>()
+  for seed in 0..100_000 {
+    var forest = Forest<Int>.seeded(seed)
+    handle = forest.plant(0)
+    ids.add(handle.node)
+    _ = forest.release(handle)
+  }
+
+  expect 100_000 - ids.size <= 10
+}
+
 fn swap_handles(is_seeded: Bool) {
   var (ours, theirs) = two_forests(is_seeded)
   (our_top, their_top) = (ours.plant(1), theirs.plant(2))
