@@ -24,9 +24,9 @@ For a longer example, build the demo: `stet build demo/main.stet -o tmp/demo && 
 ## Nodes and handles
 A `Node` is an id that you can copy, compare, store and use as a key. It keeps nothing alive, and finds nothing once its node is condemned.
 
-A `Handle` keeps a tree alive, and `handle.node` is its node. A program that loses a handle, releases one twice or stores one in a node's value doesn't compile. So a function that owns a handle has to catch failures, as above, or leave the edits to a function that doesn't own it.
+A `Handle` keeps a tree alive, and `handle.node` is its node. A program that loses a handle, releases one twice or stores one in a node's value doesn't compile. So a function that owns a handle has to catch failures, as above, or leave the edits to a function that doesn't own it. A panic can still lose one: if a task panics while it owns a handle to a shared forest, that tree is never condemned.
 
-An id finds nothing in another forest, and releasing a handle there is a panic. Each forest numbers its nodes from a random start, so such a mistake has about one chance in a billion of being missed. To graft between documents, keep them in one forest.
+An id finds nothing in another forest, and releasing a handle there is a panic. Each forest numbers its nodes from a random start, so such a mistake has about one chance in a billion of being missed, even between different seeds. If it is missed, the call acts on some other node, and a release can condemn a tree that's held. To graft between documents, keep them in one forest.
 
 | Call | What it does |
 |-|-|
@@ -84,8 +84,8 @@ These are proved of the real code, down to the links, the B-tree's totals and th
 
 The proofs stop here:
 - They cover calls that return, and don't rule out a panic or an endless loop. Indexes and sums are checked at run time, as are a few facts of the structure, such as that a block never loses its last item. A forest panics if it needs more than 2^31 nodes, or if it's given a handle to release that it has no count for.
-- They're about one forest, and the handles that it has counted. The compiler keeps a program from copying, losing or forging a handle, which test/misuse.sh checks.
-- They're checked for forests of Ints and of Texts. The code does nothing with a value but move it or drop it.
+- They're about one forest, and the handles that it has counted. The compiler keeps a program from copying or forging a handle, and from losing one except in a panic. test/misuse.sh checks that.
+- They're checked for forests of Ints, and most of them for Texts too. The code does nothing with a value but move it or drop it.
 
 These are only tested:
 - The order of siblings, and that `children` and the child and sibling links miss none.
