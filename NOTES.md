@@ -1,11 +1,7 @@
 # Notes
 
 ## Open questions about the spec
-- **"Immediately", or "in bounded batches"?** The spec says both of freeing. Here a tree is condemned and reported by the very call that abandons it, and that call frees one batch. So a small branch is freed at once, unless older trees are still waiting, and a large one takes further calls.
-- **What does grafting a node that already has a parent do?** The spec doesn't say. Here it moves the branch in one step, so the branch needs no handle on the way. The part left behind is judged as it is after a cut.
-- **May the package ask for `Random`?** Two forests that were built by the same calls are equal values, so only a port can tell their handles apart, as rule 1 needs. `Forest.new` therefore draws one random number, and a program that calls it has to grant `may use Random`. `Forest.seeded` needs no grant, and leaves it to the caller to give each forest its own seed.
-- **Are odds of one in a billion enough against mixing up forests?** Different seeds can give the same ids, as 1878 and 30576 do. Releasing one's handle in the other then condemns a held tree, with no panic. A 64-bit mark of its forest in each `Node` would tell all seeds apart, but would double its size.
-- **Should a panic give up the handles that its task owned?** Here it doesn't, since a handle can't reach its forest by itself. So if the forest is shared and outlives the task, those trees are never condemned. The alternative is a handle that releases itself through a port, which every caller would have to provide, and which would need some other way to report a tree.
+None.
 
 ## Rules that must always hold
 1. While I hold any node, no node of its current tree is condemned or freed.
@@ -14,8 +10,13 @@
 4. A condemned node never comes back, and its id never finds another node.
 5. No call frees more nodes than its batch allows, and each condemned node is freed exactly once.
 6. Holding, releasing, cutting and grafting stay quick, however large or deep the tree is.
+7. If nothing else has edited them, undo gives me back exactly the trees that I had before the step, with the same ids, values and order of siblings. Redo gives me exactly those after it.
+8. A step is undone or redone whole, or nothing changes. Undo and redo condemn nothing.
+9. A history holds just the nodes of the edits that it remembers, and for an add, cut or graft their parents before and after. A forgotten edit keeps nothing alive.
+10. Recording, undoing, redoing and forgetting cost about a graft for each edit, whatever the size of the branch or the limit.
 
 ## Other rules
+- A graft moves a child in one step, so the branch needs no handle on the way.
 - Cutting a root succeeds and changes nothing. So does grafting a child just before or after itself.
 - If several refusals apply, `:gone` comes first, then `:beside_root`, and then `:cycle`.
 - In another forest, an id is refused as `:gone`.
@@ -23,3 +24,11 @@
 - Dropping a forest drops all of its values at once, alive or condemned, and reports nothing.
 - A tree's nodes are freed in document order, with parents before children.
 - The root in a report is already condemned, so it serves as a key into the caller's own tables, and `get` finds nothing for it.
+- A history belongs to the forest that it was started for. Using it with another is a panic, and so is a limit below 1.
+- An edit is made before it forgets anything, so it can use a node that only the forgotten steps were holding.
+- A refused undo doesn't end an unended step, and nor does a redo that finds no step.
+- Undo and redo list a node once for each of its edits, and free no batch.
+- Each undo or redo notes afresh which sibling its node followed, for the way back. A refused one doesn't.
+- Replacing a value with an equal one is still an edit. A refused replacement drops the value that it was given.
+- Forgetting a replacement drops the value that it was keeping, at once and outside the batch.
+- `tree_of` counts a history's holds as handles: one for each remembered edit's node, and one for each of its two parents, even if they're the same node.
