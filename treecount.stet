@@ -201,6 +201,25 @@ pub fn Forest.release(edit self, take handle: Handle<T>) -> Abandoned<T>? {
     }
   }
 
+  report = @give_up(handle)
+  if report is not none { _ = @free(@batch) }
+  report
+}
+
+// The same, but it frees nothing, so that one call can give up many handles.
+inline fn Forest.give_up(edit self, take handle: Handle<T>) -> Abandoned<T>? {
+  spec was = old self
+
+  claim @live_count == old @live_count - (result?.size else 0)
+  claim @condemned_count == old @condemned_count + (result?.size else 0)
+  claim was.handles_to(handle.node) > 0 and @adds_handles(was, handle.node, -1)
+  claim @reports(result, was) and @keeps_parents(was, none)
+  claim every other: Node<T> {
+    @lives(other) == any held: Node<T> {
+      was.handles_to(held) > Int(held == handle.node) and was.is_one_tree(held, other)
+    }
+  }
+
   Handle { node } = take handle
   if not (@has_slot(node) and @tours.is_held(node.index)) {
     panic("a handle was released in a forest that it didn't come from")
@@ -218,7 +237,6 @@ pub fn Forest.release(edit self, take handle: Handle<T>) -> Abandoned<T>? {
     condemn_if_unheld(@tours, node.index, edit @waiting, edit @live_count, edit @condemned_count)
   spec middle = @tours.shape
   proof was.loses_one_tree(middle, @waiting.items(), node.index)
-  _ = @free(@batch)
   proof {
     was.tours.has_whole_trees(report?.root.index else 0)
     @reports_its_tree(was, middle, node.index, report)
@@ -312,11 +330,8 @@ pub fn Forest.graft(edit self, node: Node<T>, place: Place<T>) -> Abandoned<T>? 
     }
   }
 
-  if not @is_alive(node) { fail :gone }
-  @check_place(place)
-  proof @finds_cycles(node, place)
-  if place.is_beside() and place.anchor() == node { return none }
-  if @tours.contains(node.index, place.anchor().index) { fail :cycle }
+  @check_graft(node, place)
+  if place.anchor() == node { return none }
 
   old_parent = @tours.parent(node.index)
   proof {
@@ -508,6 +523,14 @@ fn Place.gap(self) -> Gap {
 fn Forest.check_place(self, place: Place<T>) fails Refusal {
   if not @is_alive(place.anchor()) { fail :gone }
   if place.is_beside() and @tours.parent(place.anchor().index) is none { fail :beside_root }
+}
+
+inline fn Forest.check_graft(self, node: Node<T>, place: Place<T>) fails Refusal {
+  if not @is_alive(node) { fail :gone }
+  @check_place(place)
+  proof @finds_cycles(node, place)
+  if place.is_beside() and place.anchor() == node { return }
+  if @tours.contains(node.index, place.anchor().index) { fail :cycle }
 }
 
 // The life of a slot
