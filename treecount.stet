@@ -8,7 +8,7 @@
 
 pub module
 
-part rules, proofs/forest_slots
+part history, rules, proofs/forest_slots
 
 import random
 import ./chunks { ChunkId }

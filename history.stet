@@ -1,0 +1,254 @@
+// An edit history, for undo and redo.
+//
+// A remembered edit has handles to all that it needs, so making it, undoing it and redoing it
+// condemn nothing. Only forgetting it can.
+
+part of treecount
+
+// Remembers steps of edits to one forest. It can't be copied or dropped, so it has to be closed.
+pub unique type History<T: Owned> {
+  // The most steps that it remembers.
+  pub readonly limit: Int,
+  // The next step to undo or to redo is the last of its list.
+  done: Deque<Step<T>>,
+  undone: List<Step<T>>,
+  // Whether the next edit joins the latest step.
+  is_in_step: Bool,
+  // The first generation of its forest, which tells that from any other.
+  forest_mark: u32,
+} must finish
+
+// The edit to reverse first is the last one.
+type Step<T: Owned> = List<Edit<T>>
+
+// Reversing an edit turns it into its opposite, so undo and redo are the same job.
+type Edit<T: Owned> { handle: Handle<T>, from: Position<T>, to: Position<T> }
+
+// Where a node is among its parent's children. A root has neither, and the sibling isn't held.
+type Position<T> { parent: Handle<T>?, follows: Node<T>? }
+
+// Other edits have moved a step's nodes, so that it can't be undone or redone for now.
+pub data OutOfDate {}
+
+OutOfDate is Shown {
+  fn text(self) -> Text { "the step is out of date" }
+}
+
+// Starts a history that remembers up to `limit` steps. Using it with another forest is a panic.
+pub fn History.new(forest: Forest<T>, limit: Int) -> History<T> {
+  require limit >= 1
+
+  History {
+    limit,
+    done: Deque(),
+    undone: [],
+    is_in_step: false,
+    forest_mark: forest.first_generation,
+  }
+}
+
+// The number of steps to undo, including one that hasn't been ended.
+pub fn History.undo_count(self) -> Size { @done.size }
+
+pub fn History.redo_count(self) -> Size { @undone.size }
+
+// Makes the next edit start a new step.
+pub fn History.end_step(edit self) { @is_in_step = false }
+
+// Edits. Each returns the trees that its forgetting condemned, in the order that they'll be freed.
+
+// Like `Forest.cut`. Cutting a root records nothing.
+pub fn History.cut(edit self, edit forest: Forest<T>, node: Node<T>) -> List<Abandoned<T>>
+    fails Refusal {
+  @check_forest(forest)
+  if not forest.is_alive(node) { fail :gone }
+  if forest.parent(node) is none { return [] }
+  cut = forest.move_and_hold(node, none)
+  @record(edit forest, cut, forest.batch)
+}
+
+// Like `Forest.graft`. A graft that leaves its node where it was records nothing.
+pub fn History.graft(
+  edit self,
+  edit forest: Forest<T>,
+  node: Node<T>,
+  place: Place<T>,
+) -> List<Abandoned<T>> fails Refusal {
+  @check_forest(forest)
+  forest.check_graft(node, place)
+  if forest.is_at(node, place) { return [] }
+  graft = forest.move_and_hold(node, place)
+  @record(edit forest, graft, forest.batch)
+}
+
+// Takes back the latest step, and returns its edits' nodes, last edit first. Returns none if
+// there's no step.
+pub fn History.undo(edit self, edit forest: Forest<T>) -> List<Node<T>>? fails OutOfDate {
+  @check_forest(forest)
+  edit step = @done.last() else return none
+  nodes = forest.reverse_step(edit step)
+  @undone.push(@done.pop_back() else panic("the step is still there"))
+  @is_in_step = false
+  nodes
+}
+
+// Repeats the step last undone, and returns its edits' nodes, first edit first. Returns none if
+// there's no step.
+pub fn History.redo(edit self, edit forest: Forest<T>) -> List<Node<T>>? fails OutOfDate {
+  @check_forest(forest)
+  edit step = @undone.last() else return none
+  nodes = forest.reverse_step(edit step)
+  @done.push_back(@undone.pop() else panic("the step is still there"))
+  nodes
+}
+
+// Forgets every step, and returns the trees that it condemned, in the order that they'll be freed.
+pub fn History.clear(edit self, edit forest: Forest<T>) -> List<Abandoned<T>> {
+  @check_forest(forest)
+  @is_in_step = false
+  @forget(edit forest, 0, forest.batch)
+}
+
+// The same, and ends the history.
+pub fn History.close(take self, edit forest: Forest<T>) -> List<Abandoned<T>> {
+  reports = @clear(edit forest)
+  History { done, undone, .. } = take self
+  done.into_list().drop_empty()
+  undone.drop_empty()
+  reports
+}
+
+fn History.check_forest(self, forest: Forest<T>) {
+  if @forest_mark != forest.first_generation {
+    panic("a history was used with a forest that it wasn't started for")
+  }
+}
+
+// Remembers an edit that has just been made. It already has its handles, so nothing that it needs
+// can be condemned by the forgetting.
+fn History.record(
+  edit self,
+  edit forest: Forest<T>,
+  take made: Edit<T>,
+  batch: Size,
+) -> List<Abandoned<T>> {
+  if @is_in_step {
+    @done[@done.size - 1].push(made)
+    return []
+  }
+
+  reports = @forget(edit forest, @limit - 1, batch)
+  @done.push_back([made])
+  @is_in_step = true
+  reports
+}
+
+// Forgets the steps to redo, and all but the latest `kept` to undo. If that condemns any trees, it
+// frees up to `batch` nodes.
+fn History.forget(edit self, edit forest: Forest<T>, kept: Int, batch: Size) -> List<Abandoned<T>> {
+  var reports = List<Abandoned<T>>()
+  while @undone.pop() is some(step) { forest.let_go_of_step(step, edit reports) }
+  while @done.size > kept and @done.pop_front() is some(step) {
+    forest.let_go_of_step(step, edit reports)
+  }
+
+  if not reports.is_empty() { _ = forest.free(batch) }
+  reports
+}
+
+// Holding and letting go
+
+fn Forest.hold_live(edit self, node: Node<T>) -> Handle<T> {
+  @hold(node) else panic("the node is alive")
+}
+
+fn Forest.hold_position(edit self, node: Node<T>) -> Position<T> {
+  parent = @parent(node) else return Position { parent: none, follows: none }
+  Position { parent: @hold_live(parent), follows: @previous_sibling(node) }
+}
+
+fn Forest.let_go_of_step(edit self, take step: Step<T>, edit reports: List<Abandoned<T>>) {
+  for forgotten in take step {
+    Edit { handle, from, to } = take forgotten
+    @let_go(handle, edit reports)
+    @let_go(take from.parent, edit reports)
+    @let_go(take to.parent, edit reports)
+  }
+}
+
+fn Forest.let_go(edit self, take held: Handle<T>?, edit reports: List<Abandoned<T>>) {
+  if take held is some(handle) and @give_up(handle) is some(tree) { reports.push(tree) }
+}
+
+// Moving
+
+// Whether a child is already in a place.
+fn Forest.is_at(self, node: Node<T>, place: Place<T>) -> Bool {
+  match place {
+    :first_in(parent) => @first_child(parent) == node
+    :last_in(parent) => @last_child(parent) == node
+    :before(sibling) => sibling == node or @previous_sibling(sibling) == node
+    :after(sibling) => sibling == node or @next_sibling(sibling) == node
+  }
+}
+
+// Makes a cut or a graft that won't be refused, and returns it as an edit.
+fn Forest.move_and_hold(edit self, node: Node<T>, place: Place<T>?) -> Edit<T> {
+  handle = @hold_live(node)
+  from = @hold_position(node)
+  @move(node, place) catch e { panic("{e}") }
+  Edit { handle, from, to: @hold_position(node) }
+}
+
+// Moves a node to a place, or with none, cuts it. It must be held, and so must any parent of it.
+fn Forest.move(edit self, node: Node<T>, place: Place<T>?) fails Refusal {
+  _ = if place is some(somewhere) { @graft(node, somewhere) } else { @cut(node) }
+}
+
+// A node goes back after the sibling that it followed if that's still there, and otherwise first.
+fn Forest.place_for(self, position: Position<T>) -> Place<T>? {
+  parent = try position.parent?.node
+  if position.follows is some(sibling) and @parent(sibling) == parent {
+    :after(sibling)
+  } else {
+    :first_in(parent)
+  }
+}
+
+// Reversing
+
+// Reverses all of a step's edits or none, and returns their nodes in the order of their turns.
+fn Forest.reverse_step(edit self, edit step: Step<T>) -> List<Node<T>> fails OutOfDate {
+  var nodes = List<Node<T>>()
+  for at in reverse 0..step.size {
+    @reverse(edit step[at]) catch e {
+      for later in at + 1..step.size {
+        @go_back(edit step[later]) catch _ { panic("a node can go back to where it has just been") }
+      }
+
+      fail e
+    }
+
+    nodes.push(step[at].handle.node)
+  }
+
+  step.reverse()
+  nodes
+}
+
+fn Forest.reverse(edit self, edit made: Edit<T>) fails OutOfDate {
+  node = made.handle.node
+  if @parent(node) != made.to.parent?.node { fail OutOfDate {} }
+  made.to.follows = @previous_sibling(node)
+  @go_back(edit made)
+}
+
+// It doesn't note the sibling that the node leaves, so a refused step keeps those that it had.
+fn Forest.go_back(edit self, edit made: Edit<T>) fails OutOfDate {
+  @move(made.handle.node, @place_for(made.from)) catch e {
+    if e != :cycle { panic("{e}") }
+    fail OutOfDate {}
+  }
+
+  swap(edit made.from, edit made.to)
+}

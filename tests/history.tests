@@ -1,0 +1,197 @@
+// Undo and redo, on a station S with the children A, B and C, where B has B1 and B2.
+
+import sim
+import tasks
+import treecount { Abandoned, Forest, Handle, History, Node, OutOfDate, Place, Refusal }
+
+type Station {
+  forest: Forest<Text>,
+  history: History<Text>,
+  handle: Handle<Text>?,
+  nodes: Map<Text, Node<Text>>,
+}
+
+// Runs a test with only S held. Once the history is closed and S is released, nothing may be alive.
+fn on_station(run: fn(edit Station) fails Refusal | OutOfDate, batch: Size = 64, limit: Int = 10) {
+  var forest = Forest<Text>.new(batch)
+  handle = forest.plant("S")
+  nodes: Map<Text, Node<Text>> = Map.of_pairs([("S", handle.node)])
+  history = History.new(forest, limit)
+  var it = Station { forest, history, handle, nodes }
+  {
+    for (name, parent) in [("A", "S"), ("B", "S"), ("C", "S"), ("B1", "B"), ("B2", "B")] {
+      it.nodes[name] = it.forest.add(name, :last_in(it.node(parent)))
+    }
+
+    run(edit it)
+  } catch e {
+    panic("{e}")
+  }
+
+  if take it.handle is some(last) { _ = it.forest.release(last) }
+  _ = (take it.history).close(edit it.forest)
+  expect it.forest.live_count == 0
+}
+
+fn Station.node(self, name: Str) -> Node<Text> { @nodes.get(name) else panic("no such node") }
+
+fn Station.name(self, node: Node<Text>) -> Text {
+  for name, known in @nodes {
+    if known == node { return name }
+  }
+
+  panic("an id has changed")
+}
+
+fn Station.names(self, nodes: [Node<Text>]) -> Text { nodes.map(node => @name(node)).join(" ") }
+
+fn Station.children(self, name: Str) -> Text { @names(@forest.children(@node(name))) }
+
+fn Station.is_root(self, name: Str) -> Bool { @forest.tree_of(@node(name))?.root == @node(name) }
+
+// Writes each report as its root and its size.
+fn Station.trees(self, reports: [Abandoned<Text>]) -> Text {
+  reports.map(tree => "{@name(tree.root)}:{tree.size}").join(" ")
+}
+
+fn Station.steps(self) -> (Size, Size) { (@history.undo_count(), @history.redo_count()) }
+
+fn Station.cut(edit self, name: Str) -> Text { @trees(@history.cut(edit @forest, @node(name))) }
+
+fn Station.graft(edit self, name: Str, place: Place<Text>) -> Text {
+  @trees(@history.graft(edit @forest, @node(name), place))
+}
+
+fn Station.undo(edit self) -> Text? { @names(try @history.undo(edit @forest)) }
+
+fn Station.redo(edit self) -> Text? { @names(try @history.redo(edit @forest)) }
+
+fn Station.clear(edit self) -> Text { @trees(@history.clear(edit @forest)) }
+
+test "a cut branch lives until its step is forgotten" {
+  on_station((edit it) => {
+    expect it.cut("B") == "" and it.forest.live_count == 6 and it.children("S") == "A C"
+    expect it.undo() == "B" and it.children("S") == "A B C"
+    expect it.redo() == "B" and it.children("S") == "A C"
+    expect it.clear() == "B:3" and it.steps() == (0, 0)
+    expect it.forest.live_count == 3 and it.forest.condemned_count == 0
+  })
+}
+
+test "the oldest step is forgotten when the limit would be passed" {
+  on_station(limit: 2, (edit it) => {
+    for (name, report) in [("A", ""), ("B", ""), ("C", "A:1")] {
+      expect it.cut(name) == report
+      it.history.end_step()
+    }
+
+    expect it.undo() == "C" and it.undo() == "B" and it.children("S") == "B C"
+    expect it.undo() is none and it.steps() == (0, 2)
+  })
+}
+
+test "closing reports every tree in the order that they're freed, and frees one batch" {
+  on_station(batch: 2, (edit it) => {
+    for name in ["A", "B", "C"] { expect it.cut(name) == "" }
+    expect it.forest.release(it.handle.take() else panic("S is held")) is none
+    closing = replace(edit it.history, History.new(it.forest, 10))
+    expect it.trees(closing.close(edit it.forest)) == "A:1 B:3 C:1 S:1"
+    expect it.forest.live_count == 0 and it.forest.condemned_count == 4
+    for name in ["B1", "B2", "C", "S"] { expect it.forest.free_next()?.1 == name }
+  })
+}
+
+test "an edit that's refused or moves nothing leaves the steps alone" {
+  on_station((edit it) => {
+    _ = it.cut("B")
+    _ = it.undo()
+    expect it.graft("S", :last_in(it.node("B1"))) fails :cycle
+    expect it.graft("S", :after(it.node("S"))) fails :beside_root
+    expect it.graft("C", :last_in(it.node("S"))) == ""
+    expect it.graft("B", :after(it.node("A"))) == ""
+    expect it.cut("S") == ""
+    expect it.graft("A", :first_in(it.node("S"))) == ""
+    for name in ["B", "C"] { expect it.graft("B", :before(it.node(name))) == "" }
+    expect it.graft("B", :after(it.node("B"))) == ""
+    expect it.children("S") == "A B C" and it.steps() == (0, 1)
+    expect it.redo() == "B" and it.children("S") == "A C"
+  })
+}
+
+test "a step that's out of date changes nothing, and can be tried again" {
+  on_station((edit it) => {
+    _ = it.graft("A", :last_in(it.node("C")))
+    _ = it.cut("B")
+    _ = it.forest.graft(it.node("A"), :first_in(it.node("S")))
+    expect it.undo() fails OutOfDate {}
+    expect it.children("S") == "A C" and it.is_root("B") and it.steps() == (1, 0)
+    _ = it.forest.graft(it.node("A"), :last_in(it.node("C")))
+    expect it.undo() == "B A" and it.children("S") == "A B C"
+  })
+}
+
+test "a node goes first if its sibling has gone, and never beneath itself" {
+  on_station((edit it) => {
+    _ = it.cut("B")
+    expect it.forest.cut(it.node("A")) == Abandoned { root: it.node("A"), size: 1 }
+    expect it.undo() == "B" and it.children("S") == "B C"
+    expect it.redo() == "B"
+    _ = it.forest.graft(it.node("S"), :last_in(it.node("B1")))
+    expect it.undo() fails OutOfDate {}
+    expect it.is_root("B") and it.forest.tree_of(it.node("B"))?.size == 5
+  })
+}
+
+test "a refused undo doesn't end its step, or lose the sibling that a node followed" {
+  on_station((edit it) => {
+    _ = it.graft("B", :last_in(it.node("A")))
+    _ = it.cut("B2")
+    _ = it.forest.graft(it.node("B1"), :last_in(it.node("C")))
+    _ = it.forest.graft(it.node("B"), :last_in(it.node("C")))
+    expect it.undo() fails OutOfDate {}
+    expect it.redo() is none and it.cut("C") == "" and it.steps() == (1, 0)
+    _ = it.forest.graft(it.node("B1"), :last_in(it.node("B")))
+    _ = it.forest.graft(it.node("B"), :last_in(it.node("A")))
+    expect it.undo() == "C B2 B" and it.children("B") == "B1 B2"
+  })
+}
+
+test "redo puts a node after the sibling that it followed when it was undone" {
+  on_station((edit it) => {
+    _ = it.graft("A", :first_in(it.node("B")))
+    _ = it.forest.graft(it.node("B2"), :first_in(it.node("B")))
+    expect it.undo() == "A" and it.redo() == "A" and it.children("B") == "B2 A B1"
+  })
+}
+
+test "an edit can use a node that only the step which it forgets was holding" {
+  on_station(limit: 1, (edit it) => {
+    _ = it.cut("B")
+    it.history.end_step()
+    expect it.graft("B", :last_in(it.node("C"))) == "" and it.children("C") == "B"
+    expect it.undo() == "B" and it.is_root("B") and it.undo() is none
+  })
+}
+
+fn undo_in_another_forest() {
+  var ours = Forest<Int>.seeded(1), theirs = Forest<Int>.seeded(2)
+  var history = History.new(ours, 1)
+  _ = history.undo(edit theirs) catch _ { none }
+  _ = history.close(edit ours)
+}
+
+test "using a history with another forest is a panic" {
+  sim.allow_panics(1)
+  expect tasks.isolated(() => undo_in_another_forest()) fails tasks.StopReport { .. }
+}
+
+fn start_and_close(limit: Int) {
+  var forest = Forest<Int>.new()
+  _ = History.new(forest, limit).close(edit forest)
+}
+
+test "any limit of one step or more will do, and no other" {
+  start_and_close(each(1, Int.max_value()))
+  sim.allow_panics(1)
+  expect tasks.isolated(() => start_and_close(0)) fails tasks.StopReport { .. }
+}
