@@ -25,7 +25,7 @@ type Step<T: Owned> = List<Edit<T>>
 type Edit<T: Owned> { handle: Handle<T>, from: Position<T>, to: Position<T> }
 
 // Where a node is among its parent's children. A root has neither, and the sibling isn't held.
-type Position<T> { parent: Handle<T>?, follows: Node<T>? }
+type Position<T> { parent: Handle<T>? = none, follows: Node<T>? = none }
 
 // Other edits have moved a step's nodes, so that it can't be undone or redone for now.
 pub data OutOfDate {}
@@ -56,6 +56,23 @@ pub fn History.redo_count(self) -> Size { @undone.size }
 pub fn History.end_step(edit self) { @is_in_step = false }
 
 // Edits. Each returns the trees that its forgetting condemned, in the order that they'll be freed.
+
+// Like `Forest.add`, and returns the new node too. Undoing it leaves that a root.
+pub fn History.add(
+  edit self,
+  edit forest: Forest<T>,
+  take value: T,
+  place: Place<T>,
+) -> (Node<T>, List<Abandoned<T>>) fails Refusal {
+  @check_forest(forest)
+
+  // Adding the node takes its share of the call's one batch first.
+  rest_of_batch = max(forest.batch - forest.condemned_count, 0)
+  node = forest.add(value, place)
+  handle = forest.hold_live(node)
+  added = Edit { handle, from: Position {}, to: forest.hold_position(node) }
+  (node, @record(edit forest, added, rest_of_batch))
+}
 
 // Like `Forest.cut`. Cutting a root records nothing.
 pub fn History.cut(edit self, edit forest: Forest<T>, node: Node<T>) -> List<Abandoned<T>>
@@ -163,7 +180,7 @@ fn Forest.hold_live(edit self, node: Node<T>) -> Handle<T> {
 }
 
 fn Forest.hold_position(edit self, node: Node<T>) -> Position<T> {
-  parent = @parent(node) else return Position { parent: none, follows: none }
+  parent = @parent(node) else return Position {}
   Position { parent: @hold_live(parent), follows: @previous_sibling(node) }
 }
 

@@ -56,6 +56,12 @@ fn Station.trees(self, reports: [Abandoned<Text>]) -> Text {
 
 fn Station.steps(self) -> (Size, Size) { (@history.undo_count(), @history.redo_count()) }
 
+fn Station.add(edit self, name: Str, place: Place<Text>) -> Text {
+  (node, reports) = @history.add(edit @forest, name, place)
+  @nodes[name] = node
+  @trees(reports)
+}
+
 fn Station.cut(edit self, name: Str) -> Text { @trees(@history.cut(edit @forest, @node(name))) }
 
 fn Station.graft(edit self, name: Str, place: Place<Text>) -> Text {
@@ -170,6 +176,34 @@ test "an edit can use a node that only the step which it forgets was holding" {
     it.history.end_step()
     expect it.graft("B", :last_in(it.node("C"))) == "" and it.children("C") == "B"
     expect it.undo() == "B" and it.is_root("B") and it.undo() is none
+  })
+}
+
+test "undoing an add leaves its node a root, until the step is forgotten" {
+  on_station((edit it) => {
+    expect it.add("D", :after(it.node("A"))) == ""
+    expect it.undo() == "D" and it.is_root("D") and it.children("S") == "A B C"
+    expect it.add("E", :after(it.node("D"))) fails :beside_root
+    expect it.redo() == "D" and it.children("S") == "A D B C" and it.undo() == "D"
+    expect it.add("E", :last_in(it.node("S"))) == "D:1" and it.forest.condemned_count == 0
+    expect it.add("F", :last_in(it.node("D"))) fails :gone
+  })
+}
+
+test "an add that forgets a step still frees just one batch" {
+  batch = each(0..7)
+  on_station(batch: batch, limit: 1, (edit it) => {
+    _ = it.cut("B")
+    it.history.end_step()
+    doomed = it.forest.plant("doomed")
+    for _ in 0..batch + 1 {
+      _ = it.forest.add("too", :last_in(doomed.node)) catch e { panic("{e}") }
+    }
+
+    _ = it.forest.release(doomed)
+    expect it.forest.condemned_count == 2
+    expect it.add("D", :last_in(it.node("S"))) == "B:3"
+    expect it.forest.condemned_count == max(5 - batch, 0)
   })
 }
 
