@@ -22,7 +22,13 @@ pub unique type History<T: Owned> {
 type Step<T: Owned> = List<Edit<T>>
 
 // Reversing an edit turns it into its opposite, so undo and redo are the same job.
-type Edit<T: Owned> { handle: Handle<T>, from: Position<T>, to: Position<T> }
+type Edit<T: Owned> { handle: Handle<T>, change: Change<T> }
+
+// A replacement keeps the value that its node doesn't have now.
+type Change<T: Owned> = moved(Move<T>) | replaced(T)
+
+// An add is a move from being a root.
+type Move<T> { from: Position<T>, to: Position<T> }
 
 // Where a node is among its parent's children. A root has neither, and the sibling isn't held.
 type Position<T> { parent: Handle<T>? = none, follows: Node<T>? = none }
@@ -70,8 +76,8 @@ pub fn History.add(
   rest_of_batch = max(forest.batch - forest.condemned_count, 0)
   node = forest.add(value, place)
   handle = forest.hold_live(node)
-  added = Edit { handle, from: Position {}, to: forest.hold_position(node) }
-  (node, @record(edit forest, added, rest_of_batch))
+  move = Move { from: Position {}, to: forest.hold_position(node) }
+  (node, @record(edit forest, Edit { handle, change: :moved(move) }, rest_of_batch))
 }
 
 // Like `Forest.cut`. Cutting a root records nothing.
@@ -96,6 +102,20 @@ pub fn History.graft(
   if forest.is_at(node, place) { return [] }
   graft = forest.move_and_hold(node, place)
   @record(edit forest, graft, forest.batch)
+}
+
+// Gives a node a new value, and keeps its old one. If that's refused, the new one is dropped.
+pub fn History.replace(
+  edit self,
+  edit forest: Forest<T>,
+  node: Node<T>,
+  take value: T,
+) -> List<Abandoned<T>> fails Refusal {
+  @check_forest(forest)
+  if not forest.is_alive(node) { fail :gone }
+  forest.swap_value(node, edit value)
+  handle = forest.hold_live(node)
+  @record(edit forest, Edit { handle, change: :replaced(value) }, forest.batch)
 }
 
 // Takes back the latest step, and returns its edits' nodes, last edit first. Returns none if
@@ -186,10 +206,12 @@ fn Forest.hold_position(edit self, node: Node<T>) -> Position<T> {
 
 fn Forest.let_go_of_step(edit self, take step: Step<T>, edit reports: List<Abandoned<T>>) {
   for forgotten in take step {
-    Edit { handle, from, to } = take forgotten
+    Edit { handle, change } = take forgotten
     @let_go(handle, edit reports)
-    @let_go(take from.parent, edit reports)
-    @let_go(take to.parent, edit reports)
+    if take change is :moved(Move { from, to }) {
+      @let_go(take from.parent, edit reports)
+      @let_go(take to.parent, edit reports)
+    }
   }
 }
 
@@ -214,7 +236,7 @@ fn Forest.move_and_hold(edit self, node: Node<T>, place: Place<T>?) -> Edit<T> {
   handle = @hold_live(node)
   from = @hold_position(node)
   @move(node, place) catch e { panic("{e}") }
-  Edit { handle, from, to: @hold_position(node) }
+  Edit { handle, change: :moved(Move { from, to: @hold_position(node) }) }
 }
 
 // Moves a node to a place, or with none, cuts it. It must be held, and so must any parent of it.
@@ -255,17 +277,31 @@ fn Forest.reverse_step(edit self, edit step: Step<T>) -> List<Node<T>> fails Out
 
 fn Forest.reverse(edit self, edit made: Edit<T>) fails OutOfDate {
   node = made.handle.node
-  if @parent(node) != made.to.parent?.node { fail OutOfDate {} }
-  made.to.follows = @previous_sibling(node)
+  if edit made.change is :moved(move) {
+    if @parent(node) != move.to.parent?.node { fail OutOfDate {} }
+    move.to.follows = @previous_sibling(node)
+  }
+
   @go_back(edit made)
 }
 
 // It doesn't note the sibling that the node leaves, so a refused step keeps those that it had.
 fn Forest.go_back(edit self, edit made: Edit<T>) fails OutOfDate {
-  @move(made.handle.node, @place_for(made.from)) catch e {
-    if e != :cycle { panic("{e}") }
-    fail OutOfDate {}
-  }
+  node = made.handle.node
+  match edit made.change {
+    :replaced(value) => @swap_value(node, edit value)
+    :moved(move) => {
+      @move(node, @place_for(move.from)) catch e {
+        if e != :cycle { panic("{e}") }
+        fail OutOfDate {}
+      }
 
-  swap(edit made.from, edit made.to)
+      swap(edit move.from, edit move.to)
+    }
+  }
+}
+
+fn Forest.swap_value(edit self, node: Node<T>, edit value: T) {
+  edit current = @get(node) else panic("the node is alive")
+  swap(edit current, edit value)
 }

@@ -68,6 +68,12 @@ fn Station.graft(edit self, name: Str, place: Place<Text>) -> Text {
   @trees(@history.graft(edit @forest, @node(name), place))
 }
 
+fn Station.replace(edit self, name: Str, value: Str) -> Text {
+  @trees(@history.replace(edit @forest, @node(name), value))
+}
+
+fn Station.value(self, name: Str) -> Text? { try @forest.get(@node(name)) }
+
 fn Station.undo(edit self) -> Text? { @names(try @history.undo(edit @forest)) }
 
 fn Station.redo(edit self) -> Text? { @names(try @history.redo(edit @forest)) }
@@ -205,6 +211,63 @@ test "an add that forgets a step still frees just one batch" {
     expect it.add("D", :last_in(it.node("S"))) == "B:3"
     expect it.forest.condemned_count == max(5 - batch, 0)
   })
+}
+
+test "a step is undone last edit first, and redone first edit first" {
+  on_station((edit it) => {
+    if edit it.forest.get(it.node("C")) is some(value) { value = "shut" }
+    _ = it.add("D", :last_in(it.node("S")))
+    _ = it.graft("A", :first_in(it.node("D")))
+    _ = it.replace("C", "open")
+    expect it.undo() == "C A D" and it.children("S") == "A B C" and it.value("C") == "shut"
+    expect it.is_root("D") and it.children("D") == ""
+    expect it.redo() == "D A C" and it.children("S") == "B C D" and it.value("C") == "open"
+    expect it.children("D") == "A"
+    _ = it.undo()
+    expect it.cut("C") == "D:1" and it.steps() == (1, 0)
+  })
+}
+
+test "a replacement holds just its node, and swaps with whatever that has now" {
+  on_station((edit it) => {
+    _ = it.replace("B1", "open")
+    if edit it.forest.get(it.node("B1")) is some(value) { value = "stuck" }
+    expect it.forest.cut(it.node("B")) is none
+    expect it.forest.cut(it.node("B1")) == Abandoned { root: it.node("B"), size: 2 }
+    expect it.undo() == "B1" and it.value("B1") == "B1"
+    expect it.replace("B", "open") fails :gone
+    expect it.redo() == "B1" and it.value("B1") == "stuck"
+  })
+}
+
+port Files {
+  close(id: Int)
+}
+
+unique type Attachment { id: Int } cleanup Files.close(id)
+
+fn closed_files() -> List<Int> { Files.close.calls.map(call => call.args.id) }
+
+test "a value that can't be copied is kept until its replacement is forgotten" {
+  var forest = Forest<Attachment>.new()
+  (handle, doomed) = (forest.plant(Attachment { id: 1 }), forest.plant(Attachment { id: 0 }))
+  (node, gone) = (handle.node, doomed.node)
+  _ = forest.release(doomed)
+  var history = History.new(forest, 1)
+  {
+    _ = history.replace(edit forest, node, Attachment { id: 2 })
+    _ = history.undo(edit forest)
+    expect history.replace(edit forest, gone, Attachment { id: 3 }) fails :gone
+    expect closed_files() == [0, 3] and forest.get(node)?.id == 1
+    _ = history.replace(edit forest, node, Attachment { id: 4 })
+    expect closed_files() == [0, 3, 2]
+  } catch e {
+    panic("{e}")
+  }
+
+  _ = history.close(edit forest)
+  _ = forest.release(handle)
+  expect closed_files() == [0, 3, 2, 1, 4]
 }
 
 fn undo_in_another_forest() {
