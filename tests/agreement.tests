@@ -1,8 +1,8 @@
 // Runs the same calls on a Forest and on the plain model, and compares all that a user can see.
 
 import random
-import treecount { Abandoned, Forest, Handle, Node, Place, Refusal, Tree }
-import ./model { Model, Objection, Where }
+import treecount { Abandoned, Forest, Handle, History, Node, Place, Refusal, Tree }
+import ./model { Model, ModelHistory, Objection, Spot, Where }
 
 // A step's numbers pick among all the nodes that were ever made, or among the handles.
 type Step =
@@ -17,12 +17,13 @@ type Step =
 
 type Few = Int where 0 <= it <= 3
 
-// A node's value is its number in the model.
+// A node's first value is its number in the model.
 type Pair {
   forest: Forest<Int>,
   model: Model,
   nodes: List<Node<Int>> = [],
   handles: List<Handle<Int>> = [],
+  histories: List<History<Int>> = [],
 }
 
 fn Pair.new(batch: Size) -> Pair {
@@ -50,9 +51,15 @@ fn Pair.step(edit self, step: Step) {
   }
 
   expect refusal.map(it => "{it.name}") == objection.map(it => "{it.name}")
-  abandoned =
-    @model.sweep().map(root => Abandoned { root: @nodes[root], size: @model.branch(root).size })
-  expect abandoned.size <= 1 and report == abandoned.first()
+  @end_call(if report is some(tree) { [tree] } else { [] })
+}
+
+// The model takes the order of the reports from the forest, which then has to free them in it.
+fn Pair.end_call(edit self, reports: List<Abandoned<Int>>) {
+  roots = reports.map(tree => @nodes.find(tree.root) else panic("a report has an unknown root"))
+  expect roots.sorted() == @model.abandoned()
+  expect reports.map(tree => tree.size) == roots.map(root => @model.branch(root).size)
+  @model.end_call(roots)
   expect @forest.condemned_count == @model.unfreed.size
   for handle in @handles {
     // Callers may write this pattern, so a Handle can't be given another field.
@@ -93,7 +100,8 @@ fn Pair.run(edit self, step: Step, edit objection: Objection?) -> Abandoned<Int>
     }
     :free(limit) => { expect @forest.free(limit) == @model.free(limit).size }
     :free_next => {
-      expect @forest.free_next() == @model.free(1).first().map(id => (@nodes[id], id))
+      expect @forest.free_next()
+        == @model.free(1).first().map(id => (@nodes[id], @model.nodes[id].value))
     }
   }
 
@@ -126,7 +134,7 @@ fn Pair.check(self) {
     }
 
     children = expected.children.map(child => @nodes[child])
-    expect @forest.get(node) == id and @forest.children(node) == children
+    expect @forest.get(node) == expected.value and @forest.children(node) == children
     expect @forest.parent(node) == expected.parent.map(parent => @nodes[parent])
     expect @forest.first_child(node) == children.first()
       and @forest.last_child(node) == children.last()
@@ -142,7 +150,7 @@ fn Pair.check(self) {
 fn Pair.check_tree(self, id: Int) {
   root = @nodes[id]
   members = @model.branch(id)
-  tree = Tree { root, size: members.size, handles: @model.held.count(node => members.has(node)) }
+  tree = Tree { root, size: members.size, handles: @model.holds().count(node => members.has(node)) }
   expect @forest.previous_sibling(root) is none and @forest.next_sibling(root) is none
   for member in members {
     expect @forest.tree_of(@nodes[member]) == tree and @forest.contains(root, @nodes[member])
@@ -150,14 +158,20 @@ fn Pair.check_tree(self, id: Int) {
   }
 }
 
-// Releases every handle, after which nothing may be left.
+// Releases every handle and closes every history, after which nothing may be left.
 fn Pair.finish(take self) {
   while not @handles.is_empty() { @step(:release(0)) }
+  while @histories.pop() is some(history) {
+    _ = @model.histories.pop()
+    @end_call(history.close(edit @forest))
+  }
+
   @check()
   while not @model.unfreed.is_empty() { @step(:free_next) }
   expect @forest.live_count == 0 and @forest.free_next() is none
-  Pair { handles, .. } = take self
+  Pair { handles, histories, .. } = take self
   handles.drop_empty()
+  histories.drop_empty()
 }
 
 test "a forest agrees with the plain collector" (batch: Few, steps: List<Step>) {
@@ -246,6 +260,187 @@ test "they agree on an editor's day, with a run of pipe, a layer and stations" {
     })
 
     if n % 100 == 0 { pair.check() }
+  }
+
+  pair.finish()
+}
+
+// Histories
+
+type HistoryCall =
+  | add(Where, u16)
+  | cut(u16)
+  | graft(u16, Where, u16)
+  | replace(u16, Int)
+  | end_step
+  | undo
+  | redo
+  | clear
+
+type Call = direct(Step) | first(HistoryCall) | second(HistoryCall)
+
+fn Pair.start_history(edit self, limit: Int) {
+  @histories.push(History.new(@forest, limit))
+  @model.histories.push(ModelHistory { limit })
+}
+
+fn Pair.call(edit self, call: Call) {
+  match call {
+    :direct(step) => @step(step)
+    :first(made) => @call_history(0, made)
+    :second(made) => @call_history(1, made)
+  }
+
+  @check()
+}
+
+fn Pair.call_history(edit self, which: Int, call: HistoryCall) {
+  var objection: Objection? = none, refusal: Objection? = none
+  reports = @run_history(which, call, edit objection) catch e {
+    refusal = match e {
+      Refusal(reason) => Objection.from_name(reason.name)
+      else => :out_of_date
+    }
+
+    []
+  }
+
+  expect refusal == objection
+  @end_call(reports)
+  expect @histories[which].undo_count() == @model.histories[which].done.size
+  expect @histories[which].redo_count() == @model.histories[which].undone.size
+}
+
+fn Pair.run_history(
+  edit self,
+  which: Int,
+  call: HistoryCall,
+  edit objection: Objection?,
+) -> List<Abandoned<Int>> {
+  match call {
+    :add(how, anchor) => {
+      objection = @model.add(how, @pick(anchor))
+      if objection is none { @model.record_move(which, @nodes.size, Spot {}) }
+      place = @place(how, @pick(anchor))
+      (node, reports) = @histories[which].add(edit @forest, @nodes.size, place)
+      @nodes.push(node)
+      return reports
+    }
+    :cut(number) => {
+      node = @pick(number)
+      before = @model.spot(node)
+      objection = @model.cut(node)
+      @model.record_move(which, node, before)
+      return @histories[which].cut(edit @forest, @nodes[node])
+    }
+    :graft(number, how, anchor) => {
+      (node, place) = (@pick(number), @place(how, @pick(anchor)))
+      before = @model.spot(node)
+      objection = @model.graft(node, how, @pick(anchor))
+      @model.record_move(which, node, before)
+      return @histories[which].graft(edit @forest, @nodes[node], place)
+    }
+    :replace(number, value) => {
+      node = @pick(number)
+      objection = @model.replace(which, node, value)
+      return @histories[which].replace(edit @forest, @nodes[node], value)
+    }
+    :end_step => {
+      @model.histories[which].is_in_step = false
+      @histories[which].end_step()
+    }
+    :undo | :redo => {
+      ids = (if call == :undo { @model.undo(which) } else { @model.redo(which) }) catch e {
+        objection = e
+        none
+      }
+
+      edit history = @histories[which]
+      nodes = if call == :undo { history.undo(edit @forest) } else { history.redo(edit @forest) }
+      expect nodes == ids.map(step => step.map(id => @nodes[id]))
+    }
+    :clear => {
+      @model.histories[which] = ModelHistory { limit: @model.histories[which].limit }
+      return @histories[which].clear(edit @forest)
+    }
+  }
+
+  []
+}
+
+test "two histories and direct edits agree with the model" (
+  batch: Few,
+  limit: Few,
+  calls: List<Call>,
+) {
+  var pair = Pair.new(batch)
+  for _ in 0..2 { pair.start_history(limit + 1) }
+  for parent in [0, 0, 0, 2, 2] { _ = pair.append(parent) }
+  for call in calls { pair.call(call) }
+  pair.finish()
+}
+
+fn Pair.random_history_call(self, edit rng: random.Rng) -> HistoryCall {
+  (node, anchor) = (@random_node(edit rng), @random_node(edit rng))
+  how = Where.all[rng.below(4)]
+  match rng.below(60) {
+    0..=4 => :add(how, anchor)
+    5..=8 => :cut(node)
+    9..=22 => :graft(node, how, anchor)
+    23..=26 => :replace(node, rng.below(1000))
+    27..=33 => :end_step
+    34..=46 => :undo
+    47..=58 => :redo
+    else => :clear
+  }
+}
+
+// The trees are small, so that steps often get in each other's way.
+test "they agree when undo and redo are frequent" {
+  var rng = random.new(each(0..30)), pair = Pair.new(each(0, 2, 64))
+  for limit in [2, 6] { pair.start_history(limit) }
+  for parent in [0, 0, 0, 2, 2] { _ = pair.append(parent) }
+  for _ in 0..200 {
+    pair.call(match rng.below(6) {
+      0 => :direct(pair.random_step(edit rng))
+      1 | 2 => :first(pair.random_history_call(edit rng))
+      else => :second(pair.random_history_call(edit rng))
+    })
+  }
+
+  pair.finish()
+}
+
+// A node's value, its parent and its children.
+type Picture = List<(Int?, Node<Int>?, List<Node<Int>>)>
+
+fn Pair.picture(self, nodes: [Node<Int>]) -> Picture {
+  nodes.map(node => (@forest.get(node), @forest.parent(node), @forest.children(node)))
+}
+
+// This only compares the forest with its own past, so it shares no rule with the model.
+test "with no other edits, undo and redo give back exactly the trees that there were" {
+  var rng = random.new(each(0..10)), pair = Pair.new(64)
+  pair.start_history(20)
+
+  // The largest tree spans several chunks.
+  for size in 1..each(6, 400) { _ = pair.append(size - 1 - rng.below(min(size, 5))) }
+  var pictures: List<Picture> = [pair.picture(pair.nodes)]
+  while pictures.size <= 20 {
+    call = pair.random_history_call(edit rng)
+    if call is :undo | :redo | :clear { continue }
+    pair.call_history(0, call)
+    if call == :end_step and pair.histories[0].undo_count() == pictures.size {
+      pictures.push(pair.picture(pair.nodes))
+    }
+  }
+
+  for call in [HistoryCall.undo, :redo, :undo] {
+    for _ in 0..20 {
+      pair.call_history(0, call)
+      expected = pictures[pair.histories[0].undo_count()]
+      expect pair.picture(pair.nodes[..expected.size]) == expected
+    }
   }
 
   pair.finish()

@@ -2,9 +2,14 @@
 // every tree from its held nodes. Its nodes are numbered in the order that they were made.
 
 pub type Where = first_in | last_in | before | after
-pub type Objection = gone | cycle | beside_root
+pub type Objection = gone | cycle | beside_root | out_of_date
 
-pub data ModelNode { parent: Int? = none, children: List<Int> = [], is_alive: Bool = true }
+pub data ModelNode {
+  value: Int,
+  parent: Int? = none,
+  children: List<Int> = [],
+  is_alive: Bool = true,
+}
 
 // `held` has an entry for each handle, and `unfreed` has the condemned nodes that are still to go.
 pub data Model {
@@ -12,6 +17,9 @@ pub data Model {
   nodes: List<ModelNode> = [],
   held: List<Int> = [],
   unfreed: List<Int> = [],
+  // Whether the current call has added a node or condemned a tree.
+  owes_batch: Bool = false,
+  histories: List<ModelHistory> = [],
 }
 
 pub fn Model.root(self, node: Int) -> Int {
@@ -37,33 +45,53 @@ pub fn Model.free(edit self, limit: Size) -> List<Int> {
   freed
 }
 
-// Condemns each live tree that has no held node, and returns their roots.
-pub fn Model.sweep(edit self) -> List<Int> {
-  kept = Set.of(@held.map(node => @root(node)))
+// Lists a node once for each handle to it, and for each reason that a history has to hold it.
+pub fn Model.holds(self) -> List<Int> {
+  var holds = copy @held
+  for history in @histories {
+    for made in (history.done + history.undone).flat_map(step => step) {
+      holds.push(made.node)
+      for parent in [made.before.parent, made.after.parent] {
+        if parent is some(node) { holds.push(node) }
+      }
+    }
+  }
+
+  holds
+}
+
+// The roots of the live trees that have no held node.
+pub fn Model.abandoned(self) -> List<Int> {
+  kept = Set.of(@holds().map(node => @root(node)))
   var roots = List<Int>()
   for id, node in @nodes {
     if node.is_alive and node.parent is none and not kept.has(id) { roots.push(id) }
   }
 
+  roots
+}
+
+// Condemns some trees, in this order, and frees the call's one batch if it owes one.
+pub fn Model.end_call(edit self, roots: [Int]) {
   for root in roots {
     for node in @branch(root) { @nodes[node].is_alive = false }
     @unfreed.append(@branch(root))
-    _ = @free(@batch)
   }
 
-  roots
+  if @owes_batch or roots.size > 0 { _ = @free(@batch) }
+  @owes_batch = false
 }
 
 pub fn Model.plant(edit self) {
   @held.push(@nodes.size)
-  @nodes.push(ModelNode {})
-  _ = @free(@batch)
+  @nodes.push(ModelNode { value: @nodes.size })
+  @owes_batch = true
 }
 
 pub fn Model.add(edit self, how: Where, anchor: Int) -> Objection? {
   if @objection_to_place(how, anchor) is some(objection) { return objection }
-  @nodes.push(ModelNode {})
-  _ = @free(@batch)
+  @nodes.push(ModelNode { value: @nodes.size })
+  @owes_batch = true
   @put(@nodes.size - 1, how, anchor)
   none
 }
@@ -108,4 +136,94 @@ fn Model.put(edit self, node: Int, how: Where, anchor: Int) {
   }
 
   children.insert(at, node)
+}
+
+// Histories, written from the ticket. A refused step is put right by going back to a copy.
+
+pub data Spot { parent: Int? = none, follows: Int? = none }
+
+// Only a replacement has a value, and it has no parents.
+pub data ModelEdit { node: Int, before: Spot = Spot {}, after: Spot = Spot {}, value: Int? = none }
+
+// Each step has its edits in the order that they were made.
+pub data ModelHistory {
+  limit: Int,
+  done: List<List<ModelEdit>> = [],
+  undone: List<List<ModelEdit>> = [],
+  is_in_step: Bool = false,
+}
+
+pub fn Model.spot(self, node: Int) -> Spot {
+  parent = @nodes[node].parent else return Spot {}
+  children = @nodes[parent].children
+  at = children.find(node) else panic("a parent lists its child")
+  Spot { parent, follows: children.get(at - 1) }
+}
+
+// Records an add, cut or graft that has just been tried, if it moved its node.
+pub fn Model.record_move(edit self, history: Int, node: Int, before: Spot) {
+  after = @spot(node)
+  if after != before {
+    @histories[history].record(ModelEdit { node, before, after })
+  }
+}
+
+pub fn Model.replace(edit self, history: Int, node: Int, value: Int) -> Objection? {
+  if not @nodes[node].is_alive { return :gone }
+  @histories[history].record(ModelEdit { node, value: @nodes[node].value })
+  @nodes[node].value = value
+  none
+}
+
+fn ModelHistory.record(edit self, made: ModelEdit) {
+  if not @is_in_step {
+    @undone = []
+    @done.push([])
+    if @done.size > @limit { _ = @done.remove(0) }
+  }
+
+  @is_in_step = true
+  @done[@done.size - 1].push(made)
+}
+
+// These two return the step's nodes, or none if there's no step.
+pub fn Model.undo(edit self, history: Int) -> List<Int>? fails Objection {
+  var trial = copy self
+  var step = try trial.histories[history].done.pop()
+  for at in reverse 0..step.size {
+    edit made = step[at]
+    trial.take_turn(made.node, edit made.value, edit made.after, made.before)
+  }
+
+  trial.histories[history].undone.push(step)
+  trial.histories[history].is_in_step = false
+  self = trial
+  step.map(made => made.node).reversed()
+}
+
+pub fn Model.redo(edit self, history: Int) -> List<Int>? fails Objection {
+  var trial = copy self
+  var step = try trial.histories[history].undone.pop()
+  for edit made in step {
+    trial.take_turn(made.node, edit made.value, edit made.before, made.after)
+  }
+
+  trial.histories[history].done.push(step)
+  self = trial
+  step.map(made => made.node)
+}
+
+fn Model.take_turn(edit self, node: Int, edit kept: Int?, edit from: Spot, to: Spot)
+    fails Objection {
+  if edit kept is some(value) { return swap(edit value, edit @nodes[node].value) }
+  if @nodes[node].parent != from.parent { fail :out_of_date }
+  if to.parent is some(parent) and @branch(node).has(parent) { fail :out_of_date }
+  from = @spot(node)
+  _ = @cut(node)
+  parent = to.parent else return
+  if to.follows is some(sibling) and @nodes[parent].children.has(sibling) {
+    @put(node, :after, sibling)
+  } else {
+    @put(node, :first_in, parent)
+  }
 }
