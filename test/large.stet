@@ -3,7 +3,7 @@
 // gives another number of nodes.
 
 import random
-import treecount { Forest, Node }
+import treecount { Abandoned, Forest, History, Node, Place }
 
 const rounds = 500_000
 const batch = 64
@@ -47,6 +47,29 @@ fn Trial.move(edit self) {
   _ = @forest.graft(node, :first_in(@pick())) catch :cycle { return }
 }
 
+fn Trial.move_in_a_step(edit self, edit history: History<Int>) {
+  node = @pick()
+  place: Place<Int> = :first_in(@pick())
+  _ = history.graft(edit @forest, node, place) catch :cycle { return }
+  history.end_step()
+}
+
+// The limit is large, and is passed, so a history that moved its steps along would take hours too.
+fn Trial.undo_and_redo(edit self) {
+  limit = rounds / 5
+  var history = History.new(@forest, limit)
+  {
+    timed("graft with a history", 2 * limit, () => @move_in_a_step(edit history))
+    steps = history.undo_count()
+    timed("undo", steps, () => { _ = history.undo(edit @forest) })
+    timed("redo", steps, () => { _ = history.redo(edit @forest) })
+  } catch e {
+    panic("{e}")
+  }
+
+  if not history.close(edit @forest).is_empty() { panic("a held tree was condemned") }
+}
+
 fn timed<E>(name: Str, calls: Int, call: fn() fails E) fails E {
   start = Clock.monotonic()
   for _ in 0..calls { call() }
@@ -68,6 +91,7 @@ fn run(shape: Shape, size: Int) {
     panic("{e}")
   }
 
+  trial.undo_and_redo()
   if trial.forest.release(handle)?.size != size { panic("the whole tree wasn't reported") }
   if trial.forest.condemned_count != size - batch { panic("a release didn't free one batch") }
   timed("free a batch of {batch}", (size - batch).ceil_div(batch), () => {
@@ -75,6 +99,66 @@ fn run(shape: Shape, size: Int) {
   })
 
   if trial.forest.condemned_count + trial.forest.live_count > 0 { panic("nodes were left over") }
+}
+
+// Cuts a branch with a long chain in it from a station, and undoes and redoes that again and again.
+fn undo_a_large_cut(size: Int) {
+  Console.print("a cut of {size.with_commas()} nodes")
+  start = Clock.monotonic()
+  var forest = Forest<Int>.new(batch)
+  station = forest.plant(0)
+  var history = History.new(forest, 10)
+  {
+    _ = forest.add(0, :last_in(station.node))
+    branch = forest.add(0, :last_in(station.node))
+    _ = forest.add(0, :last_in(station.node))
+    var end = forest.add(0, :last_in(branch))
+    _ = forest.add(0, :last_in(branch))
+    for n in 0..size { end = forest.add(n, :last_in(end)) }
+
+    _ = history.cut(edit forest, branch)
+    timed("undo and redo", 100_000, () => {
+      if history.undo(edit forest) != [branch] { panic("the cut wasn't undone") }
+      if history.redo(edit forest) != [branch] { panic("the cut wasn't redone") }
+    })
+
+    if history.clear(edit forest) != [Abandoned { root: branch, size: size + 3 }] {
+      panic("the branch wasn't reported")
+    }
+  } catch e {
+    panic("{e}")
+  }
+
+  if Clock.monotonic() - start > 10s { panic("undo and redo were too slow") }
+  if forest.condemned_count != size + 3 - batch { panic("clearing didn't free one batch") }
+  _ = history.close(edit forest)
+  _ = forest.release(station)
+}
+
+// One step cuts every child of a root, so forgetting it condemns that many trees.
+fn forget_a_large_step(size: Int) {
+  Console.print("a step of {size.with_commas()} cuts")
+  var forest = Forest<Int>.new(batch)
+  root = forest.plant(0)
+  var history = History.new(forest, 1)
+  {
+    for n in 0..size { _ = forest.add(n, :last_in(root.node)) }
+    for child in forest.children(root.node) { _ = history.cut(edit forest, child) }
+    timed("undo and redo", 1, () => {
+      if history.undo(edit forest)?.size != size { panic("the step wasn't undone") }
+      if history.redo(edit forest)?.size != size { panic("the step wasn't redone") }
+    })
+  } catch e {
+    panic("{e}")
+  }
+
+  timed("clear", 1, () => {
+    if history.clear(edit forest).size != size { panic("a tree wasn't reported") }
+  })
+
+  if forest.condemned_count != size - batch { panic("clearing didn't free one batch") }
+  _ = history.close(edit forest)
+  if forest.release(root)?.size != 1 { panic("a forgotten edit kept its parent alive") }
 }
 
 fn main() -> u8 {
@@ -85,5 +169,7 @@ fn main() -> u8 {
   }
 
   for shape in Shape.all { run(shape, size) }
+  undo_a_large_cut(size)
+  forget_a_large_step(size)
   0
 }

@@ -10,7 +10,7 @@ trap 'rm -f "$file"' EXIT
 # Checks a main that has a forest and a handle, followed by these lines.
 check() {
   {
-    echo 'import ../treecount { Forest, Handle }'
+    echo 'import ../treecount { Forest, Handle, History }'
     echo 'fn main() {'
     printf '  %s\n' 'var forest = Forest<Int>.new()' 'handle = forest.plant(1)' "$@"
     echo '}'
@@ -35,3 +35,14 @@ refused private-field '_ = forest.release(Handle { node: handle.node })' '_ = fo
 refused not-yours 'Handle { node } = take handle' '_ = forest.get(node)'
 refused unmet-trait 'var twin = copy forest' '_ = twin.release(handle)'
 refused unmet-trait 'var outer = Forest<Handle<Int>>.new()' '_ = outer.release(outer.plant(handle))'
+
+# Nor may a history be copied or lost, since it has handles.
+start='_ = forest.release(handle); var history = History.new(forest, 1)'
+close='_ = history.close(edit forest)'
+check "$start" 'history.end_step()' "$close"
+
+refused not-finished "$start" 'history.end_step()'
+refused not-finished "$start" '_ = history.undo(edit forest)' "$close"
+refused use-after-move "$start" "$close" "$close"
+refused unmet-trait "$start" 'twin = copy history' '_ = twin.close(edit forest)' "$close"
+refused unmet-trait "$start" 'var outer = Forest<History<Int>>.new()' '_ = outer.release(outer.plant(history))'
