@@ -17,6 +17,9 @@ pub unique type History<T: Owned> {
   // The first generation of its forest, which tells that from any other.
   forest_mark: u32,
 } must finish
+  claim @limit >= 1 and @done.size + @undone.size <= @limit
+  claim not @is_in_step or (@done.size > 0 and @undone.size == 0)
+  claim (every step in @done.items() { step.size > 0 }) and every step in @undone { step.size > 0 }
 
 // The edit to reverse first is the last one.
 type Step<T: Owned> = List<Edit<T>>
@@ -43,6 +46,7 @@ OutOfDate is Shown {
 // Starts a history that remembers up to `limit` steps. Using it with another forest is a panic.
 pub fn History.new(forest: Forest<T>, limit: Int) -> History<T> {
   require limit >= 1
+  claim result.limit == limit and result.done.size == 0 and result.undone.size == 0
 
   History {
     limit,
@@ -70,6 +74,15 @@ pub fn History.add(
   take value: T,
   place: Place<T>,
 ) -> (Node<T>, List<Abandoned<T>>) fails Refusal {
+  claim if fails { identical(self, old self) and identical(forest, old forest) }
+  claim @matches_handles(old self, forest, old forest)
+  claim if (old forest).refusal_of(place) is some(refusal) { fails refusal } else { succeeds }
+  claim if succeeds {
+    @has_recorded(old self) and forest.accounts_for_all(result.1, 1, old forest)
+  }
+
+  claim forest.carries_on(old forest)
+
   @check_forest(forest)
 
   // Adding the node takes its share of the call's one batch first.
@@ -83,6 +96,20 @@ pub fn History.add(
 // Like `Forest.cut`. Cutting a root records nothing.
 pub fn History.cut(edit self, edit forest: Forest<T>, node: Node<T>) -> List<Abandoned<T>>
     fails Refusal {
+  claim if fails { identical(self, old self) and identical(forest, old forest) }
+  claim @matches_handles(old self, forest, old forest)
+  claim if (old forest).lives(node) { succeeds } else { fails :gone }
+  claim if succeeds { forest.accounts_for_all(result, 0, old forest) }
+  claim if succeeds { forest.reports_once(result, old forest) }
+  claim forest.carries_on(old forest)
+  claim if succeeds {
+    if (old forest).is_root(node) {
+      identical(self, old self) and identical(forest, old forest)
+    } else {
+      @has_recorded(old self)
+    }
+  }
+
   @check_forest(forest)
   if not forest.is_alive(node) { fail :gone }
   if forest.parent(node) is none { return [] }
@@ -97,6 +124,24 @@ pub fn History.graft(
   node: Node<T>,
   place: Place<T>,
 ) -> List<Abandoned<T>> fails Refusal {
+  claim if fails { identical(self, old self) and identical(forest, old forest) }
+  claim @matches_handles(old self, forest, old forest)
+  claim if succeeds { forest.accounts_for_all(result, 0, old forest) }
+  claim if succeeds { forest.reports_once(result, old forest) }
+  claim forest.carries_on(old forest)
+  claim @has_recorded(old self) or (identical(self, old self) and identical(forest, old forest))
+  claim if not (old forest).lives(node) {
+    fails :gone
+  } else if (old forest).refusal_of(place) is some(refusal) {
+    fails refusal
+  } else if any parent: Node<T> {
+    (old forest).is_parent_at(parent, place) and (old forest).is_under(parent, node)
+  } {
+    fails :cycle
+  } else {
+    succeeds
+  }
+
   @check_forest(forest)
   forest.check_graft(node, place)
   if forest.is_at(node, place) { return [] }
@@ -111,6 +156,16 @@ pub fn History.replace(
   node: Node<T>,
   take value: T,
 ) -> List<Abandoned<T>> fails Refusal {
+  claim if fails { identical(self, old self) and identical(forest, old forest) }
+  claim @matches_handles(old self, forest, old forest)
+  claim if (old forest).lives(node) { succeeds } else { fails :gone }
+  claim if succeeds {
+    @has_recorded(old self) and forest.accounts_for_all(result, 0, old forest)
+  }
+
+  claim if succeeds { forest.reports_once(result, old forest) }
+  claim forest.revives_nothing(old forest)
+
   @check_forest(forest)
   if not forest.is_alive(node) { fail :gone }
   forest.swap_value(node, edit value)
@@ -141,6 +196,10 @@ pub fn History.redo(edit self, edit forest: Forest<T>) -> List<Node<T>>? fails O
 
 // Forgets every step, and returns the trees that it condemned, in the order that they'll be freed.
 pub fn History.clear(edit self, edit forest: Forest<T>) -> List<Abandoned<T>> {
+  claim @done.size == 0 and @undone.size == 0 and @matches_handles(old self, forest, old forest)
+  claim forest.accounts_for_all(result, 0, old forest) and forest.reports_once(result, old forest)
+  claim forest.carries_on(old forest)
+
   @check_forest(forest)
   @is_in_step = false
   @forget(edit forest, 0, forest.batch)
@@ -148,6 +207,13 @@ pub fn History.clear(edit self, edit forest: Forest<T>) -> List<Abandoned<T>> {
 
 // The same, and ends the history.
 pub fn History.close(take self, edit forest: Forest<T>) -> List<Abandoned<T>> {
+  claim every node: Node<T> {
+    forest.handles_to(node) == (old forest).handles_to(node) - (old self).holds(node)
+  }
+
+  claim forest.accounts_for_all(result, 0, old forest) and forest.reports_once(result, old forest)
+  claim forest.carries_on(old forest)
+
   reports = @clear(edit forest)
   History { done, undone, .. } = take self
   done.into_list().drop_empty()
@@ -169,6 +235,13 @@ fn History.record(
   take made: Edit<T>,
   batch: Size,
 ) -> List<Abandoned<T>> {
+  claim @has_recorded(old self) and @limit == old @limit
+  claim forest.has_forgotten(result, batch, old forest)
+  claim every node: Node<T> {
+    forest.handles_to(node) - (old forest).handles_to(node) + (old made).holds(node)
+      == @holds(node) - (old self).holds(node)
+  }
+
   if @is_in_step {
     @done[@done.size - 1].push(made)
     return []
@@ -183,9 +256,25 @@ fn History.record(
 // Forgets the steps to redo, and all but the latest `kept` to undo. If that condemns any trees, it
 // frees up to `batch` nodes.
 fn History.forget(edit self, edit forest: Forest<T>, kept: Int, batch: Size) -> List<Abandoned<T>> {
+  proved require not @is_in_step and kept >= 0
+  claim @undone.size == 0 and @done.size == min(old @done.size, kept)
+  claim @limit == old @limit and not @is_in_step
+  claim @matches_handles(old self, forest, old forest)
+  claim forest.has_forgotten(result, batch, old forest)
+
   var reports = List<Abandoned<T>>()
-  while @undone.pop() is some(step) { forest.let_go_of_step(step, edit reports) }
+  while @undone.pop() is some(step) {
+    invariant @matches_handles(old self, forest, old forest)
+    invariant forest.only_condemns(reports, old forest)
+
+    forest.let_go_of_step(step, edit reports)
+  }
+
   while @done.size > kept and @done.pop_front() is some(step) {
+    invariant @matches_handles(old self, forest, old forest)
+    invariant forest.only_condemns(reports, old forest)
+    invariant @done.size >= min(old @done.size, kept)
+
     forest.let_go_of_step(step, edit reports)
   }
 
@@ -196,16 +285,39 @@ fn History.forget(edit self, edit forest: Forest<T>, kept: Int, batch: Size) -> 
 // Holding and letting go
 
 fn Forest.hold_live(edit self, node: Node<T>) -> Handle<T> {
+  claim result.node == node and (old self).lives(node) and @adds_handles(old self, node, 1)
+  claim @keeps_trees(old self)
+
   @hold(node) else panic("the node is alive")
 }
 
 fn Forest.hold_position(edit self, node: Node<T>) -> Position<T> {
+  claim every parent: Node<T> {
+    (result.parent?.node == parent) == (old self).is_parent(parent, node)
+  }
+
+  claim every other: Node<T> {
+    @handles_to(other) == (old self).handles_to(other) + result.holds(other)
+  }
+
+  claim @keeps_trees(old self)
+
   parent = @parent(node) else return Position {}
   Position { parent: @hold_live(parent), follows: @previous_sibling(node) }
 }
 
 fn Forest.let_go_of_step(edit self, take step: Step<T>, edit reports: List<Abandoned<T>>) {
-  for forgotten in take step {
+  claim @reports_more(reports, old reports, old self)
+  claim every node: Node<T> {
+    @handles_to(node) == (old self).handles_to(node) - step_holds(old step, node)
+  }
+
+  for at, forgotten in take step {
+    invariant @reports_more(reports, old reports, old self)
+    invariant every node: Node<T> {
+      @handles_to(node) == (old self).handles_to(node) - step_holds((old step)[..at], node)
+    }
+
     Edit { handle, change } = take forgotten
     @let_go(handle, edit reports)
     if take change is :moved(Move { from, to }) {
@@ -216,6 +328,11 @@ fn Forest.let_go_of_step(edit self, take step: Step<T>, edit reports: List<Aband
 }
 
 fn Forest.let_go(edit self, take held: Handle<T>?, edit reports: List<Abandoned<T>>) {
+  claim @reports_more(reports, old reports, old self)
+  claim every node: Node<T> {
+    @handles_to(node) == (old self).handles_to(node) - Int((old held)?.node == node)
+  }
+
   if take held is some(handle) and @give_up(handle) is some(tree) { reports.push(tree) }
 }
 
@@ -233,14 +350,28 @@ fn Forest.is_at(self, node: Node<T>, place: Place<T>) -> Bool {
 
 // Makes a cut or a graft that won't be refused, and returns it as an edit.
 fn Forest.move_and_hold(edit self, node: Node<T>, place: Place<T>?) -> Edit<T> {
+  claim every other: Node<T> {
+    @handles_to(other) == (old self).handles_to(other) + result.holds(other)
+  }
+
+  claim @condemns_nothing(old self) and @keeps_values(old self)
+
   handle = @hold_live(node)
   from = @hold_position(node)
+  prove @holds_both_parts(node)
   @move(node, place) catch e { panic("{e}") }
   Edit { handle, change: :moved(Move { from, to: @hold_position(node) }) }
 }
 
 // Moves a node to a place, or with none, cuts it. It must be held, and so must any parent of it.
 fn Forest.move(edit self, node: Node<T>, place: Place<T>?) fails Refusal {
+  claim if fails { identical(self, old self) }
+  claim @adds_handles(old self, node, 0)
+    and @carries_on(old self)
+    and @keeps_parents(old self, node)
+  claim if (old self).holds_both_parts(node) { @condemns_nothing(old self) }
+
+  proof if @holds_both_parts(node) { @holds_every_part(node) }
   _ = if place is some(somewhere) { @graft(node, somewhere) } else { @cut(node) }
 }
 
@@ -302,6 +433,14 @@ fn Forest.go_back(edit self, edit made: Edit<T>) fails OutOfDate {
 }
 
 fn Forest.swap_value(edit self, node: Node<T>, edit value: T) {
+  claim @condemns_nothing(old self) and @keeps_parents(old self, none)
+  claim @adds_handles(old self, node, 0)
+  claim identical(@value_of(node), some(old value))
+  claim identical(some(value), (old self).value_of(node))
+  claim every other: Node<T> {
+    other == node or identical(@value_of(other), (old self).value_of(other))
+  }
+
   edit current = @get(node) else panic("the node is alive")
   swap(edit current, edit value)
 }

@@ -172,3 +172,85 @@ pub proof fn Forest.counts_its_nodes(self) {
 
   @has_ids()
 }
+
+// Histories
+
+spec fn Position.holds(self, node: Node<T>) -> Int { Int(@parent?.node == node) }
+
+spec fn Edit.holds(self, node: Node<T>) -> Int {
+  claim result >= 0
+
+  as_parent = match @change {
+    :moved(move) => move.from.holds(node) + move.to.holds(node)
+    :replaced(_) => 0
+  }
+
+  Int(@handle.node == node) + as_parent
+}
+
+spec fn step_holds<T: Owned>(step: [Edit<T>], node: Node<T>) -> Int {
+  claim result >= 0
+
+  step.sum(made => made.holds(node))
+}
+
+// The number of handles to a node that the remembered edits have.
+spec fn History.holds(self, node: Node<T>) -> Int {
+  @done.items().sum(step => step_holds(step, node)) + @undone.sum(step => step_holds(step, node))
+}
+
+// Whether a forest has gained and lost just the handles that the remembered edits have.
+spec fn History.matches_handles(
+  self,
+  before: History<T>,
+  forest: Forest<T>,
+  was: Forest<T>,
+) -> Bool {
+  every node: Node<T> {
+    forest.handles_to(node) - was.handles_to(node) == @holds(node) - before.holds(node)
+  }
+}
+
+// Whether one more edit has been remembered, in the latest step or in a new one.
+spec fn History.has_recorded(self, before: History<T>) -> Bool {
+  @is_in_step
+    and @undone.size == 0
+    and @done.size
+      == if before.is_in_step { before.done.size } else { min(before.done.size + 1, @limit) }
+}
+
+spec fn total_size<T>(reports: [Abandoned<T>]) -> Int { reports.sum(tree => tree.size) }
+
+// Whether the counts have changed by adding this many nodes, condemning just the trees in the
+// reports, and freeing one batch if either of those happened.
+spec fn Forest.accounts_for_all(
+  self,
+  reports: [Abandoned<T>],
+  added: Int,
+  before: Forest<T>,
+) -> Bool {
+  batch = if added == 0 and reports.is_empty() { 0 } else { before.batch }
+  @live_count == before.live_count + added - total_size(reports)
+    and @condemned_count == max(before.condemned_count + total_size(reports) - batch, 0)
+}
+
+// Whether each report is of a different node, which has just been condemned.
+spec fn Forest.reports_once(self, reports: [Abandoned<T>], before: Forest<T>) -> Bool {
+  (every tree in reports { before.lives(tree.root) and not @lives(tree.root) })
+    and every at in 0..reports.size {
+      every earlier in 0..at { reports[earlier].root != reports[at].root }
+    }
+}
+
+// Whether no condemned node has come back, and the nodes that are left have their values.
+spec fn Forest.carries_on(self, before: Forest<T>) -> Bool {
+  @revives_nothing(before) and @keeps_values(before) and @batch == before.batch
+}
+
+// Whether the live nodes and the counts are as they were.
+spec fn Forest.condemns_nothing(self, before: Forest<T>) -> Bool {
+  @keeps_lives(before, none)
+    and @revives_nothing(before)
+    and @accounts_for(none, before.live_count, before.condemned_count)
+    and @batch == before.batch
+}

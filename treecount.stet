@@ -8,7 +8,7 @@
 
 pub module
 
-part history, rules, proofs/forest_slots
+part history, rules, proofs/forest_slots, proofs/history_holds
 
 import random
 import ./chunks { ChunkId }

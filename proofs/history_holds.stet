@@ -1,0 +1,79 @@
+// What forgetting does to a forest, and why what a history holds keeps its edits from condemning.
+
+part of treecount
+
+// Whether at most the handles have changed.
+spec fn Forest.keeps_trees(self, before: Forest<T>) -> Bool {
+  @condemns_nothing(before) and @keeps_parents(before, none) and @keeps_values(before)
+}
+
+// Whether the trees in the reports have been condemned, and nothing has been freed.
+spec fn Forest.only_condemns(self, reports: [Abandoned<T>], before: Forest<T>) -> Bool {
+  @carries_on(before)
+    and (every node: Node<T> { not @lives(node) or before.lives(node) })
+    and @reports_once(reports, before)
+    and @live_count == before.live_count - total_size(reports)
+    and @condemned_count == before.condemned_count + total_size(reports)
+}
+
+// The same, and then if there were any, that up to `batch` nodes have been freed.
+spec fn Forest.has_forgotten(self, reports: [Abandoned<T>], batch: Int, before: Forest<T>) -> Bool {
+  @carries_on(before)
+    and @reports_once(reports, before)
+    and @live_count == before.live_count - total_size(reports)
+    and @condemned_count == max(
+      before.condemned_count + total_size(reports) - if reports.is_empty() { 0 } else { batch },
+      0,
+    )
+}
+
+// Whether a node is held, and so is any parent of it.
+spec fn Forest.holds_both_parts(self, node: Node<T>) -> Bool {
+  @handles_to(node) > 0
+    and every parent: Node<T> { not @is_parent(parent, node) or @handles_to(parent) > 0 }
+}
+
+// Whether the reports still cover what has been condemned since the start, as they did before.
+spec fn Forest.reports_more(
+  self,
+  reports: [Abandoned<T>],
+  earlier: [Abandoned<T>],
+  before: Forest<T>,
+) -> Bool {
+  every start: Forest<T> {
+    not before.only_condemns(earlier, start) or @only_condemns(reports, start)
+  }
+}
+
+// If a node and its parent are held, then each live node has a held one on its side of their link.
+proof fn Forest.holds_every_part(self, node: Node<T>) {
+  require @holds_both_parts(node)
+  claim every other: Node<T> {
+    not @lives(other) or any held: Node<T> {
+      @handles_to(held) > 0
+        and @is_one_tree(held, other)
+        and @is_under(held, node) == @is_under(other, node)
+    }
+  } by {
+    @holds_the_part_of(node, other)
+  }
+}
+
+proof fn Forest.holds_the_part_of(self, node: Node<T>, other: Node<T>) {
+  require @holds_both_parts(node)
+  claim not @lives(other) or any held: Node<T> {
+    @handles_to(held) > 0
+      and @is_one_tree(held, other)
+      and @is_under(held, node) == @is_under(other, node)
+  }
+
+  @has_ids()
+  @keeps_held_trees(node)
+  @keeps_held_trees(other)
+  @tours.follows_parents(node.index, node.index)
+  if @lives(other) { @tours.follows_parents(node.index, other.index) }
+  if not @is_root(node) and @id_at(@tours.shape.parent(node.index)) is some(parent) {
+    prove @is_parent(parent, node) and @handles_to(parent) > 0
+    @follows_parents(node, parent, node)
+  }
+}
