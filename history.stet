@@ -176,6 +176,26 @@ pub fn History.replace(
 // Takes back the latest step, and returns its edits' nodes, last edit first. Returns none if
 // there's no step.
 pub fn History.undo(edit self, edit forest: Forest<T>) -> List<Node<T>>? fails OutOfDate {
+  claim @matches_handles(old self, forest, old forest)
+  claim if (old @done).items().last() is some(step) {
+    if succeeds {
+      result == step.map(made => made.handle.node).reversed()
+        and @done.size == old @done.size - 1
+        and @undone.size == old @undone.size + 1
+        and not @is_in_step
+    } else {
+      @done.size == old @done.size
+        and @undone.size == old @undone.size
+        and @is_in_step == old @is_in_step
+    }
+  } else {
+    succeeds and result is none and identical(self, old self) and identical(forest, old forest)
+  }
+
+  claim if (old self).is_counted_in(old forest) and (old @done).items().last() is some(step) {
+    forest.is_all_or_nothing(step, succeeds, old forest)
+  }
+
   @check_forest(forest)
   edit step = @done.last() else return none
   nodes = forest.reverse_step(edit step)
@@ -187,6 +207,23 @@ pub fn History.undo(edit self, edit forest: Forest<T>) -> List<Node<T>>? fails O
 // Repeats the step last undone, and returns its edits' nodes, first edit first. Returns none if
 // there's no step.
 pub fn History.redo(edit self, edit forest: Forest<T>) -> List<Node<T>>? fails OutOfDate {
+  claim @matches_handles(old self, forest, old forest) and @is_in_step == old @is_in_step
+  claim if (old @undone).last() is some(step) {
+    if succeeds {
+      result == step.map(made => made.handle.node).reversed()
+        and @done.size == old @done.size + 1
+        and @undone.size == old @undone.size - 1
+    } else {
+      @done.size == old @done.size and @undone.size == old @undone.size
+    }
+  } else {
+    succeeds and result is none and identical(self, old self) and identical(forest, old forest)
+  }
+
+  claim if (old self).is_counted_in(old forest) and (old @undone).last() is some(step) {
+    forest.is_all_or_nothing(step, succeeds, old forest)
+  }
+
   @check_forest(forest)
   edit step = @undone.last() else return none
   nodes = forest.reverse_step(edit step)
@@ -370,6 +407,12 @@ fn Forest.move(edit self, node: Node<T>, place: Place<T>?) fails Refusal {
     and @carries_on(old self)
     and @keeps_parents(old self, node)
   claim if (old self).holds_both_parts(node) { @condemns_nothing(old self) }
+  claim if succeeds {
+    every parent: Node<T> {
+      @is_parent(parent, node)
+        == (place is some(somewhere) and (old self).is_parent_at(parent, somewhere))
+    }
+  }
 
   proof if @holds_both_parts(node) { @holds_every_part(node) }
   _ = if place is some(somewhere) { @graft(node, somewhere) } else { @cut(node) }
@@ -389,11 +432,36 @@ fn Forest.place_for(self, position: Position<T>) -> Place<T>? {
 
 // Reverses all of a step's edits or none, and returns their nodes in the order of their turns.
 fn Forest.reverse_step(edit self, edit step: Step<T>) -> List<Node<T>> fails OutOfDate {
+  claim step.size == old step.size
+  claim if succeeds {
+    result == (old step).map(made => made.handle.node).reversed()
+  }
+
+  claim every node: Node<T> {
+    @handles_to(node) == (old self).handles_to(node)
+      and step_holds(step, node) == step_holds(old step, node)
+  }
+
+  claim if every node: Node<T> { (old self).handles_to(node) >= step_holds(old step, node) } {
+    @is_all_or_nothing(old step, succeeds, old self)
+  }
+
   var nodes = List<Node<T>>()
   for at in reverse 0..step.size {
+    invariant @is_partway(step, at, old step, old self)
+    invariant nodes == (old step)[at..].map(made => made.handle.node).reversed()
+
     @reverse(edit step[at]) catch e {
       for later in at + 1..step.size {
+        invariant @is_partway(step, later, old step, old self)
+
+        spec (middle, opposite) = (self, step[later])
+        spec is_held = every made in old step { (old self).holds_all_of(made) }
+        prove if is_held { @holds_all_of(opposite) and @is_up_to_date(opposite) }
         @go_back(edit step[later]) catch _ { panic("a node can go back to where it has just been") }
+        proof if is_held {
+          @turns_back(middle, old self, old step, later, opposite, step[later])
+        }
       }
 
       fail e
@@ -407,6 +475,10 @@ fn Forest.reverse_step(edit self, edit step: Step<T>) -> List<Node<T>> fails Out
 }
 
 fn Forest.reverse(edit self, edit made: Edit<T>) fails OutOfDate {
+  claim @adds_handles(old self, made.handle.node, 0) and made.holds_like(old made)
+  claim if fails { identical(self, old self) and made.is_like(old made) }
+  claim if succeeds and (old self).holds_all_of(old made) { @has_turned(old made, made, old self) }
+
   node = made.handle.node
   if edit made.change is :moved(move) {
     if @parent(node) != move.to.parent?.node { fail OutOfDate {} }
@@ -418,6 +490,13 @@ fn Forest.reverse(edit self, edit made: Edit<T>) fails OutOfDate {
 
 // It doesn't note the sibling that the node leaves, so a refused step keeps those that it had.
 fn Forest.go_back(edit self, edit made: Edit<T>) fails OutOfDate {
+  claim @adds_handles(old self, made.handle.node, 0) and made.holds_like(old made)
+  claim if fails { identical(self, old self) and identical(made, old made) }
+  claim if succeeds { made.starts_at_end_of(old made) }
+  claim if succeeds and (old self).holds_all_of(old made) and (old self).is_up_to_date(old made) {
+    @has_turned(old made, made, old self)
+  }
+
   node = made.handle.node
   match edit made.change {
     :replaced(value) => @swap_value(node, edit value)

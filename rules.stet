@@ -254,3 +254,54 @@ spec fn Forest.condemns_nothing(self, before: Forest<T>) -> Bool {
     and @accounts_for(none, before.live_count, before.condemned_count)
     and @batch == before.batch
 }
+
+// Whether a forest has a count for each handle that a history has. That's so of a new history, and
+// `matches_handles` keeps it so.
+spec fn History.is_counted_in(self, forest: Forest<T>) -> Bool {
+  every node: Node<T> { forest.handles_to(node) >= @holds(node) }
+}
+
+// A node's parent and value if a step's edits from `first` on were reversed, last edit first.
+
+spec fn Forest.would_be_parent(
+  self,
+  step: [Edit<T>],
+  first: Int,
+  parent: Node<T>,
+  node: Node<T>,
+) -> Bool {
+  decreases step.size - first
+
+  if not (0 <= first < step.size) { return @is_parent(parent, node) }
+  if step[first].handle.node == node and step[first].change is :moved(move) {
+    return move.from.parent?.node == parent
+  }
+
+  @would_be_parent(step, first + 1, parent, node)
+}
+
+spec fn Forest.would_be_value(self, step: [Edit<T>], first: Int, node: Node<T>) -> T? {
+  decreases step.size - first
+
+  if not (0 <= first < step.size) { return @value_of(node) }
+  if step[first].handle.node == node and step[first].change is :replaced(value) { return value }
+  @would_be_value(step, first + 1, node)
+}
+
+// Whether just those edits have been reversed. It says nothing of the order of siblings.
+spec fn Forest.has_reversed(self, step: [Edit<T>], first: Int, before: Forest<T>) -> Bool {
+  @condemns_nothing(before)
+    and (every node: Node<T> {
+      not @lives(node) or identical(@value_of(node), before.would_be_value(step, first, node))
+    })
+    and every node: Node<T> {
+      every parent: Node<T> {
+        @is_parent(parent, node) == before.would_be_parent(step, first, parent, node)
+      }
+    }
+}
+
+// Whether a step has been reversed whole if it was, and otherwise not at all.
+spec fn Forest.is_all_or_nothing(self, step: [Edit<T>], is_done: Bool, before: Forest<T>) -> Bool {
+  @has_reversed(step, if is_done { 0 } else { step.size }, before)
+}

@@ -8,7 +8,7 @@
 
 pub module
 
-part history, rules, proofs/forest_slots, proofs/history_holds
+part history, rules, proofs/forest_slots, proofs/history_holds, proofs/history_steps
 
 import random
 import ./chunks { ChunkId }
