@@ -165,6 +165,13 @@ pub fn History.replace(
 
   claim if succeeds { forest.reports_once(result, old forest) }
   claim forest.revives_nothing(old forest)
+  claim every other: Node<T> {
+    not forest.lives(other)
+      or identical(
+        forest.value_of(other),
+        if other == node { some(old value) } else { (old forest).value_of(other) },
+      )
+  }
 
   @check_forest(forest)
   if not forest.is_alive(node) { fail :gone }
