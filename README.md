@@ -46,9 +46,54 @@ An id finds nothing in another forest, and releasing a handle there is a panic. 
 | `tree_of(node)` | Returns the root, the size and the number of handles of the node's tree. |
 | `live_count`, `condemned_count` | How many nodes are alive, and how many are waiting to be freed. |
 
-`release`, `cut` and `graft` return `Abandoned { root, size }` if they condemned a tree, and otherwise none. No call can condemn two.
+`release`, `cut` and `graft` return `Abandoned { root, size }` if they condemned a tree, and otherwise none. None of them can condemn two.
 
 `add`, `cut` and `graft` fail with a `Refusal`: `:gone` for a condemned node, `:cycle` for a graft beneath the node itself or its descendant, and `:beside_root` for a sibling of a root.
+
+## Undo and redo
+A `History` remembers edits in steps, and keeps alive whatever it would need to undo or redo them. A forest may have several, say one for each document.
+
+```stet
+import gas/treecount { Forest, History }
+
+fn main() {
+  var forest = Forest<Text>.new()
+  document = forest.plant("station")
+  var history = History.new(forest, 100)
+  {
+    (pipe, _) = history.add(edit forest, "pipe", :last_in(document.node))
+    _ = history.add(edit forest, "valve", :last_in(pipe))
+    history.end_step()
+
+    _ = history.cut(edit forest, pipe)  // The history keeps the pipe and its valve alive.
+    if history.undo(edit forest) is some(nodes) {
+      for node in nodes { Console.print("redraw the {forest.get(node) else "?"}") }  // pipe
+    }
+
+    _ = history.redo(edit forest)
+  } catch e { Console.print("refused: {e}") }
+
+  for tree in history.close(edit forest) { Console.print("{tree.size} nodes abandoned") }  // 2
+  _ = forest.release(document)
+}
+```
+
+| Call | What it does |
+|-|-|
+| `History.new(forest, limit)` | Starts a history of up to `limit` steps, which must be one or more. |
+| `add(edit forest, value, place)`, `cut(edit forest, node)`, `graft(edit forest, node, place)` | Make and remember an edit, with the forest's own places and refusals. |
+| `replace(edit forest, node, value)` | Gives a node a new value, and keeps the old one, which needn't be copyable. A condemned node is refused as `:gone`. |
+| `end_step()` | Ends the step. Edits join one step until this is called, or an undo takes it back. |
+| `undo(edit forest)` | Takes back the latest step, last edit first. Returns the edits' nodes in that order, or none if there's no step. |
+| `redo(edit forest)` | Repeats the step last undone, first edit first, and returns the same way. |
+| `undo_count()`, `redo_count()` | How many steps there are to undo, counting an unended one, and to redo. |
+| `clear(edit forest)`, `close(edit forest)` | Forget every step. Like a handle, a history can't be copied or lost, so it has to be closed. |
+
+While an edit is remembered, the history holds its node, and for an add, cut or graft that node's parents before and after. So undo and redo condemn nothing. Undoing an add leaves the node a root, and redo brings back the same id. A replaced value is swapped with whatever the node has now.
+
+A step's first edit forgets all the steps to redo, and the oldest step if the limit would be passed. An edit that's refused, or that leaves its node where it was, records nothing and forgets nothing. Each edit, `clear` and `close` return a list of `Abandoned`, with the trees that their forgetting condemned in the order that they'll be freed. `add` returns its node and that list. A call frees one batch, however many trees it condemns.
+
+You can still edit the forest directly, or through other histories. A node goes back just after the sibling that it followed when it left, or first if it followed none or that sibling is no longer in that parent. `undo` and `redo` fail with `OutOfDate` if, when an add, cut or graft's turn comes, its node no longer has the parent, or lack of one, that the edit or its undoing gave it, or moving it would make a cycle. Nothing changes then, and the step can be tried again.
 
 ## Freeing
 Each call that condemns a tree or adds a node also frees up to `batch` condemned nodes, oldest tree first. So a small branch normally goes at once, and adding nodes reuses the rest. To finish sooner, call `free` when you're idle. To see every value as it goes, use a batch of 0 and call `free_next`.
@@ -70,27 +115,38 @@ These are times for randomly chosen nodes on the same machine, over bushy, deep,
 | Graft to a random place | 0.2 µs | 0.4 to 2 µs | 0.6 to 3.2 µs |
 | Free a batch of 64 | 0.6 µs | 4 to 6 µs | 1 to 4 µs |
 
+Undoing or redoing an edit takes about as long as a graft, whatever the size of its branch or the history's limit. Making it through a history and later forgetting it takes up to twice that. A refused step takes up to twice as long as one that goes through, since it's put back.
+
 With an Int as its value, a node takes about 45 bytes in a large tree, and about 70 if it's alone.
 
 ## What's proved, and what's tested
-These are proved of the real code, down to the links, the B-tree's totals and the reuse of slots. The claims are in treecount.stet, the words that they use are in rules.stet, and the reasoning is in proofs/.
-- **A node is alive exactly when its tree has a held node,** where a tree is what the parent links say. A live node has its value, which only a write through `get` can change.
+These are proved of the real code, down to the links, the B-tree's totals and the reuse of slots. The claims are in treecount.stet and history.stet, the words that they use are in rules.stet, and the reasoning is in proofs/.
+- **A node is alive exactly when its tree has a held node,** where a tree is what the parent links say. A live node has its value, which only a write through `get` or a history's replacement can change.
 - **`release`, `cut` and `graft` condemn exactly the nodes that are left with no held node in their tree.** The report has their root and their number, and is none if there aren't any.
-- **A graft is refused as a `:cycle` exactly when the new parent would be the node itself or its descendant,** unless `:gone` or `:beside_root` applies first. Those two are exact too, and no other call is refused. A refused call leaves the forest as it was.
-- `add`, `cut` and `graft` give their node the parent that was asked for, and no other live node's parent changes. Only `plant`, `hold` and `release` change a node's handles, each by one.
+- **A graft is refused as a `:cycle` exactly when the new parent would be the node itself or its descendant,** unless `:gone` or `:beside_root` applies first. Those two are exact too, and the forest refuses no other call. A refused call leaves the forest as it was.
+- `add`, `cut` and `graft` give their node the parent that was asked for, and no other live node's parent changes. Of the forest's own calls, only `plant`, `hold` and `release` change a node's handles, each by one.
 - **A condemned node never comes back, and no id is given out twice.**
 - **`live_count` and `condemned_count` are the nodes that the forest really has.** A call that adds a node or condemns a tree frees one batch, and `free` frees its limit, or all that's waiting if that's less. Only condemned nodes are freed, and none twice.
 - `is_alive`, `get`, `parent`, `contains` and `tree_of` give the right answers. Whatever the other links return is a live child or sibling of the node.
 
+And of a history:
+- **It holds just the nodes and parents that its remembered edits name, so a forgotten edit keeps nothing alive.** Clearing and closing give up all of them.
+- **Undo and redo condemn nothing and free nothing. They give every node the parent and the value that the whole step calls for, or if they're refused, the ones that it had.**
+- Its edits are refused exactly when the forest's are, or for `replace` when the node is condemned. A refused edit leaves the forest and the history as they were.
+- It never has more steps than its limit, or an empty one, and a step's first edit leaves none to redo.
+- A call that adds a node or condemns any trees frees one batch, and the sizes in its reports add up to the nodes that it condemned. Except for `add`, where that's only tested, each report is of a different node that it has just condemned.
+
 The proofs stop here:
-- They cover calls that return, and don't rule out a panic or an endless loop. Indexes and sums are checked at run time, as are a few facts of the structure, such as that a block never loses its last item. A forest panics if it needs more than 2^31 nodes, or if it's given a handle to release that it has no count for.
-- They're about one forest, and the handles that it has counted. The compiler keeps a program from copying or forging a handle, and from losing one except in a panic. test/misuse.sh checks that.
+- They cover calls that return, and don't rule out a panic or an endless loop. Indexes and sums are checked at run time, as are a few facts of the structure, such as that a block never loses its last item. A forest panics if it needs more than 2^31 nodes, or if it's given a handle to release that it has no count for. A history panics if a refused step can't be put back, which no test has seen.
+- They're about one forest, and the handles that it has counted. The compiler keeps a program from copying or forging a handle or a history, and from losing one except in a panic. test/misuse.sh checks that.
 - They're checked for forests of Ints, and most of them for Texts too. The code does nothing with a value but move it or drop it.
 
 These are only tested:
 - The order of siblings, and that `children` and the child and sibling links miss none.
 - The order in which nodes are freed, and that a value's cleanup runs then.
-- That another forest's ids and handles are turned away.
+- That another forest's ids, handles and histories are turned away.
+- That a history makes and remembers the edit that was asked for, and forgets the right steps, and so that undo and redo give back exactly the trees that there were, with their siblings in order.
+- Which grafts count as moving nothing, when a step is out of date, that a refused one can be tried again, and the roots, sizes and order of a history's reports.
 - That calls stay quick and memory is reused: that the B-tree stays balanced, that chunks keep their sizes, and that no slot, chunk or block is lost.
 
-The forest is compared with a plain collector that counts nothing (tests/), the tours, their chunks and the empty slots are compared with plain lists, and test/large.stet runs trees of a million nodes. test/day.stet checks that a whole day's answers are the same as before the package was tuned.
+The forest and its histories are compared with a plain collector that counts nothing (tests/), the tours, their chunks and the empty slots are compared with plain lists, and test/large.stet runs trees of a million nodes. test/day.stet checks that a whole day's answers are the same as before the package was tuned.

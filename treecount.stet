@@ -4,7 +4,8 @@
 // its entire current tree alive. The call that leaves a tree without one condemns it and reports
 // it. Its nodes are then freed in bounded batches, so that no call has to free a huge tree.
 //
-// rules.stet defines the words that the claims use, such as `lives` and `is_under`.
+// history.stet has undo and redo. rules.stet defines the words that the claims use, such as `lives`
+// and `is_under`.
 
 pub module
 
