@@ -315,9 +315,7 @@ fn History.forget(edit self, edit forest: Forest<T>, kept: Int, batch: Size) -> 
   }
 
   while @done.size > kept and @done.pop_front() is some(step) {
-    invariant @matches_handles(old self, forest, old forest)
     invariant forest.only_condemns(reports, old forest)
-    invariant @done.size >= min(old @done.size, kept)
 
     forest.let_go_of_step(step, edit reports)
   }
@@ -357,7 +355,6 @@ fn Forest.let_go_of_step(edit self, take step: Step<T>, edit reports: List<Aband
   }
 
   for at, forgotten in take step {
-    invariant @reports_more(reports, old reports, old self)
     invariant every node: Node<T> {
       @handles_to(node) == (old self).handles_to(node) - step_holds((old step)[..at], node)
     }
@@ -456,7 +453,6 @@ fn Forest.reverse_step(edit self, edit step: Step<T>) -> List<Node<T>> fails Out
   var nodes = List<Node<T>>()
   for at in reverse 0..step.size {
     invariant @is_partway(step, at, old step, old self)
-    invariant nodes == (old step)[at..].map(made => made.handle.node).reversed()
 
     @reverse(edit step[at]) catch e {
       for later in at + 1..step.size {

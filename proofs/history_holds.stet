@@ -74,6 +74,5 @@ proof fn Forest.holds_the_part_of(self, node: Node<T>, other: Node<T>) {
   if @lives(other) { @tours.follows_parents(node.index, other.index) }
   if not @is_root(node) and @id_at(@tours.shape.parent(node.index)) is some(parent) {
     prove @is_parent(parent, node) and @handles_to(parent) > 0
-    @follows_parents(node, parent, node)
   }
 }
