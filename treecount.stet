@@ -367,6 +367,24 @@ pub fn Forest.graft(edit self, node: Node<T>, place: Place<T>) -> Abandoned<T>? 
   report
 }
 
+// Puts each of two nodes in the other's place, with its branch. If that takes the last handle from
+// one of their trees, it's condemned and reported, along with the branch that has just joined it.
+pub fn Forest.swap(edit self, first: Node<T>, second: Node<T>) -> Abandoned<T>? fails Refusal {
+  @check_swap(first, second)
+  if first == second { return none }
+
+  // Nothing is judged between the moves, when a tree may be waiting for the other branch's handles.
+  vacated = @place_left_by(first, second)
+  _ = @tours.move(first.index, Place.after(second).gap())
+  _ = @tours.move(second.index, vacated.gap())
+
+  // The handles are still in these nodes' trees, so at most one of those has none.
+  part = if @tours.totals(first.index).handles == 0 { first.index } else { second.index }
+  report = condemn_if_unheld(@tours, part, edit @waiting, edit @live_count, edit @condemned_count)
+  if report is not none { _ = @free(@batch) }
+  report
+}
+
 // Frees up to `limit` condemned nodes, dropping their values, and returns how many it freed.
 pub fn Forest.free(edit self, limit: Size) -> Size {
   claim result == min(limit, old @condemned_count)
@@ -532,6 +550,24 @@ inline fn Forest.check_graft(self, node: Node<T>, place: Place<T>) fails Refusal
   proof @finds_cycles(node, place)
   if place.is_beside() and place.anchor() == node { return }
   if @tours.contains(node.index, place.anchor().index) { fail :cycle }
+}
+
+fn Forest.check_swap(self, first: Node<T>, second: Node<T>) fails Refusal {
+  if not (@is_alive(first) and @is_alive(second)) { fail :gone }
+  if @tours.parent(first.index) is none or @tours.parent(second.index) is none { fail :beside_root }
+  if first == second { return }
+  if @tours.contains(first.index, second.index) or @tours.contains(second.index, first.index) {
+    fail :cycle
+  }
+}
+
+// A swap moves `first` to just after `second`, and then `second` to this place.
+fn Forest.place_left_by(self, first: Node<T>, second: Node<T>) -> Place<T> {
+  if @previous_sibling(first) is some(sibling) {
+    return :after(if sibling == second { first } else { sibling })
+  }
+
+  :first_in(@parent(first) else panic("a root isn't swapped"))
 }
 
 // The life of a slot

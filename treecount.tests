@@ -90,6 +90,16 @@ test "a graft takes its handles along, which can condemn the part left behind" {
   expect forest.release(bottom) == Abandoned { root, size: 3 }
 }
 
+test "two trees that are held only through the swapped branches both stay alive" {
+  var (forest, nodes, top) = chain(4)
+  (first, second) = (forest.must_hold(nodes[1]), forest.must_hold(nodes[3]))
+  expect forest.release(top) is none and forest.must_cut(nodes[2]) is none
+  report = forest.swap(nodes[1], nodes[3]) catch e { panic("{e}") }
+  expect report is none and forest.live_count == 4
+  expect forest.release(first) == Abandoned { root: nodes[2], size: 2 }
+  expect forest.release(second) == Abandoned { root: nodes[0], size: 2 }
+}
+
 test "a graft beneath the node itself or a descendant is refused" {
   var (forest, nodes, top) = chain(100)
   expect forest.graft(nodes[0], :first_in(nodes[99])) fails :cycle
@@ -240,6 +250,7 @@ test "an id from another forest finds nothing, though its slot is in use" {
   expect theirs.cut(stranger) fails :gone
   expect theirs.graft(stranger, :last_in(root)) fails :gone
   expect theirs.graft(root, :last_in(stranger)) fails :gone
+  expect theirs.swap(root, stranger) fails :gone
   expect ours.release(our_top) == Abandoned { root: stranger, size: 1 }
   expect theirs.release(their_top) == Abandoned { root, size: 1 }
 }

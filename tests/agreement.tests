@@ -12,6 +12,7 @@ type Step =
   | release(u16)
   | cut(u16)
   | graft(u16, Where, u16)
+  | swap(u16, u16)
   | free(Few)
   | free_next
 
@@ -97,6 +98,10 @@ fn Pair.run(edit self, step: Step, edit objection: Objection?) -> Abandoned<Int>
     :graft(node, how, anchor) => {
       objection = @model.graft(@pick(node), how, @pick(anchor))
       return @forest.graft(@nodes[@pick(node)], @place(how, @pick(anchor)))
+    }
+    :swap(first, second) => {
+      objection = @model.swap(@pick(first), @pick(second))
+      return @forest.swap(@nodes[@pick(first)], @nodes[@pick(second)])
     }
     :free(limit) => { expect @forest.free(limit) == @model.free(limit).size }
     :free_next => {
@@ -197,7 +202,7 @@ fn Pair.random_node(self, edit rng: random.Rng) -> u16 {
 fn Pair.random_step(self, edit rng: random.Rng) -> Step {
   (node, anchor) = (@random_node(edit rng), @random_node(edit rng))
   how = Where.all[rng.below(4)]
-  match rng.below(22) {
+  match rng.below(25) {
     0 => :plant
     1 => :hold(node)
     2 | 3 => :release(node)
@@ -205,6 +210,7 @@ fn Pair.random_step(self, edit rng: random.Rng) -> Step {
     6..=13 => :graft(node, how, anchor)
     14 => :free(rng.below(4))
     15 => :free_next
+    16..=18 => :swap(node, anchor)
     else => :add(how, anchor)
   }
 }
@@ -262,6 +268,26 @@ test "they agree on an editor's day, with a run of pipe, a layer and stations" {
     if n % 100 == 0 { pair.check() }
   }
 
+  pair.finish()
+}
+
+// Builds two trees, and holds just one node of each. Every way that two nodes can lie is here.
+fn Pair.with_two_trees(batch: Size, first_held: u16, second_held: u16) -> Pair {
+  var pair = Pair.new(batch)
+  for parent in [0, 0, 0, 0, 2, 2, 5] { _ = pair.append(parent) }
+  pair.step(:plant)
+  for parent in [8, 8, 10] { _ = pair.append(parent) }
+  for step in [Step.hold(first_held), :hold(second_held), :release(1), :release(0)] {
+    pair.step(step)
+  }
+
+  pair
+}
+
+test "they agree on every swap in two trees, wherever the handles are" {
+  var pair = Pair.with_two_trees(each(0, 2), each(0, 7), each(8, 11))
+  pair.step(:swap(u16(each(0..12)), u16(each(0..12))))
+  pair.check()
   pair.finish()
 }
 

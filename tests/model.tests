@@ -113,6 +113,21 @@ pub fn Model.graft(edit self, node: Int, how: Where, anchor: Int) -> Objection? 
   none
 }
 
+// It exchanges two entries in the lists of children, so neighbors are no special case.
+pub fn Model.swap(edit self, first: Int, second: Int) -> Objection? {
+  if not (@nodes[first].is_alive and @nodes[second].is_alive) { return :gone }
+  first_parent = @nodes[first].parent else return :beside_root
+  second_parent = @nodes[second].parent else return :beside_root
+  if @branch(first).has(second_parent) or @branch(second).has(first_parent) { return :cycle }
+  first_at = @nodes[first_parent].children.find(first) else panic("a parent lists its child")
+  second_at = @nodes[second_parent].children.find(second) else panic("a parent lists its child")
+  @nodes[first_parent].children[first_at] = second
+  @nodes[second_parent].children[second_at] = first
+  @nodes[first].parent = second_parent
+  @nodes[second].parent = first_parent
+  none
+}
+
 fn Model.objection_to_place(self, how: Where, anchor: Int) -> Objection? {
   if not @nodes[anchor].is_alive { return :gone }
   if how is :before | :after and @nodes[anchor].parent is none { return :beside_root }

@@ -1,0 +1,88 @@
+// Swaps, on the station and a second tree T with the children X and Y.
+
+import treecount { Abandoned, OutOfDate, Refusal }
+import ./station { Station, on_station }
+
+// Runs a test with only S and T held.
+fn on_two_trees(run: fn(edit Station) fails Refusal | OutOfDate, limit: Int = 10) {
+  on_station(limit: limit, (edit it) => {
+    handle = it.forest.plant("T")
+    it.nodes["T"] = handle.node
+    {
+      for name in ["X", "Y"] { it.nodes[name] = it.forest.add(name, :last_in(handle.node)) }
+      run(edit it)
+    } catch e {
+      panic("{e}")
+    }
+
+    _ = it.forest.release(handle)
+  })
+}
+
+fn Station.swap_directly(edit self, first: Str, second: Str) -> Abandoned<Text>? {
+  @forest.swap(@node(first), @node(second))
+}
+
+fn Station.tree_size(self, name: Str) -> Size? { @forest.tree_of(@node(name))?.size }
+
+test "siblings change places, and change back" {
+  on_two_trees((edit it) => {
+    expect it.swap_directly("A", "C") is none
+    expect it.forest.live_count == 9 and it.children("S") == "C B A"
+    expect it.swap_directly("A", "C") is none and it.children("S") == "A B C"
+  })
+}
+
+test "neighbors change places, whichever is named first" {
+  (first, second) = each(("A", "B"), ("B", "A"))
+  on_two_trees((edit it) => {
+    expect it.swap_directly(first, second) is none
+    expect it.children("S") == "B A C" and it.children("B") == "B1 B2"
+  })
+}
+
+test "nodes with different parents change places" {
+  on_two_trees((edit it) => {
+    expect it.swap_directly("B2", "A") is none
+    expect it.children("S") == "B2 B C" and it.children("B") == "B1 A"
+  })
+}
+
+test "nodes in different trees take their branches along" {
+  on_two_trees((edit it) => {
+    expect it.swap_directly("B", "Y") is none
+    expect it.children("S") == "A Y C" and it.children("T") == "X B"
+    expect it.tree_size("S") == 4 and it.tree_size("T") == 5
+  })
+}
+
+test "a child can be swapped with itself, and a root or a condemned node can't be swapped" {
+  on_two_trees((edit it) => {
+    expect it.swap_directly("B", "B") is none
+    expect it.swap_directly("S", "X") fails :beside_root
+    expect it.swap_directly("S", "S") fails :beside_root
+    expect it.forest.cut(it.node("C")) == Abandoned { root: it.node("C"), size: 1 }
+    expect it.swap_directly("S", "C") fails :gone
+    expect it.children("S") == "A B" and it.children("T") == "X Y"
+  })
+}
+
+test "a node can't be swapped with its own descendant" {
+  on_two_trees((edit it) => {
+    expect it.swap_directly("B", "B2") fails :cycle
+    expect it.swap_directly("B1", "B") fails :cycle
+    expect it.swap_directly("B1", "S") fails :beside_root
+    expect it.children("S") == "A B C" and it.children("B") == "B1 B2"
+  })
+}
+
+test "a tree that gives up its last handle is condemned, with the branch that it was given" {
+  (first, second) = each(("B", "Y"), ("Y", "B"))
+  on_two_trees((edit it) => {
+    held = it.forest.hold(it.node("B1")) else panic("B1 is alive")
+    _ = it.forest.release(replace(edit it.handle, held) else panic("S is held"))
+    expect it.swap_directly(first, second) == Abandoned { root: it.node("S"), size: 4 }
+    expect it.children("T") == "X B" and it.value("Y") is none
+    expect it.forest.live_count == 5 and it.forest.condemned_count == 0
+  })
+}
