@@ -149,6 +149,27 @@ pub fn History.graft(
   @record(edit forest, graft, forest.batch)
 }
 
+// Like `Forest.swap`, and remembered as a graft of `first` and then one of `second`. Swapping a
+// child with itself records nothing.
+pub fn History.swap(
+  edit self,
+  edit forest: Forest<T>,
+  first: Node<T>,
+  second: Node<T>,
+) -> List<Abandoned<T>> fails Refusal {
+  @check_forest(forest)
+  forest.check_swap(first, second)
+  if first == second { return [] }
+
+  // Both grafts are made before either is recorded, since recording can forget what holds a node.
+  vacated = forest.place_left_by(first, second)
+  first_graft = forest.move_and_hold(first, :after(second))
+  second_graft = forest.move_and_hold(second, vacated)
+  reports = @record(edit forest, first_graft, forest.batch)
+  @done[@done.size - 1].push(second_graft)
+  reports
+}
+
 // Gives a node a new value, and keeps its old one. If that's refused, the new one is dropped.
 pub fn History.replace(
   edit self,

@@ -297,6 +297,7 @@ type HistoryCall =
   | add(Where, u16)
   | cut(u16)
   | graft(u16, Where, u16)
+  | swap(u16, u16)
   | replace(u16, Int)
   | end_step
   | undo
@@ -366,6 +367,11 @@ fn Pair.run_history(
       @model.record_move(which, node, before)
       return @histories[which].graft(edit @forest, @nodes[node], place)
     }
+    :swap(first_number, second_number) => {
+      (first, second) = (@pick(first_number), @pick(second_number))
+      objection = @model.swap_and_record(which, first, second)
+      return @histories[which].swap(edit @forest, @nodes[first], @nodes[second])
+    }
     :replace(number, value) => {
       node = @pick(number)
       objection = @model.replace(which, node, value)
@@ -409,7 +415,7 @@ test "two histories and direct edits agree with the model" (
 fn Pair.random_history_call(self, edit rng: random.Rng) -> HistoryCall {
   (node, anchor) = (@random_node(edit rng), @random_node(edit rng))
   how = Where.all[rng.below(4)]
-  match rng.below(60) {
+  match rng.below(70) {
     0..=4 => :add(how, anchor)
     5..=8 => :cut(node)
     9..=22 => :graft(node, how, anchor)
@@ -417,6 +423,7 @@ fn Pair.random_history_call(self, edit rng: random.Rng) -> HistoryCall {
     27..=33 => :end_step
     34..=46 => :undo
     47..=58 => :redo
+    59..=68 => :swap(node, anchor)
     else => :clear
   }
 }
@@ -466,6 +473,32 @@ test "with no other edits, undo and redo give back exactly the trees that there 
       pair.call_history(0, call)
       expected = pictures[pair.histories[0].undo_count()]
       expect pair.picture(pair.nodes[..expected.size]) == expected
+    }
+  }
+
+  pair.finish()
+}
+
+// Nor does this. It's the harm that a swap mustn't do, which is to disturb any other node.
+test "a swap exchanges two places and no others, and undo and redo reverse that exactly" {
+  var pair = Pair.with_two_trees(64, 7, 11)
+  pair.start_history(1)
+  (first, second) = (each(0..12), each(0..12))
+  (one, other) = (pair.nodes[first], pair.nodes[second])
+  before = pair.nodes.map(node => pair.forest.children(node))
+  pair.call(:first(:swap(u16(first), u16(second))))
+  if pair.histories[0].undo_count() > 0 {
+    after = before.map(children => children.map(child => {
+      if child == one { other } else if child == other { one } else { child }
+    }))
+
+    for (call, expected) in [
+      (HistoryCall.end_step, after),
+      (HistoryCall.undo, before),
+      (HistoryCall.redo, after),
+    ] {
+      pair.call(:first(call))
+      expect pair.nodes.map(node => pair.forest.children(node)) == expected
     }
   }
 

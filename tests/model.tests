@@ -183,6 +183,20 @@ pub fn Model.record_move(edit self, history: Int, node: Int, before: Spot) {
   }
 }
 
+// A swap is a graft of each node. The first has already left by the time that the second does.
+pub fn Model.swap_and_record(edit self, history: Int, first: Int, second: Int) -> Objection? {
+  var without_first = copy self
+  _ = without_first.cut(first)
+  departures = [(first, @spot(first)), (second, without_first.spot(second))]
+  if @swap(first, second) is some(objection) { return objection }
+  if first == second { return none }
+  for (node, before) in departures {
+    @histories[history].record(ModelEdit { node, before, after: @spot(node) })
+  }
+
+  none
+}
+
 pub fn Model.replace(edit self, history: Int, node: Int, value: Int) -> Objection? {
   if not @nodes[node].is_alive { return :gone }
   @histories[history].record(ModelEdit { node, value: @nodes[node].value })

@@ -23,6 +23,10 @@ fn Station.swap_directly(edit self, first: Str, second: Str) -> Abandoned<Text>?
   @forest.swap(@node(first), @node(second))
 }
 
+fn Station.swap(edit self, first: Str, second: Str) -> Text {
+  @trees(@history.swap(edit @forest, @node(first), @node(second)))
+}
+
 fn Station.tree_size(self, name: Str) -> Size? { @forest.tree_of(@node(name))?.size }
 
 test "siblings change places, and change back" {
@@ -84,5 +88,57 @@ test "a tree that gives up its last handle is condemned, with the branch that it
     expect it.swap_directly(first, second) == Abandoned { root: it.node("S"), size: 4 }
     expect it.children("T") == "X B" and it.value("Y") is none
     expect it.forest.live_count == 5 and it.forest.condemned_count == 0
+  })
+}
+
+test "a history remembers two grafts for neighbors, and nothing for a child with itself" {
+  on_two_trees((edit it) => {
+    expect it.swap("A", "B") == ""
+    expect it.undo() == "B A" and it.children("S") == "A B C"
+    expect it.swap("C", "C") == "" and it.steps() == (0, 1)
+    expect it.redo() == "A B" and it.children("S") == "B A C"
+    expect it.swap("A", "B") == "" and it.children("S") == "A B C"
+    expect it.undo() == "B A" and it.children("S") == "B A C"
+  })
+}
+
+test "a swap forgets as any edit does, and is undone as one step" {
+  on_two_trees(limit: 1, (edit it) => {
+    _ = it.cut("C")
+    it.history.end_step()
+    expect it.swap("A", "X") == "C:1" and it.children("S") == "X B" and it.children("T") == "A Y"
+    expect it.undo() == "X A" and it.children("S") == "A B" and it.children("T") == "X Y"
+    expect it.undo() is none
+  })
+}
+
+test "a swap can use a node that only the step which it forgets was holding" {
+  (first, second) = each(("A", "B1"), ("B1", "A"))
+  on_two_trees(limit: 1, (edit it) => {
+    _ = it.cut("B")
+    it.history.end_step()
+    expect it.swap(first, second) == "" and it.children("S") == "B1 C"
+    expect it.children("B") == "A B2" and it.clear() == "B:3"
+  })
+}
+
+test "an undone swap puts each node after the sibling that it followed before" {
+  (first, second) = each(("C", "Y"), ("Y", "C"))
+  on_two_trees((edit it) => {
+    _ = it.swap(first, second)
+    _ = it.forest.graft(it.node("B1"), :after(it.node("B")))
+    _ = it.forest.graft(it.node("B2"), :after(it.node("X")))
+    expect it.undo() == "{second} {first}"
+    expect it.children("S") == "A B C B1" and it.children("T") == "X Y B2"
+  })
+}
+
+test "a swap is out of date if either node has another parent, and then neither moves" {
+  (first, second) = each(("A", "X"), ("X", "A"))
+  on_two_trees((edit it) => {
+    _ = it.swap(first, second)
+    _ = it.forest.graft(it.node("A"), :last_in(it.node("C")))
+    expect it.undo() fails OutOfDate {}
+    expect it.children("S") == "X B C" and it.children("T") == "Y" and it.children("C") == "A"
   })
 }
