@@ -47,6 +47,17 @@ fn Trial.move(edit self) {
   _ = @forest.graft(node, :first_in(@pick())) catch :cycle { return }
 }
 
+fn Trial.swap(edit self) {
+  (first, second) = (@pick(), @pick())
+  _ = @forest.swap(first, second) catch :cycle | :beside_root { return }
+}
+
+fn Trial.swap_in_a_step(edit self, edit history: History<Int>) {
+  (first, second) = (@pick(), @pick())
+  _ = history.swap(edit @forest, first, second) catch :cycle | :beside_root { return }
+  history.end_step()
+}
+
 fn Trial.move_in_a_step(edit self, edit history: History<Int>) {
   node = @pick()
   place: Place<Int> = :first_in(@pick())
@@ -63,6 +74,7 @@ fn Trial.undo_and_redo(edit self) {
     steps = history.undo_count()
     timed("undo", steps, () => { _ = history.undo(edit @forest) })
     timed("redo", steps, () => { _ = history.redo(edit @forest) })
+    timed("swap with a history", limit, () => @swap_in_a_step(edit history))
   } catch e {
     panic("{e}")
   }
@@ -87,6 +99,7 @@ fn run(shape: Shape, size: Int) {
     timed("hold and release", rounds, () => trial.hold_and_release())
     timed("cut and graft back", rounds, () => trial.cut_and_graft())
     timed("graft to a random place", rounds, () => trial.move())
+    timed("swap two random nodes", rounds / 5, () => trial.swap())
   } catch e {
     panic("{e}")
   }
@@ -135,6 +148,36 @@ fn undo_a_large_cut(size: Int) {
   _ = forest.release(station)
 }
 
+// Swaps a branch with a long chain in it between a station and another tree, again and again.
+fn swap_a_large_branch(size: Int) {
+  Console.print("a swap of {size.with_commas()} nodes")
+  start = Clock.monotonic()
+  var forest = Forest<Int>.new(batch)
+  (station, other) = (forest.plant(0), forest.plant(0))
+  {
+    left = forest.add(0, :last_in(station.node))
+    branch = forest.add(0, :last_in(station.node))
+    right = forest.add(0, :last_in(station.node))
+    var end = forest.add(0, :last_in(branch))
+    _ = forest.add(0, :last_in(branch))
+    _ = forest.add(0, :last_in(other.node))
+    leaf = forest.add(0, :last_in(other.node))
+    for n in 0..size { end = forest.add(n, :last_in(end)) }
+
+    timed("swap", 100_000, () => {
+      if forest.swap(branch, leaf) is not none { panic("a held tree was condemned") }
+    })
+
+    if forest.children(station.node) != [left, branch, right] { panic("the branch isn't back") }
+  } catch e {
+    panic("{e}")
+  }
+
+  if Clock.monotonic() - start > 10s { panic("the swaps were too slow") }
+  if forest.release(station)?.size != size + 6 { panic("the station has the wrong size") }
+  _ = forest.release(other)
+}
+
 // One step cuts every child of a root, so forgetting it condemns that many trees.
 fn forget_a_large_step(size: Int) {
   Console.print("a step of {size.with_commas()} cuts")
@@ -170,6 +213,7 @@ fn main() -> u8 {
 
   for shape in Shape.all { run(shape, size) }
   undo_a_large_cut(size)
+  swap_a_large_branch(size)
   forget_a_large_step(size)
   0
 }
