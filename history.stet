@@ -410,6 +410,15 @@ fn Forest.is_at(self, node: Node<T>, place: Place<T>) -> Bool {
   }
 }
 
+// A swap moves `first` to just after `second`, and then `second` to this place.
+fn Forest.place_left_by(self, first: Node<T>, second: Node<T>) -> Place<T> {
+  if @previous_sibling(first) is some(sibling) {
+    return :after(if sibling == second { first } else { sibling })
+  }
+
+  :first_in(@parent(first) else panic("a root isn't swapped"))
+}
+
 // Makes a cut or a graft that won't be refused, and returns it as an edit.
 fn Forest.move_and_hold(edit self, node: Node<T>, place: Place<T>?) -> Edit<T> {
   claim every other: Node<T> {

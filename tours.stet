@@ -269,6 +269,14 @@ fn Tours.move_within(edit self, node: Index, from: ChunkId, gap: Gap) -> Bool {
   moved.handles > 0
 }
 
+// Puts each of two branches in the other's place. Neither may be a whole tour, or in the other.
+internal fn Tours.swap(edit self, first: Index, second: Index) {
+  before = @previous(entry_token(first))
+  vacated = if before == exit_token(second) { exit_token(first) } else { before }
+  _ = @move(first, Gap { side: :after, token: exit_token(second) })
+  _ = @move(second, Gap { side: :after, token: vacated })
+}
+
 // Moves a root's whole tour to a gap inside another.
 fn Tours.splice(edit self, root: Index, gap: Gap) {
   spec was = old @shape

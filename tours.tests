@@ -178,6 +178,22 @@ test "tours of any heights can be spliced together" (seed: u32) {
   }
 }
 
+test "any two branches that are apart can be swapped, however many chunks they span" {
+  var rng = random.new(each(0..4))
+  whole = grown(Narrow.new(), 30, edit rng)
+  list = whole.lists[0]
+  (left, right) = (u32(each(1..30)), u32(each(1..30)))
+  [a, b, c, d] = [left * 2, left * 2 + 1, right * 2, right * 2 + 1].filter_map(it => list.find(it))
+    else panic("the nodes are in the tour")
+  if b > c { return }
+  for (first, second) in [(left, right), (right, left)] {
+    var pair = copy whole
+    pair.tours.swap(first, second)
+    pair.lists[0] = list[..a] + list[c..d + 1] + list[b + 1..c] + list[a..b + 1] + list[d + 1..]
+    pair.check()
+  }
+}
+
 test "narrow tours stay sound through cuts and splices" (seed: u32) {
   var rng = random.new(seed)
   var pair = grown(Narrow.new(), 120, edit rng)

@@ -372,11 +372,7 @@ pub fn Forest.graft(edit self, node: Node<T>, place: Place<T>) -> Abandoned<T>? 
 pub fn Forest.swap(edit self, first: Node<T>, second: Node<T>) -> Abandoned<T>? fails Refusal {
   @check_swap(first, second)
   if first == second { return none }
-
-  // Nothing is judged between the moves, when a tree may be waiting for the other branch's handles.
-  vacated = @place_left_by(first, second)
-  _ = @tours.move(first.index, Place.after(second).gap())
-  _ = @tours.move(second.index, vacated.gap())
+  @tours.swap(first.index, second.index)
 
   // The handles are still in these nodes' trees, so at most one of those has none.
   part = if @tours.totals(first.index).handles == 0 { first.index } else { second.index }
@@ -559,15 +555,6 @@ fn Forest.check_swap(self, first: Node<T>, second: Node<T>) fails Refusal {
   if @tours.contains(first.index, second.index) or @tours.contains(second.index, first.index) {
     fail :cycle
   }
-}
-
-// A swap moves `first` to just after `second`, and then `second` to this place.
-fn Forest.place_left_by(self, first: Node<T>, second: Node<T>) -> Place<T> {
-  if @previous_sibling(first) is some(sibling) {
-    return :after(if sibling == second { first } else { sibling })
-  }
-
-  :first_in(@parent(first) else panic("a root isn't swapped"))
 }
 
 // The life of a slot
