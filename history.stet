@@ -157,6 +157,23 @@ pub fn History.swap(
   first: Node<T>,
   second: Node<T>,
 ) -> List<Abandoned<T>> fails Refusal {
+  claim if fails { identical(self, old self) and identical(forest, old forest) }
+  claim @matches_handles(old self, forest, old forest)
+  claim if (old forest).refusal_of_swap(first, second) is some(refusal) {
+    fails refusal
+  } else {
+    succeeds
+  }
+
+  claim if succeeds { forest.accounts_for_all(result, 0, old forest) }
+  claim if succeeds { forest.reports_once(result, old forest) }
+  claim forest.carries_on(old forest)
+  claim if first == second {
+    identical(self, old self) and identical(forest, old forest)
+  } else {
+    fails or @has_recorded(old self)
+  }
+
   @check_forest(forest)
   forest.check_swap(first, second)
   if first == second { return [] }
@@ -166,7 +183,7 @@ pub fn History.swap(
   first_graft = forest.move_and_hold(first, :after(second))
   second_graft = forest.move_and_hold(second, vacated)
   reports = @record(edit forest, first_graft, forest.batch)
-  @done[@done.size - 1].push(second_graft)
+  _ = @record(edit forest, second_graft, 0)  // It joins the step, and so forgets nothing.
   reports
 }
 
@@ -301,6 +318,7 @@ fn History.record(
   batch: Size,
 ) -> List<Abandoned<T>> {
   claim @has_recorded(old self) and @limit == old @limit
+  claim if old @is_in_step { identical(forest, old forest) }
   claim forest.has_forgotten(result, batch, old forest)
   claim every node: Node<T> {
     forest.handles_to(node) - (old forest).handles_to(node) + (old made).holds(node)

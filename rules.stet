@@ -70,6 +70,39 @@ spec fn Forest.refusal_of(self, place: Place<T>) -> Refusal? {
   }
 }
 
+// The reason, if any, why two nodes can't be swapped.
+spec fn Forest.refusal_of_swap(self, first: Node<T>, second: Node<T>) -> Refusal? {
+  if not (@lives(first) and @lives(second)) {
+    :gone
+  } else if @is_root(first) or @is_root(second) {
+    :beside_root
+  } else if first != second and (@is_under(first, second) or @is_under(second, first)) {
+    :cycle
+  } else {
+    none
+  }
+}
+
+// The node whose place this one has after a swap.
+spec fn Node.counterpart(self, first: Node<T>, second: Node<T>) -> Node<T> {
+  if self == first { second } else if self == second { first } else { self }
+}
+
+// A node of the tree that this one would be in after a swap.
+spec fn Forest.destination(self, node: Node<T>, first: Node<T>, second: Node<T>) -> Node<T> {
+  if @is_under(node, first) { second } else if @is_under(node, second) { first } else { node }
+}
+
+spec fn Forest.would_be_one_tree(
+  self,
+  a: Node<T>,
+  b: Node<T>,
+  first: Node<T>,
+  second: Node<T>,
+) -> Bool {
+  @is_one_tree(@destination(a, first, second), @destination(b, first, second))
+}
+
 // What a call has done
 
 // Whether each id that had been used still has, and no condemned or freed node has come back.
@@ -118,6 +151,32 @@ spec fn Forest.reports(self, report: Abandoned<T>?, before: Forest<T>) -> Bool {
   tree = report else return @keeps_lives(before, none)
   before.lives(tree.root) and not @lives(tree.root) and every node: Node<T> {
     @lives(node) or not before.lives(node) or before.is_under(node, tree.root)
+  }
+}
+
+// Whether two nodes have each other's parents, and each other live node has the one that it had.
+spec fn Forest.swaps_parents(self, before: Forest<T>, first: Node<T>, second: Node<T>) -> Bool {
+  every node: Node<T> {
+    every parent: Node<T> {
+      not @lives(node)
+        or @is_parent(parent, node) == before.is_parent(parent, node.counterpart(first, second))
+    }
+  }
+}
+
+// Whether the report names the root of just the nodes that a swap has condemned, or is none if
+// there are none.
+spec fn Forest.reports_swap(
+  self,
+  report: Abandoned<T>?,
+  before: Forest<T>,
+  first: Node<T>,
+  second: Node<T>,
+) -> Bool {
+  tree = report else return @keeps_lives(before, none)
+  before.is_root(tree.root) and every node: Node<T> {
+    (before.lives(node) and not @lives(node))
+      == before.would_be_one_tree(node, tree.root, first, second)
   }
 }
 

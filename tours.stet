@@ -9,7 +9,12 @@
 //
 // The claims are in terms of a Shape, which has just each token's position and each node's parent.
 
-part proofs/tour_shapes, proofs/tour_links, proofs/tour_moves, proofs/tour_ruins, proofs/tour_totals
+part proofs/tour_shapes
+part proofs/tour_links
+part proofs/tour_moves
+part proofs/tour_ruins
+part proofs/tour_swaps
+part proofs/tour_totals
 
 import ./chunks {
   ChunkId, Chunks, Layout, Offset, Side, Span, Totals, is_usable_width, with_entry, without_tour,
@@ -271,9 +276,16 @@ fn Tours.move_within(edit self, node: Index, from: ChunkId, gap: Gap) -> Bool {
 
 // Puts each of two branches in the other's place. Neither may be a whole tour, or in the other.
 internal fn Tours.swap(edit self, first: Index, second: Index) {
+  spec was = old self
+
+  proved require @is_valid() and @shape.are_apart(first, second)
+  claim @is_valid() and @keeps_nodes(was) and @shape.has_swapped(was.shape, first, second)
+
   before = @previous(entry_token(first))
   vacated = if before == exit_token(second) { exit_token(first) } else { before }
+  proof @vacates_a_gap(first, second, vacated)
   _ = @move(first, Gap { side: :after, token: exit_token(second) })
+  proof @keeps_other_branch(was, first, second)
   _ = @move(second, Gap { side: :after, token: vacated })
 }
 

@@ -9,7 +9,12 @@
 
 pub module
 
-part history, rules, proofs/forest_slots, proofs/history_holds, proofs/history_steps
+part history
+part rules
+part proofs/forest_slots
+part proofs/forest_swaps
+part proofs/history_holds
+part proofs/history_steps
 
 import random
 import ./chunks { ChunkId }
@@ -370,14 +375,43 @@ pub fn Forest.graft(edit self, node: Node<T>, place: Place<T>) -> Abandoned<T>? 
 // Puts each of two nodes in the other's place, with its branch. If that takes the last handle from
 // one of their trees, it's condemned and reported, along with the branch that has just joined it.
 pub fn Forest.swap(edit self, first: Node<T>, second: Node<T>) -> Abandoned<T>? fails Refusal {
+  spec was = old self
+
+  claim if fails { identical(self, old self) }
+  claim if succeeds { @accounts_for(result, old @live_count, old @condemned_count) }
+  claim if was.refusal_of_swap(first, second) is some(refusal) { fails refusal } else { succeeds }
+  claim if first == second { identical(self, old self) }
+  claim @adds_handles(was, first, 0)
+  claim if succeeds { @swaps_parents(was, first, second) }
+  claim if succeeds { @reports_swap(result, was, first, second) }
+
+  // A node stays alive just if a held node ends up in the same tree.
+  claim if succeeds {
+    every other: Node<T> {
+      @lives(other) == any held: Node<T> {
+        was.handles_to(held) > 0 and was.would_be_one_tree(held, other, first, second)
+      }
+    }
+  }
+
   @check_swap(first, second)
+  proof @has_ids()
   if first == second { return none }
   @tours.swap(first.index, second.index)
+  spec middle = @tours.shape
 
   // The handles are still in these nodes' trees, so at most one of those has none.
   part = if @tours.totals(first.index).handles == 0 { first.index } else { second.index }
   report = condemn_if_unheld(@tours, part, edit @waiting, edit @live_count, edit @condemned_count)
+  proof was.swaps_handles(middle, first, second, part)
+  proof was.loses_one_tree(middle, @waiting.items(), part)
   if report is not none { _ = @free(@batch) }
+  proof {
+    @swaps_rightly(was, middle, first, second)
+    @gives_counterparts_parents(was, middle, first, second)
+    @reports_its_swapped_tree(was, middle, first, second, part, report)
+  }
+
   report
 }
 
@@ -549,6 +583,8 @@ inline fn Forest.check_graft(self, node: Node<T>, place: Place<T>) fails Refusal
 }
 
 fn Forest.check_swap(self, first: Node<T>, second: Node<T>) fails Refusal {
+  claim if @refusal_of_swap(first, second) is some(refusal) { fails refusal } else { succeeds }
+
   if not (@is_alive(first) and @is_alive(second)) { fail :gone }
   if @tours.parent(first.index) is none or @tours.parent(second.index) is none { fail :beside_root }
   if first == second { return }
