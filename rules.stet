@@ -39,6 +39,11 @@ spec fn Forest.are_siblings(self, a: Node<T>, b: Node<T>) -> Bool {
   @lives(a) and @lives(b) and @tours.shape.are_siblings(a.index, b.index)
 }
 
+// Whether `sibling` is the previous sibling of `node`.
+spec fn Forest.is_just_after(self, node: Node<T>, sibling: Node<T>) -> Bool {
+  @lives(node) and @lives(sibling) and @tours.shape.is_just_after(node.index, sibling.index)
+}
+
 // Whether `node` is `top` or one of its descendants.
 spec fn Forest.is_under(self, node: Node<T>, top: Node<T>) -> Bool {
   @lives(node) and @lives(top) and @tours.shape.contains(top.index, node.index)
@@ -160,6 +165,16 @@ spec fn Forest.swaps_parents(self, before: Forest<T>, first: Node<T>, second: No
     every parent: Node<T> {
       not @lives(node)
         or @is_parent(parent, node) == before.is_parent(parent, node.counterpart(first, second))
+    }
+  }
+}
+
+// Whether the live siblings are in the order that they were, with two nodes in each other's places.
+spec fn Forest.swaps_order(self, before: Forest<T>, first: Node<T>, second: Node<T>) -> Bool {
+  every node: Node<T> {
+    every sibling: Node<T> {
+      (one, other) = (node.counterpart(first, second), sibling.counterpart(first, second))
+      not @lives(node) or @is_just_after(node, sibling) == before.is_just_after(one, other)
     }
   }
 }

@@ -12,6 +12,7 @@
 part proofs/tour_shapes
 part proofs/tour_links
 part proofs/tour_moves
+part proofs/tour_order
 part proofs/tour_ruins
 part proofs/tour_swaps
 part proofs/tour_totals
@@ -217,6 +218,9 @@ internal fn Tours.move(edit self, node: Index, gap: Gap) -> Bool {
     and @keeps_nodes(old self)
     and @shape.has_moved(was, node, tour, was.parent_at(gap))
   claim result or was.tour(node) == tour or was.is_unheld_below(node)
+  claim if gap.side == :after and not was.is_root(node) {
+    @shape == was.after_cut(node, (old @chunks).layout.next_tour()).after_link(node, gap.token)
+  }
 
   prove @is_sound() and @has_right_record(node)
   var may_take_handles = true
@@ -251,6 +255,7 @@ fn Tours.move_within(edit self, node: Index, from: ChunkId, gap: Gap) -> Bool {
   proved require cut.has_gap(gap) and cut.tour(gap.token / 2) != layout.next_tour()
   claim @is_sound() and @keeps_the_rest(old self)
   claim @shape.has_moved(cut, node, cut.tour(gap.token / 2), cut.parent_at(gap))
+  claim if gap.side == :after { @shape == cut.after_link(node, gap.token) }
   claim result or (old @shape).tour(node) == cut.tour(gap.token / 2) or length.handles <= 0
 
   proof @has_unused_tour()
@@ -280,13 +285,20 @@ internal fn Tours.swap(edit self, first: Index, second: Index) {
 
   proved require @is_valid() and @shape.are_apart(first, second)
   claim @is_valid() and @keeps_nodes(was) and @shape.has_swapped(was.shape, first, second)
+  claim @shape.has_swapped_order(was.shape, first, second)
 
   before = @previous(entry_token(first))
   vacated = if before == exit_token(second) { exit_token(first) } else { before }
   proof @vacates_a_gap(first, second, vacated)
   _ = @move(first, Gap { side: :after, token: exit_token(second) })
+  spec halfway = self
   proof @keeps_other_branch(was, first, second)
   _ = @move(second, Gap { side: :after, token: vacated })
+  proof {
+    was.moves_in_order(halfway.shape, first, exit_token(second))
+    halfway.moves_in_order(@shape, second, vacated)
+    was.swaps_in_order(halfway.shape, @shape, first, second, vacated)
+  }
 }
 
 // Moves a root's whole tour to a gap inside another.
@@ -298,6 +310,7 @@ fn Tours.splice(edit self, root: Index, gap: Gap) {
   proved require @shape.tour(gap.token / 2) != @shape.tour(root)
   claim @is_sound() and @keeps_the_rest(old self)
   claim @shape.has_moved(was, root, was.tour(gap.token / 2), was.parent_at(gap))
+  claim if gap.side == :after { @shape == was.after_link(root, gap.token) }
 
   before = @token_before(gap)
   (guest, host) = (@chunk_of(root), @chunk(before))
@@ -473,6 +486,7 @@ internal fn Tours.begin_dismantling(edit self, root: Index) -> ChunkId {
     and @ruin.tour < 0
   claim @is_valid() and @keeps_payloads(old self) and @shape.size() == (old @shape).size()
   claim @ruin.tour >= 0 and @ruin.next == root and @ruin.chunk == result
+  claim @shape.keeps_order(old @shape)
   claim every node in 0..@shape.size() {
     is_ruined = (old @shape).tour(node) == tour
     @ruin.has(node) == is_ruined
@@ -552,8 +566,10 @@ internal fn Tours.last_child(self, node: Index) -> Index? {
 internal fn Tours.previous_sibling(self, node: Index) -> Index? {
   proved require @is_valid() and @shape.has(node)
   claim if result is some(sibling) { @shape.are_siblings(node, sibling) }
+  claim every sibling: Index { (result == sibling) == @shape.is_just_after(node, sibling) }
 
   proof @has_one_parent_at(2 * node)
+  proof @knows_its_neighbors(2 * node)
   exited(@visits[node].previous[0])
 }
 
@@ -711,6 +727,7 @@ inline fn Tours.link_within(
     == earlier.after_add(@label_of(before), @shape.branch(root).length())
   proved require earlier.has_no_empty_chunk_but(empty) and @ruin.tour < earlier.next_tour()
   claim @is_sound_but_for(empty) and @only_relinks(was)
+  claim @shape == was.shape.after_link(root, before)
   claim @shape.has_moved(was.shape, root, was.shape.spot(before).tour, was.shape.parent_at(gap))
   claim @shape.is_unused(was.shape.tour(root)) and @has_chunk(@label_of(before))
   claim every token: Int {
@@ -1041,7 +1058,7 @@ fn Tours.splice_chunks(edit self, root: Index, before: Token) {
   spec gap = Gap { side: :after, token: before }
 
   proved require @is_sound() and @shape.may_link(root, before)
-  claim @is_sound() and @keeps_the_rest(old self)
+  claim @is_sound() and @keeps_the_rest(old self) and @shape == shape.after_link(root, before)
   claim @shape.has_moved(shape, root, shape.spot(before).tour, shape.parent_at(gap))
 
   after = @next(before)

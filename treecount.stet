@@ -382,7 +382,10 @@ pub fn Forest.swap(edit self, first: Node<T>, second: Node<T>) -> Abandoned<T>? 
   claim if was.refusal_of_swap(first, second) is some(refusal) { fails refusal } else { succeeds }
   claim if first == second { identical(self, old self) }
   claim @adds_handles(was, first, 0)
-  claim if succeeds { @swaps_parents(was, first, second) }
+  claim if succeeds {
+    @swaps_parents(was, first, second) and @swaps_order(was, first, second)
+  }
+
   claim if succeeds { @reports_swap(result, was, first, second) }
 
   // A node stays alive just if a held node ends up in the same tree.
@@ -409,6 +412,7 @@ pub fn Forest.swap(edit self, first: Node<T>, second: Node<T>) -> Abandoned<T>? 
   proof {
     @swaps_rightly(was, middle, first, second)
     @gives_counterparts_parents(was, middle, first, second)
+    @gives_counterparts_siblings(was, middle, first, second)
     @reports_its_swapped_tree(was, middle, first, second, part, report)
   }
 
@@ -502,6 +506,7 @@ pub fn Forest.last_child(self, node: Node<T>) -> Node<T>? {
 
 pub fn Forest.previous_sibling(self, node: Node<T>) -> Node<T>? {
   claim if result is some(sibling) { @are_siblings(node, sibling) }
+  claim every sibling: Node<T> { (result == sibling) == @is_just_after(node, sibling) }
 
   if @is_alive(node) { @node_at(try @tours.previous_sibling(node.index)) } else { none }
 }

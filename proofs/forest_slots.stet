@@ -62,6 +62,7 @@ spec fn Forest.keeps_the_living(self, before: Forest<T>) -> Bool {
 // Whether the only change is that some condemned nodes have been freed.
 spec fn Forest.only_frees(self, before: Forest<T>) -> Bool {
   @keeps_the_living(before)
+    and @tours.shape.keeps_order(before.tours.shape)
     and @tours.shape.size() == before.tours.shape.size()
     and every slot in 0..@tours.shape.size() {
       @tours.keeps_payload(before.tours, slot)

@@ -110,6 +110,38 @@ proof fn Forest.gives_counterparts_parents(
   }
 }
 
+proof fn Forest.gives_counterparts_siblings(
+  self,
+  was: Forest<T>,
+  middle: Shape,
+  first: Node<T>,
+  second: Node<T>,
+) {
+  require @follows_swap(was, middle, first, second), @tours.shape.keeps_order(middle)
+  require middle.has_swapped_order(was.tours.shape, first.index, second.index)
+
+  claim @swaps_order(was, first, second)
+
+  unfold @tours.shape.keeps_order(middle)
+  unfold middle.has_swapped_order(was.tours.shape, first.index, second.index)
+  prove every node: Node<T> {
+    every sibling: Node<T> {
+      (one, other) = (node.counterpart(first, second), sibling.counterpart(first, second))
+      not @lives(node) or @is_just_after(node, sibling) == was.is_just_after(one, other)
+    }
+  } by {
+    if @lives(node) {
+      (moved, neighbor) = (node.counterpart(first, second), sibling.counterpart(first, second))
+      prove was.lives(moved)
+      prove @tours.shape.is_just_after(node.index, sibling.index)
+        == middle.is_just_after(node.index, sibling.index)
+      prove middle.is_just_after(node.index, sibling.index)
+          == was.tours.shape.is_just_after(moved.index, neighbor.index)
+        or not was.lives(sibling)
+    }
+  }
+}
+
 // The nodes that a swap has condemned were the tree of `part` in `middle`.
 proof fn Forest.reports_its_swapped_tree(
   self,

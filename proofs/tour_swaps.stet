@@ -10,11 +10,14 @@ internal spec fn Shape.are_apart(self, first: Int, second: Int) -> Bool {
     and not (@contains(first, second) or @contains(second, first))
 }
 
+spec fn counterpart(node: Int, first: Int, second: Int) -> Int {
+  if node == first { second } else if node == second { first } else { node }
+}
+
 // Whether each of two nodes has the other's parent and has taken its branch to the other's tour,
 // and no other node has moved.
 internal spec fn Shape.has_swapped(self, before: Shape, first: Int, second: Int) -> Bool {
   @size() == before.size() and every node in 0..@size() {
-    counterpart = if node == first { second } else if node == second { first } else { node }
     destination = if before.contains(first, node) {
       second
     } else if before.contains(second, node) {
@@ -24,7 +27,7 @@ internal spec fn Shape.has_swapped(self, before: Shape, first: Int, second: Int)
     }
 
     @tour(node) == before.tour(destination)
-      and @parent(node) == before.parent(counterpart)
+      and @parent(node) == before.parent(counterpart(node, first, second))
       and @handles(node) == before.handles(node)
   }
 }
