@@ -293,6 +293,10 @@ internal fn Tours.swap(edit self, first: Index, second: Index) {
   _ = @move(first, Gap { side: :after, token: exit_token(second) })
   spec halfway = self
   proof @keeps_other_branch(was, first, second)
+
+  // The vacated gap still has the tour and the parent that `first` had.
+  prove @shape.tour(vacated / 2) == was.shape.tour(first)
+    and @shape.parent_at(Gap { side: :after, token: vacated }) == was.shape.parent(first)
   _ = @move(second, Gap { side: :after, token: vacated })
   proof {
     was.moves_in_order(halfway.shape, first, exit_token(second))

@@ -24,6 +24,8 @@ proof fn Forest.swaps_handles(self, after: Shape, first: Node<T>, second: Node<T
   @tours.follows_parents(second.index, second.index)
   @tours.follows_parents(first.index, second.index)
   @tours.follows_parents(second.index, first.index)
+
+  // Those held nodes have ended up with one of the swapped nodes or the other.
   prove after.is_kept(first.index) or after.is_kept(second.index)
 }
 
@@ -122,8 +124,6 @@ proof fn Forest.gives_counterparts_siblings(
 
   claim @swaps_order(was, first, second)
 
-  unfold @tours.shape.keeps_order(middle)
-  unfold middle.has_swapped_order(was.tours.shape, first.index, second.index)
   prove every node: Node<T> {
     every sibling: Node<T> {
       (one, other) = (node.counterpart(first, second), sibling.counterpart(first, second))

@@ -76,8 +76,6 @@ proof fn Tours.knows_its_neighbors(self, token: Token) {
     @shape.meets(token, right) == (right == @next_of(token) and not @shape.is_last(token))
   }
 
-  prove @is_sound() and @is_linked_at(token)
-
   @meets_at(token)
 }
 
@@ -88,10 +86,7 @@ proof fn Shape.cuts_in_order(self, node: Int, tour: Int, left: Int, right: Int) 
 
   claim after.meets(left, right) == @meets_without(node, left, right)
 
-  @tells_apart(2 * node)
   @tells_apart(2 * node + 1)
-  prove after.spot(left) == @spot(left).after_cut(@branch(node), tour, true)
-  prove after.spot(right) == @spot(right).after_cut(@branch(node), tour, true)
 }
 
 proof fn Shape.links_in_order(self, root: Int, before: Token, left: Int, right: Int) {
@@ -127,10 +122,8 @@ proof fn Tours.moves_in_order(self, after: Shape, node: Index, before: Token) {
 
   claim after.has_moved_in_order(@shape, node, before)
 
-  prove @is_sound()
   @has_unused_tour()
   @shape.cuts_soundly(node, tour)
-  @shape.moves_by_cutting(node, gap, tour)
   prove every left: Int {
     every right: Int {
       after.meets(left, right) == @shape.meets_after_move(node, before, left, right)
@@ -138,17 +131,12 @@ proof fn Tours.moves_in_order(self, after: Shape, node: Index, before: Token) {
   } by {
     cut.links_in_order(node, before, left, right)
     @shape.cuts_in_order(node, tour, left, right)
-    @shape.cuts_in_order(node, tour, before, right)
   }
-
-  unfold after.has_moved_in_order(@shape, node, before)
 }
 
 proof fn Shape.meets_as_moved(self, earlier: Shape, node: Int, before: Int, left: Int, right: Int) {
   require @has_moved_in_order(earlier, node, before)
   claim @meets(left, right) == earlier.meets_after_move(node, before, left, right)
-
-  unfold @has_moved_in_order(earlier, node, before)
 }
 
 proof fn Tours.swaps_in_order(
@@ -189,6 +177,4 @@ proof fn Tours.swaps_in_order(
     halfway.meets_as_moved(@shape, first, 2 * second + 1, left, 2 * second)
     halfway.meets_as_moved(@shape, first, 2 * second + 1, 2 * second + 1, 2 * node)
   }
-
-  unfold after.has_swapped_order(@shape, first, second)
 }

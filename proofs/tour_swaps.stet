@@ -51,7 +51,6 @@ proof fn Tours.vacates_a_gap(self, first: Index, second: Index, vacated: Token) 
 
   prove @is_sound() and @is_linked_at(2 * first)
   @has_one_parent_at(2 * first)
-  @follows_parents(first, first)
   @follows_parents(second, first)
   @follows_parents(first, before / 2)
   @follows_parents(second, before / 2)
@@ -89,7 +88,6 @@ proof fn Tours.keeps_ancestor(
   claim not (before.contains(first, node) and before.contains(second, node))
 
   if @shape.has(node) {
-    @follows_parents(second, node)
     was.follows_parents(second, node)
     was.follows_parents(first, node)
     was.follows_parents(second, second)
