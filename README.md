@@ -38,6 +38,7 @@ An id finds nothing in another forest, and releasing a handle there is a panic. 
 | `release(handle)` | Gives a handle up. |
 | `cut(node)` | Makes a node's branch a tree of its own. |
 | `graft(node, place)` | Moves a node's branch, within its tree or to another. |
+| `swap(first, second)` | Puts each of two nodes in the other's place, with its branch. |
 | `free(limit)` | Frees up to `limit` condemned nodes, and returns how many. |
 | `free_next()` | Frees one, and returns its id and its value. |
 | `get(node)` | Returns the value, which you can change in place. |
@@ -46,9 +47,16 @@ An id finds nothing in another forest, and releasing a handle there is a panic. 
 | `tree_of(node)` | Returns the root, the size and the number of handles of the node's tree. |
 | `live_count`, `condemned_count` | How many nodes are alive, and how many are waiting to be freed. |
 
-`release`, `cut` and `graft` return `Abandoned { root, size }` if they condemned a tree, and otherwise none. None of them can condemn two.
+`release`, `cut`, `graft` and `swap` return `Abandoned { root, size }` if they condemned a tree, and otherwise none. None of them can condemn two.
 
 `add`, `cut` and `graft` fail with a `Refusal`: `:gone` for a condemned node, `:cycle` for a graft beneath the node itself or its descendant, and `:beside_root` for a sibling of a root.
+
+## Swapping
+`forest.swap(duty, standby)` gives each node the parent that the other had, and the other's position among its siblings. They may be neighbors, or in different trees, and either may be named first. Ids and values don't change, and no other node moves. Swapping a child with itself changes nothing.
+
+Handles go along with their branches. So if a tree's only handles were in the branch that it gives up, and the branch that it gets has none, it's condemned and reported, with that new branch in it.
+
+A swap is refused as `:gone` if either node is condemned, then as `:beside_root` if either is a root, even with itself, and then as `:cycle` if one is the other's descendant.
 
 ## Undo and redo
 A `History` remembers edits in steps, and keeps alive whatever it would need to undo or redo them. A forest may have several, say one for each document.
@@ -82,6 +90,7 @@ fn main() {
 |-|-|
 | `History.new(forest, limit)` | Starts a history of up to `limit` steps, which must be one or more. |
 | `add(edit forest, value, place)`, `cut(edit forest, node)`, `graft(edit forest, node, place)` | Make and remember an edit, with the forest's own places and refusals. |
+| `swap(edit forest, first, second)` | Makes a swap, with the forest's own refusals, and remembers it as a graft of `first` and then one of `second`, even if they're neighbors. So redo returns them in that order, and undo in the opposite one. |
 | `replace(edit forest, node, value)` | Gives a node a new value, and keeps the old one, which needn't be copyable. A condemned node is refused as `:gone`. |
 | `end_step()` | Ends the step. Edits join one step until this is called, or an undo takes it back. |
 | `undo(edit forest)` | Takes back the latest step, last edit first. Returns the edits' nodes in that order, or none if there's no step. |
@@ -101,7 +110,7 @@ Each call that condemns a tree or adds a node also frees up to `batch` condemned
 Freeing a node drops its value. The forest keeps the node's own memory for reuse, and never shrinks. It puts new nodes near their neighbors, in groups of 16 slots, so it may grow while some slots are empty, but not while more than one group in 32 is at least half empty.
 
 ## Speed
-Each tree's Euler tour is a linked list in chunks of up to 128 nodes (tours.stet), under a B-tree with running totals (chunks.stet). `add`, `hold`, `release`, `cut` and `graft` take O(log n) steps whatever the tree's shape, apart from their batch, from growing the forest's lists, and from an occasional search for empty slots (vacancies.stet). Following a link takes constant time, or O(log n) while condemned nodes are waiting.
+Each tree's Euler tour is a linked list in chunks of up to 128 nodes (tours.stet), under a B-tree with running totals (chunks.stet). `add`, `hold`, `release`, `cut`, `graft` and `swap` take O(log n) steps whatever the tree's shape, apart from their batch, from growing the forest's lists, and from an occasional search for empty slots (vacancies.stet). Following a link takes constant time, or O(log n) while condemned nodes are waiting.
 
 test/day.stet runs a diagram editor's working day, with 1.5 million nodes, five million edits and 22 million nodes redrawn. On one core of an AMD EPYC a day takes about 1.4 s and 85 MB, including the editor's own work. To time three days: `stet build test/day.stet -o tmp/day && tmp/day 3`.
 
@@ -115,6 +124,8 @@ These are times for randomly chosen nodes on the same machine, over bushy, deep,
 | Graft to a random place | 0.2 µs | 0.4 to 2 µs | 0.6 to 3.2 µs |
 | Free a batch of 64 | 0.6 µs | 4 to 6 µs | 1 to 4 µs |
 
+A swap takes about as long as two grafts, whatever the size of its branches or the number of siblings. In a history it counts as two edits.
+
 Undoing or redoing an edit takes about as long as a graft, whatever the size of its branch or the history's limit. Making it through a history and later forgetting it takes up to twice that. A refused step takes up to twice as long as one that goes through, since it's put back.
 
 With an Int as its value, a node takes about 45 bytes in a large tree, and about 70 if it's alone.
@@ -122,12 +133,13 @@ With an Int as its value, a node takes about 45 bytes in a large tree, and about
 ## What's proved, and what's tested
 These are proved of the real code, down to the links, the B-tree's totals and the reuse of slots. The claims are in treecount.stet and history.stet, the words that they use are in rules.stet, and the reasoning is in proofs/.
 - **A node is alive exactly when its tree has a held node,** where a tree is what the parent links say. A live node has its value, which only a write through `get` or a history's replacement can change.
-- **`release`, `cut` and `graft` condemn exactly the nodes that are left with no held node in their tree.** The report has their root and their number, and is none if there aren't any.
-- **A graft is refused as a `:cycle` exactly when the new parent would be the node itself or its descendant,** unless `:gone` or `:beside_root` applies first. Those two are exact too, and the forest refuses no other call. A refused call leaves the forest as it was.
+- **`release`, `cut`, `graft` and `swap` condemn exactly the nodes that are left with no held node in their tree.** The report has their root and their number, and is none if there aren't any.
+- **A graft is refused as a `:cycle` exactly when the new parent would be the node itself or its descendant,** unless `:gone` or `:beside_root` applies first. Those two are exact too, as are a swap's three refusals, and the forest refuses no other call. A refused call leaves the forest as it was.
 - `add`, `cut` and `graft` give their node the parent that was asked for, and no other live node's parent changes. Of the forest's own calls, only `plant`, `hold` and `release` change a node's handles, each by one.
+- **After the forest's `swap`, each of the two nodes has the other's parent and position, and every other node has its own.** That is, `parent` and `previous_sibling` give the answers that they gave before, with the two nodes exchanged, for every node that's still alive.
 - **A condemned node never comes back, and no id is given out twice.**
 - **`live_count` and `condemned_count` are the nodes that the forest really has.** A call that adds a node or condemns a tree frees one batch, and `free` frees its limit, or all that's waiting if that's less. Only condemned nodes are freed, and none twice.
-- `is_alive`, `get`, `parent`, `contains` and `tree_of` give the right answers. Whatever the other links return is a live child or sibling of the node.
+- `is_alive`, `get`, `parent`, `previous_sibling`, `contains` and `tree_of` give the right answers. Whatever the other links return is a live child or sibling of the node.
 
 And of a history:
 - **It holds just the nodes and parents that its remembered edits name, so a forgotten edit keeps nothing alive.** Clearing and closing give up all of them.
@@ -142,10 +154,10 @@ The proofs stop here:
 - They're checked for forests of Ints, and most of them for Texts too. The code does nothing with a value but move it or drop it.
 
 These are only tested:
-- The order of siblings, and that `children` and the child and sibling links miss none.
+- The order of siblings after any edit but the forest's own `swap`, and that `children`, `first_child`, `last_child` and `next_sibling` follow that order and miss none.
 - The order in which nodes are freed, and that a value's cleanup runs then.
 - That another forest's ids, handles and histories are turned away.
-- That a history makes and remembers the edit that was asked for, and forgets the right steps, and so that undo and redo give back exactly the trees that there were, with their siblings in order.
+- That a history makes and remembers the edit that was asked for, including where its `swap` puts the nodes, and forgets the right steps, and so that undo and redo give back exactly the trees that there were, with their siblings in order.
 - Which grafts count as moving nothing, when a step is out of date, that a refused one can be tried again, and the roots, sizes and order of a history's reports.
 - That calls stay quick and memory is reused: that the B-tree stays balanced, that chunks keep their sizes, and that no slot, chunk or block is lost.
 
