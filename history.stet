@@ -178,7 +178,6 @@ pub fn History.swap(
   forest.check_swap(first, second)
   if first == second { return [] }
 
-  // Both grafts are made before either is recorded, since recording can forget what holds a node.
   vacated = forest.place_left_by(first, second)
   first_graft = forest.move_and_hold(first, :after(second))
   second_graft = forest.move_and_hold(second, vacated)
