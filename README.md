@@ -132,33 +132,39 @@ With an Int as its value, a node takes about 45 bytes in a large tree, and about
 
 ## What's proved, and what's tested
 These are proved of the real code, down to the links, the B-tree's totals and the reuse of slots. The claims are in treecount.stet and history.stet, the words that they use are in rules.stet, and the reasoning is in proofs/.
+
+Of a forest and its own calls:
 - **A node is alive exactly when its tree has a held node,** where a tree is what the parent links say. A live node has its value, which only a write through `get` or a history's replacement can change.
 - **`release`, `cut`, `graft` and `swap` condemn exactly the nodes that are left with no held node in their tree.** The report has their root and their number, and is none if there aren't any.
-- **A graft is refused as a `:cycle` exactly when the new parent would be the node itself or its descendant,** unless `:gone` or `:beside_root` applies first. Those two are exact too, as are a swap's three refusals, and the forest refuses no other call. A refused call leaves the forest as it was.
-- `add`, `cut` and `graft` give their node the parent that was asked for, and no other live node's parent changes. Of the forest's own calls, only `plant`, `hold` and `release` change a node's handles, each by one.
-- **After the forest's `swap`, each of the two nodes has the other's parent and position, and every other node has its own.** That is, `parent` and `previous_sibling` give the answers that they gave before, with the two nodes exchanged, for every node that's still alive.
+- **A graft is refused as a `:cycle` exactly when the new parent would be the node itself or its descendant,** unless `:gone` or `:beside_root` applies first. `add`, `cut`, `graft` and `swap` are refused when this page says, and never otherwise. A refused call leaves the forest as it was.
+- `add`, `cut` and `graft` give their node the parent that was asked for, and no other live node's parent changes. Only `plant`, `hold` and `release` change a node's handles, each by one.
+- **After a `swap`, each of the two nodes has the parent and the position among siblings that the other had, and every other node keeps its own.** This covers the nodes that are still alive.
 - **A condemned node never comes back, and no id is given out twice.**
 - **`live_count` and `condemned_count` are the nodes that the forest really has.** A call that adds a node or condemns a tree frees one batch, and `free` frees its limit, or all that's waiting if that's less. Only condemned nodes are freed, and none twice.
-- `is_alive`, `get`, `parent`, `previous_sibling`, `contains` and `tree_of` give the right answers. Whatever the other links return is a live child or sibling of the node.
+- `is_alive`, `get`, `parent`, `contains` and `tree_of` give the right answers. `previous_sibling` follows the order that the siblings are in now. Whatever the other links return is a live child or sibling of the node.
 
-And of a history:
+Of a history:
 - **It holds just the nodes and parents that its remembered edits name, so a forgotten edit keeps nothing alive.** Clearing and closing give up all of them.
-- **Undo and redo condemn nothing and free nothing. They give every node the parent and the value that the whole step calls for, or if they're refused, the ones that it had.**
+- **Undo and redo condemn nothing and free nothing.**
+- **A step is undone or redone whole, or not at all, as far as parents and values go.** Its nodes get the parents and values that the history has remembered for them, and other nodes keep theirs. If it's refused, every node keeps them. That the history remembered the right ones is only tested.
 - Its edits are refused exactly when the forest's are, or for `replace` when the node is condemned. A refused edit leaves the forest and the history as they were.
 - It never has more steps than its limit, or an empty one, and a step's first edit leaves none to redo.
-- A call that adds a node or condemns any trees frees one batch, and the sizes in its reports add up to the nodes that it condemned. Except for `add`, where that's only tested, each report is of a different node that it has just condemned.
+- A call that adds a node or condemns any trees frees one batch, and the sizes in its reports add up to the nodes that it condemned. In each call but `add`, every report names a different node that the call has just condemned.
 
 The proofs stop here:
 - They cover calls that return, and don't rule out a panic or an endless loop. Indexes and sums are checked at run time, as are a few facts of the structure, such as that a block never loses its last item. A forest panics if it needs more than 2^31 nodes, or if it's given a handle to release that it has no count for. A history panics if a refused step can't be put back, which no test has seen.
 - They're about one forest, and the handles that it has counted. The compiler keeps a program from copying or forging a handle or a history, and from losing one except in a panic. test/misuse.sh checks that.
-- They're checked for forests of Ints, and most of them for Texts too. The code does nothing with a value but move it or drop it.
+- They're checked for forests of Ints. The code does nothing with a value but move it or drop it.
 
 These are only tested:
-- The order of siblings after any edit but the forest's own `swap`, and that `children`, `first_child`, `last_child` and `next_sibling` follow that order and miss none.
+- The order of siblings after any call but the forest's own `swap`. That includes where `add`, `graft`, undo and redo put a node among its siblings, and that a refused undo or redo leaves them in order.
+- That `children`, `first_child`, `last_child` and `next_sibling` follow that order and miss none.
 - The order in which nodes are freed, and that a value's cleanup runs then.
 - That another forest's ids, handles and histories are turned away.
-- That a history makes and remembers the edit that was asked for, including where its `swap` puts the nodes, and forgets the right steps, and so that undo and redo give back exactly the trees that there were, with their siblings in order.
-- Which grafts count as moving nothing, when a step is out of date, that a refused one can be tried again, and the roots, sizes and order of a history's reports.
+- That a history's `add`, `cut`, `graft` and `swap` put their nodes where they were asked to, and that its edits, `clear` and `close` move nothing else.
+- That undo and redo give back exactly the trees that there were.
+- That undo and redo are refused just when the step is out of date, and that it can then be tried again.
+- Which grafts a history leaves out as moving nothing, which steps it forgets, and the root, size and order of each of its reports.
 - That calls stay quick and memory is reused: that the B-tree stays balanced, that chunks keep their sizes, and that no slot, chunk or block is lost.
 
 The forest and its histories are compared with a plain collector that counts nothing (tests/), the tours, their chunks and the empty slots are compared with plain lists, and test/large.stet runs trees of a million nodes. test/day.stet checks that a whole day's answers are the same as before the package was tuned.
