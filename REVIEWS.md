@@ -20,3 +20,22 @@ These all follow the README or the notes, so they aren't bugs, but each could hu
 4. **One out-of-date step blocks all the older ones.** Replace C's value, end the step, swap A and B through the history, and directly graft A into C. Each undo is now refused, so the replacement can't be reached. `OutOfDate` doesn't say which node to put back, and only `clear` drops the step on request, along with all the rest. Should it name the node, or should a caller be able to skip a step?
 
 Two more gaps are as the README says, and the owner has already accepted them. Seeds 1878 and 30576 give the same ids, so releasing one forest's handle in the other condemns a held tree. And a task that panics while it owns a handle leaves that tree alive for good.
+
+## 2027-01-09, at 8706fdd
+**No bug found.** This review looked where the one above didn't, whose four questions still stand.
+
+### What I tried
+Unless it names the package's own tests or release, it was from a separate program that added the package with `stet add`.
+- Up to three histories mixed with direct edits, in a release build, against a new model written from the tickets. That was about 4 million random calls on trees of 6 to 20,000 nodes, with limits from 1 to the largest Int, and in some runs about 65,535 handles to a node. Links, handles, reports and refusals all agreed, including the order of siblings after 110,000 undos and redos that were refused partway. Each value's cleanup ran in the call that it should have.
+- Times as one thing changes: a history's limit from 1 to the largest Int, a value from 1 to 5 million items, a node's handles either side of 65,535, and empty slots bunched at one end of 10 million. Nothing was slow. The slowest of 40 million adds took 6 ms, and releasing that tree took 5 µs.
+- An importer's `stet release` with a seeded forest and no grant, its `stet prove deps`, and a claim of its own about `add`. Ids work as keys when the value can't be copied or compared. The package passes `stet release --no-tests`, and its tests pass as JavaScript and as Wasm, apart from four that Wasm can't run.
+- Four cores editing one locked forest, and a task that's canceled while it owns a handle. No tree was lost or left over.
+- Thirty ways to drop or alter a handle or a history, or to change a count or empty a node, through containers, closures, ports, failures and `get`. None compiled.
+- About 1,200 seeds that are negative, extreme or differ only in their high bits. Each gave different ids.
+
+### For the owner to decide
+The first two are cases that README.md's wording leaves out, and the rest follow it or the notes.
+1. **A limit on CPU time or memory loses a handle too,** though the README says that only a panic can. Plant a tree in a shared forest from `tasks.isolated`, and pass its limit of 100 ms, or of 1 MB, before the release. The task is stopped with no panic, and the tree stays alive for good. A server's requests have a CPU limit by default, so code that never panics can still leak a document. Does the decision that a panic needn't give up handles cover this? If so, the README should name it.
+2. **In a caller's test that has parameters, two forests can have the same ids.** Make two with `Forest.new()` in such a test, plant a node in each, and expect that one's id finds nothing in the other. A plain `stet test` fails, since the test runner chooses the random numbers, and gave both forests 4. The README's "one chance in a billion" doesn't hold there. Should it tell callers to use `seeded` in those tests?
+3. **Undoing a replacement overrides later changes to the value, without being refused as out of date.** Replace "shut" with "half" through one history, and that with "open" through another. Undo the first and then the second, and the value is "half", though both edits are undone. Likewise, replace a value, write to it through `get`, undo, and make any new edit: what was written is gone for good. Should a caller be warned?
+4. **A refused `add` or `replace` destroys the value that it was given.** Add a value that can't be copied, such as an open file, beside a root or under a node that has been condemned. Its cleanup runs, so the caller can't try another place. Only NOTES.md and the code's comments say so. Should a refusal hand the value back?
