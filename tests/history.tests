@@ -121,6 +121,57 @@ test "undoing an add leaves its node a root, until the step is forgotten" {
   })
 }
 
+test "an add isn't undone while an older node is in it" {
+  on_station((edit it) => {
+    _ = it.add("D", :last_in(it.node("S")))
+    _ = it.forest.graft(it.node("A"), :last_in(it.node("D")))
+    expect it.undo() fails OutOfDate {}
+    expect it.children("S") == "B C D" and it.children("D") == "A" and it.steps() == (1, 0)
+    _ = it.forest.graft(it.node("A"), :first_in(it.node("S")))
+    expect it.undo() == "D" and it.children("S") == "A B C"
+    expect it.replace("C", "open") == "D:1"
+  })
+}
+
+test "an add's node may have children that its own step takes out first, and no others" {
+  on_station((edit it) => {
+    _ = it.add("D", :last_in(it.node("S")))
+    _ = it.add("E", :last_in(it.node("D")))
+    _ = it.graft("A", :last_in(it.node("E")))
+    expect it.undo() == "A E D" and it.children("S") == "A B C"
+    expect it.redo() == "D E A"
+    it.nodes["F"] = it.forest.add("F", :last_in(it.node("E")))
+    expect it.undo() fails OutOfDate {}
+    expect it.children("S") == "B C D" and it.children("D") == "E" and it.children("E") == "A F"
+  })
+}
+
+test "an add is redone, or put back by a refused redo, with the children that it has" {
+  on_station((edit it) => {
+    _ = it.add("D", :last_in(it.node("S")))
+    _ = it.cut("C")
+    _ = it.undo()
+    it.nodes["E"] = it.forest.add("E", :last_in(it.node("D")))
+    _ = it.forest.graft(it.node("C"), :last_in(it.node("A")))
+    expect it.redo() fails OutOfDate {}
+    expect it.children("S") == "A B" and it.is_root("D") and it.children("D") == "E"
+    _ = it.forest.graft(it.node("C"), :last_in(it.node("S")))
+    expect it.redo() == "D C" and it.children("S") == "A B D" and it.children("D") == "E"
+  })
+}
+
+test "redoing a cut and undoing a root's graft move the branch as it is by then" {
+  on_station((edit it) => {
+    _ = it.cut("B")
+    _ = it.undo()
+    _ = it.forest.graft(it.node("A"), :last_in(it.node("B")))
+    expect it.redo() == "B" and it.is_root("B") and it.children("B") == "B1 B2 A"
+    _ = it.graft("B", :last_in(it.node("S")))
+    _ = it.forest.graft(it.node("C"), :last_in(it.node("B")))
+    expect it.undo() == "B" and it.is_root("B") and it.children("B") == "B1 B2 A C"
+  })
+}
+
 test "an add that forgets a step still frees just one batch" {
   batch = each(0..7)
   on_station(batch: batch, limit: 1, (edit it) => {
