@@ -30,8 +30,9 @@ type Edit<T: Owned> { handle: Handle<T>, change: Change<T> }
 // A replacement keeps the value that its node doesn't have now.
 type Change<T: Owned> = moved(Move<T>) | replaced(T)
 
-// An add is a move from being a root.
-type Move<T> { from: Position<T>, to: Position<T> }
+// An add is a move from being a root. Its opposite has `is_add` too, so that redo gives an add
+// back.
+type Move<T> { from: Position<T>, to: Position<T>, is_add: Bool = false }
 
 // Where a node is among its parent's children. A root has neither, and the sibling isn't held.
 type Position<T> { parent: Handle<T>? = none, follows: Node<T>? = none }
@@ -89,7 +90,7 @@ pub fn History.add(
   rest_of_batch = max(forest.batch - forest.condemned_count, 0)
   node = forest.add(value, place)
   handle = forest.hold_live(node)
-  move = Move { from: Position {}, to: forest.hold_position(node) }
+  move = Move { from: Position {}, to: forest.hold_position(node), is_add: true }
   (node, @record(edit forest, Edit { handle, change: :moved(move) }, rest_of_batch))
 }
 
@@ -238,6 +239,7 @@ pub fn History.undo(edit self, edit forest: Forest<T>) -> List<Node<T>>? fails O
 
   claim if (old self).is_counted_in(old forest) and (old @done).items().last() is some(step) {
     forest.is_all_or_nothing(step, succeeds, old forest)
+      and (fails or (old forest).takes_adds_out_alone(step, 0))
   }
 
   @check_forest(forest)
@@ -399,7 +401,7 @@ fn Forest.let_go_of_step(edit self, take step: Step<T>, edit reports: List<Aband
 
     Edit { handle, change } = take forgotten
     @let_go(handle, edit reports)
-    if take change is :moved(Move { from, to }) {
+    if take change is :moved(Move { from, to, is_add: _ }) {
       @let_go(take from.parent, edit reports)
       @let_go(take to.parent, edit reports)
     }
@@ -495,6 +497,7 @@ fn Forest.reverse_step(edit self, edit step: Step<T>) -> List<Node<T>> fails Out
 
   claim if every node: Node<T> { (old self).handles_to(node) >= step_holds(old step, node) } {
     @is_all_or_nothing(old step, succeeds, old self)
+      and (fails or (old self).takes_adds_out_alone(old step, 0))
   }
 
   var nodes = List<Node<T>>()

@@ -375,6 +375,20 @@ spec fn Forest.has_reversed(self, step: [Edit<T>], first: Int, before: Forest<T>
     }
 }
 
+// Whether reversing an edit would take back an add.
+spec fn Edit.is_add(self) -> Bool {
+  @change is :moved(move) and move.is_add and move.from.parent is none
+}
+
+// Whether each add from `first` on would have no other node beneath it when its turn came.
+spec fn Forest.takes_adds_out_alone(self, step: [Edit<T>], first: Int) -> Bool {
+  every at in 0..step.size {
+    at < first or not step[at].is_add() or every other: Node<T> {
+      not @would_be_parent(step, at + 1, step[at].handle.node, other)
+    }
+  }
+}
+
 // Whether a step has been reversed whole if it was, and otherwise not at all.
 spec fn Forest.is_all_or_nothing(self, step: [Edit<T>], is_done: Bool, before: Forest<T>) -> Bool {
   @has_reversed(step, if is_done { 0 } else { step.size }, before)

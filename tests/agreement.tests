@@ -2,7 +2,7 @@
 
 import random
 import treecount { Abandoned, Forest, Handle, History, Node, Place, Refusal, Tree }
-import ./model { Model, ModelHistory, Objection, Spot, Where }
+import ./model { Model, ModelHistory, Objection, Where }
 
 // A step's numbers pick among all the nodes that were ever made, or among the handles.
 type Step =
@@ -347,7 +347,7 @@ fn Pair.run_history(
   match call {
     :add(how, anchor) => {
       objection = @model.add(how, @pick(anchor))
-      if objection is none { @model.record_move(which, @nodes.size, Spot {}) }
+      if objection is none { @model.record_add(which) }
       place = @place(how, @pick(anchor))
       (node, reports) = @histories[which].add(edit @forest, @nodes.size, place)
       @nodes.push(node)
@@ -477,6 +477,38 @@ test "with no other edits, undo and redo give back exactly the trees that there 
   }
 
   pair.finish()
+}
+
+// Nor does this. One history only adds, while anything else may happen to its nodes.
+test "undoing adds takes no other node out of its tree" {
+  var rng = random.new(each(0..30)), pair = Pair.new(64)
+  for limit in [4, 4] { pair.start_history(limit) }
+  for parent in [0, 0, 0, 2, 2] { _ = pair.append(parent) }
+  for _ in 0..150 {
+    pair.call(match rng.below(8) {
+      0 | 1 => :direct(pair.random_step(edit rng))
+      2 => :second(pair.random_history_call(edit rng))
+      3 => :first(:add(Where.all[rng.below(4)], pair.random_node(edit rng)))
+      4 => :first(:end_step)
+      5 => :first(:redo)
+      else => {
+        pair.undo_and_expect_the_same_roots()
+        continue
+      }
+    })
+  }
+
+  pair.finish()
+}
+
+fn Pair.undo_and_expect_the_same_roots(edit self) {
+  roots = @nodes.map(node => @forest.tree_of(node)?.root)
+  undone = (@histories[0].undo(edit @forest) catch _ { none }) else []
+  for id, node in @nodes {
+    expect @forest.tree_of(node)?.root == if undone.has(node) { some(node) } else { roots[id] }
+  }
+
+  _ = @model.undo(0) catch _ { none }  // The model only has to keep up.
 }
 
 // Nor does this. It's the harm that a swap mustn't do, which is to disturb any other node.

@@ -158,7 +158,13 @@ fn Model.put(edit self, node: Int, how: Where, anchor: Int) {
 pub data Spot { parent: Int? = none, follows: Int? = none }
 
 // Only a replacement has a value, and it has no parents.
-pub data ModelEdit { node: Int, before: Spot = Spot {}, after: Spot = Spot {}, value: Int? = none }
+pub data ModelEdit {
+  node: Int,
+  before: Spot = Spot {},
+  after: Spot = Spot {},
+  value: Int? = none,
+  is_add: Bool = false,
+}
 
 // Each step has its edits in the order that they were made.
 pub data ModelHistory {
@@ -175,7 +181,13 @@ pub fn Model.spot(self, node: Int) -> Spot {
   Spot { parent, follows: children.get(at - 1) }
 }
 
-// Records an add, cut or graft that has just been tried, if it moved its node.
+// Records the add of the newest node.
+pub fn Model.record_add(edit self, history: Int) {
+  node = @nodes.size - 1
+  @histories[history].record(ModelEdit { node, after: @spot(node), is_add: true })
+}
+
+// Records a cut or a graft that has just been tried, if it moved its node.
 pub fn Model.record_move(edit self, history: Int, node: Int, before: Spot) {
   after = @spot(node)
   if after != before {
@@ -221,6 +233,7 @@ pub fn Model.undo(edit self, history: Int) -> List<Int>? fails Objection {
   var step = try trial.histories[history].done.pop()
   for at in reverse 0..step.size {
     edit made = step[at]
+    if made.is_add and not trial.nodes[made.node].children.is_empty() { fail :out_of_date }
     trial.take_turn(made.node, edit made.value, edit made.after, made.before)
   }
 
