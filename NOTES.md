@@ -16,6 +16,7 @@ None.
 10. Recording, undoing, redoing and forgetting cost about a graft for each edit, whatever the size of the branch or the limit.
 11. After a swap, each of my two nodes is exactly where the other was. Every other node has the parent and the position that it had.
 12. A swap takes about as long as two grafts, whatever the size of the branches or the number of siblings.
+13. Undoing an add takes no other node out of my document.
 
 ## Other rules
 - A graft moves a child in one step, so the branch needs no handle on the way.

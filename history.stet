@@ -219,7 +219,7 @@ pub fn History.replace(
 }
 
 // Takes back the latest step, and returns its edits' nodes, last edit first. Returns none if
-// there's no step.
+// there's no step. An add is out of date if its node has a child when its turn comes.
 pub fn History.undo(edit self, edit forest: Forest<T>) -> List<Node<T>>? fails OutOfDate {
   claim @matches_handles(old self, forest, old forest)
   claim if (old @done).items().last() is some(step) {
@@ -535,6 +535,10 @@ fn Forest.reverse(edit self, edit made: Edit<T>) fails OutOfDate {
   node = made.handle.node
   if edit made.change is :moved(move) {
     if @parent(node) != move.to.parent?.node { fail OutOfDate {} }
+
+    // An added node had no children, so any that it has now would be lost along with it.
+    takes_back_add = move.is_add and move.from.parent is none
+    if takes_back_add and @first_child(node) is not none { fail OutOfDate {} }
     move.to.follows = @previous_sibling(node)
   }
 

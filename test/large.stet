@@ -148,6 +148,36 @@ fn undo_a_large_cut(size: Int) {
   _ = forest.release(station)
 }
 
+// Adds a node to a station, gives it many children directly, and tries to undo the add again and
+// again.
+fn refuse_to_undo_a_large_add(size: Int) {
+  Console.print("an add that now has {size.with_commas()} children")
+  start = Clock.monotonic()
+  var forest = Forest<Int>.new(batch)
+  station = forest.plant(0)
+  var history = History.new(forest, 10)
+  {
+    _ = forest.add(0, :last_in(station.node))
+    branch = forest.add(0, :last_in(station.node))
+    _ = forest.add(0, :last_in(station.node))
+    for n in 0..2 { _ = forest.add(n, :last_in(branch)) }
+    (added, _) = history.add(edit forest, 0, :last_in(station.node))
+    for n in 0..size { _ = forest.add(n, :last_in(added)) }
+
+    timed("refused undo", 100_000, () => {
+      _ = history.undo(edit forest) catch _ { return }
+      panic("the add was undone")
+    })
+  } catch e {
+    panic("{e}")
+  }
+
+  if Clock.monotonic() - start > 10s { panic("the refusals were too slow") }
+  if forest.tree_of(station.node)?.size != size + 7 { panic("the station has the wrong size") }
+  _ = history.close(edit forest)
+  _ = forest.release(station)
+}
+
 // Swaps a branch with a long chain in it between a station and another tree, again and again.
 fn swap_a_large_branch(size: Int) {
   Console.print("a swap of {size.with_commas()} nodes")
@@ -213,6 +243,7 @@ fn main() -> u8 {
 
   for shape in Shape.all { run(shape, size) }
   undo_a_large_cut(size)
+  refuse_to_undo_a_large_add(size)
   swap_a_large_branch(size)
   forget_a_large_step(size)
   0
