@@ -17,6 +17,7 @@ None.
 11. After a swap, each of my two nodes is exactly where the other was. Every other node has the parent and the position that it had.
 12. A swap takes about as long as two grafts, whatever the size of the branches or the number of siblings.
 13. Undoing an add takes no other node out of my document.
+14. Skipping forgets just one step, which then keeps nothing alive. Every node that's still alive keeps its place and its value.
 
 ## Other rules
 - A graft moves a child in one step, so the branch needs no handle on the way.
@@ -32,6 +33,7 @@ None.
 - A history belongs to the forest that it was started for. Using it with another is a panic, and so is a limit below 1.
 - An edit is made before it forgets anything, so it can use a node that only the forgotten steps were holding.
 - A history remembers a swap as two grafts, even of neighbors: the first node to just after the second, and then the second to where the first was. Both are made before anything is forgotten.
+- A refused undo or redo names its node in the field `node` of `OutOfDate`, and not in its message. That's the edit's own node, even if what's in the way is its child or its old parent.
 - A refused undo doesn't end an unended step, and nor does a redo that finds no step.
 - Undo and redo list a node once for each of its edits, and free no batch.
 - Each undo or redo notes afresh which sibling its node followed, for the way back. A refused one doesn't.
