@@ -102,7 +102,7 @@ While an edit is remembered, the history holds its node, and for an add, cut or 
 
 A step's first edit forgets all the steps to redo, and the oldest step if the limit would be passed. An edit that's refused, or that leaves its node where it was, records nothing and forgets nothing. Each edit, `clear` and `close` return a list of `Abandoned`, with the trees that their forgetting condemned in the order that they'll be freed. `add` returns its node and that list. A call frees one batch, however many trees it condemns.
 
-You can still edit the forest directly, or through other histories. A node goes back just after the sibling that it followed when it left, or first if it followed none or that sibling is no longer in that parent. `undo` and `redo` fail with `OutOfDate` if, when an add, cut or graft's turn comes, its node no longer has the parent, or lack of one, that the edit or its undoing gave it, or moving it would make a cycle. `undo` also fails if, when an add's turn comes, its node has any child, however that got there. Nothing changes then, and the step can be tried again.
+You can still edit the forest directly, or through other histories. A node goes back just after the sibling that it followed when it left, or first if it followed none or that sibling is no longer in that parent. `undo` and `redo` fail with `OutOfDate` if, when an add, cut or graft's turn comes, its node no longer has the parent, or lack of one, that the edit or its undoing gave it, or moving it would make a cycle. `undo` also fails if, when an add's turn comes, its node has any child, however that got there. `OutOfDate<T> { node }` names the node of the first edit whose turn failed. Nothing changes then, and the step can be tried again.
 
 Only the undoing of an add has that protection. Undoing a graft or redoing a cut moves the branch as it is by then, with whatever has been put in it since. So it can take those nodes out of your document, and if nothing else holds them, they're condemned when the step is forgotten.
 

@@ -37,10 +37,11 @@ type Move<T> { from: Position<T>, to: Position<T>, is_add: Bool = false }
 // Where a node is among its parent's children. A root has neither, and the sibling isn't held.
 type Position<T> { parent: Handle<T>? = none, follows: Node<T>? = none }
 
-// Other edits have moved a step's nodes, so that it can't be undone or redone for now.
-pub data OutOfDate {}
+// Other edits have moved a step's nodes, so that it can't be undone or redone for now. It names the
+// node of the first edit whose turn failed.
+pub data OutOfDate<T> { node: Node<T> }
 
-OutOfDate is Shown {
+OutOfDate<T> is Shown {
   fn text(self) -> Text { "the step is out of date" }
 }
 
@@ -220,7 +221,7 @@ pub fn History.replace(
 
 // Takes back the latest step, and returns its edits' nodes, last edit first. Returns none if
 // there's no step. An add is out of date if its node has a child when its turn comes.
-pub fn History.undo(edit self, edit forest: Forest<T>) -> List<Node<T>>? fails OutOfDate {
+pub fn History.undo(edit self, edit forest: Forest<T>) -> List<Node<T>>? fails OutOfDate<T> {
   claim @matches_handles(old self, forest, old forest)
   claim if (old @done).items().last() is some(step) {
     if succeeds {
@@ -252,7 +253,7 @@ pub fn History.undo(edit self, edit forest: Forest<T>) -> List<Node<T>>? fails O
 
 // Repeats the step last undone, and returns its edits' nodes, first edit first. Returns none if
 // there's no step.
-pub fn History.redo(edit self, edit forest: Forest<T>) -> List<Node<T>>? fails OutOfDate {
+pub fn History.redo(edit self, edit forest: Forest<T>) -> List<Node<T>>? fails OutOfDate<T> {
   claim @matches_handles(old self, forest, old forest) and @is_in_step == old @is_in_step
   claim if (old @undone).last() is some(step) {
     if succeeds {
@@ -484,7 +485,7 @@ fn Forest.place_for(self, position: Position<T>) -> Place<T>? {
 // Reversing
 
 // Reverses all of a step's edits or none, and returns their nodes in the order of their turns.
-fn Forest.reverse_step(edit self, edit step: Step<T>) -> List<Node<T>> fails OutOfDate {
+fn Forest.reverse_step(edit self, edit step: Step<T>) -> List<Node<T>> fails OutOfDate<T> {
   claim step.size == old step.size
   claim if succeeds {
     result == (old step).map(made => made.handle.node).reversed()
@@ -527,18 +528,18 @@ fn Forest.reverse_step(edit self, edit step: Step<T>) -> List<Node<T>> fails Out
   nodes
 }
 
-fn Forest.reverse(edit self, edit made: Edit<T>) fails OutOfDate {
+fn Forest.reverse(edit self, edit made: Edit<T>) fails OutOfDate<T> {
   claim @adds_handles(old self, made.handle.node, 0) and made.holds_like(old made)
   claim if fails { identical(self, old self) and made.is_like(old made) }
   claim if succeeds and (old self).holds_all_of(old made) { @has_turned(old made, made, old self) }
 
   node = made.handle.node
   if edit made.change is :moved(move) {
-    if @parent(node) != move.to.parent?.node { fail OutOfDate {} }
+    if @parent(node) != move.to.parent?.node { fail OutOfDate { node } }
 
     // An added node had no children, so any that it has now would be lost along with it.
     takes_back_add = move.is_add and move.from.parent is none
-    if takes_back_add and @first_child(node) is not none { fail OutOfDate {} }
+    if takes_back_add and @first_child(node) is not none { fail OutOfDate { node } }
     move.to.follows = @previous_sibling(node)
   }
 
@@ -546,7 +547,7 @@ fn Forest.reverse(edit self, edit made: Edit<T>) fails OutOfDate {
 }
 
 // It doesn't note the sibling that the node leaves, so a refused step keeps those that it had.
-fn Forest.go_back(edit self, edit made: Edit<T>) fails OutOfDate {
+fn Forest.go_back(edit self, edit made: Edit<T>) fails OutOfDate<T> {
   claim @adds_handles(old self, made.handle.node, 0) and made.holds_like(old made)
   claim if fails { identical(self, old self) and identical(made, old made) }
   claim if succeeds { made.starts_at_end_of(old made) }
@@ -560,7 +561,7 @@ fn Forest.go_back(edit self, edit made: Edit<T>) fails OutOfDate {
     :moved(move) => {
       @move(node, @place_for(move.from)) catch e {
         if e != :cycle { panic("{e}") }
-        fail OutOfDate {}
+        fail OutOfDate { node }
       }
 
       swap(edit move.from, edit move.to)

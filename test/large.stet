@@ -165,7 +165,11 @@ fn refuse_to_undo_a_large_add(size: Int) {
     for n in 0..size { _ = forest.add(n, :last_in(added)) }
 
     timed("refused undo", 100_000, () => {
-      _ = history.undo(edit forest) catch _ { return }
+      _ = history.undo(edit forest) catch e {
+        if e.node != added { panic("the wrong node was named") }
+        return
+      }
+
       panic("the add was undone")
     })
   } catch e {

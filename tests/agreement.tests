@@ -1,7 +1,7 @@
 // Runs the same calls on a Forest and on the plain model, and compares all that a user can see.
 
 import random
-import treecount { Abandoned, Forest, Handle, History, Node, Place, Refusal, Tree }
+import treecount { Abandoned, Forest, Handle, History, Node, OutOfDate, Place, Refusal, Tree }
 import ./model { Model, ModelHistory, Objection, Where }
 
 // A step's numbers pick among all the nodes that were ever made, or among the handles.
@@ -44,14 +44,20 @@ fn Pair.place(self, how: Where, anchor: Int) -> Place<Int> {
   }
 }
 
+table as_objection(refusal: Refusal) -> Objection {
+  :gone        => :gone
+  :cycle       => :cycle
+  :beside_root => :beside_root
+}
+
 fn Pair.step(edit self, step: Step) {
-  var objection: Objection? = none, refusal: Refusal? = none
+  var objection: Objection? = none, refusal: Objection? = none
   report = @run(step, edit objection) catch e {
-    refusal = e
+    refusal = as_objection(e)
     none
   }
 
-  expect refusal.map(it => "{it.name}") == objection.map(it => "{it.name}")
+  expect refusal == objection
   @end_call(if report is some(tree) { [tree] } else { [] })
 }
 
@@ -325,8 +331,8 @@ fn Pair.call_history(edit self, which: Int, call: HistoryCall) {
   var objection: Objection? = none, refusal: Objection? = none
   reports = @run_history(which, call, edit objection) catch e {
     refusal = match e {
-      Refusal(reason) => Objection.from_name(reason.name)
-      else => :out_of_date
+      Refusal(reason) => as_objection(reason)
+      OutOfDate { node } => :out_of_date(@nodes.find(node) else panic("the named node is unknown"))
     }
 
     []

@@ -60,7 +60,7 @@ test "a step that's out of date changes nothing, and can be tried again" {
     _ = it.graft("A", :last_in(it.node("C")))
     _ = it.cut("B")
     _ = it.forest.graft(it.node("A"), :first_in(it.node("S")))
-    expect it.undo() fails OutOfDate {}
+    expect it.undo() fails OutOfDate { node: it.node("A") }
     expect it.children("S") == "A C" and it.is_root("B") and it.steps() == (1, 0)
     _ = it.forest.graft(it.node("A"), :last_in(it.node("C")))
     expect it.undo() == "B A" and it.children("S") == "A B C"
@@ -74,8 +74,29 @@ test "a node goes first if its sibling has gone, and never beneath itself" {
     expect it.undo() == "B" and it.children("S") == "B C"
     expect it.redo() == "B"
     _ = it.forest.graft(it.node("S"), :last_in(it.node("B1")))
-    expect it.undo() fails OutOfDate {}
+    expect it.undo() fails OutOfDate { node: it.node("B") }
     expect it.is_root("B") and it.forest.tree_of(it.node("B"))?.size == 5
+  })
+}
+
+test "an undo that would make a cycle names its node" {
+  on_station((edit it) => {
+    _ = it.cut("B")
+    _ = it.forest.graft(it.node("S"), :last_in(it.node("B1")))
+    expect it.undo() fails OutOfDate { node: it.node("B") }
+    expect it.is_root("B") and it.forest.tree_of(it.node("B"))?.size == 6
+  })
+}
+
+test "if several edits are out of date, the one whose turn comes first is named" {
+  on_station((edit it) => {
+    for name in ["A", "C"] { _ = it.cut(name) }
+    for name in ["A", "C"] { _ = it.forest.graft(it.node(name), :last_in(it.node("B"))) }
+    expect it.undo() fails OutOfDate { node: it.node("C") }
+    for name in ["A", "C"] { _ = it.forest.cut(it.node(name)) }
+    expect it.undo() == "C A"
+    for name in ["A", "C"] { _ = it.forest.graft(it.node(name), :last_in(it.node("B"))) }
+    expect it.redo() fails OutOfDate { node: it.node("A") }
   })
 }
 
@@ -85,7 +106,7 @@ test "a refused undo doesn't end its step, or lose the sibling that a node follo
     _ = it.cut("B2")
     _ = it.forest.graft(it.node("B1"), :last_in(it.node("C")))
     _ = it.forest.graft(it.node("B"), :last_in(it.node("C")))
-    expect it.undo() fails OutOfDate {}
+    expect it.undo() fails OutOfDate { node: it.node("B") }
     expect it.redo() is none and it.cut("C") == "" and it.steps() == (1, 0)
     _ = it.forest.graft(it.node("B1"), :last_in(it.node("B")))
     _ = it.forest.graft(it.node("B"), :last_in(it.node("A")))
@@ -125,7 +146,7 @@ test "an add isn't undone while an older node is in it" {
   on_station((edit it) => {
     _ = it.add("D", :last_in(it.node("S")))
     _ = it.forest.graft(it.node("A"), :last_in(it.node("D")))
-    expect it.undo() fails OutOfDate {}
+    expect it.undo() fails OutOfDate { node: it.node("D") }
     expect it.children("S") == "B C D" and it.children("D") == "A" and it.steps() == (1, 0)
     _ = it.forest.graft(it.node("A"), :first_in(it.node("S")))
     expect it.undo() == "D" and it.children("S") == "A B C"
@@ -141,7 +162,7 @@ test "an add's node may have children that its own step takes out first, and no 
     expect it.undo() == "A E D" and it.children("S") == "A B C"
     expect it.redo() == "D E A"
     it.nodes["F"] = it.forest.add("F", :last_in(it.node("E")))
-    expect it.undo() fails OutOfDate {}
+    expect it.undo() fails OutOfDate { node: it.node("E") }
     expect it.children("S") == "B C D" and it.children("D") == "E" and it.children("E") == "A F"
   })
 }
@@ -153,7 +174,7 @@ test "an add is redone, or put back by a refused redo, with the children that it
     _ = it.undo()
     it.nodes["E"] = it.forest.add("E", :last_in(it.node("D")))
     _ = it.forest.graft(it.node("C"), :last_in(it.node("A")))
-    expect it.redo() fails OutOfDate {}
+    expect it.redo() fails OutOfDate { node: it.node("C") }
     expect it.children("S") == "A B" and it.is_root("D") and it.children("D") == "E"
     _ = it.forest.graft(it.node("C"), :last_in(it.node("S")))
     expect it.redo() == "D C" and it.children("S") == "A B D" and it.children("D") == "E"

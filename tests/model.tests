@@ -2,7 +2,7 @@
 // every tree from its held nodes. Its nodes are numbered in the order that they were made.
 
 pub type Where = first_in | last_in | before | after
-pub type Objection = gone | cycle | beside_root | out_of_date
+pub type Objection = gone | cycle | beside_root | out_of_date(Int)
 
 pub data ModelNode {
   value: Int,
@@ -233,7 +233,10 @@ pub fn Model.undo(edit self, history: Int) -> List<Int>? fails Objection {
   var step = try trial.histories[history].done.pop()
   for at in reverse 0..step.size {
     edit made = step[at]
-    if made.is_add and not trial.nodes[made.node].children.is_empty() { fail :out_of_date }
+    if made.is_add and not trial.nodes[made.node].children.is_empty() {
+      fail :out_of_date(made.node)
+    }
+
     trial.take_turn(made.node, edit made.value, edit made.after, made.before)
   }
 
@@ -258,8 +261,8 @@ pub fn Model.redo(edit self, history: Int) -> List<Int>? fails Objection {
 fn Model.take_turn(edit self, node: Int, edit kept: Int?, edit from: Spot, to: Spot)
     fails Objection {
   if edit kept is some(value) { return swap(edit value, edit @nodes[node].value) }
-  if @nodes[node].parent != from.parent { fail :out_of_date }
-  if to.parent is some(parent) and @branch(node).has(parent) { fail :out_of_date }
+  if @nodes[node].parent != from.parent { fail :out_of_date(node) }
+  if to.parent is some(parent) and @branch(node).has(parent) { fail :out_of_date(node) }
   from = @spot(node)
   _ = @cut(node)
   parent = to.parent else return

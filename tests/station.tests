@@ -11,7 +11,7 @@ pub data Station {
 
 // Runs a test with only S held. Once the history is closed and S is released, nothing may be alive.
 pub fn on_station(
-  run: fn(edit Station) fails Refusal | OutOfDate,
+  run: fn(edit Station) fails Refusal | OutOfDate<Text>,
   batch: Size = 64,
   limit: Int = 10,
 ) {

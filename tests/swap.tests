@@ -4,7 +4,7 @@ import treecount { Abandoned, OutOfDate, Refusal }
 import ./station { Station, on_station }
 
 // Runs a test with only S and T held.
-fn on_two_trees(run: fn(edit Station) fails Refusal | OutOfDate, limit: Int = 10) {
+fn on_two_trees(run: fn(edit Station) fails Refusal | OutOfDate<Text>, limit: Int = 10) {
   on_station(limit: limit, (edit it) => {
     handle = it.forest.plant("T")
     it.nodes["T"] = handle.node
@@ -138,7 +138,7 @@ test "a swap is out of date if either node has another parent, and then neither 
   on_two_trees((edit it) => {
     _ = it.swap(first, second)
     _ = it.forest.graft(it.node("A"), :last_in(it.node("C")))
-    expect it.undo() fails OutOfDate {}
+    expect it.undo() fails OutOfDate { node: it.node("A") }
     expect it.children("S") == "X B C" and it.children("T") == "Y" and it.children("C") == "A"
   })
 }
