@@ -92,19 +92,37 @@ fn main() {
 | `add(edit forest, value, place)`, `cut(edit forest, node)`, `graft(edit forest, node, place)` | Make and remember an edit, with the forest's own places and refusals. |
 | `swap(edit forest, first, second)` | Makes a swap, with the forest's own refusals, and remembers it as a graft of `first` and then one of `second`, even if they're neighbors. So redo returns them in that order, and undo in the opposite one. |
 | `replace(edit forest, node, value)` | Gives a node a new value, and keeps the old one, which needn't be copyable. A condemned node is refused as `:gone`. |
-| `end_step()` | Ends the step. Edits join one step until this is called, or an undo takes it back. |
+| `end_step()` | Ends the step. Edits join one step until this is called, or it's undone or skipped. |
 | `undo(edit forest)` | Takes back the latest step, last edit first. Returns the edits' nodes in that order, or none if there's no step. |
 | `redo(edit forest)` | Repeats the step last undone, first edit first, and returns the same way. |
+| `skip(edit forest)` | Forgets the step that undo would take next, and leaves its edits in place. |
 | `undo_count()`, `redo_count()` | How many steps there are to undo, counting an unended one, and to redo. |
 | `clear(edit forest)`, `close(edit forest)` | Forget every step. Like a handle, a history can't be copied or lost, so it has to be closed. |
 
 While an edit is remembered, the history holds its node, and for an add, cut or graft that node's parents before and after. So undo and redo condemn nothing. Undoing an add leaves the node a root, and redo brings back the same id. A replaced value is swapped with whatever the node has now.
 
-A step's first edit forgets all the steps to redo, and the oldest step if the limit would be passed. An edit that's refused, or that leaves its node where it was, records nothing and forgets nothing. Each edit, `clear` and `close` return a list of `Abandoned`, with the trees that their forgetting condemned in the order that they'll be freed. `add` returns its node and that list. A call frees one batch, however many trees it condemns.
+A step's first edit forgets all the steps to redo, and the oldest step if the limit would be passed. An edit that's refused, or that leaves its node where it was, records nothing and forgets nothing. Each edit, `skip`, `clear` and `close` return a list of `Abandoned`, with the trees that their forgetting condemned in the order that they'll be freed. `add` returns its node and that list. A call frees one batch, however many trees it condemns.
 
 You can still edit the forest directly, or through other histories. A node goes back just after the sibling that it followed when it left, or first if it followed none or that sibling is no longer in that parent. `undo` and `redo` fail with `OutOfDate` if, when an add, cut or graft's turn comes, its node no longer has the parent, or lack of one, that the edit or its undoing gave it, or moving it would make a cycle. `undo` also fails if, when an add's turn comes, its node has any child, however that got there. `OutOfDate<T> { node }` names the node of the first edit whose turn failed. Nothing changes then, and the step can be tried again.
 
 Only the undoing of an add has that protection. Undoing a graft or redoing a cut moves the branch as it is by then, with whatever has been put in it since. So it can take those nodes out of your document, and if nothing else holds them, they're condemned when the step is forgotten.
+
+### Skipping a step
+A step that's out of date blocks all the older ones. Either put the named node right and try again, or skip the step:
+
+```stet
+import gas/treecount { Forest, History }
+
+fn undo_or_skip(edit history: History<Text>, edit forest: Forest<Text>) {
+  _ = history.undo(edit forest) catch e {
+    Console.print("skipping a step, as the {forest.get(e.node) else "?"} has been edited since")
+    for tree in history.skip(edit forest) { Console.print("{tree.size} nodes abandoned") }
+    return
+  }
+}
+```
+
+`skip` works whether or not the step is out of date. It forgets that step alone, so its edits stay as if they had been direct, and whatever only it was holding is condemned. The steps to redo stay, and the next edit starts a new step. With no step to undo, it reports nothing and changes nothing.
 
 ## Freeing
 Each call that condemns a tree or adds a node also frees up to `batch` condemned nodes, oldest tree first. So a small branch normally goes at once, and adding nodes reuses the rest. To finish sooner, call `free` when you're idle. To see every value as it goes, use a batch of 0 and call `free_next`.
@@ -128,7 +146,7 @@ These are times for randomly chosen nodes on the same machine, over bushy, deep,
 
 A swap takes about as long as two grafts, whatever the size of its branches or the number of siblings. In a history it counts as two edits.
 
-Undoing or redoing an edit takes about as long as a graft, whatever the size of its branch or the history's limit. Making it through a history and later forgetting it takes up to twice that. A refused step takes up to twice as long as one that goes through, since it's put back.
+Undoing or redoing an edit takes about as long as a graft, whatever the size of its branch or the history's limit. Making it through a history and later forgetting it takes up to twice that, and skipping costs the same as any forgetting. A refused step takes up to twice as long as one that goes through, since it's put back.
 
 With an Int as its value, a node takes about 45 bytes in a large tree, and about 70 if it's alone.
 

@@ -278,6 +278,19 @@ pub fn History.redo(edit self, edit forest: Forest<T>) -> List<Node<T>>? fails O
   nodes
 }
 
+// Forgets the step that undo would take next, and leaves its edits in place. Returns the trees that
+// it condemned, in the order that they'll be freed.
+pub fn History.skip(edit self, edit forest: Forest<T>) -> List<Abandoned<T>> {
+  @check_forest(forest)
+  step = @done.pop_back() else return []
+  @is_in_step = false
+
+  var reports = List<Abandoned<T>>()
+  forest.let_go_of_step(step, edit reports)
+  if not reports.is_empty() { _ = forest.free(forest.batch) }
+  reports
+}
+
 // Forgets every step, and returns the trees that it condemned, in the order that they'll be freed.
 pub fn History.clear(edit self, edit forest: Forest<T>) -> List<Abandoned<T>> {
   claim @done.size == 0 and @undone.size == 0 and @matches_handles(old self, forest, old forest)

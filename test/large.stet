@@ -75,6 +75,9 @@ fn Trial.undo_and_redo(edit self) {
     timed("undo", steps, () => { _ = history.undo(edit @forest) })
     timed("redo", steps, () => { _ = history.redo(edit @forest) })
     timed("swap with a history", limit, () => @swap_in_a_step(edit history))
+    timed("skip", limit / 2, () => {
+      if not history.skip(edit @forest).is_empty() { panic("a held tree was condemned") }
+    })
   } catch e {
     panic("{e}")
   }
@@ -212,8 +215,10 @@ fn swap_a_large_branch(size: Int) {
   _ = forest.release(other)
 }
 
+type Forgetting = clear | skip
+
 // One step cuts every child of a root, so forgetting it condemns that many trees.
-fn forget_a_large_step(size: Int) {
+fn forget_a_large_step(size: Int, how: Forgetting) {
   Console.print("a step of {size.with_commas()} cuts")
   var forest = Forest<Int>.new(batch)
   root = forest.plant(0)
@@ -229,11 +234,12 @@ fn forget_a_large_step(size: Int) {
     panic("{e}")
   }
 
-  timed("clear", 1, () => {
-    if history.clear(edit forest).size != size { panic("a tree wasn't reported") }
+  timed(how.name, 1, () => {
+    reports = if how == :clear { history.clear(edit forest) } else { history.skip(edit forest) }
+    if reports.size != size { panic("a tree wasn't reported") }
   })
 
-  if forest.condemned_count != size - batch { panic("clearing didn't free one batch") }
+  if forest.condemned_count != size - batch { panic("forgetting didn't free one batch") }
   _ = history.close(edit forest)
   if forest.release(root)?.size != 1 { panic("a forgotten edit kept its parent alive") }
 }
@@ -249,6 +255,6 @@ fn main() -> u8 {
   undo_a_large_cut(size)
   refuse_to_undo_a_large_add(size)
   swap_a_large_branch(size)
-  forget_a_large_step(size)
+  for how in Forgetting.all { forget_a_large_step(size, how) }
   0
 }

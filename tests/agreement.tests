@@ -308,6 +308,7 @@ type HistoryCall =
   | end_step
   | undo
   | redo
+  | skip
   | clear
 
 type Call = direct(Step) | first(HistoryCall) | second(HistoryCall)
@@ -397,6 +398,10 @@ fn Pair.run_history(
       nodes = if call == :undo { history.undo(edit @forest) } else { history.redo(edit @forest) }
       expect nodes == ids.map(step => step.map(id => @nodes[id]))
     }
+    :skip => {
+      @model.histories[which].skip()
+      return @histories[which].skip(edit @forest)
+    }
     :clear => {
       @model.histories[which] = ModelHistory { limit: @model.histories[which].limit }
       return @histories[which].clear(edit @forest)
@@ -421,7 +426,7 @@ test "two histories and direct edits agree with the model" (
 fn Pair.random_history_call(self, edit rng: random.Rng) -> HistoryCall {
   (node, anchor) = (@random_node(edit rng), @random_node(edit rng))
   how = Where.all[rng.below(4)]
-  match rng.below(70) {
+  match rng.below(74) {
     0..=4 => :add(how, anchor)
     5..=8 => :cut(node)
     9..=22 => :graft(node, how, anchor)
@@ -430,6 +435,7 @@ fn Pair.random_history_call(self, edit rng: random.Rng) -> HistoryCall {
     34..=46 => :undo
     47..=58 => :redo
     59..=68 => :swap(node, anchor)
+    69..=72 => :skip
     else => :clear
   }
 }
@@ -467,7 +473,7 @@ test "with no other edits, undo and redo give back exactly the trees that there 
   var pictures: List<Picture> = [pair.picture(pair.nodes)]
   while pictures.size <= 20 {
     call = pair.random_history_call(edit rng)
-    if call is :undo | :redo | :clear { continue }
+    if call is :undo | :redo | :skip | :clear { continue }
     pair.call_history(0, call)
     if call == :end_step and pair.histories[0].undo_count() == pictures.size {
       pictures.push(pair.picture(pair.nodes))

@@ -237,6 +237,56 @@ test "a replacement holds just its node, and swaps with whatever that has now" {
   })
 }
 
+test "skipping a step that's out of date lets the older ones be undone" {
+  on_station((edit it) => {
+    if edit it.forest.get(it.node("C")) is some(value) { value = "shut" }
+    _ = it.replace("C", "open")
+    it.history.end_step()
+    _ = it.history.swap(edit it.forest, it.node("A"), it.node("B"))
+    _ = it.forest.graft(it.node("A"), :last_in(it.node("C")))
+    expect it.undo() fails OutOfDate { node: it.node("A") }
+    expect it.skip() == "" and it.steps() == (1, 0)
+    expect it.undo() == "C" and it.value("C") == "shut"
+    expect it.children("S") == "B C" and it.children("C") == "A"
+  })
+}
+
+test "skipping reports what it condemns, frees one batch, and makes the next edit start a step" {
+  on_station(batch: 2, (edit it) => {
+    _ = it.cut("A")
+    it.history.end_step()
+    _ = it.cut("B")
+    expect it.skip() == "B:3" and it.steps() == (1, 0)
+    expect it.forest.live_count == 3 and it.forest.condemned_count == 1
+    expect it.cut("C") == "" and it.steps() == (2, 0)
+  })
+}
+
+test "skipping leaves the steps to redo, and does nothing if there's none to undo" {
+  on_station((edit it) => {
+    _ = it.cut("A")
+    it.history.end_step()
+    _ = it.cut("C")
+    _ = it.undo()
+    expect it.skip() == "A:1" and it.steps() == (0, 1)
+    expect it.skip() == "" and it.steps() == (0, 1)
+    expect it.forest.live_count == 5 and it.children("S") == "B C"
+    expect it.redo() == "C" and it.children("S") == "B"
+  })
+}
+
+test "a skipped edit is like a direct one, so it can put an older add out of date" {
+  on_station((edit it) => {
+    _ = it.add("D", :last_in(it.node("S")))
+    it.history.end_step()
+    _ = it.graft("A", :last_in(it.node("D")))
+    expect it.skip() == ""
+    expect it.undo() fails OutOfDate { node: it.node("D") }
+    expect it.skip() == "" and it.children("S") == "B C D" and it.children("D") == "A"
+    expect it.forest.tree_of(it.node("S"))?.handles == 1
+  })
+}
+
 port Files {
   close(id: Int)
 }
@@ -274,9 +324,17 @@ fn undo_in_another_forest() {
   _ = history.close(edit ours)
 }
 
+fn skip_in_another_forest() {
+  var ours = Forest<Int>.seeded(1), theirs = Forest<Int>.seeded(2)
+  var history = History.new(ours, 1)
+  _ = history.skip(edit theirs)
+  _ = history.close(edit ours)
+}
+
 test "using a history with another forest is a panic" {
-  sim.allow_panics(1)
+  sim.allow_panics(2)
   expect tasks.isolated(() => undo_in_another_forest()) fails tasks.StopReport { .. }
+  expect tasks.isolated(() => skip_in_another_forest()) fails tasks.StopReport { .. }
 }
 
 fn start_and_close(limit: Int) {

@@ -227,6 +227,11 @@ fn ModelHistory.record(edit self, made: ModelEdit) {
   @done[@done.size - 1].push(made)
 }
 
+pub fn ModelHistory.skip(edit self) {
+  _ = @done.pop()
+  @is_in_step = false
+}
+
 // These two return the step's nodes, or none if there's no step.
 pub fn Model.undo(edit self, history: Int) -> List<Int>? fails Objection {
   var trial = copy self

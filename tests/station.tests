@@ -82,4 +82,6 @@ pub fn Station.undo(edit self) -> Text? { @names(try @history.undo(edit @forest)
 
 pub fn Station.redo(edit self) -> Text? { @names(try @history.redo(edit @forest)) }
 
+pub fn Station.skip(edit self) -> Text { @trees(@history.skip(edit @forest)) }
+
 pub fn Station.clear(edit self) -> Text { @trees(@history.clear(edit @forest)) }
