@@ -161,12 +161,13 @@ Of a forest and its own calls:
 - **After a `swap`, each of the two nodes has the parent and the position among siblings that the other had, and every other node keeps its own.** This covers the nodes that are still alive.
 - **A condemned node never comes back, and no id is given out twice.**
 - **`live_count` and `condemned_count` are the nodes that the forest really has.** A call that adds a node or condemns a tree frees one batch, and `free` frees its limit, or all that's waiting if that's less. Only condemned nodes are freed, and none twice.
-- `is_alive`, `get`, `parent`, `contains` and `tree_of` give the right answers. `previous_sibling` follows the order that the siblings are in now. Whatever the other links return is a live child or sibling of the node.
+- `is_alive`, `get`, `parent`, `contains` and `tree_of` give the right answers. `previous_sibling` follows the order that the siblings are in now. `first_child` finds a child if there is one. Whatever it or the other links return is a live child or sibling of the node.
 
 Of a history:
 - **It holds just the nodes and parents that its remembered edits name, so a forgotten edit keeps nothing alive.** Clearing and closing give up all of them.
 - **Undo and redo condemn nothing and free nothing.**
 - **A step is undone or redone whole, or not at all, as far as parents and values go.** Its nodes get the parents and values that the history has remembered for them, and other nodes keep theirs. If it's refused, every node keeps them. That the history remembered the right ones is only tested.
+- **An undo never goes through if, when an add's turn comes, its node has a child.** So undoing an add takes no other node along. That the history remembers which of its edits were adds is only tested.
 - Its edits are refused exactly when the forest's are, or for `replace` when the node is condemned. A refused edit leaves the forest and the history as they were.
 - It never has more steps than its limit, or an empty one, and a step's first edit leaves none to redo.
 - A call that adds a node or condemns any trees frees one batch, and the sizes in its reports add up to the nodes that it condemned. In each call but `add`, every report names a different node that the call has just condemned.
@@ -183,7 +184,7 @@ These are only tested:
 - That another forest's ids, handles and histories are turned away.
 - That a history's `add`, `cut`, `graft` and `swap` put their nodes where they were asked to, and that its edits, `clear` and `close` move nothing else.
 - That undo and redo give back exactly the trees that there were.
-- That undo and redo are refused just when the step is out of date, and that it can then be tried again.
+- That undo and redo are refused just when the step is out of date, which node they name, and that it can then be tried again.
 - Which grafts a history leaves out as moving nothing, which steps it forgets, and the root, size and order of each of its reports.
 - That calls stay quick and memory is reused: that the B-tree stays balanced, that chunks keep their sizes, and that no slot, chunk or block is lost.
 

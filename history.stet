@@ -514,16 +514,19 @@ fn Forest.reverse_step(edit self, edit step: Step<T>) -> List<Node<T>> fails Out
       and (fails or (old self).takes_adds_out_alone(old step, 0))
   }
 
+  spec is_held = every made in old step { (old self).holds_all_of(made) }
   var nodes = List<Node<T>>()
   for at in reverse 0..step.size {
     invariant @is_partway(step, at, old step, old self)
+    invariant if is_held { (old self).takes_adds_out_alone(old step, at) }
 
+    spec (before_turn, turning) = (self, step[at])
+    prove if is_held { @holds_all_of(turning) and turning.is_like((old step)[at]) }
     @reverse(edit step[at]) catch e {
       for later in at + 1..step.size {
         invariant @is_partway(step, later, old step, old self)
 
         spec (middle, opposite) = (self, step[later])
-        spec is_held = every made in old step { (old self).holds_all_of(made) }
         prove if is_held { @holds_all_of(opposite) and @is_up_to_date(opposite) }
         @go_back(edit step[later]) catch _ { panic("a node can go back to where it has just been") }
         proof if is_held {
@@ -532,6 +535,11 @@ fn Forest.reverse_step(edit self, edit step: Step<T>) -> List<Node<T>> fails Out
       }
 
       fail e
+    }
+
+    proof if is_held {
+      @turns_forward(before_turn, old self, old step, at, turning, step[at])
+      before_turn.takes_add_out_alone(old self, old step, at, turning)
     }
 
     nodes.push(step[at].handle.node)
@@ -545,6 +553,7 @@ fn Forest.reverse(edit self, edit made: Edit<T>) fails OutOfDate<T> {
   claim @adds_handles(old self, made.handle.node, 0) and made.holds_like(old made)
   claim if fails { identical(self, old self) and made.is_like(old made) }
   claim if succeeds and (old self).holds_all_of(old made) { @has_turned(old made, made, old self) }
+  claim if succeeds and (old made).is_add() { (old self).is_childless(made.handle.node) }
 
   node = made.handle.node
   if edit made.change is :moved(move) {

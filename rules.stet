@@ -35,6 +35,10 @@ spec fn Forest.is_parent(self, parent: Node<T>, child: Node<T>) -> Bool {
   @lives(parent) and @lives(child) and @tours.shape.is_child(child.index, parent.index)
 }
 
+spec fn Forest.is_childless(self, node: Node<T>) -> Bool {
+  every child: Node<T> { not @is_parent(node, child) }
+}
+
 spec fn Forest.are_siblings(self, a: Node<T>, b: Node<T>) -> Bool {
   @lives(a) and @lives(b) and @tours.shape.are_siblings(a.index, b.index)
 }

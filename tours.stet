@@ -553,8 +553,10 @@ internal fn Tours.parent(self, node: Index) -> Index? {
 internal inline fn Tours.first_child(self, node: Index) -> Index? {
   proved require @is_valid() and @shape.has(node)
   claim if result is some(child) { @shape.is_child(child, node) }
+  claim if result is none { @shape.is_leaf(node) }
 
   proof @has_one_parent_at(2 * node)
+  proof @finds_leaves(node)
   @prefetch_ahead(node)
   entered(@visits[node].next[0])
 }

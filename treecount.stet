@@ -494,6 +494,7 @@ pub fn Forest.parent(self, node: Node<T>) -> Node<T>? {
 
 pub inline fn Forest.first_child(self, node: Node<T>) -> Node<T>? {
   claim if result is some(child) { @is_parent(node, child) }
+  claim if result is none { @is_childless(node) }
 
   if @is_alive(node) { @node_at(try @tours.first_child(node.index)) } else { none }
 }

@@ -24,6 +24,7 @@ spec fn Edit.is_like(self, other: Edit<T>) -> Bool {
     :moved(move) => other.change is :moved(same)
       and identical(move.from, same.from)
       and move.to.parent?.node == same.to.parent?.node
+      and move.is_add == same.is_add
     :replaced(value) => other.change is :replaced(same) and identical(value, same)
   }
 }
@@ -48,6 +49,7 @@ spec fn Forest.has_turned(self, made: Edit<T>, opposite: Edit<T>, before: Forest
       :moved(move) => opposite.change is :moved(back)
         and identical(back.to, move.from)
         and back.from.parent?.node == move.to.parent?.node
+        and back.is_add == move.is_add
         and identical(@value_of(node), before.value_of(node))
       :replaced(value) => opposite.change is :replaced(kept)
         and identical(@value_of(node), some(value))
@@ -63,6 +65,7 @@ spec fn Forest.has_opposite(self, step: [Edit<T>], at: Int, opposite: Edit<T>) -
     :moved(move) => opposite.change is :moved(back)
       and identical(back.to, move.from)
       and back.from.parent?.node == move.to.parent?.node
+      and back.is_add == move.is_add
       and every parent: Node<T> {
         (back.from.parent?.node == parent) == @would_be_parent(step, at + 1, parent, node)
       }
@@ -94,6 +97,40 @@ spec fn Forest.is_partway(
     } else {
       true
     }
+}
+
+// Reversing the next edit gets one further, and leaves its opposite.
+proof fn Forest.turns_forward(
+  self,
+  middle: Forest<T>,
+  before: Forest<T>,
+  original: [Edit<T>],
+  at: Int,
+  made: Edit<T>,
+  opposite: Edit<T>,
+) {
+  require 0 <= at < original.size, before.holds_all_of(original[at])
+  require made.is_like(original[at]), opposite.handle.node == made.handle.node
+  require middle.has_reversed(original, at + 1, before), @has_turned(made, opposite, middle)
+  claim @has_reversed(original, at, before) and before.has_opposite(original, at, opposite)
+
+  prove before.handles_to(made.handle.node) >= original[at].holds(made.handle.node) > 0
+
+  before.keeps_held_trees(made.handle.node)
+}
+
+// The children that a node has at its edit's turn are those that it would have had.
+proof fn Forest.takes_add_out_alone(
+  self,
+  before: Forest<T>,
+  original: [Edit<T>],
+  at: Int,
+  made: Edit<T>,
+) {
+  require 0 <= at < original.size, made.is_like(original[at])
+  require @has_reversed(original, at + 1, before), before.takes_adds_out_alone(original, at + 1)
+  require not made.is_add() or @is_childless(made.handle.node)
+  claim before.takes_adds_out_alone(original, at)
 }
 
 // Reversing an edit's opposite puts both the forest and the edit back.

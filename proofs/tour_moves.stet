@@ -82,6 +82,20 @@ proof fn Tours.has_one_parent_at(self, token: Token) {
   if not @shape.is_first(token) { @shape.names_a_gap_twice(previous, token) }
 }
 
+// If a node's entry token is followed by an exit token, that's its own, and no child fits between.
+proof fn Tours.finds_leaves(self, node: Index) {
+  require @is_valid(), @shape.has(node)
+  claim if @next_of(2 * node) % 2 == 1 { @shape.is_leaf(node) }
+
+  @has_one_parent_at(2 * node)
+  if @next_of(2 * node) % 2 == 1 {
+    prove @is_sound() and @next_of(2 * node) == 2 * node + 1
+    prove every child: Int { not @shape.is_child(child, node) } by {
+      if @shape.is_child(child, node) { @shape.is_inside_its_parent(child) }
+    }
+  }
+}
+
 // Shapes
 
 // The gap between two tokens has the same parent, whichever of them it's named by.

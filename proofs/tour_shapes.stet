@@ -40,6 +40,10 @@ internal spec fn Shape.is_child(self, node: Int, parent: Int) -> Bool {
   @has(node) and @parent(node) == parent and node != parent and @tour(parent) == @tour(node)
 }
 
+internal spec fn Shape.is_leaf(self, node: Int) -> Bool {
+  every child: Int { not @is_child(child, node) }
+}
+
 internal spec fn Shape.are_siblings(self, one: Int, other: Int) -> Bool {
   one != other and @is_child(one, @parent(one)) and @is_child(other, @parent(one))
 }
