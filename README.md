@@ -168,6 +168,7 @@ Of a history:
 - **Undo and redo condemn nothing and free nothing.**
 - **A step is undone or redone whole, or not at all, as far as parents and values go.** Its nodes get the parents and values that the history has remembered for them, and other nodes keep theirs. If it's refused, every node keeps them. That the history remembered the right ones is only tested.
 - **An undo never goes through if, when an add's turn comes, its node has a child.** So undoing an add takes no other node along. That the history remembers which of its edits were adds is only tested.
+- **`skip` forgets just the step that undo would take next, and every node that's still alive keeps its parent, its order among siblings and its value.** The steps to redo stay, and the next edit starts a new one. With no step to undo, it changes nothing.
 - Its edits are refused exactly when the forest's are, or for `replace` when the node is condemned. A refused edit leaves the forest and the history as they were.
 - It never has more steps than its limit, or an empty one, and a step's first edit leaves none to redo.
 - A call that adds a node or condemns any trees frees one batch, and the sizes in its reports add up to the nodes that it condemned. In each call but `add`, every report names a different node that the call has just condemned.
@@ -178,14 +179,14 @@ The proofs stop here:
 - They're checked for forests of Ints. The code does nothing with a value but move it or drop it.
 
 These are only tested:
-- The order of siblings after any call but the forest's own `swap`. That includes where `add`, `graft`, undo and redo put a node among its siblings, and that a refused undo or redo leaves them in order.
+- The order of siblings after any call but `skip` and the forest's own `swap`. That includes where `add`, `graft`, undo and redo put a node among its siblings, and that a refused undo or redo leaves them in order.
 - That `children`, `first_child`, `last_child` and `next_sibling` follow that order and miss none.
 - The order in which nodes are freed, and that a value's cleanup runs then.
 - That another forest's ids, handles and histories are turned away.
 - That a history's `add`, `cut`, `graft` and `swap` put their nodes where they were asked to, and that its edits, `clear` and `close` move nothing else.
 - That undo and redo give back exactly the trees that there were.
 - That undo and redo are refused just when the step is out of date, which node they name, and that it can then be tried again.
-- Which grafts a history leaves out as moving nothing, which steps it forgets, and the root, size and order of each of its reports.
+- Which grafts a history leaves out as moving nothing, which steps an edit forgets, and the root, size and order of each of its reports.
 - That calls stay quick and memory is reused: that the B-tree stays balanced, that chunks keep their sizes, and that no slot, chunk or block is lost.
 
 The forest and its histories are compared with a plain collector that counts nothing (tests/), the tours, their chunks and the empty slots are compared with plain lists, and test/large.stet runs trees of a million nodes. test/day.stet checks that a whole day's answers are the same as before the package was tuned.

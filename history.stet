@@ -281,13 +281,26 @@ pub fn History.redo(edit self, edit forest: Forest<T>) -> List<Node<T>>? fails O
 // Forgets the step that undo would take next, and leaves its edits in place. Returns the trees that
 // it condemned, in the order that they'll be freed.
 pub fn History.skip(edit self, edit forest: Forest<T>) -> List<Abandoned<T>> {
+  claim if old @done.size == 0 {
+    result.is_empty() and identical(self, old self) and identical(forest, old forest)
+  } else {
+    identical(@done.items(), (old @done).items()[..old @done.size - 1])
+  }
+
+  claim identical(@undone, old @undone) and not @is_in_step and @limit == old @limit
+  claim @matches_handles(old self, forest, old forest)
+  claim forest.accounts_for_all(result, 0, old forest) and forest.reports_once(result, old forest)
+  claim forest.carries_on(old forest) and forest.keeps_places(old forest)
+
   @check_forest(forest)
   step = @done.pop_back() else return []
   @is_in_step = false
 
   var reports = List<Abandoned<T>>()
   forest.let_go_of_step(step, edit reports)
+  spec unfreed = forest
   if not reports.is_empty() { _ = forest.free(forest.batch) }
+  proof if not reports.is_empty() { forest.moves_nothing(unfreed) }
   reports
 }
 
@@ -403,12 +416,13 @@ fn Forest.hold_position(edit self, node: Node<T>) -> Position<T> {
 }
 
 fn Forest.let_go_of_step(edit self, take step: Step<T>, edit reports: List<Abandoned<T>>) {
-  claim @reports_more(reports, old reports, old self)
+  claim @reports_more(reports, old reports, old self) and @keeps_places(old self)
   claim every node: Node<T> {
     @handles_to(node) == (old self).handles_to(node) - step_holds(old step, node)
   }
 
   for at, forgotten in take step {
+    invariant @keeps_places(old self)
     invariant every node: Node<T> {
       @handles_to(node) == (old self).handles_to(node) - step_holds((old step)[..at], node)
     }
@@ -423,12 +437,13 @@ fn Forest.let_go_of_step(edit self, take step: Step<T>, edit reports: List<Aband
 }
 
 fn Forest.let_go(edit self, take held: Handle<T>?, edit reports: List<Abandoned<T>>) {
-  claim @reports_more(reports, old reports, old self)
+  claim @reports_more(reports, old reports, old self) and @keeps_places(old self)
   claim every node: Node<T> {
     @handles_to(node) == (old self).handles_to(node) - Int((old held)?.node == node)
   }
 
   if take held is some(handle) and @give_up(handle) is some(tree) { reports.push(tree) }
+  proof @moves_nothing(old self)
 }
 
 // Moving

@@ -154,6 +154,17 @@ spec fn Forest.keeps_parents(self, before: Forest<T>, moved: Node<T>?) -> Bool {
   }
 }
 
+// Whether each live node was alive, and has the parent and follows the sibling that it did.
+spec fn Forest.keeps_places(self, before: Forest<T>) -> Bool {
+  every node: Node<T> {
+    not @lives(node)
+      or (before.lives(node) and every other: Node<T> {
+        @is_parent(other, node) == before.is_parent(other, node)
+          and @is_just_after(node, other) == before.is_just_after(node, other)
+      })
+  }
+}
+
 // Whether the report names the top of all the nodes that have just been condemned, or is none if
 // there are none.
 spec fn Forest.reports(self, report: Abandoned<T>?, before: Forest<T>) -> Bool {

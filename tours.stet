@@ -407,6 +407,7 @@ internal inline fn Tours.add_handles(edit self, node: Index, change: Int) -> Tot
     and @shape.parent(node) == (old @shape).parent(node)
   claim @shape.handles(node) == (old @shape).handles(node) + change
   claim (result.handles > 0) == @shape.is_kept(node)
+  claim @shape.keeps_order(old @shape)
 
   prove @is_sound() and @has_right_record(node)
   edit visit = @visits[node]
@@ -423,6 +424,7 @@ internal inline fn Tours.add_handles(edit self, node: Index, change: Int) -> Tot
     @holds_soundly(old self, node, change)
     @stays_valid(old self)
     @has_right_totals(node)
+    (old @shape).holds_in_order(node, change)
   }
 
   totals

@@ -220,6 +220,7 @@ inline fn Forest.give_up(edit self, take handle: Handle<T>) -> Abandoned<T>? {
   claim @condemned_count == old @condemned_count + (result?.size else 0)
   claim was.handles_to(handle.node) > 0 and @adds_handles(was, handle.node, -1)
   claim @reports(result, was) and @keeps_parents(was, none)
+  claim @tours.shape.keeps_order(was.tours.shape)
   claim every other: Node<T> {
     @lives(other) == any held: Node<T> {
       was.handles_to(held) > Int(held == handle.node) and was.is_one_tree(held, other)

@@ -45,6 +45,30 @@ spec fn Forest.reports_more(
   }
 }
 
+// A live node's siblings are alive too, so the order of the tours gives the order of the nodes.
+proof fn Forest.moves_nothing(self, before: Forest<T>) {
+  require @keeps_parents(before, none),
+    every node: Node<T> { not @lives(node) or before.lives(node) }
+  require identical(self, before) or @tours.shape.keeps_order(before.tours.shape)
+  claim @keeps_places(before)
+
+  prove every node: Node<T> {
+    every sibling: Node<T> {
+      not @lives(node) or @is_just_after(node, sibling) == before.is_just_after(node, sibling)
+    }
+  } by {
+    if @lives(node) {
+      @has_ids()
+      prove @tours.shape.is_just_after(node.index, sibling.index)
+        == before.tours.shape.is_just_after(node.index, sibling.index)
+      if before.is_just_after(node, sibling) {
+        prove @tours.shape.is_kept(sibling.index)
+        prove @id_at(sibling.index) is some(same) and @lives(same) and before.lives(same)
+      }
+    }
+  }
+}
+
 // If a node and its parent are held, then each live node has a held one on its side of their link.
 proof fn Forest.holds_every_part(self, node: Node<T>) {
   require @holds_both_parts(node)

@@ -79,6 +79,10 @@ proof fn Tours.knows_its_neighbors(self, token: Token) {
   @meets_at(token)
 }
 
+proof fn Shape.holds_in_order(self, node: Int, change: Int) {
+  claim @with_handles(node, change).keeps_order(self)
+}
+
 proof fn Shape.cuts_in_order(self, node: Int, tour: Int, left: Int, right: Int) {
   spec after = @after_cut(node, tour)
 
