@@ -26,7 +26,7 @@ None.
 - Swapping a child with its own descendant is refused as `:cycle`. With a root it's `:beside_root`, even in a swap with itself.
 - If several refusals apply, `:gone` comes first, then `:beside_root`, and then `:cycle`.
 - In another forest, an id is refused as `:gone`.
-- A refused `add` drops the value that it was given, and frees no batch.
+- A refused `add` frees no batch.
 - Dropping a forest drops all of its values at once, alive or condemned, and reports nothing.
 - A tree's nodes are freed in document order, with parents before children.
 - The root in a report is already condemned, so it serves as a key into the caller's own tables, and `get` finds nothing for it.
@@ -37,6 +37,5 @@ None.
 - A refused undo doesn't end an unended step, and nor does a redo that finds no step.
 - Undo and redo list a node once for each of its edits, and free no batch.
 - Each undo or redo notes afresh which sibling its node followed, for the way back. A refused one doesn't.
-- Replacing a value with an equal one is still an edit. A refused replacement drops the value that it was given.
-- Forgetting a replacement drops the value that it was keeping, at once and outside the batch.
+- Replacing a value with an equal one is still an edit.
 - `tree_of` counts a history's holds as handles: one for each remembered edit's node, and one for each of its two parents, even if they're the same node.

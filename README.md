@@ -99,7 +99,9 @@ fn main() {
 | `undo_count()`, `redo_count()` | How many steps there are to undo, counting an unended one, and to redo. |
 | `clear(edit forest)`, `close(edit forest)` | Forget every step. Like a handle, a history can't be copied or lost, so it has to be closed. |
 
-While an edit is remembered, the history holds its node, and for an add, cut or graft that node's parents before and after. So undo and redo condemn nothing. Undoing an add leaves the node a root, and redo brings back the same id. A replaced value is swapped with whatever the node has now.
+While an edit is remembered, the history holds its node, and for an add, cut or graft that node's parents before and after. So undo and redo condemn nothing. Undoing an add leaves the node a root, and redo brings back the same id.
+
+Undoing or redoing a replacement swaps the kept value with whatever the node has now, and is never out of date. **So it overrides any later change to that value,** whether through `get` or through another history. The changed value is kept in its place, and is dropped when the step is forgotten. If two histories replace one value and then undo in the same order, it ends up as the first replacement, and not the original.
 
 A step's first edit forgets all the steps to redo, and the oldest step if the limit would be passed. An edit that's refused, or that leaves its node where it was, records nothing and forgets nothing. Each edit, `skip`, `clear` and `close` return a list of `Abandoned`, with the trees that their forgetting condemned in the order that they'll be freed. `add` returns its node and that list. A call frees one batch, however many trees it condemns.
 
@@ -125,9 +127,18 @@ fn undo_or_skip(edit history: History<Text>, edit forest: Forest<Text>) {
 `skip` works whether or not the step is out of date. It forgets that step alone, so its edits stay as if they had been direct, and whatever only it was holding is condemned. The steps to redo stay, and the next edit starts a new step. With no step to undo, it reports nothing and changes nothing.
 
 ## Freeing
-Each call that condemns a tree or adds a node also frees up to `batch` condemned nodes, oldest tree first. So a small branch normally goes at once, and adding nodes reuses the rest. To finish sooner, call `free` when you're idle. To see every value as it goes, use a batch of 0 and call `free_next`.
+Each call that condemns a tree or adds a node also frees up to `batch` condemned nodes, oldest tree first. So a small branch normally goes at once, and adding nodes reuses the rest. To finish sooner, call `free` when you're idle. To be handed the value that each node has when it's freed, use a batch of 0 and call `free_next`.
 
-Freeing a node drops its value. The forest keeps the node's own memory for reuse, and never shrinks. It puts new nodes near their neighbors, in groups of 16 slots, so it may grow while some slots are empty, but not while more than one group in 32 is at least half empty.
+That's the only call that hands a value back, and it doesn't show every value. A value is dropped without being handed back when:
+- Its node is freed by `free`, or in another call's batch.
+- A history forgets a replacement, because of a later edit, `skip`, `clear` or `close`. That drops the value that it was keeping, whatever the batch: the old one, or the new one if the replacement was undone.
+- The `add` or `replace` that it was given to is refused, even if it can't be copied.
+- You write another over it through `get`.
+- The forest is dropped with it still inside, or a task is stopped while it owns the forest or the history that has it.
+
+A value's own cleanup still runs in each of those cases. So if a value stands for something that has to be given back, such as an open file, give its type a `cleanup`, and don't rely on `free_next`.
+
+The forest keeps a freed node's own memory for reuse, and never shrinks. It puts new nodes near their neighbors, in groups of 16 slots, so it may grow while some slots are empty, but not while more than one group in 32 is at least half empty.
 
 ## Speed
 Each tree's Euler tour is a linked list in chunks of up to 128 nodes (tours.stet), under a B-tree with running totals (chunks.stet). `add`, `hold`, `release`, `cut`, `graft` and `swap` take O(log n) steps whatever the tree's shape, apart from their batch, from growing the forest's lists, and from an occasional search for empty slots (vacancies.stet). Following a link takes constant time, or O(log n) while condemned nodes are waiting.
@@ -181,7 +192,7 @@ The proofs stop here:
 These are only tested:
 - The order of siblings after any call but `skip` and the forest's own `swap`. That includes where `add`, `graft`, undo and redo put a node among its siblings, and that a refused undo or redo leaves them in order.
 - That `children`, `first_child`, `last_child` and `next_sibling` follow that order and miss none.
-- The order in which nodes are freed, and that a value's cleanup runs then.
+- The order in which nodes are freed, and that a value's cleanup runs then, or whenever else it's dropped.
 - That another forest's ids, handles and histories are turned away.
 - That a history's `add`, `cut`, `graft` and `swap` put their nodes where they were asked to, and that its edits, `clear` and `close` move nothing else.
 - That undo and redo give back exactly the trees that there were.

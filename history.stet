@@ -188,7 +188,8 @@ pub fn History.swap(
   reports
 }
 
-// Gives a node a new value, and keeps its old one. If that's refused, the new one is dropped.
+// Gives a node a new value, and keeps its old one. If that's refused, the new one is dropped. So is
+// whichever one is being kept when the edit is forgotten.
 pub fn History.replace(
   edit self,
   edit forest: Forest<T>,

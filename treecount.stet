@@ -440,6 +440,7 @@ pub fn Forest.free(edit self, limit: Size) -> Size {
 
 // Frees one condemned node, and returns the id that it had and its value. Trees are freed in the
 // order that they were condemned, and each one in document order, with parents before children.
+// It never sees a value that was replaced or refused, since those are dropped.
 pub fn Forest.free_next(edit self) -> (Node<T>, T)? {
   claim (result is none) == (old @condemned_count == 0)
   claim @condemned_count == max(old @condemned_count - 1, 0) and @only_frees(old self)

@@ -40,7 +40,7 @@ fn draw_and_edit(edit forest: Forest<Text>, station: Node<Text>) -> Node<Text> f
 }
 
 fn main() {
-  // With a batch of 0 nothing is freed unasked, so that `show` sees every value.
+  // With a batch of 0 nothing is freed unasked, so that `show` sees every node that's freed.
   var forest = Forest<Text>.new(batch: 0)
   document = forest.plant("station")
   station = document.node

@@ -317,6 +317,56 @@ test "a value that can't be copied is kept until its replacement is forgotten" {
   expect closed_files() == [0, 3, 2, 1, 4]
 }
 
+type Forgetting = edit_again | skip | clear
+
+test "a value that isn't handed back still has its cleanup run" {
+  var forest = Forest<Attachment>.new(batch: 0)
+  handle = forest.plant(Attachment { id: 1 })
+  node = handle.node
+  var history = History.new(forest, 1)
+  {
+    _ = history.replace(edit forest, node, Attachment { id: 2 })
+    history.end_step()
+    _ = match each(Forgetting.all) {
+      :edit_again => history.add(edit forest, Attachment { id: 6 }, :last_in(node)).1
+      :skip => history.skip(edit forest)
+      :clear => history.clear(edit forest)
+    }
+
+    expect closed_files() == [1]
+    expect history.add(edit forest, Attachment { id: 3 }, :after(node)) fails :beside_root
+    if edit forest.get(node) is some(value) { value = Attachment { id: 4 } }
+    _ = forest.add(Attachment { id: 5 }, :first_in(node))
+    expect closed_files() == [1, 3, 2]
+  } catch e {
+    panic("{e}")
+  }
+
+  _ = history.close(edit forest)
+  _ = forest.release(handle)
+  (_, last) = forest.free_next() else panic("the tree is waiting")
+  expect last.id == 4
+  _ = take forest
+  expect closed_files().has(5) and not closed_files().has(4)
+  _ = take last
+}
+
+fn panic_after_replacing() {
+  var forest = Forest<Attachment>.new()
+  handle = forest.plant(Attachment { id: 1 })
+  var history = History.new(forest, 1)
+  _ = history.replace(edit forest, handle.node, Attachment { id: 2 }) catch e { panic("{e}") }
+  if history.undo_count() == 1 { panic("a bug") }
+  _ = history.close(edit forest)
+  _ = forest.release(handle)
+}
+
+test "so do the values in a stopped task's own forest and history" {
+  sim.allow_panics(1)
+  expect tasks.isolated(() => panic_after_replacing()) fails tasks.StopReport { .. }
+  expect closed_files().sorted() == [1, 2]
+}
+
 fn undo_in_another_forest() {
   var ours = Forest<Int>.seeded(1), theirs = Forest<Int>.seeded(2)
   var history = History.new(ours, 1)
