@@ -24,7 +24,7 @@ For a longer example, build the demo: `stet build demo/main.stet -o tmp/demo && 
 ## Nodes and handles
 A `Node` is an id that you can copy, compare, store and use as a key. It keeps nothing alive, and finds nothing once its node is condemned.
 
-A `Handle` keeps a tree alive, and `handle.node` is its node. A program that loses a handle, releases one twice or stores one in a node's value doesn't compile. So a function that owns a handle has to catch failures, as above, or leave the edits to a function that doesn't own it. A panic can still lose one: if a task panics while it owns a handle to a shared forest, that tree is never condemned.
+A `Handle` keeps a tree alive, and `handle.node` is its node. A program that loses a handle, releases one twice or stores one in a node's value doesn't compile. So a function that owns a handle has to catch failures, as above, or leave the edits to a function that doesn't own it. A task that's stopped can still lose one (see Stopped tasks).
 
 An id finds nothing in another forest, and releasing a handle there is a panic. Each forest numbers its nodes from a random start, so such a mistake has about one chance in a billion of being missed, even between different seeds. If it is missed, the call acts on some other node, and a release can condemn a tree that's held. To graft between documents, keep them in one forest.
 
@@ -97,7 +97,7 @@ fn main() {
 | `redo(edit forest)` | Repeats the step last undone, first edit first, and returns the same way. |
 | `skip(edit forest)` | Forgets the step that undo would take next, and leaves its edits in place. |
 | `undo_count()`, `redo_count()` | How many steps there are to undo, counting an unended one, and to redo. |
-| `clear(edit forest)`, `close(edit forest)` | Forget every step. Like a handle, a history can't be copied or lost, so it has to be closed. |
+| `clear(edit forest)`, `close(edit forest)` | Forget every step. Like a handle, a history can't be copied or dropped, so it has to be closed. |
 
 While an edit is remembered, the history holds its node, and for an add, cut or graft that node's parents before and after. So undo and redo condemn nothing. Undoing an add leaves the node a root, and redo brings back the same id.
 
@@ -139,6 +139,15 @@ That's the only call that hands a value back, and it doesn't show every value. A
 A value's own cleanup still runs in each of those cases. So if a value stands for something that has to be given back, such as an open file, give its type a `cleanup`, and don't rely on `free_next`.
 
 The forest keeps a freed node's own memory for reuse, and never shrinks. It puts new nodes near their neighbors, in groups of 16 slots, so it may grow while some slots are empty, but not while more than one group in 32 is at least half empty.
+
+## Stopped tasks
+Any task that's stopped loses the handles and the histories that it owns. If their forest is shared and so outlives the task, the trees that they held stay alive for good. A panic stops a task, and so does passing its limit on CPU time or on memory (`cpu` and `memory` in `tasks.Limits`), or on how long it may run once it's canceled (`stop_after_cancel`). A server's requests have limits on CPU time and memory by default, so code that never panics can leak too.
+
+To avoid that, never let a request own a handle or a history:
+- Keep them in the shared value, beside the forest, and make each edit in one of that value's methods, which a limit doesn't interrupt. Give requests only `Node` ids, or keys of your own.
+- If a tree should go when its request ends, have the request wrap its key, as soon as it has it, in a value such as `unique type Lease { key: Int } cleanup Documents.close(key)`. A cleanup runs even after a stop, and may run twice, so let `close` ignore a key that it no longer has.
+
+`Keeper` in tests/stops.tests does both.
 
 ## Speed
 Each tree's Euler tour is a linked list in chunks of up to 128 nodes (tours.stet), under a B-tree with running totals (chunks.stet). `add`, `hold`, `release`, `cut`, `graft` and `swap` take O(log n) steps whatever the tree's shape, apart from their batch, from growing the forest's lists, and from an occasional search for empty slots (vacancies.stet). Following a link takes constant time, or O(log n) while condemned nodes are waiting.
@@ -186,13 +195,14 @@ Of a history:
 
 The proofs stop here:
 - They cover calls that return, and don't rule out a panic or an endless loop. Indexes and sums are checked at run time, as are a few facts of the structure, such as that a block never loses its last item. A forest panics if it needs more than 2^31 nodes, or if it's given a handle to release that it has no count for. A history panics if a refused step can't be put back, which no test has seen.
-- They're about one forest, and the handles that it has counted. The compiler keeps a program from copying or forging a handle or a history, and from losing one except in a panic. test/misuse.sh checks that.
+- They're about one forest, and the handles that it has counted. The compiler keeps a program from copying or forging a handle or a history, and from losing one unless its task is stopped. test/misuse.sh checks that.
 - They're checked for forests of Ints. The code does nothing with a value but move it or drop it.
 
 These are only tested:
 - The order of siblings after any call but `skip` and the forest's own `swap`. That includes where `add`, `graft`, undo and redo put a node among its siblings, and that a refused undo or redo leaves them in order.
 - That `children`, `first_child`, `last_child` and `next_sibling` follow that order and miss none.
 - The order in which nodes are freed, and that a value's cleanup runs then, or whenever else it's dropped.
+- What a stopped task loses, and that keeping its handles and histories in the shared value avoids the leak.
 - That another forest's ids, handles and histories are turned away.
 - That a history's `add`, `cut`, `graft` and `swap` put their nodes where they were asked to, and that its edits, `clear` and `close` move nothing else.
 - That undo and redo give back exactly the trees that there were.

@@ -6,6 +6,7 @@
 part of treecount
 
 // Remembers steps of edits to one forest. It can't be copied or dropped, so it has to be closed.
+// A task that's stopped loses it, along with its handles.
 pub unique type History<T: Owned> {
   // The most steps that it remembers.
   pub readonly limit: Int,

@@ -41,7 +41,8 @@ pub type Node<T> { index: Index, generation: u32 }
 Node is Equal
 
 // Keeps a node's tree alive. It can't be copied or dropped, so it goes back to `release` exactly
-// once, unless a panic loses it. Releasing it in another forest than it came from is a panic.
+// once, unless its task is stopped, as by a panic or a limit on time or memory, which loses it.
+// Releasing it in another forest than it came from is a panic.
 pub unique type Handle<T> { pub readonly node: Node<T> } must finish
 
 // Where a node is to go: among a node's children, or beside a sibling.

@@ -1,6 +1,7 @@
 #!/bin/sh
 # The proofs count the handles that have been given out and not released. That's the number that a
 # program really has only if it can't copy, lose or forge one, so each of those mustn't compile.
+# A task that's stopped loses its handles all the same (tests/stops.tests).
 set -eu
 
 mkdir -p tmp
