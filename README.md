@@ -28,6 +28,8 @@ A `Handle` keeps a tree alive, and `handle.node` is its node. A program that los
 
 An id finds nothing in another forest, and releasing a handle there is a panic. Each forest numbers its nodes from a random start, so such a mistake has about one chance in a billion of being missed, even between different seeds. If it is missed, the call acts on some other node, and a release can condemn a tree that's held. To graft between documents, keep them in one forest.
 
+Those odds need real random numbers. In a test that has parameters, the test runner chooses them, and often gives two calls of `Forest.new()` the same start. So there, give each forest its own seed, as in `Forest<Text>.seeded(1)` and `Forest<Text>.seeded(2)`.
+
 | Call | What it does |
 |-|-|
 | `Forest<T>.new(batch = 64)` | Makes an empty forest whose nodes each hold a T. |

@@ -29,12 +29,12 @@ const block_width = 64
 // would revive its old ids.
 const last_generation: u32 = 0xffff_fffe
 
-// Each forest starts its slots at one of this many even generations, picked at random, so that its
-// ids don't match another forest's. That leaves a slot at least half of its generations.
+// Each forest starts its slots at one of this many even generations, picked by its seed, so that
+// other seeds' ids are unlikely to match. That leaves a slot at least half of its generations.
 const first_generations = 1 << 30
 
 // Names a node without keeping it alive. Once the node is condemned, this finds nothing, even after
-// its memory has been reused. It finds nothing in another forest either.
+// its memory has been reused. Nor, almost surely, in a forest that has another seed.
 pub type Node<T> { index: Index, generation: u32 }
   claim @generation % 2 == 1
 
@@ -99,6 +99,9 @@ pub unique type Forest<T: Owned> {
 
 // Each call that adds a node or condemns a tree also frees up to `batch` condemned nodes. With a
 // batch of 0, only `free` and `free_next` do.
+//
+// In a test that has parameters, the runner chooses the random numbers, so two forests may well get
+// the same ids. Use `seeded` there, with a different seed for each.
 pub fn Forest.new(batch: Size = 64) -> Forest<T> uses Random {
   claim result.batch == batch and result.live_count == 0 and result.condemned_count == 0
 

@@ -255,6 +255,15 @@ test "an id from another forest finds nothing, though its slot is in use" {
   expect theirs.release(their_top) == Abandoned { root, size: 1 }
 }
 
+// The runner chooses the random numbers in such a test, so `Forest.new` wouldn't do.
+test "in a test that has parameters, seeds keep two forests' ids apart" (value: Int) {
+  var (ours, theirs) = two_forests(is_seeded: true)
+  (our_top, their_top) = (ours.plant(value), theirs.plant(value))
+  expect theirs.get(our_top.node) is none and ours.get(their_top.node) is none
+  _ = ours.release(our_top)
+  _ = theirs.release(their_top)
+}
+
 // These seeds make five billion pairs, so about five should match.
 test "only about one pair of seeds in a billion gives two forests the same ids" {
   var ids = Set<Node<Int>>()
