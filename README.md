@@ -103,7 +103,7 @@ fn main() {
 
 While an edit is remembered, the history holds its node, and for an add, cut or graft that node's parents before and after. So undo and redo condemn nothing. Undoing an add leaves the node a root, and redo brings back the same id.
 
-Undoing or redoing a replacement swaps the kept value with whatever the node has now, and is never out of date. **So it overrides any later change to that value,** whether through `get` or through another history. The changed value is kept in its place, and is dropped when the step is forgotten. If two histories replace one value and then undo in the same order, it ends up as the first replacement, and not the original.
+Undoing or redoing a replacement swaps the kept value with whatever the node has now, and is never out of date. **So it overrides any later change to that value,** whether through `get` or through another history. The history then keeps the changed value instead, and drops it when the step is forgotten. If two histories replace one value and then undo in the same order, it ends up as the first replacement, and not the original.
 
 A step's first edit forgets all the steps to redo, and the oldest step if the limit would be passed. An edit that's refused, or that leaves its node where it was, records nothing and forgets nothing. Each edit, `skip`, `clear` and `close` return a list of `Abandoned`, with the trees that their forgetting condemned in the order that they'll be freed. `add` returns its node and that list. A call frees one batch, however many trees it condemns.
 
