@@ -591,7 +591,7 @@ fn Chunks.move_items(
 
     // The space is open, and the items that have been copied into it have their new owner.
     invariant @totals_of(1, to) == was.totals_of(1, to) and @makes_space(was, to, at, end - start)
-    invariant @has_copied(was, from, start, to, at, offset)
+    invariant @has_copied(was, from, start, to, at, offset)  // They're in their old order.
     invariant every i in 0..was.size_of(from) {
       @owner_of(level, was.item_at(from, i)) == if start <= i < start + offset { to } else { from }
     }

@@ -535,10 +535,11 @@ fn Forest.reverse_step(edit self, edit step: Step<T>) -> List<Node<T>> fails Out
   var nodes = List<Node<T>>()
   for at in reverse 0..step.size {
     invariant @is_partway(step, at, old step, old self)
+
+    // No add that has had its turn took another node along.
     invariant if is_held { (old self).takes_adds_out_alone(old step, at) }
 
     spec (before_turn, turning) = (self, step[at])
-    prove if is_held { @holds_all_of(turning) and turning.is_like((old step)[at]) }
     @reverse(edit step[at]) catch e {
       for later in at + 1..step.size {
         invariant @is_partway(step, later, old step, old self)

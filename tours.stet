@@ -225,7 +225,6 @@ internal fn Tours.move(edit self, node: Index, gap: Gap) -> Bool {
   prove @is_sound() and @has_right_record(node)
   var may_take_handles = true
   if @parent(node) is none {
-    proof was.splits_no_node(node)
     @splice(node, gap)
   } else {
     proof @has_unused_tour()
@@ -299,6 +298,7 @@ internal fn Tours.swap(edit self, first: Index, second: Index) {
     and @shape.parent_at(Gap { side: :after, token: vacated }) == was.shape.parent(first)
   _ = @move(second, Gap { side: :after, token: vacated })
   proof {
+    // The order after each of the two moves gives the order after the swap.
     was.moves_in_order(halfway.shape, first, exit_token(second))
     halfway.moves_in_order(@shape, second, vacated)
     was.swaps_in_order(halfway.shape, @shape, first, second, vacated)
@@ -424,7 +424,6 @@ internal inline fn Tours.add_handles(edit self, node: Index, change: Int) -> Tot
     @holds_soundly(old self, node, change)
     @stays_valid(old self)
     @has_right_totals(node)
-    (old @shape).holds_in_order(node, change)
   }
 
   totals
@@ -878,8 +877,6 @@ fn Tours.move_branch(edit self, node: Index, from: ChunkId, to: ChunkId) -> Tota
   proof {
     @chunks.tiles_its_tours()
     @shape.splits_no_node(node)
-    @shape.has_one_root(node)
-    @shape.tells_apart(2 * node + 1)
   }
 
   (moved, _) =

@@ -239,7 +239,6 @@ inline fn Forest.give_up(edit self, take handle: Handle<T>) -> Abandoned<T>? {
   proof @tours.has_sound_nodes()
   if @tours.add_handles(node.index, -1).handles > 0 {
     proof keeps_all(was.tours.shape, @tours.shape, @tours.ruin, @waiting.items())
-    proof @keeps_other_parents(was, none)
     proof @releases_rightly(was, @tours.shape, node)
     return none
   }

@@ -218,7 +218,6 @@ proof fn begins_a_ruin(
     and filled_count(after, ruin) == filled_count(before, earlier)
   claim every slot in 0..after.size() { after.is_kept(slot) == before.is_kept(slot) }
 
-  unfold are_waiting(roots, before)
   prove every slot in 0..after.size() { after.is_kept(slot) == before.is_kept(slot) }
 }
 

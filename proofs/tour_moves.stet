@@ -39,7 +39,6 @@ proof fn Tours.adds_handles_up(self, token: Int, later: Int) {
 
   claim spot.start.handles <= end.start.handles and spot.end.handles <= end.end.handles
 
-  @shape.tells_apart(token)
   if token != later {
     @shape.splits_no_node(token / 2)
     prove @is_linked_at(token)
@@ -89,7 +88,6 @@ proof fn Tours.finds_leaves(self, node: Index) {
 
   @has_one_parent_at(2 * node)
   if @next_of(2 * node) % 2 == 1 {
-    prove @is_sound() and @next_of(2 * node) == 2 * node + 1
     prove every child: Int { not @shape.is_child(child, node) } by {
       if @shape.is_child(child, node) { @shape.is_inside_its_parent(child) }
     }
@@ -174,7 +172,6 @@ proof fn Tours.links_soundly(self, was: Tours<P, capacity, width>, root: Index, 
   was.shape.surrounds(root, before)
   prove was.is_linked_at(before)
   was.meets_at(before)
-  prove every node in 0..@visits.size { @has_right_record(node) }
 
   prove every token, spot in @shape.spots { spot.tour < 0 or @is_linked_at(token) } by {
     prove was.is_linked_at(token)
@@ -230,7 +227,6 @@ proof fn Tours.unlinks_soundly(self, was: Tours<P, capacity, width>, cut: Index,
   was.meets_at(2 * cut + 1)
   was.meets_at(before)
   prove not was.shape.is_last(before) and not was.shape.is_first(after)
-  prove every node in 0..@visits.size { @has_right_record(node) }
 
   prove every token, spot in @shape.spots { spot.tour < 0 or @is_linked_at(token) } by {
     prove was.is_linked_at(token)

@@ -79,18 +79,12 @@ proof fn Tours.knows_its_neighbors(self, token: Token) {
   @meets_at(token)
 }
 
-proof fn Shape.holds_in_order(self, node: Int, change: Int) {
-  claim @with_handles(node, change).keeps_order(self)
-}
-
 proof fn Shape.cuts_in_order(self, node: Int, tour: Int, left: Int, right: Int) {
   spec after = @after_cut(node, tour)
 
   require @is_sound(), @has(node), not @is_root(node), @is_unused(tour)
 
   claim after.meets(left, right) == @meets_without(node, left, right)
-
-  @tells_apart(2 * node + 1)
 }
 
 proof fn Shape.links_in_order(self, root: Int, before: Token, left: Int, right: Int) {

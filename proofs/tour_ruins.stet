@@ -65,11 +65,6 @@ spec fn Tours.remains_at(self, token: Int) -> Bool {
         and @ruin.place(2 * (previous / 2)) >= @ruin.place(token - 1)))
 }
 
-proof fn Ruin.tells_apart(self, token: Int) {
-  require @is_sound(), @place(token) >= 0
-  claim every other, place in @places { other == token or place != @place(token) }
-}
-
 // Once the first node is gone, a token leads where it did, or else past that node's exit token.
 proof fn Tours.leads_on(self, ruin: Ruin, first: Index, token: Int) {
   spec exit = 2 * first + 1
@@ -81,11 +76,6 @@ proof fn Tours.leads_on(self, ruin: Ruin, first: Index, token: Int) {
   claim ruin.leads_to(@ruin.place(token), @next_of(if token == before { exit } else { token }))
 
   unfold @has_sound_ruin()
-  prove every other: Token {
-    ruin.place(other) == if other / 2 == first { -1 } else { @ruin.place(other) }
-  }
-
-  @ruin.tells_apart(token)
 }
 
 proof fn Ruin.stays_sound(self, first: Index, next: Token) {
@@ -188,8 +178,6 @@ proof fn Tours.removes_soundly(self, was: Tours<P, capacity, width>, first: Inde
   prove every token: Int {
     @ruin.place(token) == if token / 2 == first and token >= 0 { -1 } else { was.ruin.place(token) }
   }
-
-  prove every node in 0..@visits.size { @has_right_record(node) }
 
   prove every token, spot in @shape.spots { spot.tour < 0 or @is_linked_at(token) } by {
     prove was.is_linked_at(token)
