@@ -1,5 +1,6 @@
 import sim
 import tasks
+import ./tests/attachment { Attachment, closed_files }
 
 fn Forest.must_add(edit self, take value: T, place: Place<T>) -> Node<T> {
   @add(value, place) catch e { panic("{e}") }
@@ -193,42 +194,34 @@ test "even with the same seed, another forest's id finds nothing in a slot that'
   _ = theirs.release(their_top)
 }
 
-port Files {
-  close(id: Int)
-}
-
-unique type Attachment { id: Int } cleanup Files.close(id)
-
 test "a value's cleanup runs when its node is freed" {
   var forest = Forest<Attachment>.new()
-  handle = forest.plant(Attachment { id: 1 })
-  _ = forest.must_cut(forest.must_add(Attachment { id: 2 }, :last_in(handle.node)))
-  expect Files.close.calls.map(call => call.args.id) == [2]
+  handle = forest.plant(Attachment(1))
+  _ = forest.must_cut(forest.must_add(Attachment(2), :last_in(handle.node)))
+  expect closed_files() == [2]
   _ = forest.release(handle)
-  expect Files.close.calls.map(call => call.args.id) == [2, 1]
+  expect closed_files() == [2, 1]
 }
 
 test "each call really drops one batch of values, and every value is dropped once" {
   batch = each(0, 1, 7)
   var forest = Forest<Attachment>.new(batch)
-  doomed = forest.plant(Attachment { id: 0 })
-  kept = forest.plant(Attachment { id: 100 })
-  for id in 1..100 {
-    _ = forest.must_add(Attachment { id }, :last_in(doomed.node))
-  }
+  doomed = forest.plant(Attachment(0))
+  kept = forest.plant(Attachment(100))
+  for id in 1..100 { _ = forest.must_add(Attachment(id), :last_in(doomed.node)) }
 
   _ = forest.release(doomed)
-  expect Files.close.calls.size == batch
-  leaf = forest.must_add(Attachment { id: 101 }, :last_in(kept.node))
-  expect Files.close.calls.size == 2 * batch
+  expect closed_files().size == batch
+  leaf = forest.must_add(Attachment(101), :last_in(kept.node))
+  expect closed_files().size == 2 * batch
   _ = forest.release(forest.must_hold(leaf))
-  expect Files.close.calls.size == 2 * batch
+  expect closed_files().size == 2 * batch
   _ = forest.must_cut(leaf)
-  expect Files.close.calls.size == 3 * batch
+  expect closed_files().size == 3 * batch
   _ = forest.free(1000)
   _ = forest.release(kept)
   _ = forest.free(1000)
-  expect Files.close.calls.map(call => call.args.id) == List.filled_by(100, id => id) + [101, 100]
+  expect closed_files() == List.filled_by(100, id => id) + [101, 100]
 }
 
 fn two_forests(is_seeded: Bool) -> (Forest<Int>, Forest<Int>) {
@@ -277,7 +270,7 @@ test "only about one pair of seeds in a billion gives two forests the same ids" 
   expect 100_000 - ids.size <= 10
 }
 
-fn swap_handles(is_seeded: Bool) {
+fn release_each_others_handles(is_seeded: Bool) {
   var (ours, theirs) = two_forests(is_seeded)
   (our_top, their_top) = (ours.plant(1), theirs.plant(2))
   _ = theirs.release(our_top)
@@ -287,7 +280,7 @@ fn swap_handles(is_seeded: Bool) {
 test "releasing a handle in another forest is a panic, though the same slot is held there" {
   sim.allow_panics(1)
   is_seeded = each(false, true)
-  expect tasks.isolated(() => swap_handles(is_seeded)) fails tasks.StopReport { .. }
+  expect tasks.isolated(() => release_each_others_handles(is_seeded)) fails tasks.StopReport { .. }
 }
 
 fn release_in_another_forest() {

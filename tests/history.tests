@@ -1,8 +1,6 @@
 // Undo and redo, on a station S with the children A, B and C, where B has B1 and B2.
 
-import sim
-import tasks
-import treecount { Abandoned, Forest, History, OutOfDate }
+import treecount { Abandoned, History, OutOfDate }
 import ./station { on_station }
 
 test "a cut branch lives until its step is forgotten" {
@@ -242,7 +240,7 @@ test "skipping a step that's out of date lets the older ones be undone" {
     if edit it.forest.get(it.node("C")) is some(value) { value = "shut" }
     _ = it.replace("C", "open")
     it.history.end_step()
-    _ = it.history.swap(edit it.forest, it.node("A"), it.node("B"))
+    _ = it.swap("A", "B")
     _ = it.forest.graft(it.node("A"), :last_in(it.node("C")))
     expect it.undo() fails OutOfDate { node: it.node("A") }
     expect it.skip() == "" and it.steps() == (1, 0)
@@ -285,115 +283,4 @@ test "a skipped edit is like a direct one, so it can put an older add out of dat
     expect it.skip() == "" and it.children("S") == "B C D" and it.children("D") == "A"
     expect it.forest.tree_of(it.node("S"))?.handles == 1
   })
-}
-
-port Files {
-  close(id: Int)
-}
-
-unique type Attachment { id: Int } cleanup Files.close(id)
-
-fn closed_files() -> List<Int> { Files.close.calls.map(call => call.args.id) }
-
-test "a value that can't be copied is kept until its replacement is forgotten" {
-  var forest = Forest<Attachment>.new()
-  (handle, doomed) = (forest.plant(Attachment { id: 1 }), forest.plant(Attachment { id: 0 }))
-  (node, gone) = (handle.node, doomed.node)
-  _ = forest.release(doomed)
-  var history = History.new(forest, 1)
-  {
-    _ = history.replace(edit forest, node, Attachment { id: 2 })
-    _ = history.undo(edit forest)
-    expect history.replace(edit forest, gone, Attachment { id: 3 }) fails :gone
-    expect closed_files() == [0, 3] and forest.get(node)?.id == 1
-    _ = history.replace(edit forest, node, Attachment { id: 4 })
-    expect closed_files() == [0, 3, 2]
-  } catch e {
-    panic("{e}")
-  }
-
-  _ = history.close(edit forest)
-  _ = forest.release(handle)
-  expect closed_files() == [0, 3, 2, 1, 4]
-}
-
-type Forgetting = edit_again | skip | clear
-
-test "a value that isn't handed back still has its cleanup run" {
-  var forest = Forest<Attachment>.new(batch: 0)
-  handle = forest.plant(Attachment { id: 1 })
-  node = handle.node
-  var history = History.new(forest, 1)
-  {
-    _ = history.replace(edit forest, node, Attachment { id: 2 })
-    history.end_step()
-    _ = match each(Forgetting.all) {
-      :edit_again => history.add(edit forest, Attachment { id: 6 }, :last_in(node)).1
-      :skip => history.skip(edit forest)
-      :clear => history.clear(edit forest)
-    }
-
-    expect closed_files() == [1]
-    expect history.add(edit forest, Attachment { id: 3 }, :after(node)) fails :beside_root
-    if edit forest.get(node) is some(value) { value = Attachment { id: 4 } }
-    _ = forest.add(Attachment { id: 5 }, :first_in(node))
-    expect closed_files() == [1, 3, 2]
-  } catch e {
-    panic("{e}")
-  }
-
-  _ = history.close(edit forest)
-  _ = forest.release(handle)
-  (_, last) = forest.free_next() else panic("the tree is waiting")
-  expect last.id == 4
-  _ = take forest
-  expect closed_files().has(5) and not closed_files().has(4)
-  _ = take last
-}
-
-fn panic_after_replacing() {
-  var forest = Forest<Attachment>.new()
-  handle = forest.plant(Attachment { id: 1 })
-  var history = History.new(forest, 1)
-  _ = history.replace(edit forest, handle.node, Attachment { id: 2 }) catch e { panic("{e}") }
-  if history.undo_count() == 1 { panic("a bug") }
-  _ = history.close(edit forest)
-  _ = forest.release(handle)
-}
-
-test "so do the values in a stopped task's own forest and history" {
-  sim.allow_panics(1)
-  expect tasks.isolated(() => panic_after_replacing()) fails tasks.StopReport { .. }
-  expect closed_files().sorted() == [1, 2]
-}
-
-fn undo_in_another_forest() {
-  var ours = Forest<Int>.seeded(1), theirs = Forest<Int>.seeded(2)
-  var history = History.new(ours, 1)
-  _ = history.undo(edit theirs) catch _ { none }
-  _ = history.close(edit ours)
-}
-
-fn skip_in_another_forest() {
-  var ours = Forest<Int>.seeded(1), theirs = Forest<Int>.seeded(2)
-  var history = History.new(ours, 1)
-  _ = history.skip(edit theirs)
-  _ = history.close(edit ours)
-}
-
-test "using a history with another forest is a panic" {
-  sim.allow_panics(2)
-  expect tasks.isolated(() => undo_in_another_forest()) fails tasks.StopReport { .. }
-  expect tasks.isolated(() => skip_in_another_forest()) fails tasks.StopReport { .. }
-}
-
-fn start_and_close(limit: Int) {
-  var forest = Forest<Int>.new()
-  _ = History.new(forest, limit).close(edit forest)
-}
-
-test "any limit of one step or more will do, and no other" {
-  start_and_close(each(1, Int.max_value()))
-  sim.allow_panics(1)
-  expect tasks.isolated(() => start_and_close(0)) fails tasks.StopReport { .. }
 }

@@ -49,6 +49,10 @@ pub fn Station.names(self, nodes: [Node<Text>]) -> Text { nodes.map(node => @nam
 
 pub fn Station.children(self, name: Str) -> Text { @names(@forest.children(@node(name))) }
 
+pub fn Station.value(self, name: Str) -> Text? { try @forest.get(@node(name)) }
+
+pub fn Station.tree_size(self, name: Str) -> Size? { @forest.tree_of(@node(name))?.size }
+
 pub fn Station.is_root(self, name: Str) -> Bool {
   @forest.tree_of(@node(name))?.root == @node(name)
 }
@@ -59,6 +63,12 @@ pub fn Station.trees(self, reports: [Abandoned<Text>]) -> Text {
 }
 
 pub fn Station.steps(self) -> (Size, Size) { (@history.undo_count(), @history.redo_count()) }
+
+pub fn Station.swap_directly(edit self, first: Str, second: Str) -> Abandoned<Text>? {
+  @forest.swap(@node(first), @node(second))
+}
+
+// The rest go through the history.
 
 pub fn Station.add(edit self, name: Str, place: Place<Text>) -> Text {
   (node, reports) = @history.add(edit @forest, name, place)
@@ -72,11 +82,13 @@ pub fn Station.graft(edit self, name: Str, place: Place<Text>) -> Text {
   @trees(@history.graft(edit @forest, @node(name), place))
 }
 
+pub fn Station.swap(edit self, first: Str, second: Str) -> Text {
+  @trees(@history.swap(edit @forest, @node(first), @node(second)))
+}
+
 pub fn Station.replace(edit self, name: Str, value: Str) -> Text {
   @trees(@history.replace(edit @forest, @node(name), value))
 }
-
-pub fn Station.value(self, name: Str) -> Text? { try @forest.get(@node(name)) }
 
 pub fn Station.undo(edit self) -> Text? { @names(try @history.undo(edit @forest)) }
 

@@ -19,16 +19,6 @@ fn on_two_trees(run: fn(edit Station) fails Refusal | OutOfDate<Text>, limit: In
   })
 }
 
-fn Station.swap_directly(edit self, first: Str, second: Str) -> Abandoned<Text>? {
-  @forest.swap(@node(first), @node(second))
-}
-
-fn Station.swap(edit self, first: Str, second: Str) -> Text {
-  @trees(@history.swap(edit @forest, @node(first), @node(second)))
-}
-
-fn Station.tree_size(self, name: Str) -> Size? { @forest.tree_of(@node(name))?.size }
-
 test "siblings change places, and change back" {
   on_two_trees((edit it) => {
     expect it.swap_directly("A", "C") is none
