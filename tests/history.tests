@@ -1,7 +1,7 @@
 // Undo and redo, on a station S with the children A, B and C, where B has B1 and B2.
 
-import treecount { Abandoned, History, OutOfDate }
-import ./station { on_station }
+import treecount { Abandoned, History, OutOfDate, Refusal }
+import ./station { Station, on_station }
 
 test "a cut branch lives until its step is forgotten" {
   on_station((edit it) => {
@@ -22,6 +22,25 @@ test "the oldest step is forgotten when the limit would be passed" {
 
     expect it.undo() == "C" and it.undo() == "B" and it.children("S") == "B C"
     expect it.undo() is none and it.steps() == (0, 2)
+  })
+}
+
+test "the limit counts steps, however many edits they have" {
+  on_station(limit: 1, (edit it) => {
+    for name in ["A", "B", "C"] { expect it.cut(name) == "" }
+    expect it.forest.live_count == 6 and it.steps() == (1, 0)
+    expect it.undo() == "C B A" and it.children("S") == "A B C"
+  })
+}
+
+test "each remembered edit has a handle to its node, and a move has one to each parent" {
+  on_station((edit it) => {
+    _ = it.graft("A", :last_in(it.node("S")))
+    expect it.handles("S") == 4
+    expect it.undo() == "A" and it.handles("S") == 4
+    _ = it.replace("C", "C")  // An equal value still makes an edit.
+    expect it.steps() == (1, 0) and it.handles("S") == 2
+    expect it.clear() == "" and it.handles("S") == 1
   })
 }
 
@@ -273,6 +292,18 @@ test "skipping leaves the steps to redo, and does nothing if there's none to und
   })
 }
 
+test "skipping condemns nothing that a step to redo still holds" {
+  on_station((edit it) => {
+    _ = it.cut("B")
+    it.history.end_step()
+    _ = it.graft("B1", :last_in(it.node("A")))
+    _ = it.undo()
+    expect it.skip() == ""
+    expect it.redo() == "B1" and it.children("A") == "B1"
+    expect it.clear() == "B:2" and it.forest.live_count == 4
+  })
+}
+
 test "a skipped edit is like a direct one, so it can put an older add out of date" {
   on_station((edit it) => {
     _ = it.add("D", :last_in(it.node("S")))
@@ -282,5 +313,33 @@ test "a skipped edit is like a direct one, so it can put an older add out of dat
     expect it.undo() fails OutOfDate { node: it.node("D") }
     expect it.skip() == "" and it.children("S") == "B C D" and it.children("D") == "A"
     expect it.forest.tree_of(it.node("S"))?.handles == 1
+  })
+}
+
+// Runs a test with a second history of the station's forest.
+fn with_two_histories(run: fn(edit Station, edit History<Text>) fails Refusal | OutOfDate<Text>) {
+  on_station((edit it) => {
+    var second = History.new(it.forest, 10)
+    run(edit it, edit second) catch e { panic("{e}") }
+    _ = second.close(edit it.forest)
+  })
+}
+
+test "a branch lives until the last history that holds it has forgotten it" {
+  with_two_histories((edit it, edit second) => {
+    _ = it.cut("B")
+    _ = second.replace(edit it.forest, it.node("B1"), "open")
+    expect it.clear() == "" and it.forest.live_count == 6
+    expect it.trees(second.skip(edit it.forest)) == "B:3"
+  })
+}
+
+test "undoing a replacement overrides one that another history made later" {
+  with_two_histories((edit it, edit second) => {
+    if edit it.forest.get(it.node("C")) is some(value) { value = "shut" }
+    _ = it.replace("C", "half")
+    _ = second.replace(edit it.forest, it.node("C"), "open")
+    expect it.undo() == "C" and it.value("C") == "shut"
+    expect second.undo(edit it.forest) == [it.node("C")] and it.value("C") == "half"
   })
 }

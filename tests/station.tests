@@ -53,6 +53,9 @@ pub fn Station.value(self, name: Str) -> Text? { try @forest.get(@node(name)) }
 
 pub fn Station.tree_size(self, name: Str) -> Size? { @forest.tree_of(@node(name))?.size }
 
+// The number of handles to a node's whole tree.
+pub fn Station.handles(self, name: Str) -> Size? { @forest.tree_of(@node(name))?.handles }
+
 pub fn Station.is_root(self, name: Str) -> Bool {
   @forest.tree_of(@node(name))?.root == @node(name)
 }

@@ -102,6 +102,29 @@ test "a swap forgets as any edit does, and is undone as one step" {
   })
 }
 
+test "a swap that forgets a step frees one batch, and undoing it frees nothing" {
+  on_station(batch: 2, limit: 1, (edit it) => {
+    _ = it.cut("B")
+    it.history.end_step()
+    expect it.swap("A", "C") == "B:3" and it.children("S") == "C A"
+    expect it.forest.live_count == 3 and it.forest.condemned_count == 1
+    expect it.undo() == "C A" and it.children("S") == "A C" and it.forest.condemned_count == 1
+  })
+}
+
+test "swaps join a step with other edits, and are undone and redone with them" {
+  on_station((edit it) => {
+    _ = it.replace("C", "open")
+    _ = it.swap("B", "A")
+    _ = it.swap("B1", "C")
+    expect it.children("S") == "B A B1" and it.children("B") == "C B2"
+    expect it.undo() == "C B1 A B C" and it.value("C") == "C"
+    expect it.children("S") == "A B C" and it.children("B") == "B1 B2"
+    expect it.redo() == "C B A B1 C" and it.value("C") == "open"
+    expect it.children("S") == "B A B1" and it.children("B") == "C B2"
+  })
+}
+
 test "a swap can use a node that only the step which it forgets was holding" {
   (first, second) = each(("A", "B1"), ("B1", "A"))
   on_two_trees(limit: 1, (edit it) => {
