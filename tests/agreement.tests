@@ -4,8 +4,8 @@ import random
 import treecount { Abandoned, Forest, Handle, History, Node, OutOfDate, Place, Refusal, Tree }
 import ./model { Model, ModelHistory, Objection, Where }
 
-// A step's numbers pick among all the nodes that were ever made, or among the handles.
-type Step =
+// A call's numbers pick among all the nodes that were ever made, or among the handles.
+type ForestCall =
   | plant
   | add(Where, u16)
   | hold(u16)
@@ -15,6 +15,21 @@ type Step =
   | swap(u16, u16)
   | free(Few)
   | free_next
+
+type HistoryCall =
+  | add(Where, u16)
+  | cut(u16)
+  | graft(u16, Where, u16)
+  | swap(u16, u16)
+  | replace(u16, Int)
+  | end_step
+  | undo
+  | redo
+  | skip
+  | clear
+
+// A call of the forest itself, or of one of its two histories.
+type Call = direct(ForestCall) | first(HistoryCall) | second(HistoryCall)
 
 type Few = Int where 0 <= it <= 3
 
@@ -29,7 +44,7 @@ type Pair {
 
 fn Pair.new(batch: Size) -> Pair {
   var pair = Pair { forest: Forest.new(batch), model: Model { batch } }
-  pair.step(:plant)
+  pair.call_directly(:plant)
   pair
 }
 
@@ -50,16 +65,37 @@ table as_objection(refusal: Refusal) -> Objection {
   :beside_root => :beside_root
 }
 
-fn Pair.step(edit self, step: Step) {
+// Makes a call on both sides, and compares its refusal, its reports and the counts that it leaves.
+// `check` compares the trees, which takes much longer.
+fn Pair.call(edit self, call: Call) {
   var objection: Objection? = none, refusal: Objection? = none
-  report = @run(step, edit objection) catch e {
-    refusal = as_objection(e)
-    none
+  reports = match call {
+    :direct(made) => if @run_directly(made, edit objection) is some(tree) { [tree] } else { [] }
+    :first(made) => @run_in_history(0, made, edit objection)
+    :second(made) => @run_in_history(1, made, edit objection)
+  } catch e {
+    refusal = match e {
+      Refusal(reason) => as_objection(reason)
+      OutOfDate { node } => :out_of_date(@nodes.find(node) else panic("the named node is unknown"))
+    }
+
+    []
   }
 
   expect refusal == objection
-  @end_call(if report is some(tree) { [tree] } else { [] })
+  @end_call(reports)
+  for which, history in @histories {
+    expect history.undo_count() == @model.histories[which].done.size
+    expect history.redo_count() == @model.histories[which].undone.size
+  }
 }
+
+fn Pair.call_and_check(edit self, call: Call) {
+  @call(call)
+  @check()
+}
+
+fn Pair.call_directly(edit self, call: ForestCall) { @call(:direct(call)) }
 
 // The model takes the order of the reports from the forest, which then has to free them in it.
 fn Pair.end_call(edit self, reports: List<Abandoned<Int>>) {
@@ -75,8 +111,8 @@ fn Pair.end_call(edit self, reports: List<Abandoned<Int>>) {
   }
 }
 
-fn Pair.run(edit self, step: Step, edit objection: Objection?) -> Abandoned<Int>? {
-  match step {
+fn Pair.run_directly(edit self, call: ForestCall, edit objection: Objection?) -> Abandoned<Int>? {
+  match call {
     :plant => {
       @model.plant()
       handle = @forest.plant(@nodes.size)
@@ -171,24 +207,24 @@ fn Pair.check_tree(self, id: Int) {
 
 // Releases every handle and closes every history, after which nothing may be left.
 fn Pair.finish(take self) {
-  while not @handles.is_empty() { @step(:release(0)) }
+  while not @handles.is_empty() { @call_directly(:release(0)) }
   while @histories.pop() is some(history) {
     _ = @model.histories.pop()
     @end_call(history.close(edit @forest))
   }
 
   @check()
-  while not @model.unfreed.is_empty() { @step(:free_next) }
+  while not @model.unfreed.is_empty() { @call_directly(:free_next) }
   expect @forest.live_count == 0 and @forest.free_next() is none
   Pair { handles, histories, .. } = take self
   handles.drop_empty()
   histories.drop_empty()
 }
 
-test "a forest agrees with the plain collector" (batch: Few, steps: List<Step>) {
+test "a forest agrees with the plain collector" (batch: Few, calls: List<ForestCall>) {
   var pair = Pair.new(batch)
-  for step in steps {
-    pair.step(step)
+  for call in calls {
+    pair.call_directly(call)
     pair.check()
   }
 
@@ -205,7 +241,7 @@ fn Pair.random_node(self, edit rng: random.Rng) -> u16 {
   u16(node)
 }
 
-fn Pair.random_step(self, edit rng: random.Rng) -> Step {
+fn Pair.random_forest_call(self, edit rng: random.Rng) -> ForestCall {
   (node, anchor) = (@random_node(edit rng), @random_node(edit rng))
   how = Where.all[rng.below(4)]
   match rng.below(25) {
@@ -225,12 +261,14 @@ test "they agree on trees that span many chunks" {
   var rng = random.new(each(0..6)), pair = Pair.new(each(0, 1, 64))
   for n in 0..900 {
     // Recent nodes are picked as anchors, which makes the tree deep and its branches large.
-    pair.step(:add(Where.all[rng.below(4)], u16(max(pair.nodes.size - 1 - rng.below(12), 0))))
-    if n % 60 == 0 { pair.step(:hold(pair.random_node(edit rng))) }
+    pair.call_directly(
+      :add(Where.all[rng.below(4)], u16(max(pair.nodes.size - 1 - rng.below(12), 0)))
+    )
+    if n % 60 == 0 { pair.call_directly(:hold(pair.random_node(edit rng))) }
   }
 
   for n in 0..600 {
-    pair.step(pair.random_step(edit rng))
+    pair.call_directly(pair.random_forest_call(edit rng))
     if n % 20 == 0 { pair.check() }
   }
 
@@ -239,7 +277,7 @@ test "they agree on trees that span many chunks" {
 
 // Adds a node as the last child of another, and returns its number.
 fn Pair.append(edit self, parent: Int) -> Int {
-  @step(:add(:last_in, u16(parent)))
+  @call_directly(:add(:last_in, u16(parent)))
   @nodes.size - 1
 }
 
@@ -263,7 +301,7 @@ test "they agree on an editor's day, with a run of pipe, a layer and stations" {
     }
 
     (node, how) = (u16(cursor), Where.all[rng.below(4)])
-    pair.step(match rng.below(20) {
+    pair.call_directly(match rng.below(20) {
       0..=3 => :hold(node)
       4..=6 if pair.handles.size > 1 => :release(u16(1 + rng.below(pair.handles.size - 1)))
       7..=11 => :add(how, node)
@@ -281,10 +319,10 @@ test "they agree on an editor's day, with a run of pipe, a layer and stations" {
 fn Pair.with_two_trees(batch: Size, first_held: u16, second_held: u16) -> Pair {
   var pair = Pair.new(batch)
   for parent in [0, 0, 0, 0, 2, 2, 5] { _ = pair.append(parent) }
-  pair.step(:plant)
+  pair.call_directly(:plant)
   for parent in [8, 8, 10] { _ = pair.append(parent) }
-  for step in [Step.hold(first_held), :hold(second_held), :release(1), :release(0)] {
-    pair.step(step)
+  for call in [ForestCall.hold(first_held), :hold(second_held), :release(1), :release(0)] {
+    pair.call_directly(call)
   }
 
   pair
@@ -292,60 +330,19 @@ fn Pair.with_two_trees(batch: Size, first_held: u16, second_held: u16) -> Pair {
 
 test "they agree on every swap in two trees, wherever the handles are" {
   var pair = Pair.with_two_trees(each(0, 2), each(0, 7), each(8, 11))
-  pair.step(:swap(u16(each(0..12)), u16(each(0..12))))
+  pair.call_directly(:swap(u16(each(0..12)), u16(each(0..12))))
   pair.check()
   pair.finish()
 }
 
 // Histories
 
-type HistoryCall =
-  | add(Where, u16)
-  | cut(u16)
-  | graft(u16, Where, u16)
-  | swap(u16, u16)
-  | replace(u16, Int)
-  | end_step
-  | undo
-  | redo
-  | skip
-  | clear
-
-type Call = direct(Step) | first(HistoryCall) | second(HistoryCall)
-
 fn Pair.start_history(edit self, limit: Int) {
   @histories.push(History.new(@forest, limit))
   @model.histories.push(ModelHistory { limit })
 }
 
-fn Pair.call(edit self, call: Call) {
-  match call {
-    :direct(step) => @step(step)
-    :first(made) => @call_history(0, made)
-    :second(made) => @call_history(1, made)
-  }
-
-  @check()
-}
-
-fn Pair.call_history(edit self, which: Int, call: HistoryCall) {
-  var objection: Objection? = none, refusal: Objection? = none
-  reports = @run_history(which, call, edit objection) catch e {
-    refusal = match e {
-      Refusal(reason) => as_objection(reason)
-      OutOfDate { node } => :out_of_date(@nodes.find(node) else panic("the named node is unknown"))
-    }
-
-    []
-  }
-
-  expect refusal == objection
-  @end_call(reports)
-  expect @histories[which].undo_count() == @model.histories[which].done.size
-  expect @histories[which].redo_count() == @model.histories[which].undone.size
-}
-
-fn Pair.run_history(
+fn Pair.run_in_history(
   edit self,
   which: Int,
   call: HistoryCall,
@@ -419,7 +416,7 @@ test "two histories and direct edits agree with the model" (
   var pair = Pair.new(batch)
   for _ in 0..2 { pair.start_history(limit + 1) }
   for parent in [0, 0, 0, 2, 2] { _ = pair.append(parent) }
-  for call in calls { pair.call(call) }
+  for call in calls { pair.call_and_check(call) }
   pair.finish()
 }
 
@@ -446,8 +443,8 @@ test "they agree when undo and redo are frequent" {
   for limit in [2, 6] { pair.start_history(limit) }
   for parent in [0, 0, 0, 2, 2] { _ = pair.append(parent) }
   for _ in 0..200 {
-    pair.call(match rng.below(6) {
-      0 => :direct(pair.random_step(edit rng))
+    pair.call_and_check(match rng.below(6) {
+      0 => :direct(pair.random_forest_call(edit rng))
       1 | 2 => :first(pair.random_history_call(edit rng))
       else => :second(pair.random_history_call(edit rng))
     })
@@ -474,7 +471,7 @@ test "with no other edits, undo and redo give back exactly the trees that there 
   while pictures.size <= 20 {
     call = pair.random_history_call(edit rng)
     if call is :undo | :redo | :skip | :clear { continue }
-    pair.call_history(0, call)
+    pair.call(:first(call))
     if call == :end_step and pair.histories[0].undo_count() == pictures.size {
       pictures.push(pair.picture(pair.nodes))
     }
@@ -482,7 +479,7 @@ test "with no other edits, undo and redo give back exactly the trees that there 
 
   for call in [HistoryCall.undo, :redo, :undo] {
     for _ in 0..20 {
-      pair.call_history(0, call)
+      pair.call(:first(call))
       expected = pictures[pair.histories[0].undo_count()]
       expect pair.picture(pair.nodes[..expected.size]) == expected
     }
@@ -497,8 +494,8 @@ test "undoing adds takes no other node out of its tree" {
   for limit in [4, 4] { pair.start_history(limit) }
   for parent in [0, 0, 0, 2, 2] { _ = pair.append(parent) }
   for _ in 0..150 {
-    pair.call(match rng.below(8) {
-      0 | 1 => :direct(pair.random_step(edit rng))
+    pair.call_and_check(match rng.below(8) {
+      0 | 1 => :direct(pair.random_forest_call(edit rng))
       2 => :second(pair.random_history_call(edit rng))
       3 => :first(:add(Where.all[rng.below(4)], pair.random_node(edit rng)))
       4 => :first(:end_step)
@@ -530,7 +527,7 @@ test "a swap exchanges two places and no others, and undo and redo reverse that 
   (first, second) = (each(0..12), each(0..12))
   (one, other) = (pair.nodes[first], pair.nodes[second])
   before = pair.nodes.map(node => pair.forest.children(node))
-  pair.call(:first(:swap(u16(first), u16(second))))
+  pair.call_and_check(:first(:swap(u16(first), u16(second))))
   if pair.histories[0].undo_count() > 0 {
     after = before.map(children => children.map(child => {
       if child == one { other } else if child == other { one } else { child }
@@ -541,7 +538,7 @@ test "a swap exchanges two places and no others, and undo and redo reverse that 
       (HistoryCall.undo, before),
       (HistoryCall.redo, after),
     ] {
-      pair.call(:first(call))
+      pair.call_and_check(:first(call))
       expect pair.nodes.map(node => pair.forest.children(node)) == expected
     }
   }

@@ -153,7 +153,8 @@ fn Model.put(edit self, node: Int, how: Where, anchor: Int) {
   children.insert(at, node)
 }
 
-// Histories, written from the ticket. A refused step is put right by going back to a copy.
+// Histories, as README.md describes them. An undo or a redo is tried on a copy of the model, which
+// is thrown away if it's refused.
 
 pub data Spot { parent: Int? = none, follows: Int? = none }
 
