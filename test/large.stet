@@ -117,20 +117,38 @@ fn run(shape: Shape, size: Int) {
   if trial.forest.condemned_count + trial.forest.live_count > 0 { panic("nodes were left over") }
 }
 
+// A station is a root with three children. The middle one is its branch, which has two leaves.
+type Station { children: List<Node<Int>>, branch: Node<Int>, first_leaf: Node<Int> }
+
+const branch_size = 3
+const station_size = 6
+
+fn Station.build(edit forest: Forest<Int>, root: Node<Int>) -> Station {
+  for _ in 0..3 { _ = forest.add(0, :last_in(root)) }
+  children = forest.children(root)
+  branch = children[1]
+  first_leaf = forest.add(0, :last_in(branch))
+  _ = forest.add(0, :last_in(branch))
+  Station { children, branch, first_leaf }
+}
+
+// Makes the branch larger by `size` nodes, each the child of the one before.
+fn Station.add_chain(self, edit forest: Forest<Int>, size: Int) {
+  var end = @first_leaf
+  for n in 0..size { end = forest.add(n, :last_in(end)) }
+}
+
 // Cuts a branch with a long chain in it from a station, and undoes and redoes that again and again.
 fn undo_a_large_cut(size: Int) {
   Console.print("a cut of {size.with_commas()} nodes")
   start = Clock.monotonic()
   var forest = Forest<Int>.new(batch)
-  station = forest.plant(0)
+  root = forest.plant(0)
   var history = History.new(forest, 10)
   {
-    _ = forest.add(0, :last_in(station.node))
-    branch = forest.add(0, :last_in(station.node))
-    _ = forest.add(0, :last_in(station.node))
-    var end = forest.add(0, :last_in(branch))
-    _ = forest.add(0, :last_in(branch))
-    for n in 0..size { end = forest.add(n, :last_in(end)) }
+    station = Station.build(edit forest, root.node)
+    station.add_chain(edit forest, size)
+    branch = station.branch
 
     _ = history.cut(edit forest, branch)
     timed("undo and redo", 100_000, () => {
@@ -138,7 +156,7 @@ fn undo_a_large_cut(size: Int) {
       if history.redo(edit forest) != [branch] { panic("the cut wasn't redone") }
     })
 
-    if history.clear(edit forest) != [Abandoned { root: branch, size: size + 3 }] {
+    if history.clear(edit forest) != [Abandoned { root: branch, size: branch_size + size }] {
       panic("the branch wasn't reported")
     }
   } catch e {
@@ -146,9 +164,12 @@ fn undo_a_large_cut(size: Int) {
   }
 
   if Clock.monotonic() - start > 10s { panic("undo and redo were too slow") }
-  if forest.condemned_count != size + 3 - batch { panic("clearing didn't free one batch") }
+  if forest.condemned_count != branch_size + size - batch {
+    panic("clearing didn't free one batch")
+  }
+
   _ = history.close(edit forest)
-  _ = forest.release(station)
+  _ = forest.release(root)
 }
 
 // Adds a node to a station, gives it many children directly, and tries to undo the add again and
@@ -157,14 +178,11 @@ fn refuse_to_undo_a_large_add(size: Int) {
   Console.print("an add that now has {size.with_commas()} children")
   start = Clock.monotonic()
   var forest = Forest<Int>.new(batch)
-  station = forest.plant(0)
+  root = forest.plant(0)
   var history = History.new(forest, 10)
   {
-    _ = forest.add(0, :last_in(station.node))
-    branch = forest.add(0, :last_in(station.node))
-    _ = forest.add(0, :last_in(station.node))
-    for n in 0..2 { _ = forest.add(n, :last_in(branch)) }
-    (added, _) = history.add(edit forest, 0, :last_in(station.node))
+    _ = Station.build(edit forest, root.node)
+    (added, _) = history.add(edit forest, 0, :last_in(root.node))
     for n in 0..size { _ = forest.add(n, :last_in(added)) }
 
     timed("refused undo", 100_000, () => {
@@ -180,9 +198,14 @@ fn refuse_to_undo_a_large_add(size: Int) {
   }
 
   if Clock.monotonic() - start > 10s { panic("the refusals were too slow") }
-  if forest.tree_of(station.node)?.size != size + 7 { panic("the station has the wrong size") }
+
+  // The added node is still there, with all of its children.
+  if forest.tree_of(root.node)?.size != station_size + 1 + size {
+    panic("the station has the wrong size")
+  }
+
   _ = history.close(edit forest)
-  _ = forest.release(station)
+  _ = forest.release(root)
 }
 
 // Swaps a branch with a long chain in it between a station and another tree, again and again.
@@ -190,28 +213,24 @@ fn swap_a_large_branch(size: Int) {
   Console.print("a swap of {size.with_commas()} nodes")
   start = Clock.monotonic()
   var forest = Forest<Int>.new(batch)
-  (station, other) = (forest.plant(0), forest.plant(0))
+  (root, other) = (forest.plant(0), forest.plant(0))
   {
-    left = forest.add(0, :last_in(station.node))
-    branch = forest.add(0, :last_in(station.node))
-    right = forest.add(0, :last_in(station.node))
-    var end = forest.add(0, :last_in(branch))
-    _ = forest.add(0, :last_in(branch))
+    station = Station.build(edit forest, root.node)
+    station.add_chain(edit forest, size)
     _ = forest.add(0, :last_in(other.node))
     leaf = forest.add(0, :last_in(other.node))
-    for n in 0..size { end = forest.add(n, :last_in(end)) }
 
     timed("swap", 100_000, () => {
-      if forest.swap(branch, leaf) is not none { panic("a held tree was condemned") }
+      if forest.swap(station.branch, leaf) is not none { panic("a held tree was condemned") }
     })
 
-    if forest.children(station.node) != [left, branch, right] { panic("the branch isn't back") }
+    if forest.children(root.node) != station.children { panic("the branch isn't back") }
   } catch e {
     panic("{e}")
   }
 
   if Clock.monotonic() - start > 10s { panic("the swaps were too slow") }
-  if forest.release(station)?.size != size + 6 { panic("the station has the wrong size") }
+  if forest.release(root)?.size != station_size + size { panic("the station has the wrong size") }
   _ = forest.release(other)
 }
 
