@@ -31,9 +31,17 @@ type Edit<T: Owned> { handle: Handle<T>, change: Change<T> }
 // A replacement keeps the value that its node doesn't have now.
 type Change<T: Owned> = moved(Move<T>) | replaced(T)
 
-// An add is a move from being a root. Its opposite has `is_add` too, so that redo gives an add
-// back.
-type Move<T> { from: Position<T>, to: Position<T>, is_add: Bool = false }
+// An add is a move from being a root.
+type Move<T> { kind: MoveKind, from: Position<T>, to: Position<T> }
+
+// Undo treats an add differently from a root's graft, so a move keeps track of which it is.
+type MoveKind = add | undone_add | cut_or_graft
+
+table opposite_kind(kind: MoveKind) -> MoveKind {
+  :add          => :undone_add
+  :undone_add   => :add
+  :cut_or_graft => :cut_or_graft
+}
 
 // Where a node is among its parent's children. A root has neither, and the sibling isn't held.
 type Position<T> { parent: Handle<T>? = none, follows: Node<T>? = none }
@@ -92,7 +100,7 @@ pub fn History.add(
   rest_of_batch = max(forest.batch - forest.condemned_count, 0)
   node = forest.add(value, place)
   handle = forest.hold_live(node)
-  move = Move { from: Position {}, to: forest.hold_position(node), is_add: true }
+  move = Move { kind: :add, from: Position {}, to: forest.hold_position(node) }
   (node, @record(edit forest, Edit { handle, change: :moved(move) }, rest_of_batch))
 }
 
@@ -431,7 +439,7 @@ fn Forest.let_go_of_step(edit self, take step: Step<T>, edit reports: List<Aband
 
     Edit { handle, change } = take forgotten
     @let_go(handle, edit reports)
-    if take change is :moved(Move { from, to, is_add: _ }) {
+    if take change is :moved(Move { kind: _, from, to }) {
       @let_go(take from.parent, edit reports)
       @let_go(take to.parent, edit reports)
     }
@@ -481,7 +489,7 @@ fn Forest.move_and_hold(edit self, node: Node<T>, place: Place<T>?) -> Edit<T> {
   from = @hold_position(node)
   prove @holds_both_parts(node)
   @move(node, place) catch e { panic("{e}") }
-  Edit { handle, change: :moved(Move { from, to: @hold_position(node) }) }
+  Edit { handle, change: :moved(Move { kind: :cut_or_graft, from, to: @hold_position(node) }) }
 }
 
 // Moves a node to a place, or with none, cuts it. It must be held, and so must any parent of it.
@@ -540,18 +548,8 @@ fn Forest.reverse_step(edit self, edit step: Step<T>) -> List<Node<T>> fails Out
     invariant if is_held { (old self).takes_adds_out_alone(old step, at) }
 
     spec (before_turn, turning) = (self, step[at])
-    @reverse(edit step[at]) catch e {
-      for later in at + 1..step.size {
-        invariant @is_partway(step, later, old step, old self)
-
-        spec (middle, opposite) = (self, step[later])
-        prove if is_held { @holds_all_of(opposite) and @is_up_to_date(opposite) }
-        @go_back(edit step[later]) catch _ { panic("a node can go back to where it has just been") }
-        proof if is_held {
-          @turns_back(middle, old self, old step, later, opposite, step[later])
-        }
-      }
-
+    @take_turn(edit step[at]) catch e {
+      @put_back(edit step, at + 1, proof_only((old step)[..]), proof_only(old self))
       fail e
     }
 
@@ -567,7 +565,8 @@ fn Forest.reverse_step(edit self, edit step: Step<T>) -> List<Node<T>> fails Out
   nodes
 }
 
-fn Forest.reverse(edit self, edit made: Edit<T>) fails OutOfDate<T> {
+// Gives an edit its turn in an undo or a redo, which is refused if the edit is out of date.
+fn Forest.take_turn(edit self, edit made: Edit<T>) fails OutOfDate<T> {
   claim @adds_handles(old self, made.handle.node, 0) and made.holds_like(old made)
   claim if fails { identical(self, old self) and made.is_like(old made) }
   claim if succeeds and (old self).holds_all_of(old made) { @has_turned(old made, made, old self) }
@@ -575,19 +574,47 @@ fn Forest.reverse(edit self, edit made: Edit<T>) fails OutOfDate<T> {
 
   node = made.handle.node
   if edit made.change is :moved(move) {
-    if @parent(node) != move.to.parent?.node { fail OutOfDate { node } }
-
-    // An added node had no children, so any that it has now would be lost along with it.
-    takes_back_add = move.is_add and move.from.parent is none
-    if takes_back_add and @first_child(node) is not none { fail OutOfDate { node } }
-    move.to.follows = @previous_sibling(node)
+    if not @is_as_left_by(move, node) { fail OutOfDate { node } }
+    move.to.follows = @previous_sibling(node)  // This is for the way back.
   }
 
-  @go_back(edit made)
+  @reverse_edit(edit made)
 }
 
-// It doesn't note the sibling that the node leaves, so a refused step keeps those that it had.
-fn Forest.go_back(edit self, edit made: Edit<T>) fails OutOfDate<T> {
+// Whether a node still has the parent that a move gave it. An add also left it with no children,
+// and any that it has now would be lost along with it.
+fn Forest.is_as_left_by(self, move: Move<T>, node: Node<T>) -> Bool {
+  @parent(node) == move.to.parent?.node and (move.kind != :add or @first_child(node) is none)
+}
+
+// Puts back the edits of a refused step that have had their turns, which are those from `first` on.
+// This isn't another turn, so they keep the siblings that they had noted.
+fn Forest.put_back(
+  edit self,
+  edit step: Step<T>,
+  first: Int,
+  original: ProofOnly<[Edit<T>]>,
+  before: ProofOnly<Forest<T>>,
+) {
+  spec is_held = every made in original { before.holds_all_of(made) }
+
+  proved require 0 <= first <= step.size and @is_partway(step, first, original, before)
+  claim @is_partway(step, step.size, original, before)
+
+  for at in first..step.size {
+    invariant @is_partway(step, at, original, before)
+
+    spec (middle, opposite) = (self, step[at])
+    prove if is_held { @holds_all_of(opposite) and @is_up_to_date(opposite) }
+    @reverse_edit(edit step[at]) catch _ { panic("a node can go back to where it has just been") }
+    proof if is_held {
+      @turns_back(middle, before, original, at, opposite, step[at])
+    }
+  }
+}
+
+// Reverses an edit, and turns it into its opposite. It only fails if that would make a cycle.
+fn Forest.reverse_edit(edit self, edit made: Edit<T>) fails OutOfDate<T> {
   claim @adds_handles(old self, made.handle.node, 0) and made.holds_like(old made)
   claim if fails { identical(self, old self) and identical(made, old made) }
   claim if succeeds { made.starts_at_end_of(old made) }
@@ -605,6 +632,7 @@ fn Forest.go_back(edit self, edit made: Edit<T>) fails OutOfDate<T> {
       }
 
       swap(edit move.from, edit move.to)
+      move.kind = opposite_kind(move.kind)
     }
   }
 }

@@ -390,10 +390,7 @@ spec fn Forest.has_reversed(self, step: [Edit<T>], first: Int, before: Forest<T>
     }
 }
 
-// Whether reversing an edit would take back an add.
-spec fn Edit.is_add(self) -> Bool {
-  @change is :moved(move) and move.is_add and move.from.parent is none
-}
+spec fn Edit.is_add(self) -> Bool { @change is :moved(move) and move.kind == :add }
 
 // Whether each add from `first` on would have no other node beneath it when its turn came.
 spec fn Forest.takes_adds_out_alone(self, step: [Edit<T>], first: Int) -> Bool {

@@ -24,7 +24,7 @@ spec fn Edit.is_like(self, other: Edit<T>) -> Bool {
     :moved(move) => other.change is :moved(same)
       and identical(move.from, same.from)
       and move.to.parent?.node == same.to.parent?.node
-      and move.is_add == same.is_add
+      and move.kind == same.kind
     :replaced(value) => other.change is :replaced(same) and identical(value, same)
   }
 }
@@ -33,6 +33,14 @@ spec fn Edit.is_like(self, other: Edit<T>) -> Bool {
 spec fn Edit.starts_at_end_of(self, other: Edit<T>) -> Bool {
   :moved(move) = other.change else return true
   @change is :moved(next) and identical(next.from, move.to)
+}
+
+// Whether a move goes back the way that another came, with an add and its undoing exchanged.
+spec fn Move.is_opposite_of(self, other: Move<T>) -> Bool {
+  identical(@to, other.from)
+    and @from.parent?.node == other.to.parent?.node
+    and (@kind == :add) == (other.kind == :undone_add)
+    and (@kind == :undone_add) == (other.kind == :add)
 }
 
 // Whether one edit has been reversed, and has become its opposite.
@@ -47,9 +55,7 @@ spec fn Forest.has_turned(self, made: Edit<T>, opposite: Edit<T>, before: Forest
     })
     and match made.change {
       :moved(move) => opposite.change is :moved(back)
-        and identical(back.to, move.from)
-        and back.from.parent?.node == move.to.parent?.node
-        and back.is_add == move.is_add
+        and back.is_opposite_of(move)
         and identical(@value_of(node), before.value_of(node))
       :replaced(value) => opposite.change is :replaced(kept)
         and identical(@value_of(node), some(value))
@@ -63,9 +69,7 @@ spec fn Forest.has_opposite(self, step: [Edit<T>], at: Int, opposite: Edit<T>) -
   node = step[at].handle.node
   match step[at].change {
     :moved(move) => opposite.change is :moved(back)
-      and identical(back.to, move.from)
-      and back.from.parent?.node == move.to.parent?.node
-      and back.is_add == move.is_add
+      and back.is_opposite_of(move)
       and every parent: Node<T> {
         (back.from.parent?.node == parent) == @would_be_parent(step, at + 1, parent, node)
       }
