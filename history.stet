@@ -95,13 +95,12 @@ pub fn History.add(
   claim forest.carries_on(old forest)
 
   @check_forest(forest)
-
-  // Adding the node takes its share of the call's one batch first.
-  rest_of_batch = max(forest.batch - forest.condemned_count, 0)
+  waiting = forest.condemned_count
   node = forest.add(value, place)
+  freed = waiting - forest.condemned_count
   handle = forest.hold_live(node)
   move = Move { kind: :add, from: Position {}, to: forest.hold_position(node) }
-  (node, @record(edit forest, Edit { handle, change: :moved(move) }, rest_of_batch))
+  (node, @record(edit forest, Edit { handle, change: :moved(move) }, freed))
 }
 
 // Like `Forest.cut`. Cutting a root records nothing.
@@ -125,7 +124,7 @@ pub fn History.cut(edit self, edit forest: Forest<T>, node: Node<T>) -> List<Aba
   if not forest.is_alive(node) { fail :gone }
   if forest.parent(node) is none { return [] }
   cut = forest.move_and_hold(node, none)
-  @record(edit forest, cut, forest.batch)
+  @record(edit forest, cut)
 }
 
 // Like `Forest.graft`. A graft that leaves its node where it was records nothing.
@@ -157,7 +156,7 @@ pub fn History.graft(
   forest.check_graft(node, place)
   if forest.is_at(node, place) { return [] }
   graft = forest.move_and_hold(node, place)
-  @record(edit forest, graft, forest.batch)
+  @record(edit forest, graft)
 }
 
 // Like `Forest.swap`, and remembered as a graft of `first` and then one of `second`. Swapping a
@@ -192,8 +191,8 @@ pub fn History.swap(
   vacated = forest.place_left_by(first, second)
   first_graft = forest.move_and_hold(first, :after(second))
   second_graft = forest.move_and_hold(second, vacated)
-  reports = @record(edit forest, first_graft, forest.batch)
-  _ = @record(edit forest, second_graft, 0)  // It joins the step, and so forgets nothing.
+  reports = @record(edit forest, first_graft)
+  @join_step(second_graft)
   reports
 }
 
@@ -226,7 +225,7 @@ pub fn History.replace(
   if not forest.is_alive(node) { fail :gone }
   forest.swap_value(node, edit value)
   handle = forest.hold_live(node)
-  @record(edit forest, Edit { handle, change: :replaced(value) }, forest.batch)
+  @record(edit forest, Edit { handle, change: :replaced(value) })
 }
 
 // Takes back the latest step, and returns its edits' nodes, last edit first. Returns none if
@@ -308,9 +307,7 @@ pub fn History.skip(edit self, edit forest: Forest<T>) -> List<Abandoned<T>> {
 
   var reports = List<Abandoned<T>>()
   forest.let_go_of_step(step, edit reports)
-  spec unfreed = forest
-  if not reports.is_empty() { _ = forest.free(forest.batch) }
-  proof if not reports.is_empty() { forest.moves_nothing(unfreed) }
+  forest.finish_batch(reports)
   reports
 }
 
@@ -322,7 +319,9 @@ pub fn History.clear(edit self, edit forest: Forest<T>) -> List<Abandoned<T>> {
 
   @check_forest(forest)
   @is_in_step = false
-  @forget(edit forest, 0, forest.batch)
+  reports = @forget(edit forest, 0)
+  forest.finish_batch(reports)
+  reports
 }
 
 // The same, and ends the history.
@@ -347,41 +346,54 @@ fn History.check_forest(self, forest: Forest<T>) {
   }
 }
 
-// Remembers an edit that has just been made. It already has its handles, so nothing that it needs
-// can be condemned by the forgetting.
+// Recording and forgetting
+
+// Remembers an edit that has just been made, and finishes the call's batch. The edit already has
+// its handles, so nothing that it needs can be condemned by the forgetting.
 fn History.record(
   edit self,
   edit forest: Forest<T>,
   take made: Edit<T>,
-  batch: Size,
+  already_freed: Size = 0,
 ) -> List<Abandoned<T>> {
   claim @has_recorded(old self) and @limit == old @limit
   claim if old @is_in_step { identical(forest, old forest) }
-  claim forest.has_forgotten(result, batch, old forest)
+  claim forest.has_forgotten(result, forest.batch - already_freed, old forest)
   claim every node: Node<T> {
     forest.handles_to(node) - (old forest).handles_to(node) + (old made).holds(node)
       == @holds(node) - (old self).holds(node)
   }
 
   if @is_in_step {
-    @done[@done.size - 1].push(made)
+    @join_step(made)
     return []
   }
 
-  reports = @forget(edit forest, @limit - 1, batch)
+  reports = @forget(edit forest, @limit - 1)
+  forest.finish_batch(reports, already_freed)
   @done.push_back([made])
   @is_in_step = true
   reports
 }
 
-// Forgets the steps to redo, and all but the latest `kept` to undo. If that condemns any trees, it
-// frees up to `batch` nodes.
-fn History.forget(edit self, edit forest: Forest<T>, kept: Int, batch: Size) -> List<Abandoned<T>> {
+// Only a step's first edit forgets anything, so the others are just added to it.
+fn History.join_step(edit self, take made: Edit<T>) {
+  proved require @is_in_step
+  claim @has_recorded(old self) and @limit == old @limit
+  claim every node: Node<T> {
+    @holds(node) == (old self).holds(node) + (old made).holds(node)
+  }
+
+  @done[@done.size - 1].push(made)
+}
+
+// Forgets the steps to redo, and all but the latest `kept` to undo. It frees nothing.
+fn History.forget(edit self, edit forest: Forest<T>, kept: Int) -> List<Abandoned<T>> {
   proved require not @is_in_step and kept >= 0
   claim @undone.size == 0 and @done.size == min(old @done.size, kept)
   claim @limit == old @limit and not @is_in_step
   claim @matches_handles(old self, forest, old forest)
-  claim forest.has_forgotten(result, batch, old forest)
+  claim forest.only_condemns(result, old forest)
 
   var reports = List<Abandoned<T>>()
   while @undone.pop() is some(step) {
@@ -397,8 +409,16 @@ fn History.forget(edit self, edit forest: Forest<T>, kept: Int, batch: Size) -> 
     forest.let_go_of_step(step, edit reports)
   }
 
-  if not reports.is_empty() { _ = forest.free(batch) }
   reports
+}
+
+// A call frees one batch, however many trees its forgetting has condemned. An add has started on
+// that already, since it frees before it takes a slot.
+fn Forest.finish_batch(edit self, reports: [Abandoned<T>], already_freed: Size = 0) {
+  claim @keeps_places(old self)
+
+  if not reports.is_empty() { _ = @free(@batch - already_freed) }
+  proof @moves_nothing(old self)
 }
 
 // Holding and letting go
