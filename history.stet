@@ -488,13 +488,13 @@ fn Forest.is_at(self, node: Node<T>, place: Place<T>) -> Bool {
   }
 }
 
-// A swap moves `first` to just after `second`, and then `second` to this place.
+// Where a swap puts `second`, once `first` has moved to just after it.
 fn Forest.place_left_by(self, first: Node<T>, second: Node<T>) -> Place<T> {
-  if @previous_sibling(first) is some(sibling) {
-    return :after(if sibling == second { first } else { sibling })
-  }
+  proved require first != second and @refusal_of_swap(first, second) is none
 
-  :first_in(@parent(first) else panic("a root isn't swapped"))
+  token = @tours.token_before_vacated(first.index, second.index)
+  node = @node_at(token / 2)
+  if token == entry_token(node.index) { :first_in(node) } else { :after(node) }
 }
 
 // Makes a cut or a graft that won't be refused, and returns it as an edit.

@@ -286,8 +286,7 @@ internal fn Tours.swap(edit self, first: Index, second: Index) {
   claim @is_valid() and @keeps_nodes(was) and @shape.has_swapped(was.shape, first, second)
   claim @shape.has_swapped_order(was.shape, first, second)
 
-  before = @previous(entry_token(first))
-  vacated = if before == exit_token(second) { exit_token(first) } else { before }
+  vacated = @token_before_vacated(first, second)
   proof @vacates_a_gap(first, second, vacated)
   _ = @move(first, Gap { side: :after, token: exit_token(second) })
   spec halfway = self
@@ -303,6 +302,19 @@ internal fn Tours.swap(edit self, first: Index, second: Index) {
     halfway.moves_in_order(@shape, second, vacated)
     was.swaps_in_order(halfway.shape, @shape, first, second, vacated)
   }
+}
+
+// A swap moves `first` to just after `second`, and then `second` to just after this token, which is
+// normally the one that `first` followed. But if `first` followed `second`, its own move changes
+// nothing, and `second` has to get past it to take its place.
+internal fn Tours.token_before_vacated(self, first: Index, second: Index) -> Token {
+  proved require @is_valid() and @shape.are_apart(first, second)
+  claim @shape.has(result / 2)
+
+  before = @previous(entry_token(first))
+  vacated = if before == exit_token(second) { exit_token(first) } else { before }
+  proof @vacates_a_gap(first, second, vacated)
+  vacated
 }
 
 // Moves a root's whole tour to a gap inside another.
