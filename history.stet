@@ -89,7 +89,7 @@ pub fn History.add(
   claim @matches_handles(old self, forest, old forest)
   claim if (old forest).refusal_of(place) is some(refusal) { fails refusal } else { succeeds }
   claim if succeeds {
-    @has_recorded(old self) and forest.accounts_for_all(result.1, 1, old forest)
+    @has_recorded(old self) and forest.forgets_and_frees(result.1, old forest, new: result.0)
   }
 
   claim forest.carries_on(old forest)
@@ -109,8 +109,7 @@ pub fn History.cut(edit self, edit forest: Forest<T>, node: Node<T>) -> List<Aba
   claim if fails { identical(self, old self) and identical(forest, old forest) }
   claim @matches_handles(old self, forest, old forest)
   claim if (old forest).lives(node) { succeeds } else { fails :gone }
-  claim if succeeds { forest.accounts_for_all(result, 0, old forest) }
-  claim if succeeds { forest.reports_once(result, old forest) }
+  claim if succeeds { forest.forgets_and_frees(result, old forest, new: none) }
   claim forest.carries_on(old forest)
   claim if succeeds {
     if (old forest).is_root(node) {
@@ -136,8 +135,7 @@ pub fn History.graft(
 ) -> List<Abandoned<T>> fails Refusal {
   claim if fails { identical(self, old self) and identical(forest, old forest) }
   claim @matches_handles(old self, forest, old forest)
-  claim if succeeds { forest.accounts_for_all(result, 0, old forest) }
-  claim if succeeds { forest.reports_once(result, old forest) }
+  claim if succeeds { forest.forgets_and_frees(result, old forest, new: none) }
   claim forest.carries_on(old forest)
   claim @has_recorded(old self) or (identical(self, old self) and identical(forest, old forest))
   claim if not (old forest).lives(node) {
@@ -175,8 +173,7 @@ pub fn History.swap(
     succeeds
   }
 
-  claim if succeeds { forest.accounts_for_all(result, 0, old forest) }
-  claim if succeeds { forest.reports_once(result, old forest) }
+  claim if succeeds { forest.forgets_and_frees(result, old forest, new: none) }
   claim forest.carries_on(old forest)
   claim if first == second {
     identical(self, old self) and identical(forest, old forest)
@@ -208,10 +205,9 @@ pub fn History.replace(
   claim @matches_handles(old self, forest, old forest)
   claim if (old forest).lives(node) { succeeds } else { fails :gone }
   claim if succeeds {
-    @has_recorded(old self) and forest.accounts_for_all(result, 0, old forest)
+    @has_recorded(old self) and forest.forgets_and_frees(result, old forest, new: none)
   }
 
-  claim if succeeds { forest.reports_once(result, old forest) }
   claim forest.revives_nothing(old forest)
   claim every other: Node<T> {
     not forest.lives(other)
@@ -298,7 +294,7 @@ pub fn History.skip(edit self, edit forest: Forest<T>) -> List<Abandoned<T>> {
 
   claim identical(@undone, old @undone) and not @is_in_step and @limit == old @limit
   claim @matches_handles(old self, forest, old forest)
-  claim forest.accounts_for_all(result, 0, old forest) and forest.reports_once(result, old forest)
+  claim forest.forgets_and_frees(result, old forest, new: none)
   claim forest.carries_on(old forest) and forest.keeps_places(old forest)
 
   @check_forest(forest)
@@ -314,7 +310,7 @@ pub fn History.skip(edit self, edit forest: Forest<T>) -> List<Abandoned<T>> {
 // Forgets every step, and returns the trees that it condemned, in the order that they'll be freed.
 pub fn History.clear(edit self, edit forest: Forest<T>) -> List<Abandoned<T>> {
   claim @done.size == 0 and @undone.size == 0 and @matches_handles(old self, forest, old forest)
-  claim forest.accounts_for_all(result, 0, old forest) and forest.reports_once(result, old forest)
+  claim forest.forgets_and_frees(result, old forest, new: none)
   claim forest.carries_on(old forest)
 
   @check_forest(forest)
@@ -330,7 +326,7 @@ pub fn History.close(take self, edit forest: Forest<T>) -> List<Abandoned<T>> {
     forest.handles_to(node) == (old forest).handles_to(node) - (old self).holds(node)
   }
 
-  claim forest.accounts_for_all(result, 0, old forest) and forest.reports_once(result, old forest)
+  claim forest.forgets_and_frees(result, old forest, new: none)
   claim forest.carries_on(old forest)
 
   reports = @clear(edit forest)
@@ -358,7 +354,13 @@ fn History.record(
 ) -> List<Abandoned<T>> {
   claim @has_recorded(old self) and @limit == old @limit
   claim if old @is_in_step { identical(forest, old forest) }
-  claim forest.has_forgotten(result, forest.batch - already_freed, old forest)
+  claim forest.carries_on(old forest) and forest.reports_once(result, old forest, new: none)
+  claim forest.changes_counts(
+    old forest,
+    added: 0,
+    condemned: total_size(result),
+    batch: if result.is_empty() { 0 } else { forest.batch - already_freed },
+  )
   claim every node: Node<T> {
     forest.handles_to(node) - (old forest).handles_to(node) + (old made).holds(node)
       == @holds(node) - (old self).holds(node)
@@ -393,18 +395,18 @@ fn History.forget(edit self, edit forest: Forest<T>, kept: Int) -> List<Abandone
   claim @undone.size == 0 and @done.size == min(old @done.size, kept)
   claim @limit == old @limit and not @is_in_step
   claim @matches_handles(old self, forest, old forest)
-  claim forest.only_condemns(result, old forest)
+  claim forest.forgets_without_freeing(result, old forest)
 
   var reports = List<Abandoned<T>>()
   while @undone.pop() is some(step) {
     invariant @matches_handles(old self, forest, old forest)
-    invariant forest.only_condemns(reports, old forest)
+    invariant forest.forgets_without_freeing(reports, old forest)
 
     forest.let_go_of_step(step, edit reports)
   }
 
   while @done.size > kept and @done.pop_front() is some(step) {
-    invariant forest.only_condemns(reports, old forest)
+    invariant forest.forgets_without_freeing(reports, old forest)
 
     forest.let_go_of_step(step, edit reports)
   }

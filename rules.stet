@@ -210,11 +210,75 @@ spec fn Forest.reports_swap(
   }
 }
 
-// Whether the counts went from `live` and `condemned` to what they are now by condemning just the
-// tree in the report, and then freeing one batch. With no report, they must be the same.
-spec fn Forest.accounts_for(self, report: Abandoned<T>?, live: Int, condemned: Int) -> Bool {
-  tree = report else return @live_count == live and @condemned_count == condemned
-  @live_count == live - tree.size and @condemned_count == max(condemned + tree.size - @batch, 0)
+// What a call has done to the counts
+
+// Whether this many nodes have been added and condemned, and then up to `batch` have been freed.
+// The words below differ in the numbers that they give it.
+spec fn Forest.changes_counts(
+  self,
+  before: Forest<T>,
+  added: Int,
+  condemned: Int,
+  batch: Int,
+) -> Bool {
+  @live_count == before.live_count + added - condemned
+    and @condemned_count == max(before.condemned_count + condemned - batch, 0)
+}
+
+spec fn Forest.keeps_counts(self, before: Forest<T>) -> Bool {
+  @changes_counts(before, added: 0, condemned: 0, batch: 0)
+}
+
+// For a forest's own calls: whether just the tree in the report has been condemned, and then one
+// batch has been freed. With no report, nothing has.
+spec fn Forest.condemns_and_frees(self, report: Abandoned<T>?, before: Forest<T>) -> Bool {
+  tree = report else return @keeps_counts(before)
+  @changes_counts(before, added: 0, condemned: tree.size, batch: before.batch)
+}
+
+// For a history's calls: whether just the trees in the reports have been condemned, and one batch
+// has been freed if there are any or there's a new node.
+spec fn Forest.forgets_and_frees(
+  self,
+  reports: [Abandoned<T>],
+  before: Forest<T>,
+  new: Node<T>?,
+) -> Bool {
+  batch = if new is none and reports.is_empty() { 0 } else { before.batch }
+  @changes_counts(before, added: Int(new is not none), condemned: total_size(reports), batch: batch)
+    and @reports_once(reports, before, new)
+    and @revives_nothing(before)
+    and @batch == before.batch
+}
+
+// For a history's call that has yet to finish its batch: whether just the trees in the reports have
+// been condemned, and nothing has been added or freed.
+spec fn Forest.forgets_without_freeing(self, reports: [Abandoned<T>], before: Forest<T>) -> Bool {
+  @changes_counts(before, added: 0, condemned: total_size(reports), batch: 0)
+    and @reports_once(reports, before, new: none)
+    and @carries_on(before)
+    and every node: Node<T> { not @lives(node) or before.lives(node) }
+}
+
+spec fn total_size<T>(reports: [Abandoned<T>]) -> Int {
+  claim result >= 0
+
+  reports.sum(tree => tree.size)
+}
+
+// Whether each report is of a different node, which was alive or new and has just been condemned.
+spec fn Forest.reports_once(
+  self,
+  reports: [Abandoned<T>],
+  before: Forest<T>,
+  new: Node<T>?,
+) -> Bool {
+  (every tree in reports {
+    (before.lives(tree.root) or tree.root == new) and not @lives(tree.root)
+  })
+    and every at in 0..reports.size {
+      every earlier in 0..at { reports[earlier].root != reports[at].root }
+    }
 }
 
 // Rules
@@ -308,29 +372,6 @@ spec fn History.has_recorded(self, before: History<T>) -> Bool {
       == if before.is_in_step { before.done.size } else { min(before.done.size + 1, @limit) }
 }
 
-spec fn total_size<T>(reports: [Abandoned<T>]) -> Int { reports.sum(tree => tree.size) }
-
-// Whether the counts have changed by adding this many nodes, condemning just the trees in the
-// reports, and freeing one batch if either of those happened.
-spec fn Forest.accounts_for_all(
-  self,
-  reports: [Abandoned<T>],
-  added: Int,
-  before: Forest<T>,
-) -> Bool {
-  batch = if added == 0 and reports.is_empty() { 0 } else { before.batch }
-  @live_count == before.live_count + added - total_size(reports)
-    and @condemned_count == max(before.condemned_count + total_size(reports) - batch, 0)
-}
-
-// Whether each report is of a different node, which has just been condemned.
-spec fn Forest.reports_once(self, reports: [Abandoned<T>], before: Forest<T>) -> Bool {
-  (every tree in reports { before.lives(tree.root) and not @lives(tree.root) })
-    and every at in 0..reports.size {
-      every earlier in 0..at { reports[earlier].root != reports[at].root }
-    }
-}
-
 // Whether no condemned node has come back, and the nodes that are left have their values.
 spec fn Forest.carries_on(self, before: Forest<T>) -> Bool {
   @revives_nothing(before) and @keeps_values(before) and @batch == before.batch
@@ -340,7 +381,7 @@ spec fn Forest.carries_on(self, before: Forest<T>) -> Bool {
 spec fn Forest.condemns_nothing(self, before: Forest<T>) -> Bool {
   @keeps_lives(before, none)
     and @revives_nothing(before)
-    and @accounts_for(none, before.live_count, before.condemned_count)
+    and @keeps_counts(before)
     and @batch == before.batch
 }
 

@@ -188,7 +188,7 @@ pub fn Forest.hold(edit self, node: Node<T>) -> Handle<T>? {
   claim result?.node == if (old self).lives(node) { some(node) } else { none }
   claim @adds_handles(old self, node, Int(result is not none))
   claim @keeps_lives(old self, none) and @keeps_parents(old self, none)
-  claim @accounts_for(none, old @live_count, old @condemned_count)
+  claim @keeps_counts(old self)
 
   if not @is_alive(node) { return none }
   _ = @tours.add_handles(node.index, 1)
@@ -200,7 +200,7 @@ pub fn Forest.hold(edit self, node: Node<T>) -> Handle<T>? {
 pub fn Forest.release(edit self, take handle: Handle<T>) -> Abandoned<T>? {
   spec was = old self
 
-  claim @accounts_for(result, old @live_count, old @condemned_count)
+  claim @condemns_and_frees(result, was)
   claim was.handles_to(handle.node) > 0 and @adds_handles(was, handle.node, -1)
   claim @reports(result, was) and @keeps_parents(was, none)
 
@@ -262,7 +262,7 @@ pub fn Forest.cut(edit self, node: Node<T>) -> Abandoned<T>? fails Refusal {
   spec was = old self
 
   claim if fails { identical(self, old self) }
-  claim if succeeds { @accounts_for(result, old @live_count, old @condemned_count) }
+  claim if succeeds { @condemns_and_frees(result, was) }
   claim if was.lives(node) { succeeds } else { fails :gone }
   claim if succeeds { @reports(result, was) and @adds_handles(was, node, 0) }
   claim @keeps_parents(was, node) and @is_root(node) == @lives(node)
@@ -305,7 +305,7 @@ pub fn Forest.graft(edit self, node: Node<T>, place: Place<T>) -> Abandoned<T>? 
   spec was = old self
 
   claim if fails { identical(self, old self) }
-  claim if succeeds { @accounts_for(result, old @live_count, old @condemned_count) }
+  claim if succeeds { @condemns_and_frees(result, was) }
   claim if not was.lives(node) {
     fails :gone
   } else if was.refusal_of(place) is some(refusal) {
@@ -382,7 +382,7 @@ pub fn Forest.swap(edit self, first: Node<T>, second: Node<T>) -> Abandoned<T>? 
   spec was = old self
 
   claim if fails { identical(self, old self) }
-  claim if succeeds { @accounts_for(result, old @live_count, old @condemned_count) }
+  claim if succeeds { @condemns_and_frees(result, was) }
   claim if was.refusal_of_swap(first, second) is some(refusal) { fails refusal } else { succeeds }
   claim if first == second { identical(self, old self) }
   claim @adds_handles(was, first, 0)

@@ -7,26 +7,6 @@ spec fn Forest.keeps_trees(self, before: Forest<T>) -> Bool {
   @condemns_nothing(before) and @keeps_parents(before, none) and @keeps_values(before)
 }
 
-// Whether the trees in the reports have been condemned, and nothing has been freed.
-spec fn Forest.only_condemns(self, reports: [Abandoned<T>], before: Forest<T>) -> Bool {
-  @carries_on(before)
-    and (every node: Node<T> { not @lives(node) or before.lives(node) })
-    and @reports_once(reports, before)
-    and @live_count == before.live_count - total_size(reports)
-    and @condemned_count == before.condemned_count + total_size(reports)
-}
-
-// The same, and then if there were any, that up to `batch` nodes have been freed.
-spec fn Forest.has_forgotten(self, reports: [Abandoned<T>], batch: Int, before: Forest<T>) -> Bool {
-  @carries_on(before)
-    and @reports_once(reports, before)
-    and @live_count == before.live_count - total_size(reports)
-    and @condemned_count == max(
-      before.condemned_count + total_size(reports) - if reports.is_empty() { 0 } else { batch },
-      0,
-    )
-}
-
 // Whether a node is held, and so is any parent of it.
 spec fn Forest.holds_both_parts(self, node: Node<T>) -> Bool {
   @handles_to(node) > 0
@@ -41,7 +21,7 @@ spec fn Forest.reports_more(
   before: Forest<T>,
 ) -> Bool {
   every start: Forest<T> {
-    not before.only_condemns(earlier, start) or @only_condemns(reports, start)
+    not before.forgets_without_freeing(earlier, start) or @forgets_without_freeing(reports, start)
   }
 }
 
