@@ -77,6 +77,9 @@ pub fn History.redo_count(self) -> Size { @undone.size }
 pub fn History.end_step(edit self) { @is_in_step = false }
 
 // Edits. Each returns the trees that its forgetting condemned, in the order that they'll be freed.
+//
+// Each has four claims, in the same order: when it's refused, when it's recorded, that it keeps the
+// history's accounts, and what becomes of the values.
 
 // Like `Forest.add`, and returns the new node too. Undoing it leaves that a root.
 pub fn History.add(
@@ -85,14 +88,13 @@ pub fn History.add(
   take value: T,
   place: Place<T>,
 ) -> (Node<T>, List<Abandoned<T>>) fails Refusal {
-  claim if fails { identical(self, old self) and identical(forest, old forest) }
-  claim @matches_handles(old self, forest, old forest)
   claim if (old forest).refusal_of(place) is some(refusal) { fails refusal } else { succeeds }
+  claim if fails { @changes_nothing(old self, forest, old forest) } else { @has_recorded(old self) }
   claim if succeeds {
-    @has_recorded(old self) and forest.forgets_and_frees(result.1, old forest, new: result.0)
+    @keeps_accounts(old self, forest, old forest, result.1, new: result.0)
   }
 
-  claim forest.carries_on(old forest)
+  claim forest.keeps_values(old forest)
 
   @check_forest(forest)
   waiting = forest.condemned_count
@@ -106,18 +108,18 @@ pub fn History.add(
 // Like `Forest.cut`. Cutting a root records nothing.
 pub fn History.cut(edit self, edit forest: Forest<T>, node: Node<T>) -> List<Abandoned<T>>
     fails Refusal {
-  claim if fails { identical(self, old self) and identical(forest, old forest) }
-  claim @matches_handles(old self, forest, old forest)
   claim if (old forest).lives(node) { succeeds } else { fails :gone }
-  claim if succeeds { forest.forgets_and_frees(result, old forest, new: none) }
-  claim forest.carries_on(old forest)
-  claim if succeeds {
-    if (old forest).is_root(node) {
-      identical(self, old self) and identical(forest, old forest)
-    } else {
-      @has_recorded(old self)
-    }
+  claim if fails or (old forest).is_root(node) {
+    @changes_nothing(old self, forest, old forest)
+  } else {
+    @has_recorded(old self)
   }
+
+  claim if succeeds {
+    @keeps_accounts(old self, forest, old forest, result, new: none)
+  }
+
+  claim forest.keeps_values(old forest)
 
   @check_forest(forest)
   if not forest.is_alive(node) { fail :gone }
@@ -133,22 +135,18 @@ pub fn History.graft(
   node: Node<T>,
   place: Place<T>,
 ) -> List<Abandoned<T>> fails Refusal {
-  claim if fails { identical(self, old self) and identical(forest, old forest) }
-  claim @matches_handles(old self, forest, old forest)
-  claim if succeeds { forest.forgets_and_frees(result, old forest, new: none) }
-  claim forest.carries_on(old forest)
-  claim @has_recorded(old self) or (identical(self, old self) and identical(forest, old forest))
-  claim if not (old forest).lives(node) {
-    fails :gone
-  } else if (old forest).refusal_of(place) is some(refusal) {
+  claim if (old forest).refusal_of_graft(node, place) is some(refusal) {
     fails refusal
-  } else if any parent: Node<T> {
-    (old forest).is_parent_at(parent, place) and (old forest).is_under(parent, node)
-  } {
-    fails :cycle
   } else {
     succeeds
   }
+
+  claim @changes_nothing(old self, forest, old forest) or (succeeds and @has_recorded(old self))
+  claim if succeeds {
+    @keeps_accounts(old self, forest, old forest, result, new: none)
+  }
+
+  claim forest.keeps_values(old forest)
 
   @check_forest(forest)
   forest.check_graft(node, place)
@@ -165,21 +163,23 @@ pub fn History.swap(
   first: Node<T>,
   second: Node<T>,
 ) -> List<Abandoned<T>> fails Refusal {
-  claim if fails { identical(self, old self) and identical(forest, old forest) }
-  claim @matches_handles(old self, forest, old forest)
   claim if (old forest).refusal_of_swap(first, second) is some(refusal) {
     fails refusal
   } else {
     succeeds
   }
 
-  claim if succeeds { forest.forgets_and_frees(result, old forest, new: none) }
-  claim forest.carries_on(old forest)
-  claim if first == second {
-    identical(self, old self) and identical(forest, old forest)
+  claim if fails or first == second {
+    @changes_nothing(old self, forest, old forest)
   } else {
-    fails or @has_recorded(old self)
+    @has_recorded(old self)
   }
+
+  claim if succeeds {
+    @keeps_accounts(old self, forest, old forest, result, new: none)
+  }
+
+  claim forest.keeps_values(old forest)
 
   @check_forest(forest)
   forest.check_swap(first, second)
@@ -201,14 +201,12 @@ pub fn History.replace(
   node: Node<T>,
   take value: T,
 ) -> List<Abandoned<T>> fails Refusal {
-  claim if fails { identical(self, old self) and identical(forest, old forest) }
-  claim @matches_handles(old self, forest, old forest)
   claim if (old forest).lives(node) { succeeds } else { fails :gone }
+  claim if fails { @changes_nothing(old self, forest, old forest) } else { @has_recorded(old self) }
   claim if succeeds {
-    @has_recorded(old self) and forest.forgets_and_frees(result, old forest, new: none)
+    @keeps_accounts(old self, forest, old forest, result, new: none)
   }
 
-  claim forest.revives_nothing(old forest)
   claim every other: Node<T> {
     not forest.lives(other)
       or identical(
@@ -240,7 +238,7 @@ pub fn History.undo(edit self, edit forest: Forest<T>) -> List<Node<T>>? fails O
         and @is_in_step == old @is_in_step
     }
   } else {
-    succeeds and result is none and identical(self, old self) and identical(forest, old forest)
+    succeeds and result is none and @changes_nothing(old self, forest, old forest)
   }
 
   claim if (old self).is_counted_in(old forest) and (old @done).items().last() is some(step) {
@@ -269,7 +267,7 @@ pub fn History.redo(edit self, edit forest: Forest<T>) -> List<Node<T>>? fails O
       @done.size == old @done.size and @undone.size == old @undone.size
     }
   } else {
-    succeeds and result is none and identical(self, old self) and identical(forest, old forest)
+    succeeds and result is none and @changes_nothing(old self, forest, old forest)
   }
 
   claim if (old self).is_counted_in(old forest) and (old @undone).last() is some(step) {
@@ -287,15 +285,14 @@ pub fn History.redo(edit self, edit forest: Forest<T>) -> List<Node<T>>? fails O
 // it condemned, in the order that they'll be freed.
 pub fn History.skip(edit self, edit forest: Forest<T>) -> List<Abandoned<T>> {
   claim if old @done.size == 0 {
-    result.is_empty() and identical(self, old self) and identical(forest, old forest)
+    result.is_empty() and @changes_nothing(old self, forest, old forest)
   } else {
     identical(@done.items(), (old @done).items()[..old @done.size - 1])
   }
 
   claim identical(@undone, old @undone) and not @is_in_step and @limit == old @limit
-  claim @matches_handles(old self, forest, old forest)
-  claim forest.forgets_and_frees(result, old forest, new: none)
-  claim forest.carries_on(old forest) and forest.keeps_places(old forest)
+  claim @keeps_accounts(old self, forest, old forest, result, new: none)
+  claim forest.keeps_values(old forest) and forest.keeps_places(old forest)
 
   @check_forest(forest)
   step = @done.pop_back() else return []
@@ -309,9 +306,9 @@ pub fn History.skip(edit self, edit forest: Forest<T>) -> List<Abandoned<T>> {
 
 // Forgets every step, and returns the trees that it condemned, in the order that they'll be freed.
 pub fn History.clear(edit self, edit forest: Forest<T>) -> List<Abandoned<T>> {
-  claim @done.size == 0 and @undone.size == 0 and @matches_handles(old self, forest, old forest)
-  claim forest.forgets_and_frees(result, old forest, new: none)
-  claim forest.carries_on(old forest)
+  claim @done.size == 0 and @undone.size == 0
+  claim @keeps_accounts(old self, forest, old forest, result, new: none)
+  claim forest.keeps_values(old forest)
 
   @check_forest(forest)
   @is_in_step = false
@@ -327,7 +324,7 @@ pub fn History.close(take self, edit forest: Forest<T>) -> List<Abandoned<T>> {
   }
 
   claim forest.forgets_and_frees(result, old forest, new: none)
-  claim forest.carries_on(old forest)
+  claim forest.keeps_values(old forest)
 
   reports = @clear(edit forest)
   History { done, undone, .. } = take self

@@ -79,6 +79,19 @@ spec fn Forest.refusal_of(self, place: Place<T>) -> Refusal? {
   }
 }
 
+// The reason, if any, why a node can't be grafted in a place.
+spec fn Forest.refusal_of_graft(self, node: Node<T>, place: Place<T>) -> Refusal? {
+  if not @lives(node) {
+    :gone
+  } else if @refusal_of(place) is some(refusal) {
+    refusal
+  } else if any parent: Node<T> { @is_parent_at(parent, place) and @is_under(parent, node) } {
+    :cycle
+  } else {
+    none
+  }
+}
+
 // The reason, if any, why two nodes can't be swapped.
 spec fn Forest.refusal_of_swap(self, first: Node<T>, second: Node<T>) -> Refusal? {
   if not (@lives(first) and @lives(second)) {
@@ -362,6 +375,28 @@ spec fn History.matches_handles(
   every node: Node<T> {
     forest.handles_to(node) - was.handles_to(node) == @holds(node) - before.holds(node)
   }
+}
+
+// What every call that can forget a step has to do: it takes and gives up just the handles that it
+// should, reports just what it condemns, and frees one batch. Only an add has a new node.
+spec fn History.keeps_accounts(
+  self,
+  before: History<T>,
+  forest: Forest<T>,
+  was: Forest<T>,
+  reports: [Abandoned<T>],
+  new: Node<T>?,
+) -> Bool {
+  @matches_handles(before, forest, was) and forest.forgets_and_frees(reports, was, new)
+}
+
+spec fn History.changes_nothing(
+  self,
+  before: History<T>,
+  forest: Forest<T>,
+  was: Forest<T>,
+) -> Bool {
+  identical(self, before) and identical(forest, was)
 }
 
 // Whether one more edit has been remembered, in the latest step or in a new one.

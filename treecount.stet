@@ -306,18 +306,7 @@ pub fn Forest.graft(edit self, node: Node<T>, place: Place<T>) -> Abandoned<T>? 
 
   claim if fails { identical(self, old self) }
   claim if succeeds { @condemns_and_frees(result, was) }
-  claim if not was.lives(node) {
-    fails :gone
-  } else if was.refusal_of(place) is some(refusal) {
-    fails refusal
-  } else if any parent: Node<T> {
-    was.is_parent_at(parent, place) and was.is_under(parent, node)
-  } {
-    fails :cycle
-  } else {
-    succeeds
-  }
-
+  claim if was.refusal_of_graft(node, place) is some(refusal) { fails refusal } else { succeeds }
   claim if succeeds {
     @reports(result, was)
       and @adds_handles(was, node, 0)
