@@ -32,6 +32,9 @@ type Chunk { owner: BlockId?, first: u32, annex: u32, tokens: u16, handles: Int 
 // The totals cover all the chunks below the block.
 type Block { parent: BlockId?, level: u8, size: u8, totals: Totals }
 
+// A level is a u8, so no block is this high.
+const above_every_level = 256
+
 // A block has at most `width` items. Between calls, a top block has at least two, and any other has
 // at least a quarter of the width. The width must be a multiple of 4, from 8 to 64.
 internal type Chunks<width> {
@@ -507,7 +510,7 @@ fn Chunk.add(edit self, change: Totals) {
 inline fn Chunks.add_upward(edit self, start: BlockId, change: Totals) -> Totals {
   proved require @has_block(start) and @has_one_way_up(start)
   proved require @block_spans.size == @blocks.size
-  claim @adds_above(old self, start, 256, change)
+  claim @adds_above(old self, start, above_every_level, change)
   claim result.offset() == @layout.total(@block_span(start).tour).plus(change.offset())
 
   var id = start

@@ -30,6 +30,10 @@ type Token = u32
 // A node with this many handles or more has its count in a Map.
 const many_handles: u16 = 0xffff
 
+// In the middle of a move, the chunk that a branch has left may be empty, and the proofs are told
+// which it is. At other times they're given this, which is no chunk's id.
+const no_empty_chunk = -1
+
 internal fn entry_token(node: Index) -> Token { node * 2 }
 
 internal fn exit_token(node: Index) -> Token { node * 2 + 1 }
@@ -150,15 +154,15 @@ internal fn Tours.insert(edit self, node: Index, gap: Gap) {
   proof @has_unused_tour()
   before = @token_before(gap)
   chunk = @chunk(before)
-  proof @knows_its_chunk(before, -1)
+  proof @knows_its_chunk(before, no_empty_chunk)
   @write_node(node, chunk, proof_only(layout))
   prove @is_loose(node, before, layout)
   prove every other in 0..@shape.size() { @shape.contains(node, other) == (other == node) }
   _ = @chunks.add(chunk, Totals { tokens: 2 })
   prove @keeps_the_rest(old self)
-  @link_within(node, before, proof_only(layout), proof_only(-1))
+  @link_within(node, before, proof_only(layout), proof_only(no_empty_chunk))
   prove @keeps_the_rest(old self)
-  @split_if_long(chunk, proof_only(-1))
+  @split_if_long(chunk, proof_only(no_empty_chunk))
   proof @stays_valid(old self)
 }
 
@@ -264,7 +268,7 @@ fn Tours.move_within(edit self, node: Index, from: ChunkId, gap: Gap) -> Bool {
   prove @is_labeled_at(lighter, before)
   if to == from {
     proof layout.adds_back(from, length)
-    @link_within(node, before, proof_only(lighter), proof_only(-1))
+    @link_within(node, before, proof_only(lighter), proof_only(no_empty_chunk))
     return false
   }
 
@@ -330,8 +334,8 @@ fn Tours.splice(edit self, root: Index, gap: Gap) {
 
   before = @token_before(gap)
   (guest, host) = (@chunk_of(root), @chunk(before))
-  proof @knows_its_chunk(2 * root, -1)
-  proof @knows_its_chunk(before, -1)
+  proof @knows_its_chunk(2 * root, no_empty_chunk)
+  proof @knows_its_chunk(before, no_empty_chunk)
   if not @chunks.is_alone(guest) { return @splice_chunks(root, before) }
 
   spec lighter = layout.after_add(guest, was.branch(root).length().negated())
@@ -348,7 +352,7 @@ fn Tours.splice(edit self, root: Index, gap: Gap) {
   prove @keeps_the_rest(old self)
   @discard_unused(guest)
   prove @keeps_the_rest(old self)
-  @split_if_long(host, proof_only(-1))
+  @split_if_long(host, proof_only(no_empty_chunk))
 }
 
 // Gives up the chunks of a tour whose tokens have all left it.
@@ -372,9 +376,9 @@ internal fn Tours.contains(self, node: Index, other: Index) -> Bool {
 
   (entry, exit, probe) = (entry_token(node), exit_token(node), entry_token(other))
   proof {
-    @knows_its_chunk(entry, -1)
-    @knows_its_chunk(exit, -1)
-    @knows_its_chunk(probe, -1)
+    @knows_its_chunk(entry, no_empty_chunk)
+    @knows_its_chunk(exit, no_empty_chunk)
+    @knows_its_chunk(probe, no_empty_chunk)
     @shape.tells_apart(probe)
     @shape.tells_apart(exit)
     @shape.splits_no_node(node)
@@ -467,7 +471,7 @@ internal fn Tours.root(self, node: Index) -> Index {
   proved require @is_valid() and @shape.has(node)
   claim @shape.is_root(result) and @shape.tour(result) == @shape.tour(node)
 
-  proof @knows_its_chunk(2 * node, -1)
+  proof @knows_its_chunk(2 * node, no_empty_chunk)
   first = @chunks.tour_start(@chunk_of(node))
   prove @shape.spot(first).tour == @shape.tour(node) and @shape.spot(first).start == Offset {}
   prove @is_linked_at(first)
@@ -802,7 +806,7 @@ fn Tours.unlink_within(edit self, node: Index, chunk: ChunkId) {
   }
 
   proof @has_unused_tour()
-  proof @knows_its_chunk(2 * node, -1)
+  proof @knows_its_chunk(2 * node, no_empty_chunk)
   if @chunks.first(chunk) == entry_token(node) { @chunks.set_first(chunk, @next(exit_token(node))) }
   @unlink(node)
   proof @labels_follow_unlink(was, node, chunk)
@@ -934,7 +938,7 @@ fn Tours.split_after(edit self, token: Token) {
   proved require @is_sound() and spot.tour >= 0 and not @shape.is_last(token)
   claim @is_sound() and @only_splits(old self) and @span_around(token).end == spot.end
 
-  proof @knows_its_chunk(token, -1)
+  proof @knows_its_chunk(token, no_empty_chunk)
   chunk = @chunk(token)
   first = @chunks.first(chunk)
   prove @shape.spot(first).tour == span.tour and @shape.spot(first).start == span.start
@@ -951,14 +955,19 @@ fn Tours.split_after(edit self, token: Token) {
 
     prove @is_linked_at(left) and @is_linked_at(right)
     count += 1
-    if left == first { return @split_off(:before, first, count, proof_only(-1)) }
+    if left == first {
+      return @split_off(:before, first, count, proof_only(no_empty_chunk))
+    }
+
     @visits.prefetch(Int(left / 2) - short_lookahead)
     @visits.prefetch(Int(right / 2) + short_lookahead)
     (left, right) = (@previous(left), @next(right))
   }
 
   prove spot.end.tokens + count == span.end.tokens
-  if count > 0 { @split_off(:after, @next(token), count, proof_only(-1)) }
+  if count > 0 {
+    @split_off(:after, @next(token), count, proof_only(no_empty_chunk))
+  }
 }
 
 inline fn Tours.split_if_long(edit self, chunk: ChunkId, empty: ProofOnly<Int>) {
@@ -1000,7 +1009,7 @@ fn Tours.merge(edit self, short: ChunkId) {
     chunk = @merge_into_sibling(chunk)
   }
 
-  @split_if_long(chunk, proof_only(-1))
+  @split_if_long(chunk, proof_only(no_empty_chunk))
 }
 
 fn Tours.merge_into_sibling(edit self, chunk: ChunkId) -> ChunkId {
@@ -1050,8 +1059,8 @@ fn Tours.cut_chunks(edit self, node: Index) {
 
   (entry, exit) = (entry_token(node), exit_token(node))
   (before, after) = (@previous(entry), @next(exit))
-  proof @knows_its_chunk(entry, -1)
-  proof @knows_its_chunk(exit, -1)
+  proof @knows_its_chunk(entry, no_empty_chunk)
+  proof @knows_its_chunk(exit, no_empty_chunk)
   proof @meets_at(before)
   @split_after(before)
   @split_after(exit)
@@ -1065,7 +1074,7 @@ fn Tours.cut_chunks(edit self, node: Index) {
     invariant @is_sound() and @keeps_the_rest(old self) and @shape == shape.after_cut(node, tour)
 
     prove @shape.spot(token).tour >= 0
-    proof @knows_its_chunk(token, -1)
+    proof @knows_its_chunk(token, no_empty_chunk)
     @merge_if_short(@chunk(token))
   }
 }
@@ -1082,15 +1091,15 @@ fn Tours.splice_chunks(edit self, root: Index, before: Token) {
   proof shape.links_soundly(root, before)
   @split_after(before)
   spec was = self
-  proof @knows_its_chunk(before, -1)
-  proof @knows_its_chunk(2 * root, -1)
+  proof @knows_its_chunk(before, no_empty_chunk)
+  proof @knows_its_chunk(2 * root, no_empty_chunk)
   @chunks.splice(@chunk_of(root), @chunk(before))
   @link(root, before)
   proof @labels_follow_splice(was, root, before)
   prove @keeps_the_rest(old self)
   for token in [before, after] {
     prove @shape.spot(token).tour >= 0
-    proof @knows_its_chunk(token, -1)
+    proof @knows_its_chunk(token, no_empty_chunk)
     @merge_if_short(@chunk(token))
   }
 }

@@ -65,7 +65,7 @@ pub fn Vacancies.grow(edit self) {
 
   @roomy.add(@groups.size)
   @roomy_count += 1
-  @groups.push(0xfffe)
+  @groups.push(0xfffe)  // Every slot's bit is set but the first's, since that one is taken.
 }
 
 pub fn Vacancies.add(edit self, slot: u32) {

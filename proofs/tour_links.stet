@@ -88,7 +88,7 @@ spec fn Tours.is_sound_but_for(self, empty: Int) -> Bool {
     and @chunks.layout.has_no_empty_chunk_but(empty)
 }
 
-spec fn Tours.is_sound(self) -> Bool { @is_sound_but_for(-1) }
+spec fn Tours.is_sound(self) -> Bool { @is_sound_but_for(no_empty_chunk) }
 
 // The same and more, for other modules, whose proofs shouldn't have to look inside.
 internal spec fn Tours.is_valid(self) -> Bool {

@@ -323,7 +323,7 @@ proof fn Tours.labels_follow_unlink(
   }
 
   was.has_unused_tour()
-  was.knows_its_chunk(2 * node, -1)
+  was.knows_its_chunk(2 * node, no_empty_chunk)
   prove was.is_labeled_at(layout, 2 * node + 1) and was.is_linked_at(2 * node + 1)
   was.shape.cuts_soundly(node, layout.next_tour())
   was.shape.is_inside_its_parent(node)
@@ -422,11 +422,11 @@ proof fn Tours.has_own_chunks(self, was: Tours<P, capacity, width>, node: Index)
   claim @shape.is_unused(layout.next_tour())
 
   @has_unused_tour()
-  was.knows_its_chunk(2 * node, -1)
-  was.knows_its_chunk(2 * node + 1, -1)
-  @knows_its_chunk(2 * node, -1)
-  @knows_its_chunk(2 * node + 1, -1)
-  @knows_its_chunk(before, -1)
+  was.knows_its_chunk(2 * node, no_empty_chunk)
+  was.knows_its_chunk(2 * node + 1, no_empty_chunk)
+  @knows_its_chunk(2 * node, no_empty_chunk)
+  @knows_its_chunk(2 * node + 1, no_empty_chunk)
+  @knows_its_chunk(before, no_empty_chunk)
 }
 
 proof fn Tours.labels_follow_cut(self, was: Tours<P, capacity, width>, node: Index) {
@@ -443,8 +443,8 @@ proof fn Tours.labels_follow_cut(self, was: Tours<P, capacity, width>, node: Ind
   claim @is_sound() and @keeps_the_rest(was)
 
   was.has_unused_tour()
-  was.knows_its_chunk(2 * node, -1)
-  was.knows_its_chunk(2 * node + 1, -1)
+  was.knows_its_chunk(2 * node, no_empty_chunk)
+  was.knows_its_chunk(2 * node + 1, no_empty_chunk)
   was.shape.cuts_soundly(node, layout.next_tour())
   was.shape.is_inside_its_parent(node)
   was.shape.splits_no_node(node)
@@ -487,8 +487,8 @@ proof fn Tours.labels_follow_splice(
   claim @is_sound() and @keeps_the_rest(was)
 
   was.has_unused_tour()
-  was.knows_its_chunk(before, -1)
-  was.knows_its_chunk(2 * root + 1, -1)
+  was.knows_its_chunk(before, no_empty_chunk)
+  was.knows_its_chunk(2 * root + 1, no_empty_chunk)
   was.shape.links_soundly(root, before)
   was.shape.has_one_root(root)
   was.shape.surrounds(root, before)

@@ -127,7 +127,7 @@ proof fn Tours.ruins_soundly(self, was: Tours<P, capacity, width>, root: Index) 
   claim every node in 0..@shape.size() { @shape.handles(node) == was.shape.handles(node) }
 
   was.has_right_totals(root)
-  was.knows_its_chunk(2 * root, -1)
+  was.knows_its_chunk(2 * root, no_empty_chunk)
   was.shape.shrinks_soundly(tour)
   was.shape.splits_no_node(root)
   prove every node in 0..@visits.size { @has_right_record(node) }

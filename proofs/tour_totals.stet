@@ -156,7 +156,7 @@ proof fn Tours.holds_soundly(self, was: Tours<P, capacity, width>, held: Index, 
 
   (entry, added) = (was.shape.spot(2 * held), Offset { handles: change })
   was.shape.holds_soundly(held, change)
-  was.knows_its_chunk(2 * held, -1)
+  was.knows_its_chunk(2 * held, no_empty_chunk)
   layout.stays_tiled(chunk, added)
   prove every node in 0..@visits.size { @has_right_record(node) }
 

@@ -1,8 +1,8 @@
 // Runs a diagram editor's working day in one forest, and prints how long each part takes. An
 // argument gives the number of days.
 //
-// Every answer goes into a checksum. The first day's has to be the one that the package gave before
-// it was tuned.
+// Every answer goes into a checksum. The first day's has to be the recorded one, so that a change
+// for speed can't alter an answer unnoticed.
 
 import random
 import treecount { Abandoned, Forest, Handle, Node, Place }
