@@ -343,7 +343,7 @@ fn History.check_forest(self, forest: Forest<T>) {
 
 // Remembers an edit that has just been made, and finishes the call's batch. The edit already has
 // its handles, so nothing that it needs can be condemned by the forgetting.
-fn History.record(
+inline fn History.record(
   edit self,
   edit forest: Forest<T>,
   take made: Edit<T>,
@@ -413,7 +413,7 @@ fn History.forget(edit self, edit forest: Forest<T>, kept: Int) -> List<Abandone
 
 // A call frees one batch, however many trees its forgetting has condemned. An add has started on
 // that already, since it frees before it takes a slot.
-fn Forest.finish_batch(edit self, reports: [Abandoned<T>], already_freed: Size = 0) {
+inline fn Forest.finish_batch(edit self, reports: [Abandoned<T>], already_freed: Size = 0) {
   claim @keeps_places(old self)
 
   if not reports.is_empty() { _ = @free(@batch - already_freed) }
@@ -585,7 +585,7 @@ fn Forest.reverse_step(edit self, edit step: Step<T>) -> List<Node<T>> fails Out
 }
 
 // Gives an edit its turn in an undo or a redo, which is refused if the edit is out of date.
-fn Forest.take_turn(edit self, edit made: Edit<T>) fails OutOfDate<T> {
+inline fn Forest.take_turn(edit self, edit made: Edit<T>) fails OutOfDate<T> {
   claim @adds_handles(old self, made.handle.node, 0) and made.holds_like(old made)
   claim if fails { identical(self, old self) and made.is_like(old made) }
   claim if succeeds and (old self).holds_all_of(old made) { @has_turned(old made, made, old self) }
@@ -608,7 +608,7 @@ fn Forest.is_as_left_by(self, move: Move<T>, node: Node<T>) -> Bool {
 
 // Puts back the edits of a refused step that have had their turns, which are those from `first` on.
 // This isn't another turn, so they keep the siblings that they had noted.
-fn Forest.put_back(
+inline fn Forest.put_back(
   edit self,
   edit step: Step<T>,
   first: Int,
