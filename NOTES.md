@@ -20,7 +20,6 @@ None.
 ## Other rules
 - A graft moves a child in one go, so the branch needs no handle on the way.
 - Cutting a root succeeds, and so does grafting a child just before or after itself. Neither moves anything.
-- If several refusals apply to a graft, `:gone` comes first, then `:beside_root`, and then `:cycle`.
 - In another forest, an id is refused as `:gone`.
 - Dropping a forest drops all of its values at once, alive or condemned, and reports nothing.
 - A tree's nodes are freed in document order, with parents before children.
