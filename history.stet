@@ -574,7 +574,6 @@ fn Forest.reverse_step(edit self, edit step: Step<T>) -> List<Node<T>> fails Out
 
     proof if is_held {
       @turns_forward(before_turn, old self, old step, at, turning, step[at])
-      before_turn.takes_add_out_alone(old self, old step, at, turning)
     }
 
     nodes.push(step[at].handle.node)

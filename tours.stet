@@ -316,9 +316,7 @@ internal fn Tours.token_before_vacated(self, first: Index, second: Index) -> Tok
   claim @shape.has(result / 2)
 
   before = @previous(entry_token(first))
-  vacated = if before == exit_token(second) { exit_token(first) } else { before }
-  proof @vacates_a_gap(first, second, vacated)
-  vacated
+  if before == exit_token(second) { exit_token(first) } else { before }
 }
 
 // Moves a root's whole tour to a gap inside another.

@@ -123,20 +123,6 @@ proof fn Forest.turns_forward(
   before.keeps_held_trees(made.handle.node)
 }
 
-// The children that a node has at its edit's turn are those that it would have had.
-proof fn Forest.takes_add_out_alone(
-  self,
-  before: Forest<T>,
-  original: [Edit<T>],
-  at: Int,
-  made: Edit<T>,
-) {
-  require 0 <= at < original.size, made.is_like(original[at])
-  require @has_reversed(original, at + 1, before), before.takes_adds_out_alone(original, at + 1)
-  require not made.is_add() or @is_childless(made.handle.node)
-  claim before.takes_adds_out_alone(original, at)
-}
-
 // Reversing an edit's opposite puts both the forest and the edit back.
 proof fn Forest.turns_back(
   self,
